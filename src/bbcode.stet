@@ -1,0 +1,183 @@
+// Cuts a post into pieces, and says what each means for color. A post is bytes and not text, since
+// old posts come in many encodings, and all of the markup is ASCII.
+import ./color { Tint, parse_tint }
+import ./tag { Span, Tag, read_tag, trim }
+
+// The tags that change how their contents are colored.
+pub type Element = color | highlight | link | quote
+
+pub type Kind =
+  | words                // visible text, which a color tag can be put around
+  | address              // the text of a link that's also its target, so no tag can go inside
+  | code                 // the contents of a code block, where a tag would be shown as text
+  | color(Tint)          // the value in a color tag
+  | highlight(Tint?)     // the value in a highlight tag, or the empty place for one
+  | unreadable(Element)  // a value in either tag that isn't a color
+  | open_link
+  | open_quote
+  | close(Element)
+  | other  // whitespace, and markup that has no effect on color
+
+pub data Piece { kind: Kind, bytes: List<u8> }
+
+pub fn join(pieces: [Piece]) -> List<u8> { pieces.flat_map(piece => piece.bytes) }
+
+pub fn split(post: [u8]) -> List<Piece> {
+  // No byte is lost, added or moved.
+  claim join(result) == post
+
+  var pieces = List<Piece>(), at: Size = 0
+  for cut in find_cuts(post) {
+    invariant at <= post.size and join(pieces) == post[..at]
+
+    pieces.push(Piece { kind: cut.kind, bytes: post[at..cut.end] })
+    at = cut.end
+  }
+
+  if at < post.size { pieces.push(Piece { kind: :other, bytes: post[at..] }) }
+  pieces
+}
+
+type Meaning = element(Element) | code | literal | media | formatting | unknown
+
+table meaning_of(name: Str) -> Meaning {
+  "color" or "colour"                   => :element(:color)
+  "highlight" or "bgcolor" or "backcolor" or "background" or "bg" => :element(:highlight)
+  "url" or "email"                      => :element(:link)
+  "quote"                               => :element(:quote)
+  "code" or "php" or "html"             => :code
+  "noparse" or "nobbc" or "plain"       => :literal
+  "img" or "video" or "youtube" or "media" or "attach" or "attachment" => :media
+  "b" or "i" or "u" or "s" or "sub" or "sup" or "size" or "font" => :formatting
+  "left" or "center" or "right" or "indent" or "hr" or "br" => :formatting
+  "list" or "*" or "ul" or "ol" or "li" => :formatting
+  "table" or "tr" or "td" or "th"       => :formatting
+  else                                  => :unknown
+}
+
+// A piece, which begins where the one before it ends.
+data Cut { kind: Kind, end: Size }
+
+type Scanner {
+  post: [u8],
+  // Where each name's last closing tag begins. This saves searching the rest of the post again for
+  // each tag that's never closed.
+  last_closings: Map<Text, Size>,
+  cuts: List<Cut> = [],
+}
+
+const byte_order_mark = "\u{feff}"
+
+fn find_cuts(post: [u8]) -> List<Cut> {
+  var scanner = Scanner { post, last_closings: find_last_closings(post) }, at: Size = 0
+  if post.starts_with(byte_order_mark) { scanner.cut(:other, byte_order_mark.size) }
+  while post[at..].find('[') is some(distance) {
+    start = at + distance
+    at = if read_tag(post, start) is some(tag) { scanner.take_tag(tag, start) } else { start + 1 }
+  }
+
+  scanner.cut_text(:words, post.size)
+  scanner.cuts
+}
+
+fn find_last_closings(post: [u8]) -> Map<Text, Size> {
+  var closings = Map<Text, Size>()
+  for at, byte in post {
+    if byte == '[' and read_tag(post, at) is some(tag) and tag.is_closing {
+      closings[tag.name] = at
+    }
+  }
+
+  closings
+}
+
+// Returns where to look for the next tag. Whatever isn't cut here becomes part of the next words.
+fn Scanner.take_tag(edit self, tag: Tag, start: Size) -> Size {
+  meaning = meaning_of(tag.name)
+  if tag.is_closing {
+    // Even a stray one is markup. As words, it could close a tag that we put around them.
+    kind: Kind = if meaning is :element(element) { :close(element) } else { :other }
+    return @cut_markup(kind, start, tag.end)
+  }
+
+  match meaning {
+    :element(:color) => @cut_value(:color, tag, start)
+    :element(:highlight) => @cut_value(:highlight, tag, start)
+    :element(:link) if tag.is_bare => @cut_verbatim(:address, tag, start)
+    :element(:link) => @cut_markup(:open_link, start, tag.end)
+    :element(:quote) => @cut_markup(:open_quote, start, tag.end)
+    :code => @cut_verbatim(:code, tag, start)
+    :media => @cut_verbatim(:other, tag, start)
+    :literal => @next_closing(tag)?.end else start + 1
+    :formatting => @cut_markup(:other, start, tag.end)
+    :unknown => @take_unknown(tag, start)
+  }
+}
+
+// A name that's never closed is prose, such as [sic]. One that's closed is a forum's own tag. If it
+// holds only text, that may be an id, so it stays whole among the words and no tag goes inside.
+fn Scanner.take_unknown(edit self, tag: Tag, start: Size) -> Size {
+  if not @is_closed(tag) { return start + 1 }
+  next = tag.end + @post[tag.end..].find_or_end('[')
+  @closing_at(next, tag)?.end else @cut_markup(:other, start, tag.end)
+}
+
+fn Scanner.cut_value(edit self, element: Element, tag: Tag, start: Size) -> Size {
+  value = @post[tag.argument.start..tag.argument.end].utf8_lossy()
+  kind: Kind = match parse_tint(value) {
+    some(tint) => if element == :color { :color(tint) } else { :highlight(tint) }
+    none if element == :highlight and tag.is_bare => :highlight(none)
+    none => :unreadable(element)
+  }
+
+  _ = @cut_markup(:other, start, tag.argument.start)
+  @cut(kind, tag.argument.end)
+  @cut(:other, tag.end)
+  tag.end
+}
+
+// Cuts an element whose contents aren't markup. If it's never closed, its tag is just words.
+fn Scanner.cut_verbatim(edit self, kind: Kind, tag: Tag, start: Size) -> Size {
+  closing = @next_closing(tag) else return start + 1
+  _ = @cut_markup(:other, start, tag.end)
+  @cut_text(kind, closing.start)
+  @cut(:other, closing.end)
+  closing.end
+}
+
+// Cuts the words that come before some markup, and then the markup. Returns its end.
+fn Scanner.cut_markup(edit self, kind: Kind, start: Size, end: Size) -> Size {
+  @cut_text(:words, start)
+  @cut(kind, end)
+  end
+}
+
+// Cuts text apart from the whitespace around it, which shows no color.
+fn Scanner.cut_text(edit self, kind: Kind, end: Size) {
+  start = @cuts.last()?.end else 0
+  visible = trim(@post, Span { start, end })
+  if start < visible.start { @cut(:other, visible.start) }
+  if visible.start < visible.end { @cut(kind, visible.end) }
+  if visible.end < end { @cut(:other, end) }
+}
+
+fn Scanner.cut(edit self, kind: Kind, end: Size) { @cuts.push(Cut { kind, end }) }
+
+fn Scanner.is_closed(self, tag: Tag) -> Bool {
+  @last_closings.get(tag.name) is some(last) and last >= tag.end
+}
+
+fn Scanner.next_closing(self, tag: Tag) -> Span? {
+  if not @is_closed(tag) { return none }
+  for at in tag.end..@post.size {
+    if @closing_at(at, tag) is some(closing) { return closing }
+  }
+
+  panic("a tag that's closed has a closing tag")
+}
+
+fn Scanner.closing_at(self, start: Size, opening: Tag) -> Span? {
+  if not @post[start..].starts_with("[/") { return none }
+  tag = try read_tag(@post, start)
+  if tag.name == opening.name { Span { start, end: tag.end } } else { none }
+}

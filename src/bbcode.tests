@@ -1,0 +1,37 @@
+import ./color { rgb }
+
+fn texts_of(post: Str, kind: Kind) -> List<Text> {
+  split(post).filter(piece => piece.kind == kind).map(piece => piece.bytes.utf8_lossy())
+}
+
+test "a color's value is a piece of its own" {
+  red = Tint { color: rgb(0xff0000) }
+  expect texts_of(`[COLOR="Red"]a[/COLOR]`, :color(red)) == ["Red"]
+  expect texts_of("[bgcolor=#f00]a[/bgcolor]", :highlight(red)) == ["#f00"]
+  expect texts_of("[highlight]a[/highlight]", :highlight(none)) == [""]
+  expect texts_of("[color=reddish]a[/color]", :unreadable(:color)) == ["reddish"]
+}
+
+test "words leave out markup and the whitespace around them" {
+  expect texts_of("\u{feff} a b\r\n[b] [/b][list][*]c[/list]\n", :words) == ["a b", "c"]
+  expect texts_of("a[/color]b", :words) == ["a", "b"]
+}
+
+test "brackets in prose are words" {
+  expect texts_of("see [1], x[n] and [ [sic]", :words) == ["see [1], x[n] and [ [sic]"]
+  expect texts_of("the [code] tag", :words) == ["the [code] tag"]
+}
+
+test "tags inside code, addresses, pictures and noparse aren't markup" {
+  expect texts_of("[code][color=red]a[/color][/CODE]", :code) == ["[color=red]a[/color]"]
+  expect texts_of("[url]/?a[b]=1[/url]", :address) == ["/?a[b]=1"]
+  expect texts_of("[img]a.png[/img]", :words) == []
+  expect texts_of("a [noparse][b][/noparse] c", :words) == ["a [noparse][b][/noparse] c"]
+}
+
+test "a forum's own tag is never cut off from its closing tag" {
+  expect texts_of("ask [user]12[/user]", :words) == ["ask [user]12[/user]"]
+  expect texts_of("[spoiler]a [b]c[/b][/spoiler]", :words) == ["a", "c"]
+}
+
+test "any bytes can be split" (post: List<u8>) { expect join(split(post)) == post }

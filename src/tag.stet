@@ -1,0 +1,68 @@
+// The syntax of one BBCode tag, whatever it means.
+
+pub data Span { start: Size, end: Size }
+
+pub data Tag {
+  name: Text,  // in lower case
+  is_closing: Bool,
+  // What follows the name, without its equals sign, quotation marks or outer spaces. If nothing
+  // does, this is empty and comes just before the closing bracket.
+  argument: Span,
+  is_bare: Bool,  // nothing follows the name
+  end: Size,
+}
+
+const name_bytes = ascii_set_where(c => c is 'a'..='z' | 'A'..='Z' | '0'..='9' | '*' | '_' | '-')
+const argument_stops = ascii_set("[]\n")
+const quoted_stops = ascii_set("\"\n")
+
+// Reads the tag that begins with the bracket at `start`, or returns none if that's just a bracket.
+pub fn read_tag(post: [u8], start: Size) -> Tag? {
+  is_closing = post.get(start + 1) == '/'
+  name_start = start + if is_closing { 2 } else { 1 }
+  name_end = post.skip(name_start, name_bytes)
+  if name_end == name_start { return none }
+
+  bracket = match try post.get(name_end) {
+    ']' => name_end
+    '=' | ' ' if not is_closing => try closing_bracket(post, name_end)
+    else => return none
+  }
+
+  Tag {
+    name: post[name_start..name_end].utf8_lossy().lower_ascii(),
+    is_closing,
+    argument: unwrap_argument(post, min(name_end + 1, bracket), bracket),
+    is_bare: bracket == name_end,
+    end: bracket + 1,
+  }
+}
+
+// An argument can hold brackets only between quotation marks, as in [quote="[mod] Ann"].
+fn closing_bracket(post: [u8], name_end: Size) -> Size? {
+  var from = name_end
+  if post[from..].starts_with("=\"") and post[from + 2..].find_in(quoted_stops) is some(size) {
+    if post[from + 2 + size] == '"' { from += size + 3 }
+  }
+
+  stop = from + (try post[from..].find_in(argument_stops))
+  if post[stop] == ']' { stop } else { none }
+}
+
+fn unwrap_argument(post: [u8], start: Size, end: Size) -> Span {
+  span = trim(post, Span { start, end })
+  is_quoted = span.end - span.start >= 2
+    and post[span.start] is '"' | '\''
+    and post[span.end - 1] == post[span.start]
+  if is_quoted {
+    trim(post, Span { start: span.start + 1, end: span.end - 1 })
+  } else {
+    span
+  }
+}
+
+// Narrows a span to leave out the whitespace at its ends.
+pub fn trim(post: [u8], span: Span) -> Span {
+  start = span.end - post[span.start..span.end].trim_start().size
+  Span { start, end: start + post[start..span.end].trim_end().size }
+}
