@@ -1,0 +1,61 @@
+// The theme's file, which gives the new colors and the old ones that they stand in for.
+import json { Json }
+import ./color { Color, rgb }
+
+// How a page draws what has no color of its own. The defaults are an old forum's.
+pub data Look {
+  text: Color = rgb(0x000000),
+  background: Color = rgb(0xffffff),
+  link: Color = rgb(0x0000ee),
+  quote: Color = rgb(0xeeeeee),  // the background of quotations and code
+}
+
+Look is Json
+
+pub data Theme {
+  before: Look,
+  after: Look,
+  palette: List<Color>,  // every color that may be a replacement, beginning with those of `after`
+}
+
+data ThemeFile {
+  text: Color,
+  background: Color,
+  link: Color,
+  quote: Color,
+  palette: List<Color>,
+  original: Look = Look {},
+}
+
+ThemeFile is Json
+
+// With either of these, the theme itself would give one color two replacements.
+pub type Conflict = links_split_from_text | quotes_split_from_page
+
+pub Conflict is Shown {
+  fn text(self) -> LogLine {
+    match self {
+      :links_split_from_text => "text and link are the same in the original, so they must stay so"
+      :quotes_split_from_page => {
+        "background and quote are the same in the original, so they must stay so"
+      }
+    }
+  }
+}
+
+pub fn parse_theme(source: [u8]) -> Theme {
+  file = json.decode_strict<ThemeFile>(source)
+  after = Look { text: file.text, background: file.background, link: file.link, quote: file.quote }
+  new_theme(file.original, after, file.palette)
+}
+
+pub fn new_theme(before: Look, after: Look, accents: [Color]) -> Theme {
+  if before.text == before.link and after.text != after.link { fail Conflict.links_split_from_text }
+  if before.background == before.quote and after.background != after.quote {
+    fail Conflict.quotes_split_from_page
+  }
+
+  var palette = Set.of([after.text, after.background, after.link, after.quote])
+  palette.extend(accents)
+  Theme { before, after, palette: palette.keys() }
+}
