@@ -1,0 +1,45 @@
+import ./color { rgb }
+
+fn best_on_dark(original: Int, candidates: [Int]) -> Int? {
+  white = Shade(rgb(0xffffff))
+  dark = Shade(rgb(0x202020))
+  candidates.min_by(each => mismatch(Shade(rgb(original)), white, Shade(rgb(each)), dark))
+}
+
+test "colors look alike only if a reader would confuse them" {
+  expect look_alike(rgb(0xff0000), rgb(0xfe0101))
+  expect look_alike(rgb(0x000000), rgb(0x030303))
+  expect look_alike(rgb(0x808080), rgb(0x878787))
+  expect not look_alike(rgb(0x808080), rgb(0x888888))
+  expect not look_alike(rgb(0xff0000), rgb(0xcc0000))
+  expect not look_alike(rgb(0xffffff), rgb(0xffffe0))
+}
+
+test "hue counts for more than lightness" {
+  candidates = [0xff8080, 0x80ff80, 0xa0c0ff, 0xffff80, 0x909090, 0xffffff]
+  expect best_on_dark(0x800000, candidates) == 0xff8080
+  expect best_on_dark(0x006400, candidates) == 0x80ff80
+  expect best_on_dark(0x000080, candidates) == 0xa0c0ff
+  expect best_on_dark(0x808000, candidates) == 0xffff80
+}
+
+test "what was faint stays faint, and what was strong stays strong" {
+  expect best_on_dark(0x999999, [0x909090, 0xffffff]) == 0x909090
+  expect best_on_dark(0x222222, [0x909090, 0xffffff]) == 0xffffff
+  expect best_on_dark(0xffff00, [0xffff80, 0x504800]) == 0x504800
+}
+
+test "any four colors have a mismatch" (a: Color, b: Color, c: Color, d: Color) {
+  expect 0 <= mismatch(Shade(a), Shade(b), Shade(c), Shade(d)) < mismatch_limit
+}
+
+test "the members of a group all look alike" (levels: List<u8>) {
+  grays = levels.map(level => Color { red: level / 4, green: level / 4, blue: level / 4 })
+  leaders = find_leaders([rgb(0), rgb(1)], grays)
+  expect leaders[rgb(1)] == rgb(1)
+  for a in grays {
+    for b in grays {
+      if leaders[a] == leaders[b] { expect look_alike(a, b) }
+    }
+  }
+}
