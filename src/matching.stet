@@ -1,7 +1,7 @@
 // Hands out candidates so that as few originals as possible have to share one.
 import graph
 
-pub data Choice { candidate: Size, cost: Int }
+pub data Choice { candidate: Size, is_shared: Bool }
 
 // `costs` has a row for each original, with its cost for each candidate, and at least one
 // candidate. Returns each original's choice.
@@ -22,12 +22,11 @@ pub fn match_up(costs: [List<Int>], free: [Size], sharing_cost: u32) -> List<Cho
   var choices = List<Choice>()
   for at, column in graph.min_cost_assignment(costs.size, free.size, extra_costs) {
     row = costs[at]
-    var choice = Choice { candidate: cheapest[at], cost: row[cheapest[at]] + sharing_cost }
-    if column is some(own) and row[free[own]] < choice.cost {
-      choice = Choice { candidate: free[own], cost: row[free[own]] }
+    if column is some(own) and row[free[own]] - row[cheapest[at]] < sharing_cost {
+      choices.push(Choice { candidate: free[own], is_shared: false })
+    } else {
+      choices.push(Choice { candidate: cheapest[at], is_shared: true })
     }
-
-    choices.push(choice)
   }
 
   choices

@@ -30,5 +30,10 @@ test "no other way costs less" (rows: Rows, is_free: [Bool; 4]) {
   candidates: List<Size> = [0, 1, 2, 3]
   free = candidates.filter(at => is_free[at])
   choices = match_up(rows.map(row => row.map(cost => Int(cost))), free, 100)
-  expect choices.sum(choice => choice.cost) == lowest_total(rows, free)
+  var total = 0
+  for at, choice in choices {
+    total += Int(rows[at][choice.candidate]) + if choice.is_shared { 100 } else { 0 }
+  }
+
+  expect total == lowest_total(rows, free)
 }

@@ -1,0 +1,96 @@
+// Chooses replacements for the text colors on one background.
+import ./color { Color, Contrast, Pair }
+import ./likeness { Shade, mismatch, mismatch_limit }
+import ./matching { match_up }
+import ./theme { Theme }
+
+// Legibility comes first, then distinctions, then hues.
+pub const sharing_cost: u32 = 100 * mismatch_limit
+const failure_cost = 100_000 * Int(sharing_cost)
+
+// A theme and the contrast that's asked of it, made ready for many posts.
+pub type Palette {
+  pub readonly theme: Theme,
+  pub readonly contrast: Contrast,
+  pub readonly swatches: List<Swatch>,
+}
+
+// `is_spare` is true if it looks like an earlier swatch, so that it can't add a distinction.
+pub data Swatch { shade: Shade, is_spare: Bool }
+
+pub fn Palette.new(theme: Theme, contrast: Contrast) -> Palette {
+  var swatches = List<Swatch>()
+  for color in theme.palette {
+    shade = Shade(color)
+    is_spare = swatches.any(each => not each.is_spare and each.shade.looks_like(shade))
+    swatches.push(Swatch { shade, is_spare })
+  }
+
+  Palette { theme, contrast, swatches }
+}
+
+// Returns the positions of the swatches that a reader can tell from each other and from `taken`.
+pub fn free_swatches(swatches: [Swatch], taken: [Shade]) -> List<Size> {
+  var free = List<Size>()
+  for at, swatch in swatches {
+    if not swatch.is_spare and not taken.any(shade => shade.looks_like(swatch.shade)) {
+      free.push(at)
+    }
+  }
+
+  free
+}
+
+pub fn Palette.is_legible(self, text: Color, background: Color) -> Bool {
+  Pair { text, background }.meets(@contrast)
+}
+
+pub fn Palette.most_legible_on(self, background: Color) -> Color {
+  @theme.palette.max_by(text => Pair { text, background }.contrast())
+    else panic("a palette has the theme's own colors")
+}
+
+// An original text color. `usual` is the replacement that it has elsewhere, which it keeps if
+// that's legible here, or if it's locked.
+pub data Ink { shade: Shade, usual: Color? = none, is_locked: Bool = false }
+
+pub data Inking { replacements: Map<Color, Color>, cost: Int }
+
+// `reserved` has the replacements that already mean some other color to a reader.
+pub fn Palette.choose_inks(
+  self,
+  inks: [Ink],
+  old_ground: Shade,
+  new_ground: Shade,
+  reserved: [Shade] = [],
+) -> Inking {
+  legible = @swatches.filter(swatch => @is_legible(swatch.shade.color, new_ground.color))
+  var replacements = Map<Color, Color>(), taken = copy reserved, open = List<Shade>(), cost = 0
+  for ink in inks {
+    if ink.usual is some(usual) and (ink.is_locked or @is_legible(usual, new_ground.color)) {
+      replacements[ink.shade.color] = usual
+      taken.push_unique(Shade(usual))
+      if not @is_legible(usual, new_ground.color) { cost += failure_cost }
+    } else if legible.is_empty() {
+      replacements[ink.shade.color] = @most_legible_on(new_ground.color)
+      cost += failure_cost
+    } else {
+      open.push(ink.shade)
+    }
+  }
+
+  if open.is_empty() { return Inking { replacements, cost } }
+
+  // Mismatches are averaged, so that together they weigh as much as their background's own.
+  costs = open.map(ink => {
+    legible.map(swatch => mismatch(ink, old_ground, swatch.shade, new_ground))
+  })
+
+  for at, choice in match_up(costs, free_swatches(legible, taken), sharing_cost) {
+    replacements[open[at].color] = legible[choice.candidate].shade.color
+    cost += if choice.is_shared { sharing_cost } else { 0 }
+    cost += costs[at][choice.candidate] / inks.size
+  }
+
+  Inking { replacements, cost }
+}

@@ -1,0 +1,19 @@
+// Themes that several modules' tests share.
+import ./color { Color, rgb }
+import ./theme { Look, Theme, new_theme }
+
+pub const white = rgb(0xeeeeee)
+pub const page = rgb(0x181818)
+pub const sky = rgb(0x80c0ff)
+pub const panel = rgb(0x303030)
+pub const red = rgb(0xff8080)
+pub const orange = rgb(0xffb060)
+pub const green = rgb(0x80e080)
+pub const yellow = rgb(0xffff80)
+pub const olive = rgb(0x484000)
+
+// A dark theme with these colors beside its own four.
+pub fn dark_theme(accents: [Color]) -> Theme {
+  after = Look { text: white, background: page, link: sky, quote: panel }
+  new_theme(Look {}, after, accents) catch e { panic("{e}") }
+}
