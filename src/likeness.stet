@@ -6,19 +6,23 @@ import ./color { Color }
 pub type Shade { pub readonly color: Color, lightness: F64, a: F64, b: F64 }
 
 pub fn Shade.new(color: Color) -> Shade {
-  (lightness, a, b) = colors.rgb(color.red, color.green, color.blue).to_oklab()
-  Shade { color, lightness: as_on_screen(lightness), a, b }
+  seen = colors.rgb(with_glare[color.red], with_glare[color.green], with_glare[color.blue])
+  (lightness, a, b) = seen.to_oklab()
+  Shade { color, lightness, a, b }
 }
 
-// Oklab spreads the darkest colors far apart, though nobody can tell #000 from #030303. This is
-// Ottosson's correction for that.
-fn as_on_screen(lightness: F64) -> F64 {
-  scaled = lightness * 1.206 / 1.03
-  ((scaled - 0.206) + ((scaled - 0.206).powi(2) + 4.0 * 0.03 * scaled).sqrt()) / 2.0
-}
+// Oklab spreads the darkest colors far apart, though nobody can tell #000 from #050505. So we add
+// the 5% of glare that WCAG's contrast also allows for.
+const with_glare: List<u8> = List.filled_by(256, channel => {
+  light = (colors.srgb_to_linear(F64(channel) / 255.0) + 0.05) / 1.05
+  u8((colors.linear_to_srgb(light) * 255.0).round().to_int_clamped(0, 255))
+})
 
-// Colors that are closer than this aren't a distinction. It's about that of #808080 from #888888.
-const noticeable = 0.03
+// Colors that are closer than this aren't a distinction. It's about that of #fff from #f6f6f6.
+const noticeable = 0.025
+
+// About the distance of #000 from #3a3a3a.
+const slight = 0.08
 
 fn Shade.is_within(self, other: Shade, distance: F64) -> Bool {
   (@lightness - other.lightness).powi(2) + (@a - other.a).powi(2) + (@b - other.b).powi(2)
@@ -27,21 +31,22 @@ fn Shade.is_within(self, other: Shade, distance: F64) -> Bool {
 
 pub fn Shade.looks_like(self, other: Shade) -> Bool { @is_within(other, noticeable) }
 
+pub fn Shade.is_near(self, other: Shade) -> Bool { @is_within(other, slight) }
+
 pub fn look_alike(first: Color, second: Color) -> Bool { Shade(first).looks_like(Shade(second)) }
 
-// Sorts colors into groups whose members all look alike, and returns each one's group leader. Each
-// of `fixed` leads a group.
+// Sorts colors into groups, and returns each one's group leader. Each of `fixed` leads the colors
+// that look like it. In any other group, all members look like each other.
 pub fn find_leaders(fixed: [Color], others: [Color]) -> Map<Color, Color> {
-  var leaders = fixed.map(color => Shade(color)), result = Map.of(fixed, color => (color, color))
+  fixed_shades = fixed.map(color => Shade(color))
+  var leaders = List<Shade>(), result = Map.of(fixed, color => (color, color))
   for color in others {
     if result.has(color) { continue }
     shade = Shade(color)
-    if leaders.first_where(each => each.is_within(shade, noticeable / 2.0)) is some(leader) {
-      result[color] = leader.color
-    } else {
-      result[color] = color
-      leaders.push(shade)
-    }
+    leader = fixed_shades.first_where(each => each.looks_like(shade))
+      else leaders.first_where(each => each.is_within(shade, noticeable / 2.0))
+    result[color] = leader?.color else color
+    if leader is none { leaders.push(shade) }
   }
 
   result
@@ -60,14 +65,14 @@ pub fn mismatch(original: Shade, old_ground: Shade, replacement: Shade, new_grou
   prominence = (original.lightness - old_ground.lightness).abs()
     - (replacement.lightness - new_ground.lightness).abs()
   chroma = original.chroma() - replacement.chroma()
-  total = hue + 0.4 * prominence.powi(2) + 0.4 * chroma.powi(2)
-  (total * 10_000.0).to_int(0, mismatch_limit - 1) else panic("a mismatch is at most 4.5")
+  total = hue + prominence.powi(2) + 0.4 * chroma.powi(2)
+  (total * 10_000.0).to_int(0, mismatch_limit - 1) else panic("a mismatch is under 5")
 }
 
 fn Shade.chroma(self) -> F64 { (@a * @a + @b * @b).sqrt() }
 
 // From this chroma up, a color plainly has a hue.
-const vivid = 0.06
+const vivid = 0.05
 
 // A point on the color wheel, which has gray at its center and every vivid color on its rim. So
 // navy is close to sky blue, and gray is as far from either as a turn of 60 degrees.

@@ -8,9 +8,9 @@ fn best_on_dark(original: Int, candidates: [Int]) -> Int? {
 
 test "colors look alike only if a reader would confuse them" {
   expect look_alike(rgb(0xff0000), rgb(0xfe0101))
-  expect look_alike(rgb(0x000000), rgb(0x030303))
-  expect look_alike(rgb(0x808080), rgb(0x878787))
-  expect not look_alike(rgb(0x808080), rgb(0x888888))
+  expect look_alike(rgb(0x000000), rgb(0x111111))
+  expect look_alike(rgb(0xffffff), rgb(0xf7f7f7))
+  expect not look_alike(rgb(0xffffff), rgb(0xf5f5f5))
   expect not look_alike(rgb(0xff0000), rgb(0xcc0000))
   expect not look_alike(rgb(0xffffff), rgb(0xffffe0))
 }
@@ -35,11 +35,16 @@ test "any four colors have a mismatch" (a: Color, b: Color, c: Color, d: Color) 
 
 test "the members of a group all look alike" (levels: List<u8>) {
   grays = levels.map(level => Color { red: level / 4, green: level / 4, blue: level / 4 })
-  leaders = find_leaders([rgb(0), rgb(1)], grays)
-  expect leaders[rgb(1)] == rgb(1)
+  leaders = find_leaders([], grays)
   for a in grays {
     for b in grays {
       if leaders[a] == leaders[b] { expect look_alike(a, b) }
     }
   }
+}
+
+test "a fixed color leads itself and what looks like it" {
+  fixed = [rgb(0xffffff), rgb(0xfefefe)]
+  expect find_leaders(fixed, [rgb(0xf8f8f8), rgb(0xf0f0f0)]).values()
+    == [fixed[0], fixed[1], fixed[0], rgb(0xf0f0f0)]
 }

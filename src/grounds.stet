@@ -1,0 +1,141 @@
+// Chooses a post's backgrounds together with the text colors on each.
+import ./cascade { Run }
+import ./color { Color, Pair }
+import ./inks { Ink, Palette, free_swatches, sharing_cost }
+import ./likeness { Shade, find_leaders, look_alike, mismatch }
+import ./matching { match_up }
+import ./theme { Look }
+
+// Whether the author hid this text, as spoilers were hidden, by giving it its background's color.
+pub fn is_hidden(pair: Pair) -> Bool { look_alike(pair.text, pair.background) }
+
+// The text colors that show on one background, and whether each is locked there.
+type Inks = Map<Color, Bool>
+
+pub type Choices {
+  // Colors that look alike are replaced as one, by way of their leader.
+  text_leaders: Map<Color, Color>,
+  ground_leaders: Map<Color, Color>,
+  grounds: Map<Color, Color> = Map(),
+  inks: Map<Color, Map<Color, Color>> = Map(),  // by ground
+  usual_inks: Map<Color, Color>,                // those of the theme, the page and its quotations
+}
+
+pub fn choose(runs: [Run], palette: Palette) -> Choices {
+  before = palette.theme.before
+  after = palette.theme.after
+  var choices = Choices {
+    text_leaders: find_text_leaders(runs, before),
+    ground_leaders: find_leaders(
+      [before.background, before.quote],
+      runs.map(run => run.pair.background),
+    ),
+    usual_inks: Map.of_pairs([(before.text, after.text), (before.link, after.link)]),
+  }
+
+  // The page shows around everything, even if no text is directly on it.
+  var occurring = Map.of_pairs([(before.background, Map<Color, Bool>())])
+  for run in runs {
+    edit inks = occurring.get_or_insert(choices.ground_leaders[run.pair.background], Map())
+    if run.is_locked or not is_hidden(run.pair) {
+      edit is_locked = inks.get_or_insert(choices.text_leaders[run.pair.text], false)
+      is_locked = is_locked or run.is_locked
+    }
+  }
+
+  // Once the page and its quotations are taken out, what's left are the highlights.
+  for (ground, replacement) in [
+    (before.background, after.background),
+    (before.quote, after.quote),
+  ] {
+    if occurring.swap_remove(ground) is some(inks) {
+      choices.choose_for_page(ground, replacement, inks, palette)
+    }
+  }
+
+  choices.choose_highlights(occurring, palette)
+  choices
+}
+
+// Text that was pasted from elsewhere is often nearly plain, such as #333 among black. Keeping that
+// distinct could turn whole paragraphs pink, so it's replaced as plain text is.
+fn find_text_leaders(runs: [Run], before: Look) -> Map<Color, Color> {
+  plain = Shade(before.text)
+  var leaders = find_leaders([before.text, before.link], runs.map(run => run.pair.text))
+  for color in leaders.keys() {
+    if color != before.link and Shade(color).is_near(plain) { leaders[color] = before.text }
+  }
+
+  leaders
+}
+
+// A reader takes the page and its quotations as one, so a color on either keeps its meaning on the
+// other.
+fn Choices.choose_for_page(
+  edit self,
+  ground: Color,
+  replacement: Color,
+  inks: Inks,
+  palette: Palette,
+) {
+  in_use = Set.of(@inks.values().flat_map(chosen => chosen.values()))
+  reserved = in_use.map(color => Shade(color))
+  inking = palette.choose_inks(@describe(inks), Shade(ground), Shade(replacement), reserved)
+  for ink, chosen in inking.replacements { _ = @usual_inks.get_or_insert(ink, chosen) }
+  @grounds[ground] = replacement
+  @inks[ground] = inking.replacements
+}
+
+// A swatch suits a highlight as well as it suits both its color and the text that's on it.
+fn Choices.choose_highlights(edit self, highlights: Map<Color, Inks>, palette: Palette) {
+  old_page = Shade(palette.theme.before.background)
+  new_page = Shade(palette.theme.after.background)
+  described = highlights.map((ground, inks) => (Shade(ground), @describe(inks)))
+  costs = described.map(((ground, inks)) => {
+    palette.swatches.map(swatch => {
+      mismatch(ground, old_page, swatch.shade, new_page)
+        + palette.choose_inks(inks, ground, swatch.shade).cost
+    })
+  })
+
+  free = free_swatches(palette.swatches, @grounds.values().map(color => Shade(color)))
+  for at, choice in match_up(costs, free, sharing_cost) {
+    (ground, inks) = described[at]
+    replacement = palette.swatches[choice.candidate].shade
+    @grounds[ground.color] = replacement.color
+    @inks[ground.color] = palette.choose_inks(inks, ground, replacement).replacements
+  }
+}
+
+fn Choices.describe(self, inks: Inks) -> List<Ink> {
+  inks.map((color, is_locked) => Ink {
+    shade: Shade(color),
+    usual: @usual_inks.get(color),
+    is_locked,
+  })
+}
+
+// Returns what was chosen for a pair. One that no text shows in competes with no other, and just
+// gets the nearest colors.
+pub fn Choices.for_pair(self, pair: Pair, palette: Palette) -> Pair {
+  ground = @ground_leaders.get(pair.background) else pair.background
+  ink = @text_leaders.get(pair.text) else pair.text
+  background = @grounds.get(ground) else nearest_ground(ground, palette)
+  if @inks.get(ground) is some(chosen) and chosen.get(ink) is some(text) {
+    return Pair { text, background }
+  }
+
+  alone = @describe(Map.of_pairs([(ink, false)]))
+  inking = palette.choose_inks(alone, Shade(ground), Shade(background))
+  Pair { text: inking.replacements[ink], background }
+}
+
+fn nearest_ground(ground: Color, palette: Palette) -> Color {
+  if ground == palette.theme.before.quote { return palette.theme.after.quote }
+
+  original = Shade(ground)
+  old_page = Shade(palette.theme.before.background)
+  new_page = Shade(palette.theme.after.background)
+  nearest = palette.swatches.min_by(swatch => mismatch(original, old_page, swatch.shade, new_page))
+  (nearest else panic("a palette has the theme's own colors")).shade.color
+}

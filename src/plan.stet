@@ -1,0 +1,53 @@
+// Settles the replacement for each pair of colors in a post.
+import ./cascade { Rendering }
+import ./color { Pair }
+import ./grounds { choose, is_hidden }
+import ./inks { Palette }
+
+// The replacement for each original pair.
+pub type Plan = Map<Pair, Pair>
+
+pub fn make_plan(rendering: Rendering, palette: Palette) -> Plan {
+  // Text is left illegible only if its author hid it, if no tag can reach it, or if no color of the
+  // palette would be legible on its new background.
+  claim every original, replacement in result {
+    is_as_legible_as_can_be(replacement, palette)
+      or is_hidden(original)
+      or rendering.runs.any(run => run.is_locked and run.pair == original)
+  }
+
+  choices = choose(rendering.runs, palette)
+  var plan = Map<Pair, Pair>()
+
+  // Locked runs come first, since all others with their colors have to match them.
+  for run in rendering.runs {
+    if run.is_locked { plan[run.pair] = choices.for_pair(run.pair, palette) }
+  }
+
+  for original in rendering.runs.map(run => run.pair) + rendering.values.map(value => value.pair) {
+    if plan.has(original) { continue }
+    chosen = choices.for_pair(original, palette)
+    plan[original] = if is_hidden(original) {
+      Pair { ..chosen, text: chosen.background }
+    } else {
+      made_legible(chosen, palette)
+    }
+  }
+
+  plan
+}
+
+spec fn is_as_legible_as_can_be(pair: Pair, palette: Palette) -> Bool {
+  pair.meets(palette.contrast)
+    or not palette.theme.palette.any(text => Pair { ..pair, text }.meets(palette.contrast))
+}
+
+// A choice can fall short if it was made for a locked color that only looks like this one.
+fn made_legible(chosen: Pair, palette: Palette) -> Pair {
+  claim is_as_legible_as_can_be(result, palette)
+
+  if chosen.meets(palette.contrast) { return chosen }
+  legible =
+    palette.theme.palette.first_where(text => Pair { ..chosen, text }.meets(palette.contrast))
+  Pair { ..chosen, text: legible else chosen.text }
+}

@@ -1,0 +1,64 @@
+import ./bbcode { split }
+import ./cascade { render }
+import ./color { Color }
+import ./samples { dark_theme, green, olive, orange, page, panel, red, sky, white, yellow }
+
+// The new text color and background of each run.
+fn planned(post: Str, accents: [Color]) -> List<(Color, Color)> {
+  theme = dark_theme(accents)
+  rendering = render(split(post), theme.before)
+  plan = make_plan(rendering, Palette(theme, 4.5))
+  rendering.runs.map(run => (plan[run.pair].text, plan[run.pair].background))
+}
+
+test "the theme's own colors go to what had the old theme's, even by a tag" {
+  expect planned("a[url=x]b[/url][quote]c[/quote][color=black]d[/color][color=#010101]e", [red])
+    == [(white, page), (sky, page), (white, panel), (white, page), (white, page)]
+}
+
+test "text that's nearly plain isn't given a hue" {
+  expect planned("a[color=#333]b[/color][color=#600]c", [red, green])
+    == [(white, page), (white, page), (red, page)]
+}
+
+test "a highlight takes a dark tint of its hue if there is one, and else its text turns dark" {
+  expect planned("[highlight]a", [red, yellow, olive]) == [(white, olive)]
+  expect planned("[highlight]a", [red, yellow]) == [(page, yellow)]
+}
+
+test "a highlight suits text that no tag can recolor" {
+  expect planned("[highlight][url]a[/url]", [yellow]) == [(sky, panel)]
+}
+
+test "a highlight gives up its hue before it merges the colors on it" {
+  post = "[highlight][color=red]a[color=green]b[color=navy]c"
+  expect planned(post, [red, green, yellow]) == [(red, panel), (green, panel), (sky, panel)]
+}
+
+test "highlights stay apart from each other, from the page and from quotations" {
+  post = "[bg=yellow]a[/bg][bg=gold]b[/bg][bg=#ddd]c[/bg][quote]d"
+  backgrounds = planned(post, [yellow, orange]).map(pair => pair.1)
+  expect backgrounds == [yellow, orange, white, panel]
+}
+
+test "a color keeps its meaning in a quotation" {
+  post = "[color=#cc0033]a[/color][quote][color=#ff2000]b[color=#cc0033]c"
+  expect planned(post, [red, orange]) == [(red, page), (orange, panel), (red, panel)]
+}
+
+test "a color that covers no text takes nothing from one that does" {
+  expect planned("[color=red][color=#ff2000]a", [red, orange]) == [(red, page)]
+}
+
+test "a spoiler stays hidden" {
+  expect planned("[color=white]a[/color][bg=black]b", [])[0] == (page, page)
+  bar = planned("[bg=black]b", [])[0]
+  expect bar.0 == bar.1 and bar.1 != page
+}
+
+test "a color that only looks like a locked one is still made legible" {
+  theme = dark_theme([])
+  rendering = render(split("[url]a[/url][color=#0000ef]b"), theme.before)
+  plan = make_plan(rendering, Palette(theme, 12.0))
+  expect rendering.runs.map(run => plan[run.pair].text) == [sky, white]
+}
