@@ -1,0 +1,46 @@
+// Adapts one post, and reads the result back to see how it really looks.
+import ./bbcode { Piece, join, split }
+import ./cascade { Run, render }
+import ./color { Pair }
+import ./inks { Palette }
+import ./plan { Plan, make_plan }
+import ./rewrite { rewrite }
+
+// One run of text, as it looked on the old page and as it looks on the new one.
+pub data Change { piece: Size, before: Pair, after: Pair }
+
+pub data Adapted { original: List<Piece>, post: List<u8>, changes: List<Change> }
+
+pub fn adapt(post: [u8], palette: Palette) -> Adapted {
+  // The same color on the same background always gets the same replacement.
+  claim every first in result.changes {
+    every second in result.changes {
+      if first.before == second.before { first.after == second.after }
+    }
+  }
+
+  original = split(post)
+  before = render(original, palette.theme.before)
+  plan = make_plan(before, palette)
+  adapted = join(rewrite(original, before, plan, palette.theme.after))
+  after = render(split(adapted), palette.theme.after)
+  Adapted { original, post: adapted, changes: pair_up(before.runs, after.runs, plan) }
+}
+
+// The report is made from these, so it describes the bytes that are saved and not just the plan.
+fn pair_up(before: [Run], after: [Run], plan: Plan) -> List<Change> {
+  claim every change in result { plan.get(change.before) == change.after }
+  claim result.size == before.size == after.size
+  claim every at, change in result {
+    change.before == before[at].pair and change.after == after[at].pair
+  }
+
+  if before.size != after.size { panic("an adapted post has the same runs as its original") }
+  var changes = List<Change>()
+  for at, run in before {
+    if plan.get(run.pair) != after[at].pair { panic("an adapted post looks as it was planned to") }
+    changes.push(Change { piece: run.piece, before: run.pair, after: after[at].pair })
+  }
+
+  changes
+}
