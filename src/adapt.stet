@@ -19,6 +19,12 @@ pub fn adapt(post: [u8], palette: Palette) -> Adapted {
     }
   }
 
+  // The changes cover every run of the adapted post, in the colors that it really has.
+  claim result.changes.map(change => change.after)
+    == render(split(result.post), palette.theme.after).runs.map(run => run.pair)
+  claim result.changes.map(change => change.before)
+    == render(split(post), palette.theme.before).runs.map(run => run.pair)
+
   original = split(post)
   before = render(original, palette.theme.before)
   plan = make_plan(before, palette)
