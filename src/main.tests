@@ -1,0 +1,101 @@
+import server/scenarios { CommandResult, check_concurrent, read_file, run_command, write_file }
+
+fn theme_with(accent: Str) -> Text {
+  roles = `"text": "#eee", "background": "#181818", "link": "#80c0ff", "quote": "#303030"`
+  "\{{roles}, \"palette\": [\"{accent}\"]}"
+}
+
+const warning = "[color=red]Stop[/color] here"
+const adapted_warning = "[color=#ff8080]Stop[/color] here"
+
+fn with_tool(scene: fn()) {
+  scenarios.run(main, autostart: false, () => {
+    write_file("theme", theme_with("#ff8080"))
+    write_file("in/a", warning)
+    write_file("in/old/b", "[url]b[/url]")
+    scene()
+  })
+}
+
+fn refusal(message: Str) -> CommandResult {
+  CommandResult { exit_code: 2, stderr: "recolor: {message}\n" }
+}
+
+test "a folder of posts is adapted, and reported on" with scenarios {
+  with_tool(() => {
+    write_file("in/.git/config", "not a post")
+    summary =
+      "Adapted 2 posts for a contrast of 4.5:1.\nContrast failures: 0\nLost distinctions: 0\n"
+    expect run_command("in out --theme theme")
+      == CommandResult { stdout: "{summary}The report is in out/report.txt.\n" }
+    expect read_file("out/posts/a") == adapted_warning
+    expect read_file("out/posts/old/b") == "[url]b[/url]"
+    expect read_file("out/report.txt") is some(report) and report.starts_with(summary)
+    expect read_file("in/a") == warning
+  })
+}
+
+test "one post can be adapted alone" with scenarios {
+  with_tool(() => {
+    expect run_command("in/a out --theme theme").exit_code == 0
+    expect read_file("out/posts/a") == adapted_warning
+  })
+}
+
+test "a failure is listed, and the posts are still written" with scenarios {
+  with_tool(() => {
+    expect run_command("in out --theme theme --contrast 12").exit_code == 1
+    expect read_file("out/report.txt") is some(report) and report.contains("\nold/b:1: \"b\": ")
+    expect read_file("out/posts/a") == "[color=#eeeeee]Stop[/color] here"
+  })
+}
+
+test "a file that isn't text is listed, and the rest go on" with scenarios {
+  with_tool(() => {
+    write_file("in/0", [0xff, 0xfe, '[', 0])
+    expect run_command("in out --theme theme").exit_code == 1
+    expect read_file("out/report.txt") is some(report) and report.contains("\n0: it's binary")
+    expect read_file("out/posts/0") is none
+    expect read_file("out/posts/a") == adapted_warning
+  })
+}
+
+test "the output can't overlap an input" with scenarios {
+  arguments = each("in in", "in in/new", "in/old in", "in/a in", "in .", "in out/../in")
+  with_tool(() => {
+    write_file("out/other", "")
+    expect run_command("{arguments} --theme theme")
+      == refusal("OUT can't hold the posts or the theme, or be among the posts")
+  })
+}
+
+test "bad input is refused before anything is written" with scenarios {
+  with_tool(() => {
+    write_file("bad", theme_with("reddish"))
+    expect run_command("in out --theme bad")
+      == refusal(`bad: "palette[0]": must be an opaque color, such as #ff8800 or orange`)
+    expect run_command("in out --theme none") == refusal(`"none": no such file or folder`)
+    expect run_command("none out --theme theme") == refusal(`"none": no such file or folder`)
+    for contrast in ["0.9", "21.1", "nan", "high"] {
+      expect run_command("in out --theme theme --contrast {contrast}").exit_code == 2
+    }
+
+    expect read_file("out/report.txt") is none
+  })
+}
+
+test "a run that can't finish leaves no report" with scenarios {
+  with_tool(() => {
+    write_file("out/report.txt", "an earlier run's")
+    write_file("out/posts/old", "in the way of a folder")
+    expect run_command("in out --theme theme").exit_code == 3
+    expect read_file("out/report.txt") is none
+  })
+}
+
+test "two runs into one folder act as if one ran after the other" with scenarios {
+  with_tool(() => {
+    write_file("other", theme_with("pink"))
+    check_concurrent("in out --theme theme", "in out --theme other")
+  })
+}
