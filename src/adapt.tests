@@ -44,3 +44,42 @@ test "a tag that colors no text still gets a color of the theme" {
 test "a value that isn't a color is left alone" {
   expect adapted_text("[color=NAME]a[/color]") == "[color=NAME]a[/color]"
 }
+
+table Fragment   | source: Str {
+  open           | "["
+  end            | "[/"
+  close          | "]"
+  equals         | "="
+  quotes         | "=\""
+  quotation_mark | "\""
+  space          | " "
+  line           | "\n"
+  word           | "x"
+  color          | "color"
+  color_value    | "[color=navy]"
+  quoted_value   | "[color=\"#0008\"]"
+  bad_value      | "[color=x]"
+  end_color      | "[/color]"
+  highlight      | "[highlight]"
+  end_highlight  | "[/highlight]"
+  quote          | "[quote"
+  end_quote      | "[/quote]"
+  url            | "[url"
+  end_url        | "[/url]"
+  code           | "[code]"
+  end_code       | "[/code]"
+  noparse        | "[noparse]"
+  end_noparse    | "[/noparse]"
+  own            | "[x]"
+  end_own        | "[/x]"
+}
+
+// Adapting panics if the result doesn't read back as planned.
+test "broken markup reads back with the same words" (is_lit: Bool, fragments: List<Fragment>) {
+  post = (if is_lit { "[highlight]" } else { "" }) + fragments.map(each => each.source).join("")
+  expect words_of(adapted(post)) == words_of(post)
+}
+
+fn words_of(post: [u8]) -> List<Piece> {
+  split(post).filter(piece => piece.kind is :words | :address | :code)
+}
