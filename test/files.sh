@@ -1,0 +1,38 @@
+#!/bin/sh
+# Runs the built program on the example, and on folders that have links in them.
+set -eu
+example=$(cd "$(dirname "$0")/../example" && pwd)
+cp -R "$example/posts" posts
+
+expect_exit() {
+  expected=$1
+  shift
+  code=0
+  "$PROGRAM" "$@" --theme "$example/theme.json" > stdout 2> stderr || code=$?
+  [ "$code" = "$expected" ] || { echo "$*: exit code $code, not $expected: $(cat stderr)"; exit 1; }
+}
+
+expect_exit 0 posts out
+grep -qF '[color=#ff8a85]Back up [highlight=#f1e479][color=#5c2326]~/.icons[/color][/highlight]' \
+  out/posts/icons.txt
+grep -qF 'quiz.txt: text colors #008000, #00ff00 -> #84dd8b on #1e1f26' out/report.txt
+
+# No link leads a write to an original.
+ln -s posts alias
+expect_exit 2 posts alias
+mkdir linked_folder
+ln -s ../posts linked_folder/posts
+expect_exit 3 posts linked_folder
+mkdir -p linked_file/posts
+ln -s ../../posts/icons.txt linked_file/posts/icons.txt
+expect_exit 3 posts linked_file
+mkdir -p hard_linked/posts
+ln posts/icons.txt hard_linked/posts/icons.txt
+expect_exit 0 posts hard_linked
+diff -r "$example/posts" posts
+
+# A link or a pipe among the posts is listed, and isn't opened.
+ln -s icons.txt posts/link
+mkfifo posts/pipe
+expect_exit 1 posts out
+grep -qx "Files that weren't adapted: 2" stdout

@@ -1,0 +1,29 @@
+#!/bin/sh
+# Runs the built program on years of posts, and on posts that could make it slow.
+set -eu
+theme=$(dirname "$0")/../example/theme.json
+mkdir posts
+
+awk 'function color() { return sprintf("#%06x", int(rand() * 16777216)) }
+BEGIN {
+  for (n = 0; n < 5000; n++) {
+    printf "a [color=%s]b [bg=%s]c[/bg][/color] [url=d]e[/url]\n", color(), color() > ("posts/" n)
+    close("posts/" n)
+  }
+  for (n = 0; n < 50000; n++) {
+    printf "[bg=%s][color=%s]x[/color][/bg]\n", color(), color() > "posts/grid"
+    printf "[quote][color=red][bg=yellow]x[/url]\n" > "posts/deep"
+    printf "[code][x][url][a=\"[noparse]" > "posts/unclosed"
+  }
+  print "" > "posts/unclosed"
+}'
+
+"$PROGRAM" posts out --theme "$theme" > summary
+grep -qF 'Adapted 5,003 posts' summary
+grep -qx 'Contrast failures: 0' summary
+
+# Apart from color tags and the values of highlights, every byte is the same.
+without_colors() { cat "$1"/* | sed -E 's,\[/?color[^]]*\],,g; s,\[bg=[^]]*\],[bg],g'; }
+without_colors posts > before
+without_colors out/posts > after
+cmp before after
