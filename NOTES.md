@@ -19,3 +19,38 @@
 4. Every replacement comes from my theme, and is legible if any of the theme's colors could be.
 5. Colors that an author told apart stay apart, or the report says that they didn't.
 6. My original posts are never overwritten.
+
+## Other rules
+Reading a post:
+- A tag that's never closed lasts to the end of its quotation, or else of the post. Tags may
+  overlap, and a stray closing tag does nothing.
+- Nothing is markup inside code, `[noparse]`, a picture or video, or a `[url]` with no value. If one
+  of those is never closed, its tag is just text.
+- An unknown tag that holds only text is kept whole, so a new color tag goes around it.
+- A color value that can't be read is left as it is, taken to have no effect, and reported.
+- `[colour]` is `[color]`, and hex digits need no `#`. A translucent color is blended with its
+  background, and gets an opaque replacement.
+- Whitespace isn't a run. Nor is what the forum draws itself, such as bullets and "Ann wrote:".
+
+Choosing colors:
+- Plain text and links keep the theme's colors where those are legible, and get a tag elsewhere.
+- Code and a bare address always have the theme's colors, and so does other text in the post that
+  had the same pair. If those aren't legible, all of them are failures.
+- If no color of the palette is legible on a background, text gets the one with the most contrast.
+- Colors that a reader would confuse, such as #fff and #f8f8f8, aren't a distinction, in a post or in
+  the palette. Text in the color of its background, or one that looks like it, is hidden.
+- Text that's nearly plain, such as #333 among black, is replaced as plain text is. If the post has
+  both on one background, that's reported as a lost distinction.
+- A distinction is between two backgrounds, or between two text colors on one background. For text,
+  the page and its quotations count as one.
+- Text colors are matched at the lowest cost for each background in turn, beginning with the page.
+  So a lost distinction doesn't prove that no arrangement of the whole post could have kept it.
+- A theme is refused if its `text` and `link`, or its `background` and `quote`, were one color in
+  the original and are now two, as that would break rule 2.
+
+Files:
+- A post can be in any encoding that agrees with ASCII. A file with a zero byte, a link and a pipe
+  are skipped and reported. Names that begin with a dot are passed over.
+- OUT can't hold the posts or the theme, or be among the posts.
+- A run replaces its own files in OUT and leaves any others, even an earlier run's. It removes the
+  old report first and writes the new one last, so a run that stops partway leaves none.
