@@ -99,3 +99,65 @@ test "two runs into one folder act as if one ran after the other" with scenarios
     check_concurrent("in out --theme theme", "in out --theme other")
   })
 }
+
+const nord = `"text": "#d8dee9", "background": "#2e3440", "link": "#88c0d0", "quote": "#3b4252"`
+
+// Adapts one post that has no contrast failure, and returns what was written for it.
+fn adapt_one(post: Str, roles: Str, palette: Str, losses: Int) -> Text {
+  colors = palette.words().map(color => "\"{color}\"").join(", ")
+  write_file("theme.json", "\{{roles}, \"palette\": [{colors}]}\n")
+  write_file("posts/p.txt", "{post}\n")
+  stdout = "Adapted 1 post for a contrast of 4.5:1.\nContrast failures: 0\n"
+    + "Lost distinctions: {losses}\nThe report is in out/report.txt.\n"
+  expect run_command("posts out --theme theme.json") == CommandResult { stdout }
+  read_file("out/posts/p.txt") else panic("the post was written")
+}
+
+const warning_and_link = "[color=red]Back up first.[/color] Read [url=faq]this[/url]."
+
+test "a warning doesn't come out looking like plain text while a color is free" with scenarios {
+  with_tool(() => {
+    post = "[color=red]Back up first.[/color] Then [color=darkorange]restart[/color]."
+    palette = "#434c5e #4c566a #e5e9f0 #eceff4 #8fbcbb #81a1c1 #5e81ac #bf616a #d08770 #ebcb8b "
+      + "#a3be8c #b48ead"
+    adapted = adapt_one(post, nord, palette, losses: 0)
+    for plain in ["#d8dee9", "#e5e9f0", "#eceff4"] { expect not adapted.contains(plain) }
+
+    expect adapt_one(warning_and_link, nord, "#e5e9f0 #a3be8c", losses: 0)
+      .starts_with("[color=#a3be8c]Back")
+  })
+}
+
+test "text colors that come out alike are reported" with scenarios {
+  (post, palette) = each(
+    (warning_and_link, "#e5e9f0"),
+    ("Read [url=faq]this[/url]. [quote][color=red]Back up first.[/color][/quote]", "#eceff4"),
+    ("[color=green]Safe.[/color] Read [url=faq]this[/url].", "#8fbcbb"),
+  )
+  with_tool(() => { _ = adapt_one(post, nord, palette, losses: 1) })
+}
+
+test "the theme's own text and link stay, and are reported if they're alike" with scenarios {
+  with_tool(() => {
+    post = "Read [url=faq]this[/url]."
+    roles = nord.replace("#88c0d0", "#eceff4")
+    expect adapt_one(post, roles, each("", "#a3be8c"), losses: 1) == "{post}\n"
+    loss = "p.txt: text colors #000000, #0000ee -> look-alikes #d8dee9, #eceff4 on #2e3440"
+    expect read_file("out/report.txt") is some(report) and report.contains("\n{loss}\n")
+  })
+}
+
+test "a text color just past the limit is a distinction" with scenarios {
+  with_tool(() => {
+    post = "[color=purple]Optional.[/color] Read [url=faq]this[/url]."
+    roles = `"text": "#e6e6ea", "background": "#1e1f26", "link": "#7cc4ff", "quote": "#2e303b"`
+    expect adapt_one(post, roles, "#a8b1ff", losses: 0).starts_with("[color=#a8b1ff]Optional")
+  })
+}
+
+test "backgrounds can be closer than text colors, and still differ" with scenarios {
+  with_tool(() => {
+    post = "Plain [quote]quoted[/quote] [highlight=silver]marked[/highlight]"
+    expect adapt_one(post, nord, "#434c5e", losses: 0).contains("[highlight=#434c5e]marked")
+  })
+}
