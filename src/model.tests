@@ -1,5 +1,7 @@
 // Checks the rules on generated posts and themes. Both the original and the adapted post are read
 // by a slow, plain reader that shares nothing with the program's.
+import arrays
+import random
 import ./adapt { adapt }
 import ./color { Color, Contrast, rgb }
 import ./inks { Palette }
@@ -194,6 +196,187 @@ test "the rules hold for every nesting of three tags, on a dark theme" {
   for a in Token.all {
     for b in Token.all {
       for c in Token.all { check_rules("{a.source}x{b.source}x{c.source}x", theme, 4.5) }
+    }
+  }
+}
+
+// The rest is about colors that are close together, and what a reader makes of them in lettering.
+
+// A color's place in Oklab, with 5% of glare, by Ottosson's formulas.
+fn place(color: Color) -> [F64; 3] {
+  [r, g, b] = arrays.map([color.red, color.green, color.blue], channel => {
+    seen = (light(channel) + 0.05) / 1.05
+    light(
+      u8(((1.055 * seen.pow(1.0 / 2.4) - 0.055) * 255.0).round().to_int() else panic("a level"))
+    )
+  })
+
+  l = (0.4122214708 * r + 0.5363325363 * g + 0.0514459929 * b).cbrt()
+  m = (0.2119034982 * r + 0.6806995451 * g + 0.1073969566 * b).cbrt()
+  s = (0.0883024619 * r + 0.2817188376 * g + 0.6299787005 * b).cbrt()
+  [
+    0.2104542553 * l + 0.7936177850 * m - 0.0040720468 * s,
+    1.9779984951 * l - 2.4285922050 * m + 0.4505937099 * s,
+    0.0259040371 * l + 0.7827717662 * m - 0.8086757660 * s,
+  ]
+}
+
+fn distance(first: Color, second: Color) -> F64 {
+  a = place(first)
+  b = place(second)
+  ((a[0] - b[0]).powi(2) + (a[1] - b[1]).powi(2) + (a[2] - b[2]).powi(2)).sqrt()
+}
+
+fn can_tell(first: Color, second: Color) -> Bool { distance(first, second) >= 0.055 }
+
+test "the plain reader sees colors as the theme's artist does" {
+  (first, second) = each(
+    (0xd8dee9, 0xe5e9f0),
+    (0xd8dee9, 0xeceff4),
+    (0x88c0d0, 0x8fbcbb),
+    (0x93a1a1, 0x839496),
+    (0xeee8d5, 0xfdf6e3),
+  )
+  expect not can_tell(rgb(first), rgb(second))
+  expect can_tell(rgb(0x7cc4ff), rgb(0xa8b1ff))
+}
+
+data Seen { was: Letter, now: Letter }
+
+// Whether a reader has the two side by side. The page and its quotations count as one.
+fn are_together(a: Seen, b: Seen, look: Look) -> Bool {
+  page = [look.background, look.quote]
+  a.now.background == b.now.background
+    or (page.has(a.now.background) and page.has(b.now.background))
+}
+
+fn is_nearly_plain(seen: Seen, theme: Theme) -> Bool {
+  distance(seen.was.text, theme.before.text) < 0.08
+}
+
+fn has_own_color_of_theme(seen: Seen, theme: Theme) -> Bool {
+  (is_nearly_plain(seen, theme) and seen.now.text == theme.after.text)
+    or (seen.was.text == theme.before.link and seen.now.text == theme.after.link)
+}
+
+// Whatever an author told apart, a reader can tell apart too. If not, the report says so, and
+// neither color could have had a legible one that no other text beside it resembles.
+fn check_distinctions(post: Str, theme: Theme, wanted: Contrast) {
+  palette = Palette(theme, wanted)
+  adapted = adapt(post, palette)
+  var report = Report(wanted)
+  report.add_post("post", adapted, palette)
+  losses = section(report.full_text(), "Lost distinctions")
+  after = read_post(adapted.post.utf8_lossy(), theme.after)
+  var visible = List<Seen>()
+  for at, was in read_post(post, theme.before).letters {
+    now = after.letters[at]
+    is_hidden = distance(was.text, was.background) < 0.025 and now.text == now.background
+    if not is_hidden { visible.push_unique(Seen { was, now }) }
+  }
+
+  var is_any_lost = false
+  for seen in visible {
+    beside = visible.filter(other => {
+      are_together(seen, other, theme.after) and other.was.text != seen.was.text
+    })
+
+    free = theme.palette.filter(text => {
+      ratio(text, seen.now.background) >= wanted
+        and beside.all(other => can_tell(text, other.now.text))
+    })
+
+    for other in beside {
+      if not can_tell(seen.was.text, other.was.text) or can_tell(seen.now.text, other.now.text) {
+        continue
+      }
+
+      is_any_lost = true
+      expect is_listed(losses, "text colors", seen.was.text, other.was.text)
+      are_both_plain = is_nearly_plain(seen, theme) and is_nearly_plain(other, theme)
+      if not are_both_plain and not has_own_color_of_theme(seen, theme) { expect free == [] }
+    }
+  }
+
+  expect losses.any(line => line.contains("text colors")) == is_any_lost
+}
+
+table Place | open: Str             | close: Str {
+  page      | ""                    | ""
+  quote     | "[quote]"             | "[/quote]"
+  yellow    | "[highlight=#ffff00]" | "[/highlight]"
+  silver    | "[highlight=#c0c0c0]" | "[/highlight]"
+  off_white | "[highlight=#fafafa]" | "[/highlight]"
+}
+
+// The reds are each like the next, and the two blues are like a link but not like each other.
+table Words   | source: Str {
+  plain       | "x"
+  link        | "[url=b]x[/url]"
+  address     | "[url]a[/url]"
+  code        | "[code]c[/code]"
+  dark_gray   | "[color=#333333]x[/color]"
+  gray        | "[color=#808080]x[/color]"
+  white       | "[color=#ffffff]x[/color]"
+  red         | "[color=#ff0000]x[/color]"
+  darker_red  | "[color=#ea0000]x[/color]"
+  darkest_red | "[color=#d40000]x[/color]"
+  orange      | "[color=#ff8c00]x[/color]"
+  green       | "[color=#008000]x[/color]"
+  teal        | "[color=#008080]x[/color]"
+  blue        | "[color=#0000ff]x[/color]"
+  darker_blue | "[color=#0000d0]x[/color]"
+}
+
+fn post_of(spans: [(Place, Words)]) -> Text {
+  spans.map(((on, words)) => "{on.open}{words.source}{on.close}").join(" ")
+}
+
+table Scheme | text: Int | background: Int | link: Int | quote: Int {
+  nord       | 0xd8dee9  | 0x2e3440        | 0x88c0d0  | 0x3b4252
+  pale_link  | 0xd8dee9  | 0x2e3440        | 0xeceff4  | 0x3b4252
+  dim_link   | 0xd8dee9  | 0x2e3440        | 0x5e81ac  | 0x3b4252
+  solarized  | 0x839496  | 0x002b36        | 0x268bd2  | 0x073642
+}
+
+// Nord's colors, some of Solarized's, and two runs in which each color is like the next.
+const close_colors: [Int; 22] = [
+  0x434c5e, 0x4c566a, 0xe5e9f0, 0xeceff4, 0x8fbcbb, 0x81a1c1, 0x5e81ac, 0xbf616a, 0xd08770,
+  0xebcb8b, 0xa3be8c, 0xb48ead, 0x93a1a1, 0xeee8d5, 0xfdf6e3, 0x2aa198,
+  0xff9c9c, 0xff8888, 0xffb0b0, 0x70d070, 0x64c264, 0x7cde7c,
+]
+
+fn theme_of(scheme: Scheme, accents: [Int]) -> Theme {
+  after = Look {
+    text: rgb(scheme.text),
+    background: rgb(scheme.background),
+    link: rgb(scheme.link),
+    quote: rgb(scheme.quote),
+  }
+
+  new_theme(Look {}, after, accents.map(code => rgb(code)))
+}
+
+fn draw<T: Copy>(edit rng: random.Rng, choices: [T]) -> T { choices[rng.below(choices.size)] }
+
+// Generated lists lean to small values, and seldom bring look-alikes together. So we use a seed.
+test "distinctions are kept or reported, whatever look-alikes a palette has" (seed: u64) {
+  var rng = random.new(seed)
+  for _ in 0..20 {
+    spans =
+      List.filled_by(rng.below(12), _ => (draw(edit rng, Place.all), draw(edit rng, Words.all)))
+    accents = List.filled_by(rng.below(20), _ => draw(edit rng, close_colors))
+    theme = theme_of(draw(edit rng, Scheme.all), accents)
+    check_distinctions(post_of(spans), theme, draw(edit rng, Wanted.all).ratio)
+  }
+}
+
+test "distinctions are kept or reported, for any two spans among plain text" {
+  theme = theme_of(each(Scheme.all), close_colors[..12])
+  spans = Place.all.flat_map(on => Words.all.map(words => (on, words)))
+  for first in spans {
+    for second in spans {
+      check_distinctions("x {post_of([first, second])}", theme, 4.5)
     }
   }
 }
