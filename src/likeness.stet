@@ -18,8 +18,13 @@ const with_glare: List<u8> = List.filled_by(256, channel => {
   u8((colors.linear_to_srgb(light) * 255.0).round().to_int_clamped(0, 255))
 })
 
-// Colors that are closer than this aren't a distinction. It's about that of #fff from #f6f6f6.
+// Closer than this, two backgrounds are one, and text is hidden on its background. It's about the
+// distance of #fff from #f6f6f6.
 const noticeable = 0.025
+
+// Closer than this, two text colors are one, since thin strokes show less of a color than areas do.
+// It's about the distance of #fff from #ececec.
+const noticeable_in_lettering = 0.055
 
 // About the distance of #000 from #3a3a3a.
 const slight = 0.08
@@ -30,6 +35,9 @@ fn Shade.is_within(self, other: Shade, distance: F64) -> Bool {
 }
 
 pub fn Shade.looks_like(self, other: Shade) -> Bool { @is_within(other, noticeable) }
+
+// Whether a reader would take text in these two colors for one.
+pub fn Shade.reads_like(self, other: Shade) -> Bool { @is_within(other, noticeable_in_lettering) }
 
 pub fn Shade.is_near(self, other: Shade) -> Bool { @is_within(other, slight) }
 

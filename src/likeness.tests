@@ -15,6 +15,22 @@ test "colors look alike only if a reader would confuse them" {
   expect not look_alike(rgb(0xffffff), rgb(0xffffe0))
 }
 
+test "text colors have to differ by more than backgrounds do" {
+  (first, second) = each(
+    (0xd8dee9, 0xe5e9f0),
+    (0xd8dee9, 0xeceff4),
+    (0x88c0d0, 0x8fbcbb),
+    (0x93a1a1, 0x839496),
+    (0xeee8d5, 0xfdf6e3),
+    (0xffffff, 0xececec),
+  )
+  expect Shade(rgb(first)).reads_like(Shade(rgb(second)))
+  expect not look_alike(rgb(first), rgb(second))
+}
+
+expect not Shade(rgb(0x7cc4ff)).reads_like(Shade(rgb(0xa8b1ff)))
+expect not Shade(rgb(0xffffff)).reads_like(Shade(rgb(0xebebeb)))
+
 test "hue counts for more than lightness" {
   candidates = [0xff8080, 0x80ff80, 0xa0c0ff, 0xffff80, 0x909090, 0xffffff]
   expect best_on_dark(0x800000, candidates) == 0xff8080

@@ -2,7 +2,7 @@
 import ./adapt { Change }
 import ./color { Color, Contrast }
 import ./grounds { is_hidden }
-import ./likeness { Shade, look_alike }
+import ./likeness { Shade }
 import ./theme { Theme }
 
 pub fn stays_hidden(change: Change) -> Bool {
@@ -48,24 +48,27 @@ pub fn find_losses(changes: [Change], theme: Theme) -> List<Loss> {
     sources.get_or_insert(change.after.text, Set()).add(change.before.text)
   }
 
-  var losses = find_merges(backgrounds).map(merge => Loss.backgrounds(merge))
+  var losses = find_merges(backgrounds, Shade.looks_like).map(merge => Loss.backgrounds(merge))
   for background, sources in texts {
-    for merge in find_merges(sources) { losses.push(:text(merge, on: background)) }
+    for merge in find_merges(sources, Shade.reads_like) {
+      losses.push(:text(merge, on: background))
+    }
   }
 
   losses
 }
 
-fn find_merges(sources: Sources) -> List<Merge> {
+fn find_merges(sources: Sources, are_alike: fn(Shade, Shade) -> Bool) -> List<Merge> {
   groups = sources.entry_list()
   var merges = List<Merge>()
   for at, group in groups {
-    if any_differ(group.value, group.value) {
+    if any_differ(group.value, group.value, are_alike) {
       merges.push(Merge { originals: group.value.keys(), replacements: [group.key] })
     }
 
     for other in groups[at + 1..] {
-      if look_alike(group.key, other.key) and any_differ(group.value, other.value) {
+      if are_alike(Shade(group.key), Shade(other.key))
+          and any_differ(group.value, other.value, are_alike) {
         originals = Set.of(group.value.keys() + other.value.keys()).keys()
         merges.push(Merge { originals, replacements: [group.key, other.key] })
       }
@@ -75,7 +78,7 @@ fn find_merges(sources: Sources) -> List<Merge> {
   merges
 }
 
-fn any_differ(first: Set<Color>, second: Set<Color>) -> Bool {
+fn any_differ(first: Set<Color>, second: Set<Color>, are_alike: fn(Shade, Shade) -> Bool) -> Bool {
   others = second.map(color => Shade(color))
-  first.map(color => Shade(color)).any(shade => others.any(other => not shade.looks_like(other)))
+  first.map(color => Shade(color)).any(shade => others.any(other => not are_alike(shade, other)))
 }

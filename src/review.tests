@@ -32,6 +32,10 @@ test "nothing is lost if there's room, or if the colors already looked alike" {
   expect losses_in("a[url=x]b[/url][color=red]c[color=#fe0000]d", [red]) == []
 }
 
+test "text colors that were alike in lettering aren't a loss" {
+  expect losses_in("a[url=x]b[/url][color=#222]c[color=red]d[color=#e00]e", [red]) == []
+}
+
 test "text colors that merge are a loss, on the page or in a quotation" {
   post = each("[color=red]c[color=maroon]d", "[color=red]c[quote][color=maroon]d")
   expect losses_in("a[url=x]b[/url]{post}", [red])
