@@ -78,7 +78,14 @@ fn Choices.choose_for_page(
   inks: Inks,
   palette: Palette,
 ) {
-  in_use = Set.of(@inks.values().flat_map(chosen => chosen.values()))
+  // An ink that's here too reserves nothing, so it can have a look-alike of its own replacement.
+  in_use = Set.of(
+    @inks.values().flat_map(chosen => chosen.filter_map((ink, color) => if inks.has(ink) {
+      none
+    } else {
+      color
+    }))
+  )
   reserved = in_use.map(color => Shade(color))
   inking = palette.choose_inks(@describe(inks), Shade(ground), Shade(replacement), reserved)
   for ink, chosen in inking.replacements { _ = @usual_inks.get_or_insert(ink, chosen) }
@@ -98,7 +105,8 @@ fn Choices.choose_highlights(edit self, highlights: Map<Color, Inks>, palette: P
     })
   })
 
-  free = free_swatches(palette.swatches, @grounds.values().map(color => Shade(color)))
+  taken = @grounds.values().map(color => Shade(color))
+  free = free_swatches(palette.swatches, taken, Shade.looks_like)
   for at, choice in match_up(costs, free, sharing_cost) {
     (ground, inks) = described[at]
     replacement = palette.swatches[choice.candidate].shade

@@ -1,4 +1,5 @@
 // Chooses replacements for the text colors on one background.
+import ./clashes { Lettering, separate }
 import ./color { Color, Contrast, Pair }
 import ./likeness { Shade, mismatch, mismatch_limit }
 import ./matching { match_up }
@@ -29,11 +30,15 @@ pub fn Palette.new(theme: Theme, contrast: Contrast) -> Palette {
   Palette { theme, contrast, swatches }
 }
 
-// Returns the positions of the swatches that a reader can tell from each other and from `taken`.
-pub fn free_swatches(swatches: [Swatch], taken: [Shade]) -> List<Size> {
+// Returns the positions of the swatches that are neither spare nor like any of `taken`.
+pub fn free_swatches(
+  swatches: [Swatch],
+  taken: [Shade],
+  are_alike: fn(Shade, Shade) -> Bool,
+) -> List<Size> {
   var free = List<Size>()
   for at, swatch in swatches {
-    if not swatch.is_spare and not taken.any(shade => shade.looks_like(swatch.shade)) {
+    if not swatch.is_spare and not taken.any(shade => are_alike(shade, swatch.shade)) {
       free.push(at)
     }
   }
@@ -64,33 +69,73 @@ pub fn Palette.choose_inks(
   new_ground: Shade,
   reserved: [Shade] = [],
 ) -> Inking {
+  var replacements = @match_inks(inks, old_ground, new_ground, reserved)
+  var letterings = inks.map(ink => {
+    replacement = replacements[ink.shade.color]
+    is_fixed = @theme.is_own_text(ink.shade.color, replacement)
+    Lettering { ink: ink.shade, old_ground, replacement: Shade(replacement), new_ground, is_fixed }
+  })
+
+  separate(edit letterings, self)
+  var cost = 0
+  for at, lettering in letterings {
+    replacement = lettering.replacement
+    replacements[lettering.ink.color] = replacement.color
+    if not @is_legible(replacement.color, new_ground.color) {
+      cost += failure_cost
+      continue
+    }
+
+    if is_sharing(letterings, at) { cost += sharing_cost }
+
+    // Mismatches are averaged, so that together they weigh as much as their background's own.
+    if inks[at].usual != replacement.color {
+      cost += lettering.mismatch_with(replacement) / inks.size
+    }
+  }
+
+  Inking { replacements, cost }
+}
+
+// Of letterings that clash, those that are fixed own the color, or else the first does.
+fn is_sharing(letterings: [Lettering], at: Size) -> Bool {
+  own = letterings[at]
+  if own.is_fixed { return false }
+  letterings[..at].any(other => other.clashes_with(own))
+    or letterings[at + 1..].any(other => other.is_fixed and other.clashes_with(own))
+}
+
+// Gives each ink a swatch of its own while they last. Two of those may still read alike.
+fn Palette.match_inks(
+  self,
+  inks: [Ink],
+  old_ground: Shade,
+  new_ground: Shade,
+  reserved: [Shade],
+) -> Map<Color, Color> {
   legible = @swatches.filter(swatch => @is_legible(swatch.shade.color, new_ground.color))
-  var replacements = Map<Color, Color>(), taken = copy reserved, open = List<Shade>(), cost = 0
+  var replacements = Map<Color, Color>(), taken = copy reserved, open = List<Shade>()
   for ink in inks {
     if ink.usual is some(usual) and (ink.is_locked or @is_legible(usual, new_ground.color)) {
       replacements[ink.shade.color] = usual
       taken.push_unique(Shade(usual))
-      if not @is_legible(usual, new_ground.color) { cost += failure_cost }
     } else if legible.is_empty() {
       replacements[ink.shade.color] = @most_legible_on(new_ground.color)
-      cost += failure_cost
     } else {
       open.push(ink.shade)
     }
   }
 
-  if open.is_empty() { return Inking { replacements, cost } }
+  if open.is_empty() { return replacements }
 
-  // Mismatches are averaged, so that together they weigh as much as their background's own.
   costs = open.map(ink => {
     legible.map(swatch => mismatch(ink, old_ground, swatch.shade, new_ground))
   })
 
-  for at, choice in match_up(costs, free_swatches(legible, taken), sharing_cost) {
+  free = free_swatches(legible, taken, Shade.reads_like)
+  for at, choice in match_up(costs, free, sharing_cost) {
     replacements[open[at].color] = legible[choice.candidate].shade.color
-    cost += if choice.is_shared { sharing_cost } else { 0 }
-    cost += costs[at][choice.candidate] / inks.size
   }
 
-  Inking { replacements, cost }
+  replacements
 }

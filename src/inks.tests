@@ -32,6 +32,32 @@ test "two swatches that look alike aren't a distinction" {
   expect chosen.replacements.values().has(sky)
 }
 
+// Each of these reads like the next, but the first and the last differ.
+const reds = [rgb(0xff8888), rgb(0xff9c9c), rgb(0xffb0b0)]
+
+test "two swatches that read alike aren't a distinction either" {
+  chosen = inking([reds[0], reds[1]], [plain, link, ink(0xff0000), ink(0x800000)])
+  expect sharing_cost <= chosen.cost < 2 * sharing_cost
+}
+
+test "a swatch doesn't keep two that read like it from being used" {
+  chosen = inking([reds[1], reds[0], reds[2]], [plain, link, ink(0xff0000), ink(0x800000)])
+  expect chosen.replacements.values() == [white, sky, reds[0], reds[2]]
+  expect chosen.cost < sharing_cost
+}
+
+test "a swatch is free if only an illegible one looks like it" {
+  dim = rgb(0x7e7e7e)
+  bright = rgb(0x828282)
+  chosen = inking([dim, bright], [plain, link, ink(0xff0000)])
+  expect chosen.replacements.values() == [white, sky, bright]
+}
+
+test "a usual replacement gives way to the theme's own" {
+  chosen = inking([red], [Ink { ..ink(0x008080), usual: sky }, link, plain])
+  expect chosen.replacements.values() == [red, sky, white]
+}
+
 test "a color's usual replacement gives way where it isn't legible, unless it's locked" {
   expect inking([], [plain], on: yellow).replacements.values() == [page]
   locked = inking([], [Ink { ..link, is_locked: true }], on: yellow)

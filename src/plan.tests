@@ -1,6 +1,6 @@
 import ./bbcode { split }
 import ./cascade { render }
-import ./color { Color }
+import ./color { Color, rgb }
 import ./samples { dark_theme, green, olive, orange, page, panel, red, sky, white, yellow }
 
 // The new text color and background of each run.
@@ -35,6 +35,13 @@ test "a highlight gives up its hue before it merges the colors on it" {
   expect planned(post, [red, green, yellow]) == [(red, panel), (green, panel), (sky, panel)]
 }
 
+test "a highlight gives up its hue before the colors on it read alike" {
+  gold = rgb(0x686000)
+  cream = rgb(0xffffe8)
+  post = "[highlight]a[color=red]b"
+  expect planned(post, [gold, cream, red]) == [(white, panel), (red, panel)]
+}
+
 test "highlights stay apart from each other, from the page and from quotations" {
   post = "[bg=yellow]a[/bg][bg=gold]b[/bg][bg=#ddd]c[/bg][quote]d"
   backgrounds = planned(post, [yellow, orange]).map(pair => pair.1)
@@ -44,6 +51,13 @@ test "highlights stay apart from each other, from the page and from quotations" 
 test "a color keeps its meaning in a quotation" {
   post = "[color=#cc0033]a[/color][quote][color=#ff2000]b[color=#cc0033]c"
   expect planned(post, [red, orange]) == [(red, page), (orange, panel), (red, panel)]
+}
+
+test "a color that isn't legible in a quotation can have its own look-alike there" {
+  dim = rgb(0xe86868)
+  bright = rgb(0xf87878)
+  post = "[color=#ff8080]a[quote]b"
+  expect planned(post, [dim, bright, orange]) == [(dim, page), (bright, panel)]
 }
 
 test "a color that covers no text takes nothing from one that does" {

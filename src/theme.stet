@@ -18,6 +18,12 @@ pub data Theme {
   palette: List<Color>,  // every color that may be a replacement, beginning with those of `after`
 }
 
+// Whether this is how the theme itself replaces plain text or a link.
+pub fn Theme.is_own_text(self, original: Color, replacement: Color) -> Bool {
+  (original == @before.text and replacement == @after.text)
+    or (original == @before.link and replacement == @after.link)
+}
+
 data ThemeFile {
   text: Color,
   background: Color,

@@ -1,0 +1,83 @@
+// Moves apart the replacements of text colors that a reader would take for one.
+import ./color { Color }
+import ./inks { Palette }
+import ./likeness { Shade, mismatch }
+
+// An original text color on one background, and the replacement that it has there so far.
+pub data Lettering {
+  ink: Shade,
+  old_ground: Shade,
+  replacement: Shade,
+  new_ground: Shade,
+  is_fixed: Bool,  // the replacement is the theme's own text or link color, which stays
+}
+
+pub fn Lettering.clashes_with(self, other: Lettering) -> Bool {
+  @ink.color != other.ink.color and @replacement.reads_like(other.replacement)
+}
+
+pub fn Lettering.mismatch_with(self, replacement: Shade) -> Int {
+  mismatch(@ink, @old_ground, replacement, @new_ground)
+}
+
+// Gives letterings that clash a legible color that clashes with nothing, until none is left for
+// them. Each move ends a clash and starts none, so this comes to an end.
+pub fn separate(edit letterings: [Lettering], palette: Palette) {
+  while cheapest_move(letterings, palette) is some(move) {
+    for edit each in letterings {
+      // An ink moves on all of its backgrounds if it can, so that it keeps one meaning.
+      is_meant = each.ink.color == move.ink and each.replacement.color == move.from
+      if is_meant
+          and not each.is_fixed
+          and palette.is_legible(move.to.color, each.new_ground.color) {
+        each.replacement = move.to
+      }
+    }
+  }
+}
+
+data Move { ink: Color, from: Color, to: Shade, cost: Int }
+
+// The ink that loses least gives way.
+fn cheapest_move(letterings: [Lettering], palette: Palette) -> Move? {
+  var users = Map<Color, Users>()
+  clashing = letterings.filter(each => {
+    not each.is_fixed
+      and users.get_or_insert_by(
+        each.replacement.color,
+        () => users_of(each.replacement, letterings),
+      ) == :several
+  })
+
+  if clashing.is_empty() { return none }
+
+  var cheapest: Move? = none
+  for swatch in palette.swatches {
+    to = swatch.shade
+    others = users_of(to, letterings)
+    if others == :several { continue }
+    for each in clashing {
+      is_free = others == :nobody or others == :only(each.ink.color)
+      if not is_free or not palette.is_legible(to.color, each.new_ground.color) { continue }
+      cost = each.mismatch_with(to) - each.mismatch_with(each.replacement)
+      if cheapest is some(move) and move.cost <= cost { continue }
+      cheapest = Move { ink: each.ink.color, from: each.replacement.color, to, cost }
+    }
+  }
+
+  cheapest
+}
+
+// The inks that text in some color could be taken for.
+type Users = nobody | only(Color) | several
+
+fn users_of(shade: Shade, letterings: [Lettering]) -> Users {
+  var users = Users.nobody
+  for each in letterings {
+    if not each.replacement.reads_like(shade) { continue }
+    if users is :only(ink) and ink != each.ink.color { return :several }
+    users = :only(each.ink.color)
+  }
+
+  users
+}
