@@ -23,6 +23,13 @@ pub fn Lettering.mismatch_with(self, replacement: Shade) -> Int {
 // Gives letterings that clash a legible color that clashes with nothing, until none is left for
 // them. Each move ends a clash and starts none, so this comes to an end.
 pub fn separate(edit letterings: [Lettering], palette: Palette) {
+  // Nothing is moved to a color that isn't legible.
+  claim every at, each in letterings {
+    each.new_ground.color == (old letterings)[at].new_ground.color
+      and (each.replacement.color == (old letterings)[at].replacement.color
+        or palette.is_legible(each.replacement.color, each.new_ground.color))
+  }
+
   while cheapest_move(letterings, palette) is some(move) {
     for edit each in letterings {
       // An ink moves on all of its backgrounds if it can, so that it keeps one meaning.

@@ -13,6 +13,8 @@ pub fn is_hidden(pair: Pair) -> Bool { look_alike(pair.text, pair.background) }
 type Inks = Map<Color, Bool>
 
 pub type Choices {
+  pub readonly shown: List<Pair>,  // the original pairs in which text will be seen
+
   // Colors that look alike are replaced as one, by way of their leader.
   text_leaders: Map<Color, Color>,
   ground_leaders: Map<Color, Color>,
@@ -24,7 +26,11 @@ pub type Choices {
 pub fn choose(runs: [Run], palette: Palette) -> Choices {
   before = palette.theme.before
   after = palette.theme.after
+  locked = Set.of(runs.filter(run => run.is_locked).map(run => run.pair))
+  shown =
+    Set.of(runs.map(run => run.pair)).keys().filter(pair => locked.has(pair) or not is_hidden(pair))
   var choices = Choices {
+    shown,
     text_leaders: find_text_leaders(runs, before),
     ground_leaders: find_leaders(
       [before.background, before.quote],
@@ -123,11 +129,14 @@ fn Choices.describe(self, inks: Inks) -> List<Ink> {
   })
 }
 
+// The color that stands for this text color and those that are replaced with it.
+pub fn Choices.ink_of(self, text: Color) -> Color { @text_leaders.get(text) else text }
+
 // Returns what was chosen for a pair. One that no text shows in competes with no other, and just
 // gets the nearest colors.
 pub fn Choices.for_pair(self, pair: Pair, palette: Palette) -> Pair {
   ground = @ground_leaders.get(pair.background) else pair.background
-  ink = @text_leaders.get(pair.text) else pair.text
+  ink = @ink_of(pair.text)
   background = @grounds.get(ground) else nearest_ground(ground, palette)
   if @inks.get(ground) is some(chosen) and chosen.get(ink) is some(text) {
     return Pair { text, background }

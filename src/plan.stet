@@ -1,8 +1,10 @@
 // Settles the replacement for each pair of colors in a post.
 import ./cascade { Rendering }
+import ./clashes { Lettering, separate }
 import ./color { Pair }
-import ./grounds { choose, is_hidden }
+import ./grounds { Choices, choose, is_hidden }
 import ./inks { Palette }
+import ./likeness { Shade }
 
 // The replacement for each original pair.
 pub type Plan = Map<Pair, Pair>
@@ -34,7 +36,38 @@ pub fn make_plan(rendering: Rendering, palette: Palette) -> Plan {
     }
   }
 
+  look = palette.theme.after
+  for _, originals in choices.shown.group_by(pair => look.surface_of(plan[pair].background)) {
+    separate_pairs(edit plan, originals, choices, palette)
+  }
+
   plan
+}
+
+// Colors were chosen for one background at a time. But a reader sees the page together with its
+// quotations, and highlights may have come out as one, so text can still clash across them.
+fn separate_pairs(edit plan: Plan, originals: [Pair], choices: Choices, palette: Palette) {
+  claim every original, replacement in plan {
+    (old plan).get(original) == replacement or replacement.meets(palette.contrast)
+  }
+
+  var letterings = originals.map(original => {
+    ink = choices.ink_of(original.text)
+    chosen = plan[original]
+
+    // What's nearly plain stays with plain text, but what only resembles a link can leave it.
+    role = if ink == palette.theme.before.text { ink } else { original.text }
+    Lettering {
+      ink: Shade(ink),
+      old_ground: Shade(original.background),
+      replacement: Shade(chosen.text),
+      new_ground: Shade(chosen.background),
+      is_fixed: palette.theme.is_own_text(role, chosen.text),
+    }
+  })
+
+  separate(edit letterings, palette)
+  for at, lettering in letterings { plan[originals[at]].text = lettering.replacement.color }
 }
 
 spec fn is_as_legible_as_can_be(pair: Pair, palette: Palette) -> Bool {

@@ -60,6 +60,31 @@ test "a color that isn't legible in a quotation can have its own look-alike ther
   expect planned(post, [dim, bright, orange]) == [(dim, page), (bright, panel)]
 }
 
+test "a color on the page gives way to a link that's only in a quotation" {
+  expect planned("a[color=navy]b[/color][quote][url=x]c", [green])
+    == [(white, page), (green, page), (sky, panel)]
+}
+
+test "a color on the page makes room for one in a quotation" {
+  only_on_page = rgb(0x9070e0)
+  post = "a[url=x]b[/url][color=red]c[/color][quote][color=maroon]d"
+  expect planned(post, [red, only_on_page])[2..] == [(only_on_page, page), (red, panel)]
+}
+
+test "text on a highlight that became the quotations' color is kept apart from the page's" {
+  post = "[color=#cc0033]a[/color][bg=#ddd][color=#ff4500]b"
+  expect planned(post, [red, orange]) == [(red, page), (orange, panel)]
+}
+
+test "a color that resembles a link doesn't follow it into plain text" {
+  var theme = dark_theme([green])
+  theme.after.link = rgb(0xf8f8f8)
+  theme.palette[2] = theme.after.link
+  rendering = render(split("a[url=x]b[/url][color=blue]c"), theme.before)
+  plan = make_plan(rendering, Palette(theme, 4.5))
+  expect rendering.runs.map(run => plan[run.pair].text) == [white, theme.after.link, green]
+}
+
 test "a color that covers no text takes nothing from one that does" {
   expect planned("[color=red][color=#ff2000]a", [red, orange]) == [(red, page)]
 }

@@ -42,9 +42,7 @@ pub fn find_losses(changes: [Change], theme: Theme) -> List<Loss> {
     backgrounds.get_or_insert(background, Set()).add(change.before.background)
     if stays_hidden(change) { continue }
 
-    // A reader compares the text in a quotation with that on the page.
-    edit sources =
-      texts.get_or_insert(if background == theme.after.quote { page } else { background }, Map())
+    edit sources = texts.get_or_insert(theme.after.surface_of(background), Map())
     sources.get_or_insert(change.after.text, Set()).add(change.before.text)
   }
 

@@ -24,6 +24,11 @@ pub fn Theme.is_own_text(self, original: Color, replacement: Color) -> Bool {
     or (original == @before.link and replacement == @after.link)
 }
 
+// A reader compares the text in a quotation with that on the page, so the page stands for both.
+pub fn Look.surface_of(self, background: Color) -> Color {
+  if background == @quote { @background } else { background }
+}
+
 data ThemeFile {
   text: Color,
   background: Color,
