@@ -2,7 +2,7 @@
 import ./cascade { Run }
 import ./color { Color, Pair }
 import ./inks { Ink, Palette, free_swatches, sharing_cost }
-import ./likeness { Shade, find_leaders, look_alike, mismatch }
+import ./likeness { Shade, find_leaders, find_lettering_leaders, look_alike, mismatch }
 import ./matching { match_up }
 import ./theme { Look }
 
@@ -31,7 +31,7 @@ pub fn choose(runs: [Run], palette: Palette) -> Choices {
     Set.of(runs.map(run => run.pair)).keys().filter(pair => locked.has(pair) or not is_hidden(pair))
   var choices = Choices {
     shown,
-    text_leaders: find_text_leaders(runs, before),
+    text_leaders: find_text_leaders(shown.map(pair => pair.text), before),
     ground_leaders: find_leaders(
       [before.background, before.quote],
       runs.map(run => run.pair.background),
@@ -65,13 +65,15 @@ pub fn choose(runs: [Run], palette: Palette) -> Choices {
 
 // Text that was pasted from elsewhere is often nearly plain, such as #333 among black. Keeping that
 // distinct could turn whole paragraphs pink, so it's replaced as plain text is.
-fn find_text_leaders(runs: [Run], before: Look) -> Map<Color, Color> {
+fn find_text_leaders(text_colors: [Color], before: Look) -> Map<Color, Color> {
   plain = Shade(before.text)
-  var leaders = find_leaders([before.text, before.link], runs.map(run => run.pair.text))
-  for color in leaders.keys() {
-    if color != before.link and Shade(color).is_near(plain) { leaders[color] = before.text }
-  }
+  others = text_colors.filter(color => color == before.link or not Shade(color).is_near(plain))
 
+  // If any text looks like a link, the link's color comes first, so that it leads its group.
+  var links = others.filter(color => look_alike(color, before.link))
+  if not links.is_empty() { links.insert(0, before.link) }
+  var leaders = find_lettering_leaders(links + others)
+  for color in text_colors { _ = leaders.get_or_insert(color, before.text) }
   leaders
 }
 

@@ -60,6 +60,26 @@ pub fn find_leaders(fixed: [Color], others: [Color]) -> Map<Color, Color> {
   result
 }
 
+// Sorts text colors into groups whose members all read alike, and returns each one's group leader,
+// which is its first member. A color starts a group only if it differs from a member of every
+// other.
+pub fn find_lettering_leaders(text_colors: [Color]) -> Map<Color, Color> {
+  var groups = List<List<Shade>>(), result = Map<Color, Color>()
+  for color in text_colors {
+    if result.has(color) { continue }
+    shade = Shade(color)
+    if groups.find_where(group => group.all(member => member.reads_like(shade))) is some(at) {
+      groups[at].push(shade)
+      result[color] = groups[at][0].color
+    } else {
+      groups.push([shade])
+      result[color] = color
+    }
+  }
+
+  result
+}
+
 // No mismatch is as large as this.
 pub const mismatch_limit = 100_000
 

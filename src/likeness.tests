@@ -59,6 +59,18 @@ test "the members of a group all look alike" (levels: List<u8>) {
   }
 }
 
+test "text colors in a group all read alike, and no two groups could be one" (levels: List<u8>) {
+  grays = levels.map(level => Color { red: level, green: level, blue: level })
+  leaders = find_lettering_leaders(grays)
+  groups = grays.map(gray => Shade(gray)).group_by(shade => leaders[shade.color])
+  for leader, members in groups {
+    for other_leader, others in groups {
+      are_alike = members.all(member => others.all(other => member.reads_like(other)))
+      expect are_alike == (leader == other_leader)
+    }
+  }
+}
+
 test "a fixed color leads itself and what looks like it" {
   fixed = [rgb(0xffffff), rgb(0xfefefe)]
   expect find_leaders(fixed, [rgb(0xf8f8f8), rgb(0xf0f0f0)]).values()

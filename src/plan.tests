@@ -2,13 +2,21 @@ import ./bbcode { split }
 import ./cascade { render }
 import ./color { Color, rgb }
 import ./samples { dark_theme, green, olive, orange, page, panel, red, sky, white, yellow }
+import ./theme { Look, Theme, new_theme }
 
 // The new text color and background of each run.
-fn planned(post: Str, accents: [Color]) -> List<(Color, Color)> {
-  theme = dark_theme(accents)
+fn planned_for(post: Str, theme: Theme) -> List<(Color, Color)> {
   rendering = render(split(post), theme.before)
   plan = make_plan(rendering, Palette(theme, 4.5))
   rendering.runs.map(run => (plan[run.pair].text, plan[run.pair].background))
+}
+
+fn planned(post: Str, accents: [Color]) -> List<(Color, Color)> {
+  planned_for(post, dark_theme(accents))
+}
+
+fn with_link(link: Color, accents: [Color]) -> Theme {
+  new_theme(Look {}, Look { ..dark_theme([]).after, link }, accents)
 }
 
 test "the theme's own colors go to what had the old theme's, even by a tag" {
@@ -19,6 +27,17 @@ test "the theme's own colors go to what had the old theme's, even by a tag" {
 test "text that's nearly plain isn't given a hue" {
   expect planned("a[color=#333]b[/color][color=#600]c", [red, green])
     == [(white, page), (white, page), (red, page)]
+}
+
+test "text colors that read alike leave the spare color to one that didn't" {
+  post = "a[url=x]b[/url][color=red]c[color=#e80000]d[color=green]e"
+  expect planned(post, [red, orange]).map(pair => pair.0)[2..] == [red, red, orange]
+}
+
+test "a color that reads like a link is replaced as one only if the post has links" {
+  theme = with_link(orange, [sky])
+  expect planned_for("[color=#0000d0]a", theme) == [(sky, page)]
+  expect planned_for("[color=#0000d0]a[url=x]b", theme) == [(orange, page), (orange, page)]
 }
 
 test "a highlight takes a dark tint of its hue if there is one, and else its text turns dark" {
@@ -77,12 +96,9 @@ test "text on a highlight that became the quotations' color is kept apart from t
 }
 
 test "a color that resembles a link doesn't follow it into plain text" {
-  var theme = dark_theme([green])
-  theme.after.link = rgb(0xf8f8f8)
-  theme.palette[2] = theme.after.link
-  rendering = render(split("a[url=x]b[/url][color=blue]c"), theme.before)
-  plan = make_plan(rendering, Palette(theme, 4.5))
-  expect rendering.runs.map(run => plan[run.pair].text) == [white, theme.after.link, green]
+  pale = rgb(0xf8f8f8)
+  expect planned_for("a[url=x]b[/url][color=blue]c", with_link(pale, [green]))
+    == [(white, page), (pale, page), (green, page)]
 }
 
 test "a color that covers no text takes nothing from one that does" {
