@@ -1,6 +1,6 @@
 // Moves apart the replacements of text colors that a reader would take for one.
 import ./color { Color }
-import ./inks { Palette }
+import ./inks { Palette, Swatch }
 import ./likeness { Shade, mismatch }
 
 // An original text color on one background, and the replacement that it has there so far.
@@ -20,9 +20,9 @@ pub fn Lettering.mismatch_with(self, replacement: Shade) -> Int {
   mismatch(@ink, @old_ground, replacement, @new_ground)
 }
 
-// Gives letterings that clash a legible color that clashes with nothing, until none is left for
+// Gives letterings that clash a legible swatch that clashes with nothing, until none is left for
 // them. Each move ends a clash and starts none, so this comes to an end.
-pub fn separate(edit letterings: [Lettering], palette: Palette) {
+pub fn separate(edit letterings: [Lettering], swatches: [Swatch], palette: Palette) {
   // Nothing is moved to a color that isn't legible.
   claim every at, each in letterings {
     each.new_ground.color == (old letterings)[at].new_ground.color
@@ -30,7 +30,7 @@ pub fn separate(edit letterings: [Lettering], palette: Palette) {
         or palette.is_legible(each.replacement.color, each.new_ground.color))
   }
 
-  while cheapest_move(letterings, palette) is some(move) {
+  while cheapest_move(letterings, swatches, palette) is some(move) {
     for edit each in letterings {
       // An ink moves on all of its backgrounds if it can, so that it keeps one meaning.
       is_meant = each.ink.color == move.ink and each.replacement.color == move.from
@@ -46,7 +46,7 @@ pub fn separate(edit letterings: [Lettering], palette: Palette) {
 data Move { ink: Color, from: Color, to: Shade, cost: Int }
 
 // The ink that loses least gives way.
-fn cheapest_move(letterings: [Lettering], palette: Palette) -> Move? {
+fn cheapest_move(letterings: [Lettering], swatches: [Swatch], palette: Palette) -> Move? {
   var users = Map<Color, Users>()
   clashing = letterings.filter(each => {
     not each.is_fixed
@@ -58,15 +58,17 @@ fn cheapest_move(letterings: [Lettering], palette: Palette) -> Move? {
 
   if clashing.is_empty() { return none }
 
+  // Whoever clashes may take a swatch that no other ink could be taken for.
+  offers = swatches
+    .map(swatch => (swatch.shade, users_of(swatch.shade, letterings)))
+    .filter(offer => offer.1 != :several)
   var cheapest: Move? = none
-  for swatch in palette.swatches {
-    to = swatch.shade
-    others = users_of(to, letterings)
-    if others == :several { continue }
-    for each in clashing {
+  for each in clashing {
+    present = each.mismatch_with(each.replacement)
+    for (to, others) in offers {
       is_free = others == :nobody or others == :only(each.ink.color)
       if not is_free or not palette.is_legible(to.color, each.new_ground.color) { continue }
-      cost = each.mismatch_with(to) - each.mismatch_with(each.replacement)
+      cost = each.mismatch_with(to) - present
       if cheapest is some(move) and move.cost <= cost { continue }
       cheapest = Move { ink: each.ink.color, from: each.replacement.color, to, cost }
     }

@@ -69,15 +69,16 @@ pub fn Palette.choose_inks(
   new_ground: Shade,
   reserved: [Shade] = [],
 ) -> Inking {
-  var replacements = @match_inks(inks, old_ground, new_ground, reserved)
+  legible = @swatches.filter(swatch => @is_legible(swatch.shade.color, new_ground.color))
+  matched = @match_inks(inks, legible, old_ground, new_ground, reserved)
   var letterings = inks.map(ink => {
-    replacement = replacements[ink.shade.color]
-    is_fixed = @theme.is_own_text(ink.shade.color, replacement)
-    Lettering { ink: ink.shade, old_ground, replacement: Shade(replacement), new_ground, is_fixed }
+    replacement = matched[ink.shade.color]
+    is_fixed = @theme.is_own_text(ink.shade.color, replacement.color)
+    Lettering { ink: ink.shade, old_ground, replacement, new_ground, is_fixed }
   })
 
-  separate(edit letterings, self)
-  var cost = 0
+  separate(edit letterings, legible, self)
+  var replacements = Map<Color, Color>(), cost = 0
   for at, lettering in letterings {
     replacement = lettering.replacement
     replacements[lettering.ink.color] = replacement.color
@@ -109,18 +110,19 @@ fn is_sharing(letterings: [Lettering], at: Size) -> Bool {
 fn Palette.match_inks(
   self,
   inks: [Ink],
+  legible: [Swatch],
   old_ground: Shade,
   new_ground: Shade,
   reserved: [Shade],
-) -> Map<Color, Color> {
-  legible = @swatches.filter(swatch => @is_legible(swatch.shade.color, new_ground.color))
-  var replacements = Map<Color, Color>(), taken = copy reserved, open = List<Shade>()
+) -> Map<Color, Shade> {
+  var replacements = Map<Color, Shade>(), taken = copy reserved, open = List<Shade>()
   for ink in inks {
     if ink.usual is some(usual) and (ink.is_locked or @is_legible(usual, new_ground.color)) {
-      replacements[ink.shade.color] = usual
-      taken.push_unique(Shade(usual))
+      kept = Shade(usual)
+      replacements[ink.shade.color] = kept
+      taken.push_unique(kept)
     } else if legible.is_empty() {
-      replacements[ink.shade.color] = @most_legible_on(new_ground.color)
+      replacements[ink.shade.color] = Shade(@most_legible_on(new_ground.color))
     } else {
       open.push(ink.shade)
     }
@@ -134,7 +136,7 @@ fn Palette.match_inks(
 
   free = free_swatches(legible, taken, Shade.reads_like)
   for at, choice in match_up(costs, free, sharing_cost) {
-    replacements[open[at].color] = legible[choice.candidate].shade.color
+    replacements[open[at].color] = legible[choice.candidate].shade
   }
 
   replacements

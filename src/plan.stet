@@ -66,7 +66,7 @@ fn separate_pairs(edit plan: Plan, originals: [Pair], choices: Choices, palette:
     }
   })
 
-  separate(edit letterings, palette)
+  separate(edit letterings, palette.swatches, palette)
   for at, lettering in letterings { plan[originals[at]].text = lettering.replacement.color }
 }
 
