@@ -1,23 +1,15 @@
 # Notes
 
 ## Open questions
-- **What markup are the posts in?** SPEC.md speaks of color tags, highlights, links and quotations,
-  and names no format. We read BBCode, the usual markup of old forums.
-- **Should text that its author hid stay hidden?** Text in the color of its own background is the
-  old way to hide a spoiler. We take it not to be a visible run: it stays hidden, and the report
-  lists it.
-- **May color tags be added?** One tag can reach across backgrounds that no single color suits, and
-  plain text on a highlight has no tag at all. We count a new `[color]` pair as a change of color,
-  and not of "other formatting".
-- **Which comes first, a hue or a distinction?** Legibility comes first, then distinctions, then
-  hues. So a post's second red may turn orange, if the palette has only one red.
+None.
 
 ## Rules that must always hold
 1. Text that I could see meets the contrast that I asked for, or the report lists it as a failure.
 2. Within a post, the same color on the same background always gets the same replacement.
 3. My words, and all formatting but the colors, stay exactly as they were.
 4. Every replacement comes from my theme, and is legible if any of the theme's colors could be.
-5. Colors that an author told apart stay apart, or the report says that they didn't.
+5. Colors that an author told apart can still be told apart by a reader, or the report says that
+   they can't.
 6. My original posts are never overwritten.
 
 ## Other rules
@@ -37,14 +29,20 @@ Choosing colors:
 - Code and a bare address always have the theme's colors, and so does other text in the post that
   had the same pair. If those aren't legible, all of them are failures.
 - If no color of the palette is legible on a background, text gets the one with the most contrast.
-- Colors that a reader would confuse, such as #fff and #f8f8f8, aren't a distinction, in a post or in
-  the palette. Text in the color of its background, or one that looks like it, is hidden.
+- Backgrounds that a reader would confuse, such as #fff and #f8f8f8, aren't a distinction, in a post
+  or in the palette. Text in the color of its background, or one that looks like it, is hidden. It
+  stays hidden, as a spoiler should, and the report lists it.
+- Text colors that were all alike by README.md's limit, such as red and orangered, are replaced as
+  one, even if the palette has room for both. One that's like a link's joins the post's links.
 - Text that's nearly plain, such as #333 among black, is replaced as plain text is. If the post has
-  both on one background, that's reported as a lost distinction.
-- A distinction is between two backgrounds, or between two text colors on one background. For text,
-  the page and its quotations count as one.
-- Text colors are matched at the lowest cost for each background in turn, beginning with the page.
-  So a lost distinction doesn't prove that no arrangement of the whole post could have kept it.
+  both on one background and they weren't alike, that's reported as a lost distinction.
+- A distinction is between two backgrounds, or between two text colors on one new background. For
+  text, the page and its quotations count as one.
+- Text colors are matched by hue for each background in turn, beginning with the page. If two come
+  out alike, the one that loses least moves to a free color, which is a legible one that's like no
+  other text there. The theme's own text and link colors never move. A third color doesn't move to
+  make room, so a lost distinction doesn't prove that no arrangement could have kept it.
+- A distinction outranks a hue, so a warning may turn green if the palette's red isn't legible.
 - A theme is refused if its `text` and `link`, or its `background` and `quote`, were one color in
   the original and are now two, as that would break rule 2.
 
