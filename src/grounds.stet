@@ -13,7 +13,7 @@ pub fn is_hidden(pair: Pair) -> Bool { look_alike(pair.text, pair.background) }
 type Inks = Map<Color, Bool>
 
 pub type Choices {
-  pub readonly shown: List<Pair>,  // the original pairs in which text will be seen
+  pub readonly shown: Set<Pair>,  // the original pairs in which text will be seen
 
   // Colors that look alike are replaced as one, by way of their leader.
   text_leaders: Map<Color, Color>,
@@ -27,8 +27,7 @@ pub fn choose(runs: [Run], palette: Palette) -> Choices {
   before = palette.theme.before
   after = palette.theme.after
   locked = Set.of(runs.filter(run => run.is_locked).map(run => run.pair))
-  shown =
-    Set.of(runs.map(run => run.pair)).keys().filter(pair => locked.has(pair) or not is_hidden(pair))
+  shown = Set.of(runs.map(run => run.pair)).filter(pair => locked.has(pair) or not is_hidden(pair))
   var choices = Choices {
     shown,
     text_leaders: find_text_leaders(shown.map(pair => pair.text), before),
@@ -43,7 +42,7 @@ pub fn choose(runs: [Run], palette: Palette) -> Choices {
   var occurring = Map.of_pairs([(before.background, Map<Color, Bool>())])
   for run in runs {
     edit inks = occurring.get_or_insert(choices.ground_leaders[run.pair.background], Map())
-    if run.is_locked or not is_hidden(run.pair) {
+    if choices.shown.has(run.pair) {
       edit is_locked = inks.get_or_insert(choices.text_leaders[run.pair.text], false)
       is_locked = is_locked or run.is_locked
     }
@@ -87,13 +86,13 @@ fn Choices.choose_for_page(
   palette: Palette,
 ) {
   // An ink that's here too reserves nothing, so it can have a look-alike of its own replacement.
-  in_use = Set.of(
-    @inks.values().flat_map(chosen => chosen.filter_map((ink, color) => if inks.has(ink) {
-      none
-    } else {
-      color
-    }))
-  )
+  var in_use = Set<Color>()
+  for _, chosen in @inks {
+    for ink, color in chosen {
+      if not inks.has(ink) { in_use.add(color) }
+    }
+  }
+
   reserved = in_use.map(color => Shade(color))
   inking = palette.choose_inks(@describe(inks), Shade(ground), Shade(replacement), reserved)
   for ink, chosen in inking.replacements { _ = @usual_inks.get_or_insert(ink, chosen) }

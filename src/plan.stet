@@ -37,7 +37,8 @@ pub fn make_plan(rendering: Rendering, palette: Palette) -> Plan {
   }
 
   look = palette.theme.after
-  for _, originals in choices.shown.group_by(pair => look.surface_of(plan[pair].background)) {
+  for _, originals in choices.shown.keys()
+      .group_by(pair => look.surface_of(plan[pair].background)) {
     separate_pairs(edit plan, originals, choices, palette)
   }
 
