@@ -1,6 +1,5 @@
 // Checks the rules on generated posts and themes. Both the original and the adapted post are read
 // by a slow, plain reader that shares nothing with the program's.
-import arrays
 import random
 import ./adapt { adapt }
 import ./color { Color, Contrast, rgb }
@@ -202,15 +201,18 @@ test "the rules hold for every nesting of three tags, on a dark theme" {
 
 // The rest is about colors that are close together, and what a reader makes of them in lettering.
 
-// A color's place in Oklab, with 5% of glare, by Ottosson's formulas.
-fn place(color: Color) -> [F64; 3] {
-  [r, g, b] = arrays.map([color.red, color.green, color.blue], channel => {
-    seen = (light(channel) + 0.05) / 1.05
-    light(
-      u8(((1.055 * seen.pow(1.0 / 2.4) - 0.055) * 255.0).round().to_int() else panic("a level"))
-    )
-  })
+// A channel's light with 5% of glare, at the nearest level that a screen can show.
+fn light_with_glare(channel: u8) -> F64 {
+  seen = (light(channel) + 0.05) / 1.05
+  level = (1.055 * seen.pow(1.0 / 2.4) - 0.055) * 255.0
+  light(u8(level.round().to_int() else panic("a level is finite")))
+}
 
+// A color's place in Oklab, by Ottosson's formulas.
+fn place(color: Color) -> [F64; 3] {
+  r = light_with_glare(color.red)
+  g = light_with_glare(color.green)
+  b = light_with_glare(color.blue)
   l = (0.4122214708 * r + 0.5363325363 * g + 0.0514459929 * b).cbrt()
   m = (0.2119034982 * r + 0.6806995451 * g + 0.1073969566 * b).cbrt()
   s = (0.0883024619 * r + 0.2817188376 * g + 0.6299787005 * b).cbrt()
