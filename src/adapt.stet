@@ -9,7 +9,12 @@ import ./rewrite { rewrite }
 // One run of text, as it looked on the old page and as it looks on the new one.
 pub data Change { piece: Size, before: Pair, after: Pair }
 
-pub data Adapted { original: List<Piece>, post: List<u8>, changes: List<Change> }
+pub data Adapted {
+  original: List<Piece>,
+  post: List<u8>,
+  changes: List<Change>,
+  has_quotation: Bool,
+}
 
 pub fn adapt(post: [u8], palette: Palette) -> Adapted {
   // The same color on the same background always gets the same replacement.
@@ -30,7 +35,8 @@ pub fn adapt(post: [u8], palette: Palette) -> Adapted {
   plan = make_plan(before, palette)
   adapted = join(rewrite(original, before, plan, palette.theme.after))
   after = render(split(adapted), palette.theme.after)
-  Adapted { original, post: adapted, changes: pair_up(before.runs, after.runs, plan) }
+  changes = pair_up(before.runs, after.runs, plan)
+  Adapted { original, post: adapted, changes, has_quotation: before.has_quotation }
 }
 
 // The report is made from these, so it describes the bytes that are saved and not just the plan.

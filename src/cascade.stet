@@ -14,7 +14,11 @@ pub data Run {
 // The value in a color or highlight tag, with the colors that apply just inside that tag.
 pub data Value { piece: Size, pair: Pair }
 
-pub data Rendering { runs: List<Run>, values: List<Value> }
+pub data Rendering {
+  runs: List<Run>,
+  values: List<Value>,
+  has_quotation: Bool,  // its background shows even if no text is directly on it
+}
 
 const bare_highlight = Tint { color: rgb(0xffff00) }
 
@@ -51,7 +55,7 @@ pub fn render(pieces: [Piece], look: Look) -> Rendering {
     }
   }
 
-  Rendering { runs, values }
+  Rendering { runs, values, has_quotation: pieces.any(piece => piece.kind == :open_quote) }
 }
 
 fn locked_run(piece: Size, text: Color, background: Color) -> Run {

@@ -1,5 +1,5 @@
 // Chooses a post's backgrounds together with the text colors on each.
-import ./cascade { Run }
+import ./cascade { Rendering }
 import ./color { Color, Pair }
 import ./inks { Ink, Palette, free_swatches, sharing_cost }
 import ./likeness { Shade, find_leaders, find_lettering_leaders, look_alike, mismatch }
@@ -23,7 +23,8 @@ pub type Choices {
   usual_inks: Map<Color, Color>,                // those of the theme, the page and its quotations
 }
 
-pub fn choose(runs: [Run], palette: Palette) -> Choices {
+pub fn choose(rendering: Rendering, palette: Palette) -> Choices {
+  runs = rendering.runs
   before = palette.theme.before
   after = palette.theme.after
   locked = Set.of(runs.filter(run => run.is_locked).map(run => run.pair))
@@ -47,6 +48,9 @@ pub fn choose(runs: [Run], palette: Palette) -> Choices {
       is_locked = is_locked or run.is_locked
     }
   }
+
+  // So does a quotation, and a highlight that fills one would vanish in its color.
+  if rendering.has_quotation { _ = occurring.get_or_insert(before.quote, Map()) }
 
   // Once the page and its quotations are taken out, what's left are the highlights.
   for (ground, replacement) in [

@@ -301,14 +301,43 @@ fn check_distinctions(post: Str, theme: Theme, wanted: Contrast) {
   }
 
   expect losses.any(line => line.contains("text colors")) == is_any_lost
+  check_backgrounds(
+    backgrounds_in(post, theme.before),
+    backgrounds_in(adapted.post.utf8_lossy(), theme.after),
+    losses,
+  )
 }
 
-table Place | open: Str             | close: Str {
-  page      | ""                    | ""
-  quote     | "[quote]"             | "[/quote]"
-  yellow    | "[highlight=#ffff00]" | "[/highlight]"
-  silver    | "[highlight=#c0c0c0]" | "[/highlight]"
-  off_white | "[highlight=#fafafa]" | "[/highlight]"
+// The page and a quotation show around their text, even if all of that is highlighted.
+fn backgrounds_in(post: Str, look: Look) -> List<Color> {
+  var shown = read_post(post, look).letters.map(letter => letter.background)
+  shown.push(look.background)
+  if post.contains("[quote]") { shown.push(look.quote) }
+  shown
+}
+
+// Two backgrounds that differed and now look alike are reported, and no others are.
+fn check_backgrounds(before: [Color], after: [Color], losses: [Text]) {
+  var changes = List<(Color, Color)>(), is_any_lost = false
+  for at, was in before { changes.push_unique((was, after[at])) }
+  for (was, now) in changes {
+    for (other_was, other_now) in changes {
+      if distance(was, other_was) < 0.025 or distance(now, other_now) >= 0.025 { continue }
+      is_any_lost = true
+      expect is_listed(losses, "backgrounds", was, other_was)
+    }
+  }
+
+  expect losses.any(line => line.contains("backgrounds")) == is_any_lost
+}
+
+table Place     | open: Str                    | close: Str {
+  page          | ""                           | ""
+  quote         | "[quote]"                    | "[/quote]"
+  yellow        | "[highlight=#ffff00]"        | "[/highlight]"
+  silver        | "[highlight=#c0c0c0]"        | "[/highlight]"
+  off_white     | "[highlight=#fafafa]"        | "[/highlight]"
+  quoted_silver | "[quote][highlight=#c0c0c0]" | "[/highlight][/quote]"
 }
 
 // The reds are each like the next, and the two blues are like a link but not like each other.

@@ -18,7 +18,7 @@ pub fn make_plan(rendering: Rendering, palette: Palette) -> Plan {
       or rendering.runs.any(run => run.is_locked and run.pair == original)
   }
 
-  choices = choose(rendering.runs, palette)
+  choices = choose(rendering, palette)
   var plan = Map<Pair, Pair>()
 
   // Locked runs come first, since all others with their colors have to match them.

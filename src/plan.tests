@@ -67,6 +67,11 @@ test "highlights stay apart from each other, from the page and from quotations" 
   expect backgrounds == [yellow, orange, white, panel]
 }
 
+test "a highlight that fills a quotation stays apart from it" {
+  gray = rgb(0x585858)
+  expect planned("[quote][bg=#e4e4e4]a[/bg][/quote]", [gray]) == [(white, gray)]
+}
+
 test "a color keeps its meaning in a quotation" {
   post = "[color=#cc0033]a[/color][quote][color=#ff2000]b[color=#cc0033]c"
   expect planned(post, [red, orange]) == [(red, page), (orange, panel), (red, panel)]

@@ -34,9 +34,7 @@ pub fn Report.add_post(edit self, name: Str, adapted: Adapted, palette: Palette)
     if piece.kind is :unreadable(_) { @add(:unreadable, "{name}:{lines[at]}: {excerpt(piece)}") }
   }
 
-  for loss in find_losses(adapted.changes, palette.theme) {
-    @add(:losses, "{name}: {describe_loss(loss)}")
-  }
+  for loss in find_losses(adapted, palette.theme) { @add(:losses, "{name}: {describe_loss(loss)}") }
 
   var seen = Set<Pair>()
   for change in adapted.changes {

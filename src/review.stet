@@ -1,5 +1,5 @@
 // Finds what an adapted post has lost, going only by how it looked before and how it looks now.
-import ./adapt { Change }
+import ./adapt { Adapted, Change }
 import ./color { Color, Contrast }
 import ./grounds { is_hidden }
 import ./likeness { Shade }
@@ -33,11 +33,15 @@ pub type Loss = backgrounds(Merge) | text(Merge, on: Color)
 // The original colors that each replacement stands for.
 type Sources = Map<Color, Set<Color>>
 
-pub fn find_losses(changes: [Change], theme: Theme) -> List<Loss> {
+pub fn find_losses(adapted: Adapted, theme: Theme) -> List<Loss> {
   page = theme.after.background
   var backgrounds: Sources = Map.of_pairs([(page, Set.of([theme.before.background]))])
+  if adapted.has_quotation {
+    backgrounds.get_or_insert(theme.after.quote, Set()).add(theme.before.quote)
+  }
+
   var texts = Map<Color, Sources>()
-  for change in changes {
+  for change in adapted.changes {
     background = change.after.background
     backgrounds.get_or_insert(background, Set()).add(change.before.background)
     if stays_hidden(change) { continue }

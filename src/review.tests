@@ -9,7 +9,7 @@ fn changes_in(post: Str, theme: Theme, contrast: Contrast = 4.5) -> List<Change>
 
 fn losses_in(post: Str, accents: [Color]) -> List<Loss> {
   theme = dark_theme(accents)
-  find_losses(changes_in(post, theme), theme)
+  find_losses(adapt(post, Palette(theme, 4.5)), theme)
 }
 
 fn merge_of(originals: [Int], replacement: Color) -> Merge {
@@ -47,10 +47,15 @@ test "a highlight that merges with another background is a loss" {
     == [:backgrounds(merge_of([0xeeeeee, 0xdddddd], panel))]
 }
 
+test "a highlight that fills a quotation and merges with it is a loss" {
+  expect losses_in("[quote][bg=#ddd][url]a[/url][/bg][/quote]", [])
+    == [:backgrounds(merge_of([0xeeeeee, 0xdddddd], panel))]
+}
+
 test "two replacements that look alike are a loss" {
   var theme = dark_theme([])
   theme.after.link = rgb(0xededed)
   originals: List<Color> = [rgb(0x000000), rgb(0x0000ee)]
-  expect find_losses(changes_in("a[url]b[/url]", theme), theme)
+  expect find_losses(adapt("a[url]b[/url]", Palette(theme, 4.5)), theme)
     == [:text(Merge { originals, replacements: [white, rgb(0xededed)] }, on: page)]
 }
