@@ -50,6 +50,8 @@ Choosing colors:
 Files:
 - A post can be in any encoding that agrees with ASCII. A file with a zero byte, a link and a pipe
   are skipped and reported. Names that begin with a dot are passed over.
+- A post that meets a bug while it's adapted, as when it doesn't read back as planned, isn't saved.
+  It's reported as not adapted, and the other posts go on.
 - OUT can't hold the posts or the theme, or be among the posts.
 - A run replaces its own files in OUT and leaves any others, even an earlier run's. It removes the
   old report first and writes the new one last, so a run that stops partway leaves none.

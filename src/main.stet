@@ -2,7 +2,8 @@
 import cli
 import io
 import system
-import ./adapt { adapt }
+import tasks
+import ./adapt { Adapted, adapt }
 import ./color { Contrast }
 import ./inks { Palette }
 import ./report { Report }
@@ -116,7 +117,7 @@ fn write_all(sources: [Source], out: Path, palette: Palette, edit report: Report
   folder.remove(report_name)
   for source in sources {
     post = read_post(source, edit report) else continue
-    adapted = adapt(post, palette)
+    adapted = adapt_alone(source.name, post, palette, edit report) else continue
     name = "posts/{source.name}"
     folder.make_folders(name.cut_last('/').0, durable: false)
     folder.save(name, adapted.post, durable: false)
@@ -141,4 +142,13 @@ fn read_post(source: Source, edit report: Report) -> List<u8>? {
   }
 
   post
+}
+
+// Only a bug can make adapting panic, as it does if a post doesn't read back as planned. That post
+// mustn't be saved, but it needn't cost the rest of the archive.
+fn adapt_alone(name: Str, post: [u8], palette: Palette, edit report: Report) -> Adapted? {
+  tasks.isolated(() => adapt(post, palette)) catch tasks.StopReport(_) {
+    report.add_skipped(name, "it met a bug in recolor")
+    return none
+  }
 }

@@ -1,4 +1,8 @@
+import sim
+import system { FakeDisk }
 import server/scenarios { CommandResult, check_concurrent, read_file, run_command, write_file }
+import ./samples { dark_theme, red }
+import ./theme { Look, Theme }
 
 fn theme_with(accent: Str) -> Text {
   roles = `"text": "#eee", "background": "#181818", "link": "#80c0ff", "quote": "#303030"`
@@ -58,6 +62,24 @@ test "a file that isn't text is listed, and the rest go on" with scenarios {
     expect read_file("out/posts/0") is none
     expect read_file("out/posts/a") == adapted_warning
   })
+}
+
+test "a post that doesn't read back as planned is listed, and the rest go on"
+    with Fs, Disk, FileInfo, FileControl = FakeDisk.new() {
+  sim.allow_panics(1)
+
+  // No theme file is let through like this, since its links would have two replacements.
+  theme = Theme { ..dark_theme([red]), before: Look { link: Look {}.text } }
+  Fs.write_file("a", "[quote][url]address[/url][code]code[/code]")
+  Fs.write_file("b", "[color=red]Stop")
+  var report = Report(4.5)
+  sources = [Source { name: "a", path: "a" }, Source { name: "b", path: "b" }]
+  write_all(sources, "out", Palette(theme, 4.5), edit report)
+  expect not io.exists("out/posts/a")
+  expect io.read_text("out/posts/b") == "[color=#ff8080]Stop"
+  expect io.read_text("out/report.txt")
+    .contains("\n## Files that weren't adapted\na: it met a bug in recolor\n")
+  expect report.needs_attention()
 }
 
 test "the output can't overlap an input" with scenarios {
