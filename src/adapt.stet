@@ -1,16 +1,17 @@
 // Adapts one post, and reads the result back to see how it really looks.
-import ./bbcode { Piece, join, split }
+import ./bbcode { Piece, split }
 import ./cascade { Run, render }
 import ./color { Pair }
 import ./inks { Palette }
 import ./plan { Plan, make_plan }
-import ./rewrite { rewrite }
+import ./rewrite { NewColors, place_colors, recolored, rewrite }
 
 // One run of text, as it looked on the old page and as it looks on the new one.
 pub data Change { piece: Size, before: Pair, after: Pair }
 
 pub data Adapted {
   original: List<Piece>,
+  new_colors: ProofOnly<NewColors>,
   post: List<u8>,
   changes: List<Change>,
   has_quotation: Bool,
@@ -24,6 +25,10 @@ pub fn adapt(post: [u8], palette: Palette) -> Adapted {
     }
   }
 
+  // The adapted post has the original's bytes, apart from color values and tags around words.
+  claim result.original == split(post)
+  claim result.post == recolored(result.original, result.new_colors)
+
   // The changes cover every run of the adapted post, in the colors that it really has.
   claim result.changes.map(change => change.after)
     == render(split(result.post), palette.theme.after).runs.map(run => run.pair)
@@ -33,10 +38,17 @@ pub fn adapt(post: [u8], palette: Palette) -> Adapted {
   original = split(post)
   before = render(original, palette.theme.before)
   plan = make_plan(before, palette)
-  adapted = join(rewrite(original, before, plan, palette.theme.after))
+  colors = place_colors(original, before, plan, palette.theme.after)
+  adapted = rewrite(original, colors)
   after = render(split(adapted), palette.theme.after)
   changes = pair_up(before.runs, after.runs, plan)
-  Adapted { original, post: adapted, changes, has_quotation: before.has_quotation }
+  Adapted {
+    original,
+    new_colors: proof_only(colors),
+    post: adapted,
+    changes,
+    has_quotation: before.has_quotation,
+  }
 }
 
 // The report is made from these, so it describes the bytes that are saved and not just the plan.

@@ -16,17 +16,11 @@ pub type Kind =
   | open_link
   | open_quote
   | close(Element)
-  | added  // a color tag that wasn't in the original
   | other  // whitespace, and markup that has no effect on color
 
 pub data Piece { kind: Kind, bytes: List<u8> }
 
 pub fn join(pieces: [Piece]) -> List<u8> { pieces.flat_map(piece => piece.bytes) }
-
-// All of a post but its color values, and any color tags that were added.
-pub fn without_colors(pieces: [Piece]) -> List<Piece> {
-  pieces.filter(piece => piece.kind is not :color(_) | :highlight(_) | :added)
-}
 
 pub fn split(post: [u8]) -> List<Piece> {
   // No byte is lost, added or moved.

@@ -51,7 +51,7 @@ pub fn render(pieces: [Piece], look: Look) -> Rendering {
       :open_link => open.push(:link, at, Tint { color: look.link })
       :open_quote => open.push(:quote, at, Tint { color: look.quote })
       :close(element) => open.close(element)
-      :added | :other => {}
+      :other => {}
     }
   }
 

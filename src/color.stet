@@ -5,7 +5,13 @@ import colors
 pub data Color { red: u8, green: u8, blue: u8 }
 
 pub Color is Shown {
-  fn text(self) -> Text { "#{@red.hex(2)}{@green.hex(2)}{@blue.hex(2)}" }
+  fn text(self) -> Text {
+    // This is written into posts, where any other byte could be taken for markup.
+    claim result.size == 7 and result[0] == '#'
+    claim every at in 1..7 { result[at] is '0'..='9' | 'a'..='f' }
+
+    "#{@red.hex(2)}{@green.hex(2)}{@blue.hex(2)}"
+  }
 }
 
 pub Color is FromText {

@@ -1,22 +1,52 @@
 // Writes a plan's colors into a post.
-import ./bbcode { Piece, without_colors }
+import ./bbcode { Piece, join }
 import ./cascade { Rendering, render }
 import ./color { Color, Pair, Tint }
 import ./plan { Plan }
 import ./theme { Look }
 
-// Gives each color and highlight tag a new value. Then it puts a color tag around any words that
-// still wouldn't inherit their replacement on a page with the new look.
-pub fn rewrite(pieces: [Piece], original: Rendering, plan: Plan, look: Look) -> List<Piece> {
-  claim without_colors(result) == without_colors(pieces)
+// The color to write for each piece that needs one, by its position.
+pub type NewColors = Map<Size, Color>
 
-  revalued = with_values(pieces, choose_values(original, plan))
-  with_added_tags(revalued, find_missing_colors(original, render(revalued, look), plan))
+// All that may be done to a post: each piece stays in its place, and keeps its bytes or is given a
+// color.
+pub spec fn recolored(pieces: [Piece], colors: NewColors) -> [u8] {
+  range_list(0, pieces.size).flat_map(at => recolored_piece(pieces[at], colors.get(at)))
 }
 
-// Returns the new colors for each value, by its piece. A color tag suits the text that's on its own
-// background if there is any, and otherwise the first text that it colors.
-fn choose_values(original: Rendering, plan: Plan) -> Map<Size, Pair> {
+spec fn recolored_piece(piece: Piece, new_color: Color?) -> [u8] {
+  color = new_color else return piece.bytes
+  value = "{color}".bytes
+  match piece.kind {
+    :color(_) | :highlight(some(_)) => value
+    :highlight(none) => "=".bytes + value
+    :words => "[color=".bytes + value + "]".bytes + piece.bytes + "[/color]".bytes
+    else => piece.bytes
+  }
+}
+
+pub fn rewrite(pieces: [Piece], colors: NewColors) -> List<u8> {
+  claim result == recolored(pieces, colors)
+
+  join(with_colors(pieces, colors))
+}
+
+// Gives each color and highlight tag a new value. Then it gives a color to any words that still
+// wouldn't inherit their replacement on a page with the new look.
+pub fn place_colors(pieces: [Piece], original: Rendering, plan: Plan, look: Look) -> NewColors {
+  var colors = choose_values(pieces, original, plan)
+  revalued = render(with_colors(pieces, colors), look)
+  for at, run in original.runs {
+    wanted = plan[run.pair].text
+    if not run.is_locked and revalued.runs[at].pair.text != wanted { colors[run.piece] = wanted }
+  }
+
+  colors
+}
+
+// A color tag suits the text that's on its own background if there is any, and otherwise the first
+// text that it colors.
+fn choose_values(pieces: [Piece], original: Rendering, plan: Plan) -> NewColors {
   at_tag = Map.of(original.values, value => (value.piece, value.pair))
   var served = Map<Size, Pair>()
   for run in original.runs {
@@ -25,61 +55,38 @@ fn choose_values(original: Rendering, plan: Plan) -> Map<Size, Pair> {
     }
   }
 
-  Map.of(original.values, value => (value.piece, plan[served.get(value.piece) else value.pair]))
+  Map.of(original.values, value => {
+    pair = plan[served.get(value.piece) else value.pair]
+    (value.piece, if pieces[value.piece].kind is :color(_) { pair.text } else { pair.background })
+  })
 }
 
-fn find_missing_colors(original: Rendering, revalued: Rendering, plan: Plan) -> Map<Size, Color> {
-  var missing = Map<Size, Color>()
-  for at, run in original.runs {
-    wanted = plan[run.pair].text
-    if not run.is_locked and revalued.runs[at].pair.text != wanted { missing[run.piece] = wanted }
+fn with_colors(pieces: [Piece], colors: NewColors) -> List<Piece> {
+  claim result.flat_map(piece => piece.bytes) == recolored(pieces, colors)
+
+  var colored = List<Piece>()
+  for at, piece in pieces {
+    invariant colored.flat_map(each => each.bytes)
+      == range_list(0, at).flat_map(i => recolored_piece(pieces[i], colors.get(i)))
+
+    colored.push(if colors.get(at) is some(color) { with_color(piece, color) } else { piece })
   }
 
-  missing
+  colored
 }
 
-fn with_values(pieces: [Piece], values: Map<Size, Pair>) -> List<Piece> {
-  claim without_colors(result) == without_colors(pieces)
+fn with_color(piece: Piece, color: Color) -> Piece {
+  claim result.bytes == recolored_piece(piece, color)
 
-  var revalued = List<Piece>()
-  for at, piece in pieces {
-    invariant without_colors(revalued) == without_colors(pieces[..at])
-
-    revalued.push(match piece.kind {
-      :color(_) => color_value(values[at].text)
-      :highlight(tint) => highlight_value(values[at].background, was_bare: tint is none)
-      else => piece
-    })
-  }
-
-  revalued
-}
-
-fn color_value(color: Color) -> Piece {
-  Piece { kind: :color(Tint { color }), bytes: "{color}".into_bytes() }
-}
-
-fn highlight_value(color: Color, was_bare: Bool) -> Piece {
-  value = if was_bare { "={color}" } else { "{color}" }
-  Piece { kind: :highlight(Tint { color }), bytes: value.into_bytes() }
-}
-
-// A piece of words holds no markup, so a pair of tags around one can't disturb how others nest.
-fn with_added_tags(pieces: [Piece], missing: Map<Size, Color>) -> List<Piece> {
-  claim without_colors(result) == without_colors(pieces)
-
-  var tagged = List<Piece>()
-  for at, piece in pieces {
-    invariant without_colors(tagged) == without_colors(pieces[..at])
-
-    if missing.get(at) is some(color) {
-      tagged.push(Piece { kind: :added, bytes: "[color={color}]".into_bytes() })
-      tagged.push(piece)
-      tagged.push(Piece { kind: :added, bytes: copy "[/color]".bytes })
-    } else {
-      tagged.push(piece)
+  match piece.kind {
+    :color(_) => Piece { kind: :color(Tint { color }), bytes: "{color}".into_bytes() }
+    :highlight(tint) => {
+      value = if tint is none { "={color}" } else { "{color}" }
+      Piece { kind: :highlight(Tint { color }), bytes: value.into_bytes() }
     }
-  }
 
-  tagged
+    // Words hold no markup, so a pair of tags around them can't disturb how others nest.
+    :words => Piece { kind: :words, bytes: concat(["[color={color}]", piece.bytes, "[/color]"]) }
+    else => piece
+  }
 }
