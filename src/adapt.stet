@@ -29,6 +29,10 @@ pub fn adapt(post: [u8], palette: Palette) -> Adapted {
   claim result.original == split(post)
   claim result.post == recolored(result.original, result.new_colors)
 
+  // Read back, it has the same text, so no words have become markup or code, or the other way
+  // round.
+  claim text_of(split(result.post)) == text_of(split(post))
+
   // The changes cover every run of the adapted post, in the colors that it really has.
   claim result.changes.map(change => change.after)
     == render(split(result.post), palette.theme.after).runs.map(run => run.pair)
@@ -40,7 +44,9 @@ pub fn adapt(post: [u8], palette: Palette) -> Adapted {
   plan = make_plan(before, palette)
   colors = place_colors(original, before, plan, palette.theme.after)
   adapted = rewrite(original, colors)
-  after = render(split(adapted), palette.theme.after)
+  reread = split(adapted)
+  if text_of(reread) != text_of(original) { panic("an adapted post has the text of its original") }
+  after = render(reread, palette.theme.after)
   changes = pair_up(before.runs, after.runs, plan)
   Adapted {
     original,
@@ -49,6 +55,10 @@ pub fn adapt(post: [u8], palette: Palette) -> Adapted {
     changes,
     has_quotation: before.has_quotation,
   }
+}
+
+fn text_of(pieces: [Piece]) -> List<Piece> {
+  pieces.filter(piece => piece.kind is :words | :address | :code)
 }
 
 // The report is made from these, so it describes the bytes that are saved and not just the plan.

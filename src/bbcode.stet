@@ -22,12 +22,29 @@ pub data Piece { kind: Kind, bytes: List<u8> }
 
 pub fn join(pieces: [Piece]) -> List<u8> { pieces.flat_map(piece => piece.bytes) }
 
+// Color values are the only bytes that are ever replaced, so nothing else may be taken for one.
+pub spec fn suits(kind: Kind, bytes: [u8]) -> Bool {
+  match kind {
+    :color(tint) | :highlight(some(tint)) => read_value(bytes) == tint
+    :highlight(none) => bytes.is_empty()
+    else => true
+  }
+}
+
+fn read_value(bytes: [u8]) -> Tint? { parse_tint(bytes.utf8_lossy()) }
+
 pub fn split(post: [u8]) -> List<Piece> {
   // No byte is lost, added or moved.
   claim result.flat_map(piece => piece.bytes) == post
 
+  // What's marked as a color value is a color, with nothing else in it.
+  claim every piece in result { suits(piece.kind, piece.bytes) }
+
   var pieces = List<Piece>(), at: Size = 0
-  for cut in find_cuts(post) {
+  cuts = find_cuts(post)
+  for index, cut in cuts {
+    invariant at == start_of(cuts, index)
+    invariant every piece in pieces { suits(piece.kind, piece.bytes) }
     invariant at <= post.size and pieces.flat_map(piece => piece.bytes) == post[..at]
 
     pieces.push(Piece { kind: cut.kind, bytes: post[at..cut.end] })
@@ -58,6 +75,18 @@ table meaning_of(name: Str) -> Meaning {
 // A piece, which begins where the one before it ends.
 data Cut { kind: Kind, end: Size }
 
+spec fn start_of(cuts: [Cut], index: Int) -> Int {
+  if 0 < index <= cuts.size { cuts[index - 1].end } else { 0 }
+}
+
+spec fn suits_span(kind: Kind, post: [u8], start: Int, end: Int) -> Bool {
+  if 0 <= start <= end <= post.size { suits(kind, post[start..end]) } else { true }
+}
+
+spec fn all_suit(cuts: [Cut], post: [u8]) -> Bool {
+  every index, cut in cuts { suits_span(cut.kind, post, start_of(cuts, index), cut.end) }
+}
+
 type Scanner {
   post: [u8],
   // Where each name's last closing tag begins. This saves searching the rest of the post again for
@@ -65,10 +94,13 @@ type Scanner {
   last_closings: Map<Text, Size>,
   cuts: List<Cut> = [],
 }
+  claim all_suit(@cuts, @post)
 
 const byte_order_mark = "\u{feff}"
 
 fn find_cuts(post: [u8]) -> List<Cut> {
+  claim all_suit(result, post)
+
   var scanner = Scanner { post, last_closings: find_last_closings(post) }, at: Size = 0
   if post.starts_with(byte_order_mark) { scanner.cut(:other, byte_order_mark.size) }
   while post[at..].find('[') is some(distance) {
@@ -93,6 +125,8 @@ fn find_last_closings(post: [u8]) -> Map<Text, Size> {
 
 // Returns where to look for the next tag. Whatever isn't cut here becomes part of the next words.
 fn Scanner.take_tag(edit self, tag: Tag, start: Size) -> Size {
+  proved require if tag.is_bare { tag.argument.start == tag.argument.end }
+
   meaning = meaning_of(tag.name)
   if tag.is_closing {
     // Even a stray one is markup. As words, it could close a tag that we put around them.
@@ -123,8 +157,10 @@ fn Scanner.take_unknown(edit self, tag: Tag, start: Size) -> Size {
 }
 
 fn Scanner.cut_value(edit self, element: Element, tag: Tag, start: Size) -> Size {
-  value = @post[tag.argument.start..tag.argument.end].utf8_lossy()
-  kind: Kind = match parse_tint(value) {
+  proved require if tag.is_bare { tag.argument.start == tag.argument.end }
+
+  value = @post[tag.argument.start..tag.argument.end]
+  kind: Kind = match read_value(value) {
     some(tint) => if element == :color { :color(tint) } else { :highlight(tint) }
     none if element == :highlight and tag.is_bare => :highlight(none)
     none => :unreadable(element)
@@ -138,6 +174,8 @@ fn Scanner.cut_value(edit self, element: Element, tag: Tag, start: Size) -> Size
 
 // Cuts an element whose contents aren't markup. If it's never closed, its tag is just words.
 fn Scanner.cut_verbatim(edit self, kind: Kind, tag: Tag, start: Size) -> Size {
+  proved require kind is not :color(_) | :highlight(_)
+
   closing = @next_closing(tag) else return start + 1
   _ = @cut_markup(:other, start, tag.end)
   @cut_text(kind, closing.start)
@@ -147,6 +185,8 @@ fn Scanner.cut_verbatim(edit self, kind: Kind, tag: Tag, start: Size) -> Size {
 
 // Cuts the words that come before some markup, and then the markup. Returns its end.
 fn Scanner.cut_markup(edit self, kind: Kind, start: Size, end: Size) -> Size {
+  proved require kind is not :color(_) | :highlight(_)
+
   @cut_text(:words, start)
   @cut(kind, end)
   end
@@ -154,6 +194,8 @@ fn Scanner.cut_markup(edit self, kind: Kind, start: Size, end: Size) -> Size {
 
 // Cuts text apart from the whitespace around it, which shows no color.
 fn Scanner.cut_text(edit self, kind: Kind, end: Size) {
+  proved require kind is not :color(_) | :highlight(_)
+
   start = @cuts.last()?.end else 0
   visible = trim(@post, Span { start, end })
   if start < visible.start { @cut(:other, visible.start) }
@@ -161,7 +203,11 @@ fn Scanner.cut_text(edit self, kind: Kind, end: Size) {
   if visible.end < end { @cut(:other, end) }
 }
 
-fn Scanner.cut(edit self, kind: Kind, end: Size) { @cuts.push(Cut { kind, end }) }
+fn Scanner.cut(edit self, kind: Kind, end: Size) {
+  proved require suits_span(kind, @post, start_of(@cuts, @cuts.size), end)
+
+  @cuts.push(Cut { kind, end })
+}
 
 fn Scanner.is_closed(self, tag: Tag) -> Bool {
   @last_closings.get(tag.name) is some(last) and last >= tag.end

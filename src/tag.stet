@@ -18,6 +18,8 @@ const quoted_stops = ascii_set("\"\n")
 
 // Reads the tag that begins with the bracket at `start`, or returns none if that's just a bracket.
 pub fn read_tag(post: [u8], start: Size) -> Tag? {
+  claim if result is some(tag) and tag.is_bare { tag.argument.start == tag.argument.end }
+
   is_closing = post.get(start + 1) == '/'
   name_start = start + if is_closing { 2 } else { 1 }
   name_end = post.skip(name_start, name_bytes)
