@@ -2,8 +2,9 @@
 import ./bbcode { Piece, split }
 import ./cascade { Run, render }
 import ./color { Pair }
+import ./grounds { is_hidden }
 import ./inks { Palette }
-import ./plan { Plan, make_plan }
+import ./plan { Plan, is_as_legible_as_can_be, make_plan }
 import ./rewrite { NewColors, place_colors, recolored, rewrite }
 
 // One run of text, as it looked on the old page and as it looks on the new one.
@@ -32,6 +33,19 @@ pub fn adapt(post: [u8], palette: Palette) -> Adapted {
   // Read back, it has the same text, so no words have become markup or code, or the other way
   // round.
   claim text_of(split(result.post)) == text_of(split(post))
+
+  // All text is in the theme's colors, and so is each value that's written, even if it colors none.
+  claim every change in result.changes { palette.theme.has_pair(change.after) }
+  claim every _, color in result.new_colors { palette.has(color) }
+
+  // Text is illegible only if no color of the theme would be legible on its new background, if it
+  // stays hidden, or if it has the colors of code or an address, where no tag can go.
+  claim every change in result.changes {
+    is_as_legible_as_can_be(change.after, palette)
+      or (is_hidden(change.before) and change.after.text == change.after.background)
+      or render(split(post), palette.theme.before).runs
+        .any(run => run.is_locked and run.pair == change.before)
+  }
 
   // The changes cover every run of the adapted post, in the colors that it really has.
   claim result.changes.map(change => change.after)

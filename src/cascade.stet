@@ -23,6 +23,13 @@ pub data Rendering {
 const bare_highlight = Tint { color: rgb(0xffff00) }
 
 pub fn render(pieces: [Piece], look: Look) -> Rendering {
+  // The runs are all of the post's text, and only code and addresses are out of a tag's reach.
+  claim result.runs.map(run => Int(run.piece))
+    == range_list(0, pieces.size).filter(at => pieces[at].kind is :words | :address | :code)
+  claim every run in result.runs {
+    run.piece < pieces.size and run.is_locked == (pieces[run.piece].kind is :address | :code)
+  }
+
   var open = OpenTags { look }, runs = List<Run>(), values = List<Value>()
   for at, piece in pieces {
     match piece.kind {

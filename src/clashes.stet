@@ -30,6 +30,12 @@ pub fn separate(edit letterings: [Lettering], swatches: [Swatch], palette: Palet
         or palette.is_legible(each.replacement.color, each.new_ground.color))
   }
 
+  // Nor to one that isn't among the swatches.
+  claim every at, each in letterings {
+    each.replacement.color == (old letterings)[at].replacement.color
+      or swatches.any(swatch => swatch.shade.color == each.replacement.color)
+  }
+
   while cheapest_move(letterings, swatches, palette) is some(move) {
     for edit each in letterings {
       // An ink moves on all of its backgrounds if it can, so that it keeps one meaning.
@@ -47,6 +53,8 @@ data Move { ink: Color, from: Color, to: Shade, cost: Int }
 
 // The ink that loses least gives way.
 fn cheapest_move(letterings: [Lettering], swatches: [Swatch], palette: Palette) -> Move? {
+  claim if result is some(move) { swatches.any(swatch => swatch.shade.color == move.to.color) }
+
   var users = Map<Color, Users>()
   clashing = letterings.filter(each => {
     not each.is_fixed

@@ -23,7 +23,20 @@ pub type Choices {
   usual_inks: Map<Color, Color>,                // those of the theme, the page and its quotations
 }
 
+pub spec fn Choices.are_from(self, palette: Palette) -> Bool {
+  (every _, ground in @grounds { palette.has(ground) })
+    and (every _, ink in @usual_inks { palette.has(ink) })
+    and every _, chosen in @inks {
+      every _, ink in chosen { palette.has(ink) }
+    }
+}
+
 pub fn choose(rendering: Rendering, palette: Palette) -> Choices {
+  claim result.are_from(palette)
+  claim every pair in result.shown {
+    not is_hidden(pair) or rendering.runs.any(run => run.is_locked and run.pair == pair)
+  }
+
   runs = rendering.runs
   before = palette.theme.before
   after = palette.theme.after
@@ -89,6 +102,9 @@ fn Choices.choose_for_page(
   inks: Inks,
   palette: Palette,
 ) {
+  proved require @are_from(palette) and palette.has(replacement)
+  claim @are_from(palette)
+
   // An ink that's here too reserves nothing, so it can have a look-alike of its own replacement.
   var in_use = Set<Color>()
   for _, chosen in @inks {
@@ -106,6 +122,9 @@ fn Choices.choose_for_page(
 
 // A swatch suits a highlight as well as it suits both its color and the text that's on it.
 fn Choices.choose_highlights(edit self, highlights: Map<Color, Inks>, palette: Palette) {
+  proved require @are_from(palette)
+  claim @are_from(palette)
+
   old_page = Shade(palette.theme.before.background)
   new_page = Shade(palette.theme.after.background)
   described = highlights.map((ground, inks) => (Shade(ground), @describe(inks)))
@@ -127,6 +146,8 @@ fn Choices.choose_highlights(edit self, highlights: Map<Color, Inks>, palette: P
 }
 
 fn Choices.describe(self, inks: Inks) -> List<Ink> {
+  claim every ink in result { ink.usual == @usual_inks.get(ink.shade.color) }
+
   inks.map((color, is_locked) => Ink {
     shade: Shade(color),
     usual: @usual_inks.get(color),
@@ -140,6 +161,9 @@ pub fn Choices.ink_of(self, text: Color) -> Color { @text_leaders.get(text) else
 // Returns what was chosen for a pair. One that no text shows in competes with no other, and just
 // gets the nearest colors.
 pub fn Choices.for_pair(self, pair: Pair, palette: Palette) -> Pair {
+  proved require @are_from(palette)
+  claim palette.theme.has_pair(result)
+
   ground = @ground_leaders.get(pair.background) else pair.background
   ink = @ink_of(pair.text)
   background = @grounds.get(ground) else nearest_ground(ground, palette)

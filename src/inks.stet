@@ -15,13 +15,24 @@ pub type Palette {
   pub readonly contrast: Contrast,
   pub readonly swatches: List<Swatch>,
 }
+  claim every swatch in @swatches { @theme.palette.has(swatch.shade.color) }
+
+pub spec fn Palette.has(self, color: Color) -> Bool { @theme.palette.has(color) }
+
+pub spec fn Palette.has_usual(self, ink: Ink) -> Bool {
+  if ink.usual is some(usual) { @has(usual) } else { true }
+}
 
 // `is_spare` is true if it looks like an earlier swatch, so that it can't add a distinction.
 pub data Swatch { shade: Shade, is_spare: Bool }
 
 pub fn Palette.new(theme: Theme, contrast: Contrast) -> Palette {
+  claim identical(result.theme, theme) and result.contrast == contrast
+
   var swatches = List<Swatch>()
   for color in theme.palette {
+    invariant every swatch in swatches { theme.palette.has(swatch.shade.color) }
+
     shade = Shade(color)
     is_spare = swatches.any(each => not each.is_spare and each.shade.looks_like(shade))
     swatches.push(Swatch { shade, is_spare })
@@ -69,6 +80,9 @@ pub fn Palette.choose_inks(
   new_ground: Shade,
   reserved: [Shade] = [],
 ) -> Inking {
+  proved require every ink in inks { @has_usual(ink) }
+  claim every _, replacement in result.replacements { @has(replacement) }
+
   legible = @swatches.filter(swatch => @is_legible(swatch.shade.color, new_ground.color))
   matched = @match_inks(inks, legible, old_ground, new_ground, reserved)
   var letterings = inks.map(ink => {
@@ -115,6 +129,10 @@ fn Palette.match_inks(
   new_ground: Shade,
   reserved: [Shade],
 ) -> Map<Color, Shade> {
+  proved require every ink in inks { @has_usual(ink) }
+  proved require every swatch in legible { @has(swatch.shade.color) }
+  claim every _, replacement in result { @has(replacement.color) }
+
   var replacements = Map<Color, Shade>(), taken = copy reserved, open = List<Shade>()
   for ink in inks {
     if ink.usual is some(usual) and (ink.is_locked or @is_legible(usual, new_ground.color)) {

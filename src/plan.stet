@@ -10,13 +10,15 @@ import ./likeness { Shade }
 pub type Plan = Map<Pair, Pair>
 
 pub fn make_plan(rendering: Rendering, palette: Palette) -> Plan {
-  // Text is left illegible only if its author hid it, if no tag can reach it, or if no color of the
+  // Text is left illegible only if it stays hidden, if no tag can reach it, or if no color of the
   // palette would be legible on its new background.
   claim every original, replacement in result {
     is_as_legible_as_can_be(replacement, palette)
-      or is_hidden(original)
+      or (is_hidden(original) and replacement.text == replacement.background)
       or rendering.runs.any(run => run.is_locked and run.pair == original)
   }
+
+  claim every _, replacement in result { palette.theme.has_pair(replacement) }
 
   choices = choose(rendering, palette)
   var plan = Map<Pair, Pair>()
@@ -48,8 +50,14 @@ pub fn make_plan(rendering: Rendering, palette: Palette) -> Plan {
 // Colors were chosen for one background at a time. But a reader sees the page together with its
 // quotations, and highlights may have come out as one, so text can still clash across them.
 fn separate_pairs(edit plan: Plan, originals: [Pair], choices: Choices, palette: Palette) {
+  proved require every _, replacement in plan { palette.theme.has_pair(replacement) }
+  claim every _, replacement in plan { palette.theme.has_pair(replacement) }
   claim every original, replacement in plan {
     (old plan).get(original) == replacement or replacement.meets(palette.contrast)
+  }
+
+  claim every original, replacement in plan {
+    originals.has(original) or (old plan).get(original) == replacement
   }
 
   var letterings = originals.map(original => {
@@ -71,7 +79,7 @@ fn separate_pairs(edit plan: Plan, originals: [Pair], choices: Choices, palette:
   for at, lettering in letterings { plan[originals[at]].text = lettering.replacement.color }
 }
 
-spec fn is_as_legible_as_can_be(pair: Pair, palette: Palette) -> Bool {
+pub spec fn is_as_legible_as_can_be(pair: Pair, palette: Palette) -> Bool {
   pair.meets(palette.contrast)
     or not palette.theme.palette.any(text => Pair { ..pair, text }.meets(palette.contrast))
 }
@@ -79,6 +87,7 @@ spec fn is_as_legible_as_can_be(pair: Pair, palette: Palette) -> Bool {
 // A choice can fall short if it was made for a locked color that only looks like this one.
 fn made_legible(chosen: Pair, palette: Palette) -> Pair {
   claim is_as_legible_as_can_be(result, palette)
+  claim if palette.theme.has_pair(chosen) { palette.theme.has_pair(result) }
 
   if chosen.meets(palette.contrast) { return chosen }
   legible =

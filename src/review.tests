@@ -2,6 +2,7 @@ import ./adapt { adapt }
 import ./color { Pair, rgb }
 import ./inks { Palette }
 import ./samples { dark_theme, page, panel, red, white }
+import ./theme { Look, new_theme }
 
 fn changes_in(post: Str, theme: Theme, contrast: Contrast = 4.5) -> List<Change> {
   adapt(post, Palette(theme, contrast)).changes
@@ -53,8 +54,7 @@ test "a highlight that fills a quotation and merges with it is a loss" {
 }
 
 test "two replacements that look alike are a loss" {
-  var theme = dark_theme([])
-  theme.after.link = rgb(0xededed)
+  theme = new_theme(Look {}, Look { ..dark_theme([]).after, link: rgb(0xededed) }, [])
   originals: List<Color> = [rgb(0x000000), rgb(0x0000ee)]
   expect find_losses(adapt("a[url]b[/url]", Palette(theme, 4.5)), theme)
     == [:text(Merge { originals, replacements: [white, rgb(0xededed)] }, on: page)]

@@ -31,9 +31,15 @@ pub fn rewrite(pieces: [Piece], colors: NewColors) -> List<u8> {
   join(with_colors(pieces, colors))
 }
 
+pub spec fn is_planned(color: Color, plan: Plan) -> Bool {
+  any _, pair in plan { color == pair.text or color == pair.background }
+}
+
 // Gives each color and highlight tag a new value. Then it gives a color to any words that still
 // wouldn't inherit their replacement on a page with the new look.
 pub fn place_colors(pieces: [Piece], original: Rendering, plan: Plan, look: Look) -> NewColors {
+  claim every _, color in result { is_planned(color, plan) }
+
   var colors = choose_values(pieces, original, plan)
   revalued = render(with_colors(pieces, colors), look)
   for at, run in original.runs {
@@ -47,6 +53,8 @@ pub fn place_colors(pieces: [Piece], original: Rendering, plan: Plan, look: Look
 // A color tag suits the text that's on its own background if there is any, and otherwise the first
 // text that it colors.
 fn choose_values(pieces: [Piece], original: Rendering, plan: Plan) -> NewColors {
+  claim every _, color in result { is_planned(color, plan) }
+
   at_tag = Map.of(original.values, value => (value.piece, value.pair))
   var served = Map<Size, Pair>()
   for run in original.runs {

@@ -1,6 +1,6 @@
 // The theme's file, which gives the new colors and the old ones that they stand in for.
 import json { Json }
-import ./color { Color, rgb }
+import ./color { Color, Pair, rgb }
 
 // How a page draws what has no color of its own. The defaults are an old forum's.
 pub data Look {
@@ -16,6 +16,14 @@ pub data Theme {
   before: Look,
   after: Look,
   palette: List<Color>,  // every color that may be a replacement, beginning with those of `after`
+}
+  where palette.has(after.text)
+    and palette.has(after.background)
+    and palette.has(after.link)
+    and palette.has(after.quote)
+
+pub spec fn Theme.has_pair(self, pair: Pair) -> Bool {
+  @palette.has(pair.text) and @palette.has(pair.background)
 }
 
 // Whether this is how the theme itself replaces plain text or a link.
@@ -61,6 +69,16 @@ pub fn parse_theme(source: [u8]) -> Theme {
 }
 
 pub fn new_theme(before: Look, after: Look, accents: [Color]) -> Theme {
+  // The palette has the colors that the artist gave, and no others.
+  claim if succeeds { result.before == before and result.after == after }
+  claim if succeeds {
+    every color: Color {
+      result.palette.has(color)
+        == (accents.has(color)
+          or [after.text, after.background, after.link, after.quote].has(color))
+    }
+  }
+
   if before.text == before.link and after.text != after.link { fail Conflict.links_split_from_text }
   if before.background == before.quote and after.background != after.quote {
     fail Conflict.quotes_split_from_page
