@@ -43,6 +43,18 @@ pub fn Shade.is_near(self, other: Shade) -> Bool { @is_within(other, slight) }
 
 pub fn look_alike(first: Color, second: Color) -> Bool { Shade(first).looks_like(Shade(second)) }
 
+// Whether two colors are compared as areas, such as backgrounds, or as text.
+pub type Use = area | lettering
+
+// The order of two colors makes no difference to their distance, but the prover can't see that of
+// floats. Asking both ways lets a proof rely on it.
+pub fn Use.confuses(self, first: Shade, second: Shade) -> Bool {
+  match self {
+    :area => first.looks_like(second) or second.looks_like(first)
+    :lettering => first.reads_like(second) or second.reads_like(first)
+  }
+}
+
 // Sorts colors into groups, and returns each one's group leader. Each of `fixed` leads the colors
 // that look like it. In any other group, all members look like each other.
 pub fn find_leaders(fixed: [Color], others: [Color]) -> Map<Color, Color> {

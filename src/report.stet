@@ -4,7 +4,8 @@ import ./adapt { Adapted, Change }
 import ./bbcode { Piece }
 import ./color { Color, Contrast, Pair }
 import ./inks { Palette }
-import ./review { Loss, Merge, find_failures, find_losses, stays_hidden }
+import ./merges { Merge }
+import ./review { Loss, find_failures, find_losses, stays_hidden }
 
 table Section  | title: Str                       | needs_attention: Bool {
   failures     | "Contrast failures"              | true

@@ -2,7 +2,7 @@
 import ./adapt { Adapted, Change }
 import ./color { Color, Contrast }
 import ./grounds { is_hidden }
-import ./likeness { Shade }
+import ./merges { Merge, Swap, find_merges, is_lost }
 import ./theme { Theme }
 
 pub fn stays_hidden(change: Change) -> Bool {
@@ -25,62 +25,176 @@ pub fn find_failures(changes: [Change], wanted: Contrast) -> List<Change> {
   changes.filter(change => not change.after.meets(wanted) and not stays_hidden(change))
 }
 
-// Colors that didn't all look alike, and now do. They have one replacement, or two that look alike.
-pub data Merge { originals: List<Color>, replacements: List<Color> }
-
 pub type Loss = backgrounds(Merge) | text(Merge, on: Color)
 
-// The original colors that each replacement stands for.
-type Sources = Map<Color, Set<Color>>
+// Two colors that a reader might compare.
+pub type Distinction = backgrounds(Swap, Swap) | text(Swap, Swap, on: Color)
+
+// Whether a reader sees both colors in this post, could tell them apart, and now can't.
+pub spec fn Distinction.is_lost_in(self, adapted: Adapted, theme: Theme) -> Bool {
+  match self {
+    :backgrounds(first, second) => {
+      is_background(first, adapted, theme)
+        and is_background(second, adapted, theme)
+        and is_lost(:area, first, second)
+    }
+    :text(first, second, on) => {
+      is_text_on(on, first, adapted.changes, theme)
+        and is_text_on(on, second, adapted.changes, theme)
+        and is_lost(:lettering, first, second)
+    }
+  }
+}
+
+// A reader sees the page, a quotation if there is one, and the background of each run.
+spec fn is_background(swap: Swap, adapted: Adapted, theme: Theme) -> Bool {
+  swap == Swap { was: theme.before.background, now: theme.after.background }
+    or (adapted.has_quotation and swap == Swap { was: theme.before.quote, now: theme.after.quote })
+    or any change in adapted.changes {
+      swap == Swap { was: change.before.background, now: change.after.background }
+    }
+}
+
+spec fn is_text_on(surface: Color, swap: Swap, changes: [Change], theme: Theme) -> Bool {
+  any change in changes {
+    swap == Swap { was: change.before.text, now: change.after.text }
+      and surface == theme.after.surface_of(change.after.background)
+      and not stays_hidden(change)
+  }
+}
+
+pub spec fn Loss.names(self, distinction: Distinction) -> Bool {
+  match distinction {
+    :backgrounds(first, second) =>
+      self is :backgrounds(merge) and merge.names(first.was, second.was)
+    :text(first, second, surface) => {
+      self is :text(merge, on) and on == surface and merge.names(first.was, second.was)
+    }
+  }
+}
+
+spec fn Loss.is_real(self, adapted: Adapted, theme: Theme) -> Bool {
+  any lost: Distinction { lost.is_lost_in(adapted, theme) and @names(lost) }
+}
 
 pub fn find_losses(adapted: Adapted, theme: Theme) -> List<Loss> {
-  page = theme.after.background
-  var backgrounds: Sources = Map.of_pairs([(page, Set.of([theme.before.background]))])
-  if adapted.has_quotation {
-    backgrounds.get_or_insert(theme.after.quote, Set()).add(theme.before.quote)
-  }
-
-  var texts = Map<Color, Sources>()
-  for change in adapted.changes {
-    background = change.after.background
-    backgrounds.get_or_insert(background, Set()).add(change.before.background)
-    if stays_hidden(change) { continue }
-
-    edit sources = texts.get_or_insert(theme.after.surface_of(background), Map())
-    sources.get_or_insert(change.after.text, Set()).add(change.before.text)
-  }
-
-  var losses = find_merges(backgrounds, Shade.looks_like).map(merge => Loss.backgrounds(merge))
-  for background, sources in texts {
-    for merge in find_merges(sources, Shade.reads_like) {
-      losses.push(:text(merge, on: background))
+  // Every two colors that were told apart and now look alike are listed together.
+  claim every lost: Distinction {
+    if lost.is_lost_in(adapted, theme) {
+      any loss in result { loss.names(lost) }
     }
+  }
+
+  // Nothing is listed without cause.
+  claim every loss in result { loss.is_real(adapted, theme) }
+
+  find_lost_backgrounds(adapted, theme) + find_lost_text_colors(adapted, theme)
+}
+
+fn find_lost_backgrounds(adapted: Adapted, theme: Theme) -> List<Loss> {
+  claim every lost: Distinction {
+    if lost is :backgrounds(_, _) and lost.is_lost_in(adapted, theme) {
+      any loss in result { loss.names(lost) }
+    }
+  }
+
+  claim every loss in result { loss.is_real(adapted, theme) }
+
+  var swaps: List<Swap> = [Swap { was: theme.before.background, now: theme.after.background }]
+  if adapted.has_quotation {
+    swaps.push(Swap { was: theme.before.quote, now: theme.after.quote })
+  }
+
+  swaps += adapted.changes.map(change => {
+    Swap { was: change.before.background, now: change.after.background }
+  })
+
+  prove every swap: Swap { swaps.has(swap) == is_background(swap, adapted, theme) }
+  prove every first in swaps {
+    every second in swaps {
+      Distinction.backgrounds(first, second).is_lost_in(adapted, theme)
+        == is_lost(:area, first, second)
+    }
+  }
+
+  find_merges(swaps, :area).map(merge => Loss.backgrounds(merge))
+}
+
+fn find_lost_text_colors(adapted: Adapted, theme: Theme) -> List<Loss> {
+  claim every lost: Distinction {
+    if lost is :text(_, _, _) and lost.is_lost_in(adapted, theme) {
+      any loss in result { loss.names(lost) }
+    }
+  }
+
+  claim every loss in result { loss.is_real(adapted, theme) }
+
+  surfaces = text_by_surface(adapted.changes, theme)
+  var losses = List<Loss>()
+  for surface, swaps in surfaces {
+    invariant every loss in losses { loss.is_real(adapted, theme) }
+    invariant every lost: Distinction {
+      if lost is :text(_, _, on) and not _rest.has(on) and lost.is_lost_in(adapted, theme) {
+        any loss in losses { loss.names(lost) }
+      }
+    }
+
+    prove every swap: Swap {
+      swaps.has(swap) == is_text_on(surface, swap, adapted.changes, theme)
+    }
+
+    prove every first in swaps {
+      every second in swaps {
+        Distinction.text(first, second, on: surface).is_lost_in(adapted, theme)
+          == is_lost(:lettering, first, second)
+      }
+    }
+
+    found = find_merges(swaps, :lettering).map(merge => Loss.text(merge, on: surface))
+    prove every loss in found { loss.is_real(adapted, theme) }
+    prove every first in swaps {
+      every second in swaps {
+        if is_lost(:lettering, first, second) {
+          any loss in found { loss.names(:text(first, second, on: surface)) }
+        }
+      }
+    }
+
+    prove every lost: Distinction {
+      if lost is :text(_, _, on) and on == surface and lost.is_lost_in(adapted, theme) {
+        any loss in found { loss.names(lost) }
+      }
+    } by {
+      if lost is :text(first, second, _) { prove swaps.has(first) and swaps.has(second) }
+    }
+
+    losses += found
   }
 
   losses
 }
 
-fn find_merges(sources: Sources, are_alike: fn(Shade, Shade) -> Bool) -> List<Merge> {
-  groups = sources.entry_list()
-  var merges = List<Merge>()
-  for at, group in groups {
-    if any_differ(group.value, group.value, are_alike) {
-      merges.push(Merge { originals: group.value.keys(), replacements: [group.key] })
-    }
-
-    for other in groups[at + 1..] {
-      if are_alike(Shade(group.key), Shade(other.key))
-          and any_differ(group.value, other.value, are_alike) {
-        originals = Set.of(group.value.keys() + other.value.keys()).keys()
-        merges.push(Merge { originals, replacements: [group.key, other.key] })
-      }
+fn text_by_surface(changes: [Change], theme: Theme) -> Map<Color, List<Swap>> {
+  claim every surface: Color {
+    every swap: Swap {
+      (result.get(surface) is some(swaps) and swaps.has(swap))
+        == is_text_on(surface, swap, changes, theme)
     }
   }
 
-  merges
-}
+  var surfaces = Map<Color, List<Swap>>()
+  for at, change in changes {
+    invariant every surface: Color {
+      every swap: Swap {
+        (surfaces.get(surface) is some(swaps) and swaps.has(swap))
+          == is_text_on(surface, swap, changes[..at], theme)
+      }
+    }
 
-fn any_differ(first: Set<Color>, second: Set<Color>, are_alike: fn(Shade, Shade) -> Bool) -> Bool {
-  others = second.map(color => Shade(color))
-  first.map(color => Shade(color)).any(shade => others.any(other => not are_alike(shade, other)))
+    if stays_hidden(change) { continue }
+    swap = Swap { was: change.before.text, now: change.after.text }
+    surfaces.get_or_insert(theme.after.surface_of(change.after.background), []).push(swap)
+  }
+
+  surfaces
 }

@@ -1,0 +1,138 @@
+// Finds the colors that a reader could tell apart, and whose replacements look alike.
+import ./color { Color }
+import ./likeness { Shade, Use }
+
+// What became of one color.
+pub data Swap { was: Color, now: Color }
+
+// Colors that didn't all look alike, and now do. They have one replacement, or two that look alike.
+pub data Merge { originals: List<Color>, replacements: List<Color> }
+
+// Whether a reader could tell two colors apart, and now can't.
+pub spec fn is_lost(use: Use, first: Swap, second: Swap) -> Bool {
+  not are_alike(use, first.was, second.was)
+    and (first.now == second.now or are_alike(use, first.now, second.now))
+}
+
+spec fn are_alike(use: Use, first: Color, second: Color) -> Bool {
+  opaque
+  use.confuses(Shade(first), Shade(second))
+}
+
+pub spec fn Merge.names(self, first: Color, second: Color) -> Bool {
+  @originals.has(first) and @originals.has(second)
+}
+
+spec fn has_cause(merge: Merge, swaps: [Swap], use: Use) -> Bool {
+  any first in swaps {
+    any second in swaps {
+      is_lost(use, first, second) and merge.names(first.was, second.was)
+    }
+  }
+}
+
+pub fn find_merges(swaps: [Swap], use: Use) -> List<Merge> {
+  claim every first in swaps {
+    every second in swaps {
+      if is_lost(use, first, second) {
+        any merge in result { merge.names(first.was, second.was) }
+      }
+    }
+  }
+
+  claim every merge in result { has_cause(merge, swaps, use) }
+
+  groups = group_swaps(swaps)
+  var merges = List<Merge>()
+  for at, group in groups {
+    invariant every merge in merges { has_cause(merge, swaps, use) }
+    invariant covers_first(at, groups, merges, use)
+
+    for other in at..groups.size {
+      invariant every merge in merges { has_cause(merge, swaps, use) }
+      invariant covers_first(at, groups, merges, use)
+      invariant every done in at..other { covers(group, groups[done], merges, use) }
+
+      if merge_groups(group, groups[other], use) is some(merge) { merges.push(merge) }
+    }
+  }
+
+  merges
+}
+
+// A replacement, and the original colors that it stands for.
+type Group = MapEntry<Color, Set<Color>>
+
+fn group_swaps(swaps: [Swap]) -> List<Group> {
+  claim every swap in swaps {
+    any group in result { group.key == swap.now and group.value.has(swap.was) }
+  }
+
+  claim every group in result {
+    every was in group.value { swaps.has(Swap { was, now: group.key }) }
+  }
+
+  var groups = Map<Color, Set<Color>>()
+  for at, swap in swaps {
+    invariant every done in swaps[..at] { groups.get(done.now) is some(set) and set.has(done.was) }
+
+    groups.get_or_insert(swap.now, Set()).add(swap.was)
+  }
+
+  groups.entry_list()
+}
+
+// The two groups may be one and the same.
+fn merge_groups(group: Group, other: Group, use: Use) -> Merge? {
+  claim (result is not none) == any a in group.value {
+    any b in other.value {
+      is_lost(use, Swap { was: a, now: group.key }, Swap { was: b, now: other.key })
+    }
+  }
+
+  claim if result is some(merge) {
+    every a in group.value {
+      every b in other.value { merge.names(a, b) }
+    }
+  }
+
+  is_same = group.key == other.key
+  if not is_same and not use.confuses(Shade(group.key), Shade(other.key)) { return none }
+  if not any_differ(group.value, other.value, use) { return none }
+  Merge {
+    originals: Set.of(group.value.keys() + other.value.keys()).keys(),
+    replacements: if is_same { [group.key] } else { [group.key, other.key] },
+  }
+}
+
+fn any_differ(first: Set<Color>, second: Set<Color>, use: Use) -> Bool {
+  claim result == any a in first {
+    any b in second { not are_alike(use, a, b) }
+  }
+
+  others = second.map(color => Shade(color))
+  first.map(color => Shade(color)).any(shade => others.any(other => not use.confuses(shade, other)))
+}
+
+// Whether all that was lost between these two groups is among the merges.
+spec fn covers(group: Group, other: Group, merges: [Merge], use: Use) -> Bool {
+  every a in group.value {
+    every b in other.value {
+      if is_lost(use, Swap { was: a, now: group.key }, Swap { was: b, now: other.key }) {
+        any merge in merges { merge.names(a, b) }
+      }
+    }
+  }
+}
+
+spec fn covers_first(count: Int, groups: [Group], merges: [Merge], use: Use) -> Bool {
+  every at in 0..count {
+    every other in at..groups.size { covers(groups[at], groups[other], merges, use) }
+  }
+}
+
+// This is why each two groups are compared only once.
+proof fn likeness_is_mutual(use: Use, first: Color, second: Color) {
+  about are_alike(use, first, second)
+  claim are_alike(use, first, second) == are_alike(use, second, first)
+}
