@@ -5,7 +5,8 @@ import ./bbcode { Piece }
 import ./color { Color, Contrast, Pair }
 import ./inks { Palette }
 import ./merges { Merge }
-import ./review { Loss, find_failures, find_losses, stays_hidden }
+import ./theme { Theme }
+import ./review { Distinction, Loss, find_failures, find_losses, stays_hidden }
 
 table Section  | title: Str                       | needs_attention: Bool {
   failures     | "Contrast failures"              | true
@@ -17,25 +18,90 @@ table Section  | title: Str                       | needs_attention: Bool {
 }
 
 pub type Report { contrast: Contrast, post_count: Int, lines: List<List<Text>> }
+  claim @lines.size == Section.all.size
+
+spec fn Report.lists(self, section: Section, line: Text) -> Bool { @lines[Int(section)].has(line) }
+
+// Whether nothing has been taken out of the report since it was `earlier`.
+pub spec fn Report.extends(self, earlier: Report) -> Bool {
+  every section: Section {
+    every line in earlier.lines[Int(section)] { @lists(section, line) }
+  }
+}
+
+// Whether each run that can be seen meets the contrast, or has its line among the failures.
+pub spec fn Report.lists_failures(self, name: Str, adapted: Adapted, wanted: Contrast) -> Bool {
+  every change in adapted.changes {
+    change.after.meets(wanted)
+      or stays_hidden(change)
+      or @lists(
+        :failures,
+        printable(failure_line(name, adapted.original, line_numbers(adapted.original), change)),
+      )
+  }
+}
+
+// Whether each distinction that was lost has a line that names both of its colors.
+pub spec fn Report.lists_losses(self, name: Str, adapted: Adapted, theme: Theme) -> Bool {
+  every lost: Distinction {
+    if lost.is_lost_in(adapted, theme) {
+      any loss: Loss {
+        loss.names(lost) and @lists(:losses, printable(loss_line(name, loss)))
+      }
+    }
+  }
+}
 
 pub fn Report.new(contrast: Contrast) -> Report {
   Report { contrast, post_count: 0, lines: List.filled(Section.all.size, List<Text>()) }
 }
 
 pub fn Report.add_post(edit self, name: Str, adapted: Adapted, palette: Palette) {
-  @post_count += 1
-  pieces = adapted.original
-  lines = line_numbers(pieces)
-  for failure in find_failures(adapted.changes, palette.contrast) {
-    words = excerpt(pieces[failure.piece])
-    @add(:failures, "{name}:{lines[failure.piece]}: {words}: {describe(failure)}")
-  }
+  claim @extends(old self)
+  claim @lists_failures(name, adapted, palette.contrast)
+  claim @lists_losses(name, adapted, palette.theme)
 
+  @post_count += 1
+  lines = line_numbers(adapted.original)
+  @add_failures(name, adapted, lines, palette.contrast)
+  @add_losses(name, adapted, palette.theme)
+  @add_details(name, adapted, lines)
+}
+
+fn Report.add_failures(edit self, name: Str, adapted: Adapted, lines: [Int], wanted: Contrast) {
+  proved require lines == line_numbers(adapted.original)
+  claim @extends(old self) and @lists_failures(name, adapted, wanted)
+
+  failures = find_failures(adapted.changes, wanted)
+  for at, failure in failures {
+    invariant @extends(old self)
+    invariant every done in failures[..at] {
+      @lists(:failures, printable(failure_line(name, adapted.original, lines, done)))
+    }
+
+    @add(:failures, failure_line(name, adapted.original, lines, failure))
+  }
+}
+
+fn Report.add_losses(edit self, name: Str, adapted: Adapted, theme: Theme) {
+  claim @extends(old self) and @lists_losses(name, adapted, theme)
+
+  losses = find_losses(adapted, theme)
+  for at, loss in losses {
+    invariant @extends(old self)
+    invariant every done in losses[..at] { @lists(:losses, printable(loss_line(name, done))) }
+
+    @add(:losses, loss_line(name, loss))
+  }
+}
+
+fn Report.add_details(edit self, name: Str, adapted: Adapted, lines: [Int]) {
+  claim @extends(old self)
+
+  pieces = adapted.original
   for at, piece in pieces {
     if piece.kind is :unreadable(_) { @add(:unreadable, "{name}:{lines[at]}: {excerpt(piece)}") }
   }
-
-  for loss in find_losses(adapted, palette.theme) { @add(:losses, "{name}: {describe_loss(loss)}") }
 
   var seen = Set<Pair>()
   for change in adapted.changes {
@@ -48,15 +114,28 @@ pub fn Report.add_post(edit self, name: Str, adapted: Adapted, palette: Palette)
   }
 }
 
-pub fn Report.add_skipped(edit self, name: Str, reason: Str) { @add(:skipped, "{name}: {reason}") }
+pub fn Report.add_skipped(edit self, name: Str, reason: Str) {
+  claim @extends(old self) and @needs_attention()
+
+  @add(:skipped, "{name}: {reason}")
+}
+
+fn Report.add(edit self, section: Section, line: Str) {
+  claim @extends(old self) and @lists(section, printable(line))
+
+  @lines[Int(section)].push(printable(line))
+}
 
 // Names and excerpts are other people's text, which mustn't start a line or control a terminal.
-fn Report.add(edit self, section: Section, line: Str) {
-  @lines[Int(section)].push(replace_control_chars(line))
-}
+fn printable(line: Str) -> Text { replace_control_chars(line) }
 
 // Whether some text may be illegible or missing.
 pub fn Report.needs_attention(self) -> Bool {
+  claim result
+    == not (@lines[Int(Section.failures)].is_empty()
+      and @lines[Int(Section.unreadable)].is_empty()
+      and @lines[Int(Section.skipped)].is_empty())
+
   Section.all.any(section => section.needs_attention and not @lines[Int(section)].is_empty())
 }
 
@@ -73,14 +152,33 @@ pub fn Report.summary(self) -> Text {
 }
 
 pub fn Report.full_text(self) -> Text {
+  // Every line that was listed is there, below its section's title.
+  claim result.bytes
+    == @summary().bytes
+      + Section.all.flat_map(section => section_text(section, @lines[Int(section)]))
+
   var text = @summary()
-  for section in Section.all {
-    lines = @lines[Int(section)]
-    if not lines.is_empty() { text += "\n## {section.title}\n" }
-    for line in lines { text += "{line}\n" }
+  for at, section in Section.all {
+    invariant text.bytes
+      == @summary().bytes
+        + Section.all[..at].flat_map(done => section_text(done, @lines[Int(done)]))
+
+    write_section(edit text, section, @lines[Int(section)])
   }
 
   text
+}
+
+spec fn section_text(section: Section, lines: [Text]) -> [u8] {
+  if lines.is_empty() { return [] }
+  "\n## {section.title}\n".bytes + lines.flat_map(line => "{line}\n".bytes)
+}
+
+fn write_section(edit text: Text, section: Section, lines: [Text]) {
+  claim text.bytes == (old text).bytes + section_text(section, lines)
+
+  if not lines.is_empty() { text += "\n## {section.title}\n" }
+  for line in lines { text += "{line}\n" }
 }
 
 // The line on which each piece begins.
@@ -100,6 +198,12 @@ fn excerpt(piece: Piece) -> Text {
   words = piece.bytes.words().list().join(" ").utf8_lossy()
   "\"{words.first_bytes(excerpt_bytes)}{if words.size > excerpt_bytes { "..." } else { "" }}\""
 }
+
+fn failure_line(name: Str, pieces: [Piece], lines: [Int], failure: Change) -> Text {
+  "{name}:{lines[failure.piece]}: {excerpt(pieces[failure.piece])}: {describe(failure)}"
+}
+
+fn loss_line(name: Str, loss: Loss) -> Text { "{name}: {describe_loss(loss)}" }
 
 fn describe(change: Change) -> Text {
   // Rounded down, so that a failure never seems to have the ratio that it missed.
