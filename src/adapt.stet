@@ -10,13 +10,14 @@ import ./rewrite { NewColors, place_colors, recolored, rewrite }
 // One run of text, as it looked on the old page and as it looks on the new one.
 pub data Change { piece: Size, before: Pair, after: Pair }
 
-pub data Adapted {
-  original: List<Piece>,
+pub type Adapted {
+  pub readonly original: List<Piece>,
+  pub readonly post: List<u8>,
+  pub readonly changes: List<Change>,
+  pub readonly has_quotation: Bool,
   new_colors: ProofOnly<NewColors>,
-  post: List<u8>,
-  changes: List<Change>,
-  has_quotation: Bool,
 }
+  claim every change in @changes { change.piece < @original.size }
 
 pub fn adapt(post: [u8], palette: Palette) -> Adapted {
   // The same color on the same background always gets the same replacement.
@@ -80,7 +81,9 @@ fn pair_up(before: [Run], after: [Run], plan: Plan) -> List<Change> {
   claim every change in result { plan.get(change.before) == change.after }
   claim result.size == before.size == after.size
   claim every at, change in result {
-    change.before == before[at].pair and change.after == after[at].pair
+    change.piece == before[at].piece
+      and change.before == before[at].pair
+      and change.after == after[at].pair
   }
 
   if before.size != after.size { panic("an adapted post has the same runs as its original") }

@@ -7,6 +7,7 @@ import ./adapt { Adapted, adapt }
 import ./color { Contrast }
 import ./inks { Palette }
 import ./report { Report }
+import ./review { stays_hidden }
 import ./theme { Conflict, parse_theme }
 
 // Adapts the text colors and highlights of BBCode posts to a new theme.
@@ -29,6 +30,14 @@ type Source { name: Text, path: Path }
 const report_name = "report.txt"
 
 fn main() -> u8 {
+  // The exit code is 0 only if all the text that can be seen in the saved posts has the contrast
+  // that was asked for.
+  claim if result == 0 {
+    any cli.read<Options>(_, _, _, _, _) returned options {
+      every save_post(_, _, adapted) returned _ { is_legible(adapted, options.contrast) }
+    }
+  }
+
   options = cli.read<Options>("recolor") catch e { return cli.report(e) }
   report = run(options) catch failure {
     return match failure {
@@ -43,6 +52,10 @@ fn main() -> u8 {
   if report.needs_attention() { 1 } else { 0 }
 }
 
+spec fn is_legible(adapted: Adapted, wanted: Contrast) -> Bool {
+  every change in adapted.changes { change.after.meets(wanted) or stays_hidden(change) }
+}
+
 fn report_error(exit_code: u8, message: Str) -> u8 {
   io.report(exit_code, "recolor: {system.unquoted_line(message)}")
 }
@@ -51,6 +64,10 @@ fn run(options: Options) -> Report {
   // Nothing is written until OUT is known to be apart from the inputs.
   claim before write_all { is_out_apart returned true }
   claim never uses files except [files.read, write_all]
+
+  claim if succeeds and not result.needs_attention() {
+    every save_post(_, _, adapted) returned _ { is_legible(adapted, options.contrast) }
+  }
 
   palette = read_palette(options)
   var report = Report(options.contrast)
@@ -68,6 +85,8 @@ fn run(options: Options) -> Report {
 }
 
 fn read_palette(options: Options) -> Palette {
+  claim if succeeds { result.contrast == options.contrast }
+
   source = io.read(options.theme.path()) catch e { fail Failure.bad_input("{e}") }
   theme = parse_theme(source) catch e { fail Failure.bad_input("{options.theme}: {e}") }
   Palette(theme, options.contrast)
@@ -112,15 +131,39 @@ fn is_dot_file(path: Str) -> Bool { file_name(path).starts_with(".") }
 // The old report goes first and the new one comes last, so a report always describes the posts that
 // are beside it. A Folder follows no links, so none that's in OUT can lead a write to an original.
 fn write_all(sources: [Source], out: Path, palette: Palette, edit report: Report) {
+  // What's saved as a post is what `adapt` made of the bytes that were read.
+  claim before save_post(_, name, adapted) {
+    last read_post(source, _) returned some(post)
+      and source.name == name
+      and last adapt_alone(_, from, used, _) returned some(made)
+      and from == post
+      and identical((used, made), (palette, adapted))
+  }
+
+  // No post is passed over in silence.
+  claim if succeeds and not report.needs_attention() { save_post.calls.size == sources.size }
+
+  // The report that's saved lists the failures and losses of every post that was saved.
+  claim if succeeds {
+    every save_post(_, name, adapted) returned _ { report.covers(name, adapted, palette) }
+  }
+
+  claim if succeeds {
+    last io.Folder.save(_, name, text, _, _) returned _
+      and name == report_name
+      and text == report.full_text().bytes
+  }
+
   folder = io.Folder.open_or_create(out)
   _lock = io.lock("{out}/")
   folder.remove(report_name)
-  for source in sources {
+  for at, source in sources {
+    invariant report.needs_attention() or save_post.calls.size == at
+    invariant every save_post(_, name, adapted) returned _ { report.covers(name, adapted, palette) }
+
     post = read_post(source, edit report) else continue
     adapted = adapt_alone(source.name, post, palette, edit report) else continue
-    name = "posts/{source.name}"
-    folder.make_folders(name.cut_last('/').0, durable: false)
-    folder.save(name, adapted.post, durable: false)
+    save_post(folder, source.name, adapted)
     report.add_post(source.name, adapted, palette)
   }
 
@@ -128,8 +171,23 @@ fn write_all(sources: [Source], out: Path, palette: Palette, edit report: Report
   folder.save(report_name, report.full_text())
 }
 
+fn save_post(folder: io.Folder, name: Str, adapted: Adapted) {
+  claim before io.Folder.save(_, _, bytes, _, _) { bytes == adapted.post }
+
+  path = "posts/{name}"
+  folder.make_folders(path.cut_last('/').0, durable: false)
+  folder.save(path, adapted.post, durable: false)
+}
+
 // Returns none if the post has to be skipped, and says why in the report.
 fn read_post(source: Source, edit report: Report) -> List<u8>? {
+  claim report.extends(old report)
+  claim if result is some(post) {
+    any io.read(path, _) returned bytes { path == source.path and bytes == post }
+  } else {
+    report.needs_attention()
+  }
+
   post = io.read(source.path) catch e {
     report.add_skipped(source.name, "{e}")
     return none
@@ -147,6 +205,13 @@ fn read_post(source: Source, edit report: Report) -> List<u8>? {
 // Only a bug can make adapting panic, as it does if a post doesn't read back as planned. That post
 // mustn't be saved, but it needn't cost the rest of the archive.
 fn adapt_alone(name: Str, post: [u8], palette: Palette, edit report: Report) -> Adapted? {
+  claim report.extends(old report)
+  claim if result is some(adapted) {
+    identical(adapted, adapt(post, palette))
+  } else {
+    report.needs_attention()
+  }
+
   tasks.isolated(() => adapt(post, palette)) catch tasks.StopReport(_) {
     report.add_skipped(name, "it met a bug in recolor")
     return none

@@ -24,13 +24,14 @@ spec fn Report.lists(self, section: Section, line: Text) -> Bool { @lines[Int(se
 
 // Whether nothing has been taken out of the report since it was `earlier`.
 pub spec fn Report.extends(self, earlier: Report) -> Bool {
+  opaque
   every section: Section {
     every line in earlier.lines[Int(section)] { @lists(section, line) }
   }
 }
 
 // Whether each run that can be seen meets the contrast, or has its line among the failures.
-pub spec fn Report.lists_failures(self, name: Str, adapted: Adapted, wanted: Contrast) -> Bool {
+spec fn Report.lists_failures(self, name: Str, adapted: Adapted, wanted: Contrast) -> Bool {
   every change in adapted.changes {
     change.after.meets(wanted)
       or stays_hidden(change)
@@ -41,8 +42,14 @@ pub spec fn Report.lists_failures(self, name: Str, adapted: Adapted, wanted: Con
   }
 }
 
+// Whether the report has all that it owes of this post.
+pub spec fn Report.covers(self, name: Str, adapted: Adapted, palette: Palette) -> Bool {
+  opaque
+  @lists_failures(name, adapted, palette.contrast) and @lists_losses(name, adapted, palette.theme)
+}
+
 // Whether each distinction that was lost has a line that names both of its colors.
-pub spec fn Report.lists_losses(self, name: Str, adapted: Adapted, theme: Theme) -> Bool {
+spec fn Report.lists_losses(self, name: Str, adapted: Adapted, theme: Theme) -> Bool {
   every lost: Distinction {
     if lost.is_lost_in(adapted, theme) {
       any loss: Loss {
@@ -52,14 +59,30 @@ pub spec fn Report.lists_losses(self, name: Str, adapted: Adapted, theme: Theme)
   }
 }
 
+proof fn stays_covered(
+  earlier: Report,
+  later: Report,
+  name: Str,
+  adapted: Adapted,
+  palette: Palette,
+) {
+  about later.extends(earlier), earlier.covers(name, adapted, palette)
+  claim if later.extends(earlier) and earlier.covers(name, adapted, palette) {
+    later.covers(name, adapted, palette)
+  }
+}
+
+proof fn still_needs_attention(earlier: Report, later: Report) {
+  about later.extends(earlier)
+  claim if later.extends(earlier) and earlier.needs_attention() { later.needs_attention() }
+}
+
 pub fn Report.new(contrast: Contrast) -> Report {
   Report { contrast, post_count: 0, lines: List.filled(Section.all.size, List<Text>()) }
 }
 
 pub fn Report.add_post(edit self, name: Str, adapted: Adapted, palette: Palette) {
-  claim @extends(old self)
-  claim @lists_failures(name, adapted, palette.contrast)
-  claim @lists_losses(name, adapted, palette.theme)
+  claim @extends(old self) and @covers(name, adapted, palette)
 
   @post_count += 1
   lines = line_numbers(adapted.original)
