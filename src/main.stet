@@ -29,6 +29,8 @@ type Source { name: Text, path: Path }
 
 const report_name = "report.txt"
 
+claim never uses files except [files.read, run]
+
 fn main() -> u8 {
   // The exit code is 0 only if all the text that can be seen in the saved posts has the contrast
   // that was asked for.
@@ -62,7 +64,11 @@ fn report_error(exit_code: u8, message: Str) -> u8 {
 
 fn run(options: Options) -> Report {
   // Nothing is written until OUT is known to be apart from the inputs.
-  claim before write_all { is_out_apart returned true }
+  claim before write_all(_, out, _, _) {
+    out == options.out.path()
+      and any is_out_apart(checked) returned true { identical(checked, options) }
+  }
+
   claim never uses files except [files.read, write_all]
 
   claim if succeeds and not result.needs_attention() {
@@ -92,7 +98,15 @@ fn read_palette(options: Options) -> Palette {
   Palette(theme, options.contrast)
 }
 
+spec fn is_outside(path: Path, folder: Path) -> Bool { io.is_within(path, folder) returned false }
+
 fn is_out_apart(options: Options) -> Bool {
+  claim if succeeds and result {
+    is_outside(options.posts.path(), options.out.path())
+      and is_outside(options.theme.path(), options.out.path())
+      and is_outside(options.out.path(), options.posts.path())
+  }
+
   out = options.out.path()
   not io.is_within(options.posts.path(), out)
     and not io.is_within(options.theme.path(), out)
@@ -131,6 +145,18 @@ fn is_dot_file(path: Str) -> Bool { file_name(path).starts_with(".") }
 // The old report goes first and the new one comes last, so a report always describes the posts that
 // are beside it. A Folder follows no links, so none that's in OUT can lead a write to an original.
 fn write_all(sources: [Source], out: Path, palette: Palette, edit report: Report) {
+  // Files are saved and removed only through the Folder.
+  claim before io.Folder.open_or_create(path) { path == out }
+  claim never uses files except [
+    files.read,
+    io.Folder.open_or_create,
+    io.Folder.make_folders,
+    io.Folder.save,
+    io.Folder.remove,
+    io.lock,
+    io.sync_tree,
+  ]
+
   // What's saved as a post is what `adapt` made of the bytes that were read.
   claim before save_post(_, name, adapted) {
     last read_post(source, _) returned some(post)

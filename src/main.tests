@@ -1,7 +1,11 @@
+import file_details
 import sim
 import system { FakeDisk }
-import server/scenarios { CommandResult, check_concurrent, read_file, run_command, write_file }
-import ./samples { dark_theme, red }
+import server/scenarios {
+  CommandResult, check_concurrent, read_file, main_host, run_command, write_file,
+}
+import ./samples { dark_theme, orange, red }
+import ./color { Color }
 import ./theme { Look, Theme }
 
 fn theme_with(accent: Str) -> Text {
@@ -64,6 +68,23 @@ test "a file that isn't text is listed, and the rest go on" with scenarios {
   })
 }
 
+test "a post or a folder that can't be read is listed, and the rest go on" with scenarios {
+  name = each("a", "old")
+  with_tool(() => {
+    write_file("in/z", warning)
+    main_host().edit_disk((edit disk) => {
+      with Fs, Disk, FileInfo, FileControl = edit disk {
+        file_details.chmod("in/{name}", 0) catch e { panic("{e}") }
+      }
+    })
+
+    expect run_command("in out --theme theme").exit_code == 1
+    expect read_file("out/report.txt") is some(report)
+      and report.contains("\n## Files that weren't adapted\n{name}: ")
+    expect read_file("out/posts/z") == adapted_warning
+  })
+}
+
 test "a post that doesn't read back as planned is listed, and the rest go on"
     with Fs, Disk, FileInfo, FileControl = FakeDisk.new() {
   sim.allow_panics(1)
@@ -113,6 +134,45 @@ test "a run that can't finish leaves no report" with scenarios {
     expect run_command("in out --theme theme").exit_code == 3
     expect read_file("out/report.txt") is none
   })
+}
+
+fn adapt_with(accent: Color) {
+  var report = Report(4.5)
+  write_all(
+    [Source { name: "a", path: "a" }],
+    "out",
+    Palette(dark_theme([accent]), 4.5),
+    edit report,
+  )
+}
+
+test "a report describes the post beside it, wherever a power cut or a failure comes"
+    with Fs, Disk, FileInfo, FileControl = FakeDisk.new() {
+  io.save("a", warning)
+  adapt_with(orange)
+  changes = each(0..30)
+  if each(true, false) { Disk.power_loss_after = changes } else { Fs.failing_changes = [changes] }
+  is_done = {
+    adapt_with(red)
+    true
+  } catch _ {
+    false
+  }
+
+  Disk.restart(each(0..6))
+  Fs.failing_changes = []
+  Disk.power_loss_after = -1
+
+  expect io.read_text("a") == warning
+  if changes == 29 { expect is_done }
+  if is_done {
+    expect io.read_text("out/posts/a") == adapted_warning and io.exists("out/report.txt")
+  }
+
+  if io.exists("out/report.txt") {
+    accent = if io.read_text("out/report.txt").contains("-> {red}") { red } else { orange }
+    expect io.read_text("out/posts/a") == "[color={accent}]Stop[/color] here"
+  }
 }
 
 test "two runs into one folder act as if one ran after the other" with scenarios {
