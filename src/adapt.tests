@@ -1,4 +1,7 @@
+import random
+import ./color { Color, rgb }
 import ./samples { dark_theme, green, red, yellow }
+import ./theme { Look, new_theme }
 
 fn adapted(post: [u8]) -> List<u8> {
   adapt(post, Palette(dark_theme([red, green, yellow]), 4.5)).post
@@ -45,39 +48,85 @@ test "a value that isn't a color is left alone" {
   expect adapted_text("[color=NAME]a[/color]") == "[color=NAME]a[/color]"
 }
 
-table Fragment   | source: Str {
-  open           | "["
-  end            | "[/"
-  close          | "]"
-  equals         | "="
-  quotes         | "=\""
-  quotation_mark | "\""
-  space          | " "
-  line           | "\n"
-  word           | "x"
-  color          | "color"
-  color_value    | "[color=navy]"
-  quoted_value   | "[color=\"#0008\"]"
-  bad_value      | "[color=x]"
-  end_color      | "[/color]"
-  highlight      | "[highlight]"
-  end_highlight  | "[/highlight]"
-  quote          | "[quote"
-  end_quote      | "[/quote]"
-  url            | "[url"
-  end_url        | "[/url]"
-  code           | "[code]"
-  end_code       | "[/code]"
-  noparse        | "[noparse]"
-  end_noparse    | "[/noparse]"
-  own            | "[x]"
-  end_own        | "[/x]"
+table Fragment    | source: Str {
+  open            | "["
+  end             | "[/"
+  close           | "]"
+  equals          | "="
+  quotes          | "=\""
+  quotation_mark  | "\""
+  space           | " "
+  line            | "\n"
+  word            | "x"
+  color           | "color"
+  color_value     | "[color=navy]"
+  quoted_value    | "[color=\"#0008\"]"
+  bad_value       | "[color=x]"
+  end_color       | "[/color]"
+  highlight       | "[highlight]"
+  end_highlight   | "[/highlight]"
+  quote           | "[quote"
+  end_quote       | "[/quote]"
+  url             | "[url"
+  end_url         | "[/url]"
+  code            | "[code]"
+  end_code        | "[/code]"
+  noparse         | "[noparse]"
+  end_noparse     | "[/noparse]"
+  own             | "[x]"
+  end_own         | "[/x]"
+  own_quotes      | "[x=\""
+  end_quotes      | "\"]"
+  spaced_value    | "[bg rgb(0, 0, 238)]"
+  bad_highlight   | "[bg=x]"
+  picture         | "[img]"
+  end_picture     | "[/img]"
+  byte_order_mark | "\u{feff}"
 }
 
 // Adapting panics if the result doesn't read back as planned.
 test "broken markup reads back with the same words" (is_lit: Bool, fragments: List<Fragment>) {
   post = (if is_lit { "[highlight]" } else { "" }) + fragments.map(each => each.source).join("")
   expect words_of(adapted(post)) == words_of(post)
+}
+
+// Three colors and their near neighbors make up the old page, the theme and the tags, so that many
+// of them are alike.
+fn draw_color(edit rng: random.Rng, bases: [Int]) -> Color {
+  base = bases[rng.below(bases.size)]
+  rgb(base ^ (rng.below(0x1000000) & [0, 0x030303, 0x1f1f1f][rng.below(3)]))
+}
+
+fn draw_look(edit rng: random.Rng, bases: [Int]) -> Look {
+  colors = List.filled_by(4, _ => draw_color(edit rng, bases))
+  Look { text: colors[0], background: colors[1], link: colors[2], quote: colors[3] }
+}
+
+test "no post is refused, with any markup and any theme" (seed: u64) {
+  var rng = random.new(seed)
+  for _ in 0..20 {
+    bases = List.filled_by(3, _ => rng.below(0x1000000))
+    accents = List.filled_by(rng.below(6), _ => draw_color(edit rng, bases))
+    theme = new_theme(draw_look(edit rng, bases), draw_look(edit rng, bases), accents) catch _ {
+      continue
+    }
+
+    // A post that repeats a few kinds of fragment is the likeliest to pair them up.
+    fragments = List.filled_by(8, _ => Fragment.all[rng.below(Fragment.all.size)].source)
+    var post = ""
+    for _ in 0..rng.below(40) {
+      post += match rng.below(8) {
+        0 => "[color={draw_color(edit rng, bases)}]"
+        1 => "[bg={draw_color(edit rng, bases)}]"
+        2 => "x"
+        3 => ["[url]x[/url]", "[code]x[/code]", "[url=x]", "[quote]"][rng.below(4)]
+        else => fragments[rng.below(8)]
+      }
+    }
+
+    contrast = [1.0, 1.5, 4.5][rng.below(3)]
+    expect words_of(adapt(post, Palette(theme, contrast)).post) == words_of(post)
+  }
 }
 
 fn words_of(post: [u8]) -> List<Piece> {

@@ -87,6 +87,7 @@ test "a post or a folder that can't be read is listed, and the rest go on" with 
 
 test "a post that doesn't read back as planned is listed, and the rest go on"
     with Fs, Disk, FileInfo, FileControl = FakeDisk.new() {
+  run_as_written()  // With this theme, a damaged copy of the second post could panic too.
   sim.allow_panics(1)
 
   // No theme file is let through like this, since its links would have two replacements.

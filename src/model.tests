@@ -2,8 +2,10 @@
 // by a slow, plain reader that shares nothing with the program's.
 import random
 import ./adapt { adapt }
-import ./color { Color, Contrast, rgb }
+import ./color { Color, Contrast, Pair, rgb }
+import ./grounds { is_hidden }
 import ./inks { Palette }
+import ./likeness { Shade, Use }
 import ./report { Report }
 import ./theme { Look, Theme, new_theme }
 
@@ -128,16 +130,28 @@ fn check_rules(post: Str, theme: Theme, wanted: Contrast) {
   after = read_post(adapted.post.utf8_lossy(), theme.after)
   expect after.skeleton == before.skeleton
 
+  var spoiler_count = 0
   for at, was in before.letters {
     now = after.letters[at]
     expect theme.palette.has(now.text) and theme.palette.has(now.background)
     is_locked = before.letters.any(each => each.is_locked and is_same_pair(each, was))
-    is_hidden = was.text == was.background and not is_locked
-    if is_hidden { expect now.text == now.background }
-    if not is_hidden and ratio(now.text, now.background) < wanted {
+
+    // Code and addresses have the theme's colors, which may or may not hide them again.
+    is_spoiler = was.text == was.background and (not is_locked or now.text == now.background)
+    if is_spoiler { expect now.text == now.background }
+    if is_spoiler { spoiler_count += 1 }
+    if not is_spoiler and ratio(now.text, now.background) < wanted {
       change = "{was.text} on {was.background} -> {now.text} on {now.background}"
       expect failures.any(line => line.contains(change))
       expect is_locked or theme.palette.all(text => ratio(text, now.background) < wanted)
+
+      // A highlight could have taken any color, unless code or an address is on it.
+      is_highlight =
+        was.background != theme.before.background and was.background != theme.before.quote
+      if is_highlight
+          and not before.letters.any(each => each.is_locked and each.background == was.background) {
+        expect theme.palette.all(ground => theme.palette.all(text => ratio(text, ground) < wanted))
+      }
     }
 
     for other_at, other_was in before.letters {
@@ -154,6 +168,9 @@ fn check_rules(post: Str, theme: Theme, wanted: Contrast) {
       }
     }
   }
+
+  expect section(report.full_text(), "Hidden text that stays hidden").is_empty()
+    == (spoiler_count == 0)
 }
 
 fn is_same_pair(a: Letter, b: Letter) -> Bool { a.text == b.text and a.background == b.background }
@@ -181,6 +198,41 @@ test "the rules hold for any nesting and any theme" (
   post =
     tokens.map(((token, has_word)) => "{token.source}{if has_word { "x" } else { "" }}").join("")
   check_rules(post, new_theme(Look {}, after, accents.map(color_of)), wanted.ratio)
+}
+
+// The old page may have had any of the colors that the tags have, so that links can be hidden, or
+// look like plain text.
+test "the rules hold whatever the old page looked like" (seed: u64) {
+  texts = [0x000000, 0xffffff, 0x0000ee, 0xff0000].map(code => rgb(code))
+  grounds = [0xffffff, 0xeeeeee, 0x000000, 0xffff00, 0x0000ee].map(code => rgb(code))
+  var rng = random.new(seed)
+  for _ in 0..20 {
+    before = Look {
+      text: draw(edit rng, texts),
+      background: draw(edit rng, grounds),
+      link: draw(edit rng, texts),
+      quote: draw(edit rng, grounds),
+    }
+
+    colors = List.filled_by(4 + rng.below(6), _ => {
+      color_of([draw(edit rng, Level.all), draw(edit rng, Level.all), draw(edit rng, Level.all)])
+    })
+
+    after = Look {
+      text: colors[0],
+      background: colors[1],
+      link: colors[if before.link == before.text { 0 } else { 2 }],
+      quote: colors[if before.quote == before.background { 1 } else { 3 }],
+    }
+
+    post = List
+      .filled_by(
+        rng.below(16),
+        _ => "{draw(edit rng, Token.all).source}{draw(edit rng, ["", "x"])}",
+      )
+      .join("")
+    check_rules(post, new_theme(before, after, colors), draw(edit rng, Wanted.all).ratio)
+  }
 }
 
 test "the rules hold for every nesting of three tags, on a dark theme" {
@@ -243,6 +295,35 @@ test "the plain reader sees colors as the theme's artist does" {
   expect can_tell(rgb(0x7cc4ff), rgb(0xa8b1ff))
 }
 
+fn draw_near(edit rng: random.Rng, color: Color, reach: Int) -> Color {
+  levels = [color.red, color.green, color.blue].map(level => {
+    u8((Int(level) + rng.below(2 * reach + 1) - reach).clamp(0, 255))
+  })
+
+  Color { red: levels[0], green: levels[1], blue: levels[2] }
+}
+
+// The claims are stated by these measures, so they would still hold if one of them were wrong.
+test "the program measures colors as the plain reader does" (seed: u64) {
+  var rng = random.new(seed)
+  for _ in 0..200 {
+    text = rgb(rng.below(0x1000000))
+    background = draw_near(edit rng, text, draw(edit rng, [8, 24, 255]))
+    pair = Pair { text, background }
+    expect (pair.contrast() - ratio(text, background)).abs() < 1e-9
+
+    // Whatever counts as hidden, it has next to no contrast. The limit allows about 1.25:1.
+    if is_hidden(pair) { expect ratio(text, background) < 1.3 }
+
+    // The two round differently, so they needn't agree at the very limit.
+    apart = distance(text, background)
+    if (apart - 0.025).abs() < 1e-6 or (apart - 0.055).abs() < 1e-6 { continue }
+    expect is_hidden(pair) == (apart < 0.025)
+    expect Use.area.confuses(Shade(text), Shade(background)) == (apart < 0.025)
+    expect Use.lettering.confuses(Shade(text), Shade(background)) == (apart < 0.055)
+  }
+}
+
 data Seen { was: Letter, now: Letter }
 
 // Whether a reader has the two side by side. The page and its quotations count as one.
@@ -273,8 +354,8 @@ fn check_distinctions(post: Str, theme: Theme, wanted: Contrast) {
   var visible = List<Seen>()
   for at, was in read_post(post, theme.before).letters {
     now = after.letters[at]
-    is_hidden = distance(was.text, was.background) < 0.025 and now.text == now.background
-    if not is_hidden { visible.push_unique(Seen { was, now }) }
+    is_spoiler = distance(was.text, was.background) < 0.025 and now.text == now.background
+    if not is_spoiler { visible.push_unique(Seen { was, now }) }
   }
 
   var is_any_lost = false
