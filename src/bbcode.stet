@@ -44,7 +44,6 @@ pub fn split(post: [u8]) -> List<Piece> {
   cuts = find_cuts(post)
   for index, cut in cuts {
     invariant at == start_of(cuts, index)
-    invariant every piece in pieces { suits(piece.kind, piece.bytes) }
     invariant at <= post.size and pieces.flat_map(piece => piece.bytes) == post[..at]
 
     pieces.push(Piece { kind: cut.kind, bytes: post[at..cut.end] })

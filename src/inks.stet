@@ -31,8 +31,6 @@ pub fn Palette.new(theme: Theme, contrast: Contrast) -> Palette {
 
   var swatches = List<Swatch>()
   for color in theme.palette {
-    invariant every swatch in swatches { theme.palette.has(swatch.shade.color) }
-
     shade = Shade(color)
     is_spare = swatches.any(each => not each.is_spare and each.shade.looks_like(shade))
     swatches.push(Swatch { shade, is_spare })

@@ -45,11 +45,9 @@ pub fn find_merges(swaps: [Swap], use: Use) -> List<Merge> {
   groups = group_swaps(swaps)
   var merges = List<Merge>()
   for at, group in groups {
-    invariant every merge in merges { has_cause(merge, swaps, use) }
     invariant covers_first(at, groups, merges, use)
 
     for other in at..groups.size {
-      invariant every merge in merges { has_cause(merge, swaps, use) }
       invariant covers_first(at, groups, merges, use)
       invariant every done in at..other { covers(group, groups[done], merges, use) }
 

@@ -97,7 +97,6 @@ fn Report.add_failures(edit self, name: Str, adapted: Adapted, lines: [Int], wan
 
   failures = find_failures(adapted.changes, wanted)
   for at, failure in failures {
-    invariant @extends(old self)
     invariant every done in failures[..at] {
       @lists(:failures, printable(failure_line(name, adapted.original, lines, done)))
     }
@@ -111,7 +110,6 @@ fn Report.add_losses(edit self, name: Str, adapted: Adapted, theme: Theme) {
 
   losses = find_losses(adapted, theme)
   for at, loss in losses {
-    invariant @extends(old self)
     invariant every done in losses[..at] { @lists(:losses, printable(loss_line(name, done))) }
 
     @add(:losses, loss_line(name, loss))

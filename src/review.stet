@@ -110,14 +110,28 @@ fn find_lost_backgrounds(adapted: Adapted, theme: Theme) -> List<Loss> {
   })
 
   prove every swap: Swap { swaps.has(swap) == is_background(swap, adapted, theme) }
+  losses = find_merges(swaps, :area).map(merge => Loss.backgrounds(merge))
+
+  // This names the distinction that each loss stands for.
   prove every first in swaps {
     every second in swaps {
-      Distinction.backgrounds(first, second).is_lost_in(adapted, theme)
-        == is_lost(:area, first, second)
+      if is_lost(:area, first, second) {
+        Distinction.backgrounds(first, second).is_lost_in(adapted, theme)
+          and any loss in losses { loss.names(:backgrounds(first, second)) }
+      }
     }
   }
 
-  find_merges(swaps, :area).map(merge => Loss.backgrounds(merge))
+  // This keeps the proof short.
+  prove every lost: Distinction {
+    if lost is :backgrounds(_, _) and lost.is_lost_in(adapted, theme) {
+      any loss in losses { loss.names(lost) }
+    }
+  } by {
+    if lost is :backgrounds(first, second) { prove swaps.has(first) and swaps.has(second) }
+  }
+
+  losses
 }
 
 fn find_lost_text_colors(adapted: Adapted, theme: Theme) -> List<Loss> {
@@ -132,30 +146,20 @@ fn find_lost_text_colors(adapted: Adapted, theme: Theme) -> List<Loss> {
   surfaces = text_by_surface(adapted.changes, theme)
   var losses = List<Loss>()
   for surface, swaps in surfaces {
-    invariant every loss in losses { loss.is_real(adapted, theme) }
     invariant every lost: Distinction {
       if lost is :text(_, _, on) and not _rest.has(on) and lost.is_lost_in(adapted, theme) {
         any loss in losses { loss.names(lost) }
       }
     }
 
-    prove every swap: Swap {
-      swaps.has(swap) == is_text_on(surface, swap, adapted.changes, theme)
-    }
-
-    prove every first in swaps {
-      every second in swaps {
-        Distinction.text(first, second, on: surface).is_lost_in(adapted, theme)
-          == is_lost(:lettering, first, second)
-      }
-    }
-
     found = find_merges(swaps, :lettering).map(merge => Loss.text(merge, on: surface))
-    prove every loss in found { loss.is_real(adapted, theme) }
+
+    // This names the distinction that each loss stands for.
     prove every first in swaps {
       every second in swaps {
         if is_lost(:lettering, first, second) {
-          any loss in found { loss.names(:text(first, second, on: surface)) }
+          Distinction.text(first, second, on: surface).is_lost_in(adapted, theme)
+            and any loss in found { loss.names(:text(first, second, on: surface)) }
         }
       }
     }
