@@ -1,5 +1,5 @@
 // Adapts one post, and reads the result back to see how it really looks.
-import ./bbcode { Piece, split }
+import ./bbcode { Kind, Piece, split }
 import ./cascade { Run, render }
 import ./color { Pair }
 import ./grounds { is_hidden }
@@ -72,8 +72,10 @@ pub fn adapt(post: [u8], palette: Palette) -> Adapted {
   }
 }
 
-fn text_of(pieces: [Piece]) -> List<Piece> {
-  pieces.filter(piece => piece.kind is :words | :address | :code)
+fn text_of(pieces: [Piece]) -> List<(Kind, [u8])> {
+  pieces.filter_map(piece => {
+    if piece.kind is :words | :address | :code { (piece.kind, piece.bytes[..]) } else { none }
+  })
 }
 
 // The report is made from these, so it describes the bytes that are saved and not just the plan.

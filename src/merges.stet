@@ -62,6 +62,7 @@ pub fn find_merges(swaps: [Swap], use: Use) -> List<Merge> {
 type Group = MapEntry<Color, Set<Color>>
 
 fn group_swaps(swaps: [Swap]) -> List<Group> {
+  claim result.all_distinct(group => group.key)
   claim every swap in swaps {
     any group in result { group.key == swap.now and group.value.has(swap.was) }
   }
@@ -82,6 +83,7 @@ fn group_swaps(swaps: [Swap]) -> List<Group> {
 
 // The two groups may be one and the same.
 fn merge_groups(group: Group, other: Group, use: Use) -> Merge? {
+  proved require if group.key == other.key { group.value == other.value }
   claim (result is not none) == any a in group.value {
     any b in other.value {
       is_lost(use, Swap { was: a, now: group.key }, Swap { was: b, now: other.key })
@@ -97,10 +99,12 @@ fn merge_groups(group: Group, other: Group, use: Use) -> Merge? {
   is_same = group.key == other.key
   if not is_same and not use.confuses(Shade(group.key), Shade(other.key)) { return none }
   if not any_differ(group.value, other.value, use) { return none }
-  Merge {
-    originals: Set.of(group.value.keys() + other.value.keys()).keys(),
-    replacements: if is_same { [group.key] } else { [group.key, other.key] },
+  if is_same {
+    return Merge { originals: group.value.keys(), replacements: [group.key] }
   }
+
+  originals = Set.of(group.value.keys() + other.value.keys()).keys()
+  Merge { originals, replacements: [group.key, other.key] }
 }
 
 fn any_differ(first: Set<Color>, second: Set<Color>, use: Use) -> Bool {

@@ -6,7 +6,7 @@ import ./merges { Merge, Swap, find_merges, is_lost }
 import ./theme { Theme }
 
 pub fn stays_hidden(change: Change) -> Bool {
-  is_hidden(change.before) and change.after.text == change.after.background
+  change.after.text == change.after.background and is_hidden(change.before)
 }
 
 pub fn find_failures(changes: [Change], wanted: Contrast) -> List<Change> {
