@@ -40,6 +40,11 @@ fn main() -> u8 {
     }
   }
 
+  // And only if no post that was found is missing.
+  claim if result == 0 {
+    any find_sources(_, _) returned sources { save_post.calls.size == sources.size }
+  }
+
   options = cli.read<Options>("recolor") catch e { return cli.report(e) }
   report = run(options) catch failure {
     return match failure {
@@ -73,6 +78,10 @@ fn run(options: Options) -> Report {
 
   claim if succeeds and not result.needs_attention() {
     every save_post(_, _, adapted) returned _ { is_legible(adapted, options.contrast) }
+  }
+
+  claim if succeeds and not result.needs_attention() {
+    any find_sources(_, _) returned sources { save_post.calls.size == sources.size }
   }
 
   palette = read_palette(options)
@@ -166,6 +175,9 @@ fn write_all(sources: [Source], out: Path, palette: Palette, edit report: Report
       and identical((used, made), (palette, adapted))
   }
 
+  // Nothing else is saved but the report.
+  claim if succeeds { io.Folder.save.calls.size == save_post.calls.size + 1 }
+
   // No post is passed over in silence.
   claim if succeeds and not report.needs_attention() { save_post.calls.size == sources.size }
 
@@ -185,6 +197,7 @@ fn write_all(sources: [Source], out: Path, palette: Palette, edit report: Report
   folder.remove(report_name)
   for at, source in sources {
     invariant report.needs_attention() or save_post.calls.size == at
+    invariant io.Folder.save.calls.size == save_post.calls.size
 
     post = read_post(source, edit report) else continue
     adapted = adapt_alone(source.name, post, palette, edit report) else continue
@@ -198,6 +211,7 @@ fn write_all(sources: [Source], out: Path, palette: Palette, edit report: Report
 
 fn save_post(folder: io.Folder, name: Str, adapted: Adapted) {
   claim before io.Folder.save(_, _, bytes, _, _) { bytes == adapted.post }
+  claim if succeeds { io.Folder.save.calls.size == 1 }
 
   path = "posts/{name}"
   folder.make_folders(path.cut_last('/').0, durable: false)

@@ -48,7 +48,7 @@ pub spec fn Report.covers(self, name: Str, adapted: Adapted, palette: Palette) -
   @lists_failures(name, adapted, palette.contrast) and @lists_losses(name, adapted, palette.theme)
 }
 
-// Whether each distinction that was lost has a line that names both of its colors.
+// Whether each distinction that was lost is part of a loss that has its line.
 spec fn Report.lists_losses(self, name: Str, adapted: Adapted, theme: Theme) -> Bool {
   every lost: Distinction {
     if lost.is_lost_in(adapted, theme) {
