@@ -31,7 +31,8 @@ Choosing colors:
 - If no color of the palette is legible on a background, text gets the one with the most contrast.
 - Backgrounds that a reader would confuse, such as #fff and #f8f8f8, aren't a distinction, in a post
   or in the palette. Text in the color of its background, or one that looks like it, is hidden. It
-  stays hidden, as a spoiler should, and the report lists it.
+  stays hidden, as a spoiler should, and the report lists it. Hidden code or a hidden address gets
+  the theme's colors all the same, and so may come to show.
 - Text colors that were all alike by README.md's limit, such as red and orangered, are replaced as
   one, even if the palette has room for both. One that's like a link's joins the post's links.
 - Text that's nearly plain, such as #333 among black, is replaced as plain text is. If the post has
