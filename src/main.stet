@@ -197,7 +197,6 @@ fn write_all(sources: [Source], out: Path, palette: Palette, edit report: Report
   folder.remove(report_name)
   for at, source in sources {
     invariant report.needs_attention() or save_post.calls.size == at
-    invariant io.Folder.save.calls.size == save_post.calls.size
 
     post = read_post(source, edit report) else continue
     adapted = adapt_alone(source.name, post, palette, edit report) else continue

@@ -45,6 +45,7 @@ pub fn find_merges(swaps: [Swap], use: Use) -> List<Merge> {
   groups = group_swaps(swaps)
   var merges = List<Merge>()
   for at, group in groups {
+    // Each group so far has been compared with itself and with all that follow it.
     invariant covers_first(at, groups, merges, use)
 
     for other in at..groups.size {
