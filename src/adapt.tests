@@ -44,6 +44,11 @@ test "a tag that colors no text still gets a color of the theme" {
     == "[color=#80e080][/color][bg=#ff8080] [/bg]"
 }
 
+test "highlights that hold only spaces stay apart, as in a key to a chart" {
+  expect adapted_text("[bg=red]  [/bg] broken [bg=maroon]  [/bg] dead").count("#ff8080") == 1
+  expect not adapted_text("a [bg=#ddd]  [/bg] b").contains("#181818")
+}
+
 test "a value that isn't a color is left alone" {
   expect adapted_text("[color=NAME]a[/color]") == "[color=NAME]a[/color]"
 }

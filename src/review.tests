@@ -53,6 +53,12 @@ test "a highlight that fills a quotation and merges with it is a loss" {
     == [:backgrounds(merge_of([0xeeeeee, 0xdddddd], panel))]
 }
 
+test "a highlight that holds only spaces and merges with another background is a loss" {
+  theme = new_theme(Look {}, Look { text: white, background: page, link: white, quote: page }, [])
+  losses = find_losses(adapt("[bg=red] [/bg][bg=maroon]\t[/bg]", Palette(theme, 4.5)), theme)
+  expect losses is [:backgrounds(_)]
+}
+
 test "two replacements that look alike are a loss" {
   theme = new_theme(Look {}, Look { ..dark_theme([]).after, link: rgb(0xededed) }, [])
   originals: List<Color> = [rgb(0x000000), rgb(0x0000ee)]
