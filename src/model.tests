@@ -12,6 +12,7 @@ import ./theme { Look, Theme, new_theme }
 table Token     | source: Str {
   word          | "x"
   space         | " \n"
+  line_end      | "\n"
   bold          | "[b]"
   red           | "[color=#ff0000]"
   maroon        | "[color=#800000]"
@@ -56,11 +57,13 @@ table Wanted | ratio: Contrast {
 data Letter { letter: Char, text: Color, background: Color, is_locked: Bool }
 data Open { name: Text, color: Color }
 
-// `skeleton` is the post without its color tags and its highlights' values.
-data Reading { letters: List<Letter>, skeleton: Text }
+// `skeleton` is the post without its color tags and its highlights' values. `backgrounds` has what
+// shows behind each letter and space.
+data Reading { letters: List<Letter>, backgrounds: List<Color>, skeleton: Text }
 
 fn read_post(post: Str, look: Look) -> Reading {
   var open = List<Open>(), letters = List<Letter>(), skeleton = "", rest = post
+  var backgrounds = List<Color>()
   while rest.char_list().first() is some(letter) {
     if letter != '[' {
       text = open.last_where(tag => tag.name is "color" | "url")?.color else look.text
@@ -76,6 +79,10 @@ fn read_post(post: Str, look: Look) -> Reading {
 
       if letter == 'c' {
         letters.push(Letter { letter, text: look.text, background: look.quote, is_locked: true })
+      }
+
+      if letter != '\n' {
+        backgrounds.push(if letter == 'c' { look.quote } else { background })
       }
 
       skeleton.push_char(letter)
@@ -100,7 +107,7 @@ fn read_post(post: Str, look: Look) -> Reading {
     }
   }
 
-  Reading { letters, skeleton }
+  Reading { letters, backgrounds, skeleton }
 }
 
 fn light(channel: u8) -> F64 {
@@ -171,6 +178,7 @@ fn check_rules(post: Str, theme: Theme, wanted: Contrast) {
 
   expect section(report.full_text(), "Hidden text that stays hidden").is_empty()
     == (spoiler_count == 0)
+  check_backgrounds(post, adapted.post.utf8_lossy(), theme, losses)
 }
 
 fn is_same_pair(a: Letter, b: Letter) -> Bool { a.text == b.text and a.background == b.background }
@@ -382,23 +390,21 @@ fn check_distinctions(post: Str, theme: Theme, wanted: Contrast) {
   }
 
   expect losses.any(line => line.contains("text colors")) == is_any_lost
-  check_backgrounds(
-    backgrounds_in(post, theme.before),
-    backgrounds_in(adapted.post.utf8_lossy(), theme.after),
-    losses,
-  )
+  check_backgrounds(post, adapted.post.utf8_lossy(), theme, losses)
 }
 
 // The page and a quotation show around their text, even if all of that is highlighted.
 fn backgrounds_in(post: Str, look: Look) -> List<Color> {
-  var shown = read_post(post, look).letters.map(letter => letter.background)
+  var shown = read_post(post, look).backgrounds
   shown.push(look.background)
   if post.contains("[quote]") { shown.push(look.quote) }
   shown
 }
 
 // Two backgrounds that differed and now look alike are reported, and no others are.
-fn check_backgrounds(before: [Color], after: [Color], losses: [Text]) {
+fn check_backgrounds(post: Str, adapted: Str, theme: Theme, losses: [Text]) {
+  before = backgrounds_in(post, theme.before)
+  after = backgrounds_in(adapted, theme.after)
   var changes = List<(Color, Color)>(), is_any_lost = false
   for at, was in before { changes.push_unique((was, after[at])) }
   for (was, now) in changes {
@@ -424,6 +430,7 @@ table Place     | open: Str                    | close: Str {
 // The reds are each like the next, and the two blues are like a link but not like each other.
 table Words   | source: Str {
   plain       | "x"
+  blank       | " "
   link        | "[url=b]x[/url]"
   address     | "[url]a[/url]"
   code        | "[code]c[/code]"
