@@ -39,7 +39,7 @@ Choosing colors:
   both on one background and they weren't alike, that's reported as a lost distinction.
 - A distinction is between two backgrounds, or between two text colors on one new background. For
   text, the page and its quotations count as one. The page and a quotation are backgrounds even if
-  all of their text is highlighted. A highlight is one only if some text is directly on it.
+  all of their text is highlighted. A highlight is one if text, a space or a tab is directly on it.
 - Text colors are matched by hue for each background in turn, beginning with the page. If two come
   out alike, the one that loses least moves to a free color, which is a legible one that's like no
   other text there. The theme's own text and link colors never move. A third color doesn't move to

@@ -1,9 +1,10 @@
 // Adapts one post, and reads the result back to see how it really looks.
 import ./bbcode { Kind, Piece, split }
 import ./cascade { Run, render }
-import ./color { Pair }
+import ./color { Color, Pair }
 import ./grounds { is_hidden }
 import ./inks { Palette }
+import ./merges { Swap }
 import ./plan { Plan, is_as_legible_as_can_be, make_plan }
 import ./rewrite { NewColors, place_colors, recolored, rewrite }
 
@@ -14,7 +15,7 @@ pub type Adapted {
   pub readonly original: List<Piece>,
   pub readonly post: List<u8>,
   pub readonly changes: List<Change>,
-  pub readonly has_quotation: Bool,
+  pub readonly bare_grounds: List<Swap>,  // the backgrounds of blanks and quotations
   new_colors: ProofOnly<NewColors>,
 }
   claim every change in @changes { change.piece < @original.size }
@@ -54,6 +55,12 @@ pub fn adapt(post: [u8], palette: Palette) -> Adapted {
   claim result.changes.map(change => change.before)
     == render(split(post), palette.theme.before).runs.map(run => run.pair)
 
+  // The same goes for the backgrounds that show with no text on them.
+  claim result.bare_grounds.map(swap => swap.now)
+    == render(split(result.post), palette.theme.after).bare_grounds
+  claim result.bare_grounds.map(swap => swap.was)
+    == render(split(post), palette.theme.before).bare_grounds
+
   original = split(post)
   before = render(original, palette.theme.before)
   plan = make_plan(before, palette)
@@ -68,7 +75,7 @@ pub fn adapt(post: [u8], palette: Palette) -> Adapted {
     new_colors: proof_only(colors),
     post: adapted,
     changes,
-    has_quotation: before.has_quotation,
+    bare_grounds: pair_up_grounds(before.bare_grounds, after.bare_grounds),
   }
 }
 
@@ -96,4 +103,11 @@ fn pair_up(before: [Run], after: [Run], plan: Plan) -> List<Change> {
   }
 
   changes
+}
+
+fn pair_up_grounds(before: [Color], after: [Color]) -> List<Swap> {
+  claim result.map(swap => swap.was) == before and result.map(swap => swap.now) == after
+
+  if before.size != after.size { panic("an adapted post has the same blanks and quotations") }
+  List.filled_by(before.size, at => Swap { was: before[at], now: after[at] })
 }

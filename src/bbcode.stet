@@ -10,13 +10,14 @@ pub type Kind =
   | words                // visible text, which a color tag can be put around
   | address              // the text of a link that's also its target, so no tag can go inside
   | code                 // the contents of a code block, where a tag would be shown as text
+  | blank                // whitespace that takes room on its line, and so shows its background
   | color(Tint)          // the value in a color tag
   | highlight(Tint?)     // the value in a highlight tag, or the empty place for one
   | unreadable(Element)  // a value in either tag that isn't a color
   | open_link
   | open_quote
   | close(Element)
-  | other  // whitespace, and markup that has no effect on color
+  | other  // other whitespace, and markup that has no effect on color
 
 pub data Piece { kind: Kind, bytes: List<u8> }
 
@@ -191,15 +192,20 @@ fn Scanner.cut_markup(edit self, kind: Kind, start: Size, end: Size) -> Size {
   end
 }
 
-// Cuts text apart from the whitespace around it, which shows no color.
+// Cuts text apart from the whitespace around it, which shows no text color.
 fn Scanner.cut_text(edit self, kind: Kind, end: Size) {
   proved require kind is not :color(_) | :highlight(_)
 
   start = @cuts.last()?.end else 0
   visible = trim(@post, Span { start, end })
-  if start < visible.start { @cut(:other, visible.start) }
+  if start < visible.start { @cut_whitespace(kind, start, visible.start) }
   if visible.start < visible.end { @cut(kind, visible.end) }
-  if visible.end < end { @cut(:other, end) }
+  if visible.end < end { @cut_whitespace(kind, visible.end, end) }
+}
+
+fn Scanner.cut_whitespace(edit self, beside: Kind, start: Size, end: Size) {
+  is_blank = beside == :words and @post[start..end].any(byte => byte is ' ' | '\t')
+  @cut(if is_blank { :blank } else { :other }, end)
 }
 
 fn Scanner.cut(edit self, kind: Kind, end: Size) {

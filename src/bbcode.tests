@@ -17,6 +17,10 @@ test "words leave out markup and the whitespace around them" {
   expect texts_of("a[/color]b", :words) == ["a", "b"]
 }
 
+test "whitespace is a blank only if it takes room among the words" {
+  expect texts_of("[b] [/b]\r\n[b]\ta\n [code] c [/code][img] [/img]", :blank) == [" ", "\t", "\n "]
+}
+
 test "brackets in prose are words" {
   expect texts_of("see [1], x[n] and [ [sic]", :words) == ["see [1], x[n] and [ [sic]"]
   expect texts_of("the [code] tag", :words) == ["the [code] tag"]

@@ -17,7 +17,8 @@ pub data Value { piece: Size, pair: Pair }
 pub data Rendering {
   runs: List<Run>,
   values: List<Value>,
-  has_quotation: Bool,  // its background shows even if no text is directly on it
+  // The background of each blank and quotation, which shows even if no text is on it.
+  bare_grounds: List<Color>,
 }
 
 const bare_highlight = Tint { color: rgb(0xffff00) }
@@ -30,7 +31,10 @@ pub fn render(pieces: [Piece], look: Look) -> Rendering {
     run.piece < pieces.size and run.is_locked == (pieces[run.piece].kind is :address | :code)
   }
 
+  claim result.bare_grounds.size == pieces.count(piece => piece.kind is :blank | :open_quote)
+
   var open = OpenTags { look }, runs = List<Run>(), values = List<Value>()
+  var bare_grounds = List<Color>()
   for at, piece in pieces {
     match piece.kind {
       :words => {
@@ -43,6 +47,7 @@ pub fn render(pieces: [Piece], look: Look) -> Rendering {
       }
       :address => runs.push(locked_run(at, look.link, open.background()))
       :code => runs.push(locked_run(at, look.text, look.quote))
+      :blank => bare_grounds.push(open.background())
       :color(tint) => {
         open.push(:color, at, tint)
         values.push(Value { piece: at, pair: open.pair() })
@@ -56,13 +61,16 @@ pub fn render(pieces: [Piece], look: Look) -> Rendering {
       }
       :unreadable(element) => open.push_without_effect(element, at)
       :open_link => open.push(:link, at, Tint { color: look.link })
-      :open_quote => open.push(:quote, at, Tint { color: look.quote })
+      :open_quote => {
+        open.push(:quote, at, Tint { color: look.quote })
+        bare_grounds.push(look.quote)
+      }
       :close(element) => open.close(element)
       :other => {}
     }
   }
 
-  Rendering { runs, values, has_quotation: pieces.any(piece => piece.kind == :open_quote) }
+  Rendering { runs, values, bare_grounds }
 }
 
 fn locked_run(piece: Size, text: Color, background: Color) -> Run {

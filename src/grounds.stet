@@ -47,7 +47,7 @@ pub fn choose(rendering: Rendering, palette: Palette) -> Choices {
     text_leaders: find_text_leaders(shown.map(pair => pair.text), before),
     ground_leaders: find_leaders(
       [before.background, before.quote],
-      runs.map(run => run.pair.background),
+      runs.map(run => run.pair.background) + rendering.bare_grounds,
     ),
     usual_inks: Map.of_pairs([(before.text, after.text), (before.link, after.link)]),
   }
@@ -62,8 +62,9 @@ pub fn choose(rendering: Rendering, palette: Palette) -> Choices {
     }
   }
 
-  // So does a quotation, and a highlight that fills one would vanish in its color.
-  if rendering.has_quotation { _ = occurring.get_or_insert(before.quote, Map()) }
+  for ground in rendering.bare_grounds {
+    _ = occurring.get_or_insert(choices.ground_leaders[ground], Map())
+  }
 
   // Once the page and its quotations are taken out, what's left are the highlights.
   for (ground, replacement) in [

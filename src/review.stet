@@ -46,10 +46,10 @@ pub spec fn Distinction.is_lost_in(self, adapted: Adapted, theme: Theme) -> Bool
   }
 }
 
-// A reader sees the page, a quotation if there is one, and the background of each run.
+// A reader sees the page, and the background of each blank, quotation and run.
 spec fn is_background(swap: Swap, adapted: Adapted, theme: Theme) -> Bool {
   swap == Swap { was: theme.before.background, now: theme.after.background }
-    or (adapted.has_quotation and swap == Swap { was: theme.before.quote, now: theme.after.quote })
+    or adapted.bare_grounds.has(swap)
     or any change in adapted.changes {
       swap == Swap { was: change.before.background, now: change.after.background }
     }
@@ -101,10 +101,7 @@ fn find_lost_backgrounds(adapted: Adapted, theme: Theme) -> List<Loss> {
   claim every loss in result { loss.is_real(adapted, theme) }
 
   var swaps: List<Swap> = [Swap { was: theme.before.background, now: theme.after.background }]
-  if adapted.has_quotation {
-    swaps.push(Swap { was: theme.before.quote, now: theme.after.quote })
-  }
-
+  swaps += adapted.bare_grounds
   swaps += adapted.changes.map(change => {
     Swap { was: change.before.background, now: change.after.background }
   })
