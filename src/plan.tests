@@ -67,6 +67,11 @@ test "highlights stay apart from each other, from the page and from quotations" 
   expect backgrounds == [yellow, orange, white, panel]
 }
 
+test "highlights that look alike are replaced as one" {
+  post = "[bg=#ffffcc]a[/bg][bg=#ffffc0]b[/bg][bg=lemonchiffon]c[/bg]"
+  expect planned(post, [olive, yellow, green]) == List.filled(3, (white, olive))
+}
+
 test "a highlight that fills a quotation stays apart from it" {
   gray = rgb(0x585858)
   expect planned("[quote][bg=#e4e4e4]a[/bg][/quote]", [gray]) == [(white, gray)]
