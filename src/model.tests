@@ -499,3 +499,32 @@ test "distinctions are kept or reported, for any two spans among plain text" {
     }
   }
 }
+
+// Every two new backgrounds stand for some two that a reader could tell apart. What looks like the
+// page or a quotation goes with that.
+test "no distinction between backgrounds is made up" (seed: u64) {
+  var rng = random.new(seed)
+  for _ in 0..20 {
+    base = draw(edit rng, [rgb(rng.below(0x1000000)), rgb(0xf0f0f0)])
+    post = List
+      .filled_by(
+        rng.below(8),
+        _ => "[highlight={draw_near(edit rng, base, 12)}]{draw(edit rng, Words.all).source}",
+      )
+      .join("")
+    theme = theme_of(draw(edit rng, Scheme.all), close_colors)
+    adapted = adapt(post, Palette(theme, 4.5)).post.utf8_lossy()
+    after = backgrounds_in("[quote][/quote]{adapted}", theme.after)
+    var originals = Map<Color, List<Color>>()
+    for at, was in backgrounds_in("[quote][/quote]{post}", theme.before) {
+      originals.get_or_insert(after[at], []).push(was)
+    }
+
+    for now, group in originals {
+      for other_now, others in originals {
+        if now == other_now { continue }
+        expect group.any(was => others.any(other => distance(was, other) >= 0.025))
+      }
+    }
+  }
+}
