@@ -30,9 +30,11 @@ Choosing colors:
   had the same pair. If those aren't legible, all of them are failures.
 - If no color of the palette is legible on a background, text gets the one with the most contrast.
 - Backgrounds that a reader would confuse, such as #fff and #f8f8f8, aren't a distinction, in a post
-  or in the palette. Text in the color of its background, or one that looks like it, is hidden. It
-  stays hidden, as a spoiler should, and the report lists it. Hidden code or a hidden address gets
-  the theme's colors all the same, and so may come to show.
+  or in the palette. Highlights that were all alike are replaced as one, and one that was like the
+  page or a quotation gets its color.
+- Text in the color of its background, or one that looks like it, is hidden. It stays hidden, as a
+  spoiler should, and the report lists it. Hidden code or a hidden address gets the theme's colors
+  all the same, and so may come to show.
 - Text colors that were all alike by README.md's limit, such as red and orangered, are replaced as
   one, even if the palette has room for both. One that's like a link's joins the post's links.
 - Text that's nearly plain, such as #333 among black, is replaced as plain text is. If the post has

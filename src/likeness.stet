@@ -55,32 +55,37 @@ pub fn Use.confuses(self, first: Shade, second: Shade) -> Bool {
   }
 }
 
-// Sorts colors into groups, and returns each one's group leader. Each of `fixed` leads the colors
-// that look like it. In any other group, all members look like each other.
+// Sorts backgrounds into groups, and returns each one's group leader. Each of `fixed` leads the
+// colors that look like it. In any other group, all members look like each other.
 pub fn find_leaders(fixed: [Color], others: [Color]) -> Map<Color, Color> {
   fixed_shades = fixed.map(color => Shade(color))
-  var leaders = List<Shade>(), result = Map.of(fixed, color => (color, color))
-  for color in others {
+  var result = Map.of(fixed, color => (color, color)), rest = List<Color>()
+  for color in Set.of(others) {
     if result.has(color) { continue }
     shade = Shade(color)
-    leader = fixed_shades.first_where(each => each.looks_like(shade))
-      else leaders.first_where(each => each.is_within(shade, noticeable / 2.0))
-    result[color] = leader?.color else color
-    if leader is none { leaders.push(shade) }
+    if fixed_shades.first_where(each => each.looks_like(shade)) is some(leader) {
+      result[color] = leader.color
+    } else {
+      rest.push(color)
+    }
   }
 
+  for color, leader in group_alike(rest, Shade.looks_like) { result[color] = leader }
   result
 }
 
-// Sorts text colors into groups whose members all read alike, and returns each one's group leader,
-// which is its first member. A color starts a group only if it differs from a member of every
-// other.
 pub fn find_lettering_leaders(text_colors: [Color]) -> Map<Color, Color> {
+  group_alike(text_colors, Shade.reads_like)
+}
+
+// Sorts colors into groups whose members are all alike, and returns each one's group leader, which
+// is its first member. A color starts a group only if it differs from a member of every other.
+fn group_alike(originals: [Color], are_alike: fn(Shade, Shade) -> Bool) -> Map<Color, Color> {
   var groups = List<List<Shade>>(), result = Map<Color, Color>()
-  for color in text_colors {
+  for color in originals {
     if result.has(color) { continue }
     shade = Shade(color)
-    if groups.find_where(group => group.all(member => member.reads_like(shade))) is some(at) {
+    if groups.find_where(group => group.all(member => are_alike(member, shade))) is some(at) {
       groups[at].push(shade)
       result[color] = groups[at][0].color
     } else {
