@@ -49,6 +49,10 @@ test "highlights that hold only spaces stay apart, as in a key to a chart" {
   expect not adapted_text("a [bg=#ddd]  [/bg] b").contains("#181818")
 }
 
+test "no tag is put into a link's address" {
+  expect adapted_text("[highlight]a[url='/?q[b]=1']b[/url]").contains("[url='/?q[b]=1']")
+}
+
 test "a value that isn't a color is left alone" {
   expect adapted_text("[color=NAME]a[/color]") == "[color=NAME]a[/color]"
 }

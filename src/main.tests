@@ -230,6 +230,15 @@ test "the theme's own text and link stay, and are reported if they're alike" wit
   })
 }
 
+test "text is legible in a quotation whose author has brackets in the name" with scenarios {
+  tag = each("[quote='[mod] Ann' pid='7']", `[quote name="[mod] Ann"]`)
+  with_tool(() => {
+    // This blue is legible on the page, and not in a quotation.
+    expect not adapt_one("{tag}[color=navy]Try this.[/color][/quote]", nord, "#81a1c1", losses: 0)
+      .contains("#81a1c1")
+  })
+}
+
 test "a text color just past the limit is a distinction" with scenarios {
   with_tool(() => {
     post = "[color=purple]Optional.[/color] Read [url=faq]this[/url]."
