@@ -259,6 +259,29 @@ test "the rules hold for every nesting of three tags, on a dark theme" {
   }
 }
 
+// What may follow the name of a link or a quotation: a quoted value that holds anything but its own
+// mark, or a value with a stray mark.
+fn draw_argument(edit rng: random.Rng) -> Text {
+  (mark, other_mark) = draw(edit rng, [("\"", "'"), ("'", "\"")])
+  parts = ["[", "]", "[b]", "[/url]", "[color=#ff0000]", "=", " ", "Ann", other_mark]
+  value = List.filled_by(1 + rng.below(4), _ => draw(edit rng, parts)).join("")
+  quoted = "{mark}{value}{mark}{draw(edit rng, ["", ";7", " pid='7'"])}"
+  draw(edit rng, ["=", " name="]) + draw(edit rng, [quoted, "{mark}Ann", "O{mark}Brien"])
+}
+
+test "a post is adapted the same, whatever its links and quotations say in their tags" (seed: u64) {
+  palette = Palette(theme_of(:nord, close_colors), 4.5)
+  sources = Token.all.map(token => token.source) + ["it's", "\"x\" ", "xs' "]
+  var rng = random.new(seed)
+  for _ in 0..20 {
+    post = List.filled_by(rng.below(12), _ => "{draw(edit rng, sources)}x").join("")
+    (tag, name) = draw(edit rng, [("[quote]", "quote"), ("[url=a]", "url")])
+    respelled = "[{name}{draw_argument(edit rng)}]"
+    expect adapt("{tag}{post}".replace(tag, respelled), palette).post.utf8_lossy()
+      == adapt("{tag}{post}", palette).post.utf8_lossy().replace(tag, respelled)
+  }
+}
+
 // The rest is about colors that are close together, and what a reader makes of them in lettering.
 
 // A channel's light with 5% of glare, at the nearest level that a screen can show.
