@@ -16,6 +16,7 @@ None.
 Reading a post:
 - A tag that's never closed lasts to the end of its quotation, or else of the post. Tags may
   overlap, and a stray closing tag does nothing.
+- A tag can hold brackets only in its first value, between single or double quotation marks.
 - Nothing is markup inside code, `[noparse]`, a picture or video, or a `[url]` with no value. If one
   of those is never closed, its tag is just text.
 - An unknown tag that holds only text is kept whole, so a new color tag goes around it.

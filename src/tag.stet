@@ -14,7 +14,8 @@ pub data Tag {
 
 const name_bytes = ascii_set_where(c => c is 'a'..='z' | 'A'..='Z' | '0'..='9' | '*' | '_' | '-')
 const argument_stops = ascii_set("[]\n")
-const quoted_stops = ascii_set("\"\n")
+const value_starts = ascii_set("=[]\n")
+const value_ends = ascii_set("] ;,")
 
 // Reads the tag that begins with the bracket at `start`, or returns none if that's just a bracket.
 pub fn read_tag(post: [u8], start: Size) -> Tag? {
@@ -40,13 +41,28 @@ pub fn read_tag(post: [u8], start: Size) -> Tag? {
   }
 }
 
-// An argument can hold brackets only between quotation marks, as in [quote="[mod] Ann"].
+// An argument can hold brackets only in its first value, and between quotation marks, as in
+// [quote="[mod] Ann"] or [quote name='[mod] Ann']. A stray mark quotes nothing.
 fn closing_bracket(post: [u8], name_end: Size) -> Size? {
-  var from = name_end
-  if post[from..].starts_with("=\"") and post[from + 2..].find_in(quoted_stops) is some(size) {
-    if post[from + 2 + size] == '"' { from += size + 3 }
+  if quoted_value_end(post, name_end) is some(end) and next_bracket(post, end) is some(bracket) {
+    return bracket
   }
 
+  next_bracket(post, name_end)
+}
+
+fn quoted_value_end(post: [u8], name_end: Size) -> Size? {
+  equals = name_end + (try post[name_end..].find_in(value_starts))
+  mark = try post.get(equals + 1)
+  if post[equals] != '=' or mark is not '"' | '\'' { return none }
+
+  start = equals + 2
+  last = start + (try post[start..].find_where(byte => byte == mark or byte == '\n'))
+  if post[last] == mark and value_ends.has(try post.get(last + 1)) { last + 1 } else { none }
+}
+
+// Finds the next closing bracket, unless an opening one or the line's end comes first.
+fn next_bracket(post: [u8], from: Size) -> Size? {
   stop = from + (try post[from..].find_in(argument_stops))
   if post[stop] == ']' { stop } else { none }
 }

@@ -14,12 +14,14 @@ BEGIN {
     printf "[bg=%s][color=%s]x[/color][/bg]\n", color(), color() > "posts/grid"
     printf "[quote][color=red][bg=yellow]x[/url]\n" > "posts/deep"
     printf "[code][x][url][a=\"[noparse]" > "posts/unclosed"
+    printf "[a b=\047[a=\" " > "posts/quoted"
   }
   print "" > "posts/unclosed"
+  print "" > "posts/quoted"
 }'
 
 "$PROGRAM" posts out --theme "$theme" > summary
-grep -qF 'Adapted 5,003 posts' summary
+grep -qF 'Adapted 5,004 posts' summary
 grep -qx 'Contrast failures: 0' summary
 
 # Apart from color tags and the values of highlights, every byte is the same.
