@@ -53,6 +53,12 @@ test "no tag is put into a link's address" {
   expect adapted_text("[highlight]a[url='/?q[b]=1']b[/url]").contains("[url='/?q[b]=1']")
 }
 
+test "a picture or an address that's never closed doesn't last to the end of a later one" {
+  (first, later) = each(("[img]", "[img]a.png[/img]"), ("[url]", "[url=a]b[/url]"))
+  expect adapted_text("Use {first} for [color=maroon]this[/color]: {later}")
+    == "Use {first} for [color=#ff8080]this[/color]: {later}"
+}
+
 test "a value that isn't a color is left alone" {
   expect adapted_text("[color=NAME]a[/color]") == "[color=NAME]a[/color]"
 }
