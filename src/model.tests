@@ -282,6 +282,26 @@ test "a post is adapted the same, whatever its links and quotations say in their
   }
 }
 
+// Checks that `prose` is adapted as a word would be, wherever it stands in a drawn post.
+fn check_is_word(edit rng: random.Rng, prose: Str) {
+  palette = Palette(theme_of(:nord, close_colors), 4.5)
+  sources = Token.all.filter(token => token is not :link | :end_link).map(token => token.source)
+    + ["[url=a]x[/url]", "[email]a[/email]", "[img]a[/img]", "[attachment=0]a[/attachment]"]
+  post = List
+    .filled_by(rng.below(12), _ => "{draw(edit rng, sources)}{draw(edit rng, ["x", "WORD"])}")
+    .join("")
+  expect adapt(post.replace("WORD", prose), palette).post.utf8_lossy()
+    == adapt(post, palette).post.utf8_lossy().replace("WORD", prose)
+}
+
+test "a picture or an address that's never closed is a word, whatever follows it" (seed: u64) {
+  var rng = random.new(seed)
+  for _ in 0..20 {
+    prose = draw(edit rng, ["[url]", "[EMAIL]", "[img]", "[img=a]", "[attachment=7]"])
+    check_is_word(edit rng, prose)
+  }
+}
+
 // The rest is about colors that are close together, and what a reader makes of them in lettering.
 
 // A channel's light with 5% of glare, at the nearest level that a screen can show.
