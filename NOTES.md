@@ -18,7 +18,8 @@ Reading a post:
   overlap, and a stray closing tag does nothing.
 - A tag can hold brackets only in its first value, between single or double quotation marks.
 - Nothing is markup inside code, `[noparse]`, a picture or video, or a `[url]` with no value. If one
-  of those is never closed, its tag is just text.
+  of those is never closed, its tag is just text. A picture, a video or a `[url]` wasn't closed if
+  another of its name opens first.
 - An unknown tag that holds only text is kept whole, so a new color tag goes around it.
 - A color value that can't be read is left as it is, taken to have no effect, and reported.
 - `[colour]` is `[color]`, and hex digits need no `#`. A translucent color is blended with its

@@ -137,11 +137,11 @@ fn Scanner.take_tag(edit self, tag: Tag, start: Size) -> Size {
   match meaning {
     :element(:color) => @cut_value(:color, tag, start)
     :element(:highlight) => @cut_value(:highlight, tag, start)
-    :element(:link) if tag.is_bare => @cut_verbatim(:address, tag, start)
+    :element(:link) if tag.is_bare => @cut_target(:address, tag, start)
     :element(:link) => @cut_markup(:open_link, start, tag.end)
     :element(:quote) => @cut_markup(:open_quote, start, tag.end)
     :code => @cut_verbatim(:code, tag, start)
-    :media => @cut_verbatim(:other, tag, start)
+    :media => @cut_target(:other, tag, start)
     :literal => @next_closing(tag)?.end else start + 1
     :formatting => @cut_markup(:other, start, tag.end)
     :unknown => @take_unknown(tag, start)
@@ -170,6 +170,17 @@ fn Scanner.cut_value(edit self, element: Element, tag: Tag, start: Size) -> Size
   @cut(kind, tag.argument.end)
   @cut(:other, tag.end)
   tag.end
+}
+
+// Cuts an address or a picture. These don't nest, so one that's opened again was never closed.
+fn Scanner.cut_target(edit self, kind: Kind, tag: Tag, start: Size) -> Size {
+  proved require kind is not :color(_) | :highlight(_)
+
+  next = @find_tag(tag.end, each => each.name == tag.name) else return start + 1
+
+  // An address may have a key that looks like a tag, as in ?page[url]=1.
+  is_reopened = not next.is_closing and @post.get(next.end) != '='
+  if is_reopened { start + 1 } else { @cut_verbatim(kind, tag, start) }
 }
 
 // Cuts an element whose contents aren't markup. If it's never closed, its tag is just words.
@@ -216,6 +227,14 @@ fn Scanner.cut(edit self, kind: Kind, end: Size) {
 
 fn Scanner.is_closed(self, tag: Tag) -> Bool {
   @last_closings.get(tag.name) is some(last) and last >= tag.end
+}
+
+fn Scanner.find_tag(self, from: Size, is_wanted: fn(Tag) -> Bool) -> Tag? {
+  for at in from..@post.size {
+    if @post[at] == '[' and read_tag(@post, at) is some(tag) and is_wanted(tag) { return tag }
+  }
+
+  none
 }
 
 fn Scanner.next_closing(self, tag: Tag) -> Span? {

@@ -29,6 +29,8 @@ test "brackets in prose are words" {
 test "tags inside code, addresses, pictures and noparse aren't markup" {
   expect texts_of("[code][color=red]a[/color][/CODE]", :code) == ["[color=red]a[/color]"]
   expect texts_of("[url]/?a[b]=1[/url]", :address) == ["/?a[b]=1"]
+  expect texts_of("[url]/?a[url]=1[/url]", :address) == ["/?a[url]=1"]
+  expect texts_of("[code]a [code] b[/code]", :code) == ["a [code] b"]
   expect texts_of("[img]a.png[/img]", :words) == []
   expect texts_of("a [noparse][b][/noparse] c", :words) == ["a [noparse][b][/noparse] c"]
 }

@@ -15,13 +15,15 @@ BEGIN {
     printf "[quote][color=red][bg=yellow]x[/url]\n" > "posts/deep"
     printf "[code][x][url][a=\"[noparse]" > "posts/unclosed"
     printf "[a b=\047[a=\" " > "posts/quoted"
+    printf "[img] [url]=" > "posts/reopened"
   }
   print "" > "posts/unclosed"
   print "" > "posts/quoted"
+  print "[/img][/url]" > "posts/reopened"
 }'
 
 "$PROGRAM" posts out --theme "$theme" > summary
-grep -qF 'Adapted 5,004 posts' summary
+grep -qF 'Adapted 5,005 posts' summary
 grep -qx 'Contrast failures: 0' summary
 
 # Apart from color tags and the values of highlights, every byte is the same.
