@@ -59,6 +59,11 @@ test "a picture or an address that's never closed doesn't last to the end of a l
     == "Use {first} for [color=#ff8080]this[/color]: {later}"
 }
 
+test "no tag is put into a forum's own tag whose text has brackets" {
+  expect adapted_text("[highlight][icode]argv[0][/icode]")
+    == "[highlight=#ffff80][color=#181818][icode]argv[0][/icode][/color]"
+}
+
 test "a value that isn't a color is left alone" {
   expect adapted_text("[color=NAME]a[/color]") == "[color=NAME]a[/color]"
 }
