@@ -302,6 +302,15 @@ test "a picture or an address that's never closed is a word, whatever follows it
   }
 }
 
+test "a forum's own tag that holds only text is a word, whatever the text" (seed: u64) {
+  parts = ["a", " ", "\n", "[", "]", "[]", "[0]", "[mod]", "[ b]", "[/", "[x+1]", "[n=1]"]
+  var rng = random.new(seed)
+  for _ in 0..20 {
+    text = List.filled_by(rng.below(5), _ => draw(edit rng, parts)).join("-+")
+    check_is_word(edit rng, "{draw(edit rng, ["[own]", "[own=7]"])}{text}[/own]")
+  }
+}
+
 // The rest is about colors that are close together, and what a reader makes of them in lettering.
 
 // A channel's light with 5% of glare, at the nearest level that a screen can show.
