@@ -148,12 +148,22 @@ fn Scanner.take_tag(edit self, tag: Tag, start: Size) -> Size {
   }
 }
 
-// A name that's never closed is prose, such as [sic]. One that's closed is a forum's own tag. If it
-// holds only text, that may be an id, so it stays whole among the words and no tag goes inside.
+// An unknown name that's closed is a forum's own tag. If it holds only text, that may be an id, so
+// it stays whole among the words and no tag goes inside.
 fn Scanner.take_unknown(edit self, tag: Tag, start: Size) -> Size {
-  if not @is_closed(tag) { return start + 1 }
-  next = tag.end + @post[tag.end..].find_or_end('[')
-  @closing_at(next, tag)?.end else @cut_markup(:other, start, tag.end)
+  if @is_prose(tag) { return start + 1 }
+  next = @find_tag(tag.end, each => not @is_prose(each))
+    else panic("a tag that's closed has a closing tag")
+  if next.is_closing and next.name == tag.name {
+    next.end
+  } else {
+    @cut_markup(:other, start, tag.end)
+  }
+}
+
+// A name that's unknown and never closed is prose, such as [sic].
+fn Scanner.is_prose(self, tag: Tag) -> Bool {
+  not tag.is_closing and meaning_of(tag.name) == :unknown and not @is_closed(tag)
 }
 
 fn Scanner.cut_value(edit self, element: Element, tag: Tag, start: Size) -> Size {
