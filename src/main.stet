@@ -178,6 +178,9 @@ fn write_all(sources: [Source], out: Path, palette: Palette, edit report: Report
   // Nothing else is saved but the report.
   claim if succeeds { io.Folder.save.calls.size == save_post.calls.size + 1 }
 
+  // Nothing is removed but the old report.
+  claim before io.Folder.remove(_, name) { name == report_name }
+
   // No post is passed over in silence.
   claim if succeeds and not report.needs_attention() { save_post.calls.size == sources.size }
 
@@ -209,7 +212,10 @@ fn write_all(sources: [Source], out: Path, palette: Palette, edit report: Report
 }
 
 fn save_post(folder: io.Folder, name: Str, adapted: Adapted) {
-  claim before io.Folder.save(_, _, bytes, _, _) { bytes == adapted.post }
+  claim before io.Folder.save(_, saved_as, bytes, _, _) {
+    saved_as == "posts/{name}" and bytes == adapted.post
+  }
+
   claim if succeeds { io.Folder.save.calls.size == 1 }
 
   path = "posts/{name}"
