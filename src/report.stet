@@ -84,15 +84,20 @@ pub fn Report.new(contrast: Contrast) -> Report {
 pub fn Report.add_post(edit self, name: Str, adapted: Adapted, palette: Palette) {
   claim @extends(old self) and @covers(name, adapted, palette)
 
-  @post_count += 1
+  // A panic here would stop the whole run. These two only count posts and lines, in 63 bits.
+  claim never panics except [Report.count_post, line_numbers]
+
+  @count_post()
   lines = line_numbers(adapted.original)
   @add_failures(name, adapted, lines, palette.contrast)
   @add_losses(name, adapted, palette.theme)
   @add_details(name, adapted, lines)
 }
 
+fn Report.count_post(edit self) { @post_count += 1 }
+
 fn Report.add_failures(edit self, name: Str, adapted: Adapted, lines: [Int], wanted: Contrast) {
-  proved require lines == line_numbers(adapted.original)
+  proved require lines == line_numbers(adapted.original) and lines.size == adapted.original.size
   claim @extends(old self) and @lists_failures(name, adapted, wanted)
 
   failures = find_failures(adapted.changes, wanted)
@@ -117,6 +122,7 @@ fn Report.add_losses(edit self, name: Str, adapted: Adapted, theme: Theme) {
 }
 
 fn Report.add_details(edit self, name: Str, adapted: Adapted, lines: [Int]) {
+  proved require lines.size == adapted.original.size
   claim @extends(old self)
 
   pieces = adapted.original
@@ -204,6 +210,8 @@ fn write_section(edit text: Text, section: Section, lines: [Text]) {
 
 // The line on which each piece begins.
 fn line_numbers(pieces: [Piece]) -> List<Int> {
+  claim result.size == pieces.size
+
   var numbers = List<Int>(), line = 1
   for piece in pieces {
     numbers.push(line)
