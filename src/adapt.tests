@@ -101,6 +101,11 @@ table Fragment    | source: Str {
   bad_highlight   | "[bg=x]"
   picture         | "[img]"
   end_picture     | "[/img]"
+  apostrophe      | "'"
+  single_quotes   | "='"
+  named_value     | "[url a="
+  open_picture    | "[img"
+  prose           | "[0]"
   byte_order_mark | "\u{feff}"
 }
 
