@@ -127,3 +127,8 @@ test "a color that only looks like a locked one is still made legible" {
   plan = make_plan(rendering, Palette(theme, 12.0))
   expect rendering.runs.map(run => plan[run.pair].text) == [sky, white]
 }
+
+test "a color that looks like an illegible address keeps its hue" {
+  theme = with_link(rgb(0x4060c0), [red, sky])
+  expect planned_for("[color=blue]a[/color][url]b[/url]", theme)[0] == (sky, page)
+}
