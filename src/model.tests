@@ -580,3 +580,33 @@ test "no distinction between backgrounds is made up" (seed: u64) {
     }
   }
 }
+
+// No tag can reach code or an address, but one can reach the text that only resembles them.
+test "text gets the same color beside illegible code or an address as beside words" (seed: u64) {
+  after = Look {
+    text: rgb(0x606060),
+    background: rgb(0x000000),
+    link: rgb(0x2020c0),
+    quote: rgb(0x202020),
+  }
+
+  var rng = random.new(seed)
+  for _ in 0..20 {
+    (place, locked, words, base) = draw(edit rng, [
+      ("", "[url]a[/url]", "[url=a]x", Look {}.link),
+      ("[quote]", "[url]a[/url]", "[url=a]x", Look {}.link),
+      ("[quote]", "[code]c[/code]", "x", Look {}.text),
+    ])
+    color = draw_near(edit rng, base, 3)
+    if color == base { continue }
+    accents = List.filled_by(6, _ => {
+      color_of([draw(edit rng, Level.all), draw(edit rng, Level.all), draw(edit rng, Level.all)])
+    })
+
+    palette = Palette(new_theme(Look {}, after, accents), 4.5)
+    post = "{place}[color={color}]x[/color]"
+    by_words = read_post(adapt(post + words, palette).post.utf8_lossy(), after).letters[0]
+    by_locked = read_post(adapt(post + locked, palette).post.utf8_lossy(), after).letters[0]
+    if ratio(by_words.text, by_words.background) >= 4.5 { expect by_locked == by_words }
+  }
+}
