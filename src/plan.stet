@@ -4,7 +4,7 @@ import ./clashes { Lettering, separate }
 import ./color { Pair }
 import ./grounds { Choices, choose, is_hidden }
 import ./inks { Palette }
-import ./likeness { Shade }
+import ./likeness { Shade, mismatch }
 
 // The replacement for each original pair.
 pub type Plan = Map<Pair, Pair>
@@ -34,7 +34,7 @@ pub fn make_plan(rendering: Rendering, palette: Palette) -> Plan {
     plan[original] = if is_hidden(original) {
       Pair { ..chosen, text: chosen.background }
     } else {
-      made_legible(chosen, palette)
+      made_legible(Pair { ..original, text: choices.ink_of(original.text) }, chosen, palette)
     }
   }
 
@@ -85,12 +85,15 @@ pub spec fn is_as_legible_as_can_be(pair: Pair, palette: Palette) -> Bool {
 }
 
 // A choice can fall short if it was made for a locked color that only looks like this one.
-fn made_legible(chosen: Pair, palette: Palette) -> Pair {
+fn made_legible(original: Pair, chosen: Pair, palette: Palette) -> Pair {
   claim is_as_legible_as_can_be(result, palette)
   claim if palette.theme.has_pair(chosen) { palette.theme.has_pair(result) }
 
   if chosen.meets(palette.contrast) { return chosen }
-  legible =
-    palette.theme.palette.first_where(text => Pair { ..chosen, text }.meets(palette.contrast))
-  Pair { ..chosen, text: legible else chosen.text }
+  legible = palette.theme.palette.filter(text => Pair { ..chosen, text }.meets(palette.contrast))
+  ink = Shade(original.text)
+  old_ground = Shade(original.background)
+  new_ground = Shade(chosen.background)
+  nearest = legible.min_by(text => mismatch(ink, old_ground, Shade(text), new_ground))
+  Pair { ..chosen, text: nearest else chosen.text }
 }
