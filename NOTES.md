@@ -1,7 +1,21 @@
 # Notes
 
 ## Open questions
-None.
+1. Should `--contrast` below about 1.3 be refused, or text be kept from vanishing? As built, the
+   ratio that's asked for is the only limit. At 1, visible text may get its background's own color,
+   with no failure in the report.
+2. Which forum are the posts from? Forums differ on the forms below, and a wrong guess can break a
+   link or leave text illegible, with nothing in the report. Each could be read the other way, or
+   listed for a person to look at.
+   - `[quote=[mod] Ann]` and `[url=/?a[b]=1]`, with no quotation marks, aren't read as tags.
+   - `[url][color=navy]http://a[/color][/url]` is a bare address, so its navy stays.
+   - `[url=""]http://a[/url]` is a link with words, so a color tag may go inside it.
+3. Are any posts in Shift-JIS, Big5 or GBK? Their letters can hold a bracket's byte, so a tag whose
+   value has such a letter is misread. As built, they have to be converted first, and aren't
+   refused.
+4. Rules 2 and 4 conflict if the theme's `link` or `text` is illegible in a bare address or code.
+   As built, rule 2 wins: other text with that pair stays illegible too, and is reported. The
+   alternative makes it legible, and gives one color two replacements.
 
 ## Rules that must always hold
 1. Text that I could see meets the contrast that I asked for, or the report lists it as a failure.
