@@ -184,11 +184,16 @@ test "two runs into one folder act as if one ran after the other" with scenarios
 }
 
 const nord = `"text": "#d8dee9", "background": "#2e3440", "link": "#88c0d0", "quote": "#3b4252"`
+const example = `"text": "#e6e6ea", "background": "#1e1f26", "link": "#7cc4ff", "quote": "#2e303b"`
+
+fn write_theme(roles: Str, palette: Str) {
+  colors = palette.words().map(color => "\"{color}\"").join(", ")
+  write_file("theme.json", "\{{roles}, \"palette\": [{colors}]}\n")
+}
 
 // Adapts one post that has no contrast failure, and returns what was written for it.
 fn adapt_one(post: Str, roles: Str, palette: Str, losses: Int) -> Text {
-  colors = palette.words().map(color => "\"{color}\"").join(", ")
-  write_file("theme.json", "\{{roles}, \"palette\": [{colors}]}\n")
+  write_theme(roles, palette)
   write_file("posts/p.txt", "{post}\n")
   stdout = "Adapted 1 post for a contrast of 4.5:1.\nContrast failures: 0\n"
     + "Lost distinctions: {losses}\nThe report is in out/report.txt.\n"
@@ -231,7 +236,7 @@ test "the theme's own text and link stay, and are reported if they're alike" wit
 }
 
 test "text is legible in a quotation whose author has brackets in the name" with scenarios {
-  tag = each("[quote='[mod] Ann' pid='7']", `[quote name="[mod] Ann"]`)
+  tag = each("[quote='[mod] Ann' pid='7']", `[quote name="[mod] Ann"]`, "[quote=[mod] Ann]")
   with_tool(() => {
     // This blue is legible on the page, and not in a quotation.
     expect not adapt_one("{tag}[color=navy]Try this.[/color][/quote]", nord, "#81a1c1", losses: 0)
@@ -242,8 +247,7 @@ test "text is legible in a quotation whose author has brackets in the name" with
 test "a text color just past the limit is a distinction" with scenarios {
   with_tool(() => {
     post = "[color=purple]Optional.[/color] Read [url=faq]this[/url]."
-    roles = `"text": "#e6e6ea", "background": "#1e1f26", "link": "#7cc4ff", "quote": "#2e303b"`
-    expect adapt_one(post, roles, "#a8b1ff", losses: 0).starts_with("[color=#a8b1ff]Optional")
+    expect adapt_one(post, example, "#a8b1ff", losses: 0).starts_with("[color=#a8b1ff]Optional")
   })
 }
 
@@ -251,5 +255,65 @@ test "backgrounds can be closer than text colors, and still differ" with scenari
   with_tool(() => {
     post = "Plain [quote]quoted[/quote] [highlight=silver]marked[/highlight]"
     expect adapt_one(post, nord, "#434c5e", losses: 0).contains("[highlight=#434c5e]marked")
+  })
+}
+
+// Adapts posts that have to come out as they went in.
+fn run_unchanged(posts: [Str], roles: Str, palette: Str = "") -> CommandResult {
+  write_theme(roles, palette)
+  for at, post in posts { write_file("posts/{at}.txt", "{post}\n") }
+  outcome = run_command("posts out --theme theme.json")
+  for at, post in posts { expect read_file("out/posts/{at}.txt") == "{post}\n" }
+  outcome
+}
+
+fn summed_up(exit_code: u8, posts: Str, counts: Str) -> CommandResult {
+  stdout = "Adapted {posts} for a contrast of 4.5:1.\n{counts}\nThe report is in out/report.txt.\n"
+  CommandResult { exit_code, stdout }
+}
+
+test "a failure is listed in a quotation whose unquoted author has brackets" with scenarios {
+  with_tool(() => {
+    roles = `"text": "#999999", "background": "#000000", "link": "#6688ff", "quote": "#444444"`
+    expect run_unchanged(["[quote=[mod] Ann]Hello[/quote]"], roles)
+      == summed_up(1, "1 post", "Contrast failures: 1\nLost distinctions: 0")
+  })
+}
+
+// This theme's links look like its text, so each post that has a link loses a distinction.
+const pale_links =
+  `"text": "#d8dee9", "background": "#2e3440", "link": "#eceff4", "quote": "#3b4252"`
+
+test "a link's unquoted address can hold pairs of brackets" with scenarios {
+  with_tool(() => {
+    posts = [
+      "Read [url=/?a[b]=1]this[/url].",
+      "Read [URL=/?a[]=1&c[d][e]=2]this[/URL].",
+      "Ask [email=ann[at]example.org]Ann[/email].",
+    ]
+    expect run_unchanged(posts, pale_links)
+      == summed_up(0, "3 posts", "Contrast failures: 0\nLost distinctions: 3")
+  })
+}
+
+test "an unquoted address with any other brackets makes no link" with scenarios {
+  with_tool(() => {
+    posts = [
+      "Read [url=/?a[b=1]this[/url].",
+      "Read [url=faq[b]this[/b][/url] :]",
+      "Read [url=/?a[b[c]]=1]this[/url].",
+      "Read [url=/?a[b]\n=1]this[/url].",
+    ]
+    expect run_unchanged(posts, pale_links)
+      == summed_up(0, "4 posts", "Contrast failures: 0\nLost distinctions: 0")
+  })
+}
+
+test "no tag is put into an unquoted address that has brackets" with scenarios {
+  with_tool(() => {
+    post = "[color=red]See [highlight][url=/?a[b]=1]this[/url][/highlight][/color]"
+    palette = "#ff8a85 #ffb86c #f1e479 #84dd8b #6fe0d6 #a8b1ff #e0a0f5 #a2a5b0 #5c2326 #544a12 "
+      + "#1d4a28 #1f3d63"
+    expect adapt_one(post, example, palette, losses: 0).contains("[url=/?a[b]=1]")
   })
 }
