@@ -282,6 +282,33 @@ test "a post is adapted the same, whatever its links and quotations say in their
   }
 }
 
+// An unquoted value that has pairs of brackets, some of which look like tags.
+fn draw_paired_value(edit rng: random.Rng) -> Text {
+  pairs = ["[]", "[b]", "[a/]", "[color=#ff0000]", "[highlight]", "[url]", "[quote=a]", "[code]"]
+  others = ["", "", "a", "/?a", "=1", " Ann", "'"]
+  draw(edit rng, others)
+    + List
+      .filled_by(1 + rng.below(3), _ => "{draw(edit rng, pairs)}{draw(edit rng, others)}")
+      .join("")
+}
+
+test "a value with pairs of brackets is adapted as it is between quotation marks" (seed: u64) {
+  palette = Palette(theme_of(:nord, close_colors), 4.5)
+  sources = Token.all.map(token => token.source) + ["TAG", "[/email]", "[", "]"]
+  var rng = random.new(seed)
+  for _ in 0..20 {
+    post = List.filled_by(rng.below(12), _ => "{draw(edit rng, sources)}x").join("")
+    name = draw(edit rng, ["url", "EMAIL", "Quote"])
+    value = draw_paired_value(edit rng)
+    (unquoted, quoted) = ("[{name}={value}]", "[{name}=\"{value}\"]")
+    tagged = "{draw(edit rng, Token.all).source}TAGx{post}"
+    adapted = adapt(tagged.replace("TAG", unquoted), palette).post.utf8_lossy()
+    expect adapted.count(unquoted) == tagged.count("TAG")
+    expect adapted
+      == adapt(tagged.replace("TAG", quoted), palette).post.utf8_lossy().replace(quoted, unquoted)
+  }
+}
+
 // Checks that `prose` is adapted as a word would be, wherever it stands in a drawn post.
 fn check_is_word(edit rng: random.Rng, prose: Str) {
   palette = Palette(theme_of(:nord, close_colors), 4.5)
