@@ -7,7 +7,6 @@
 2. Which forum are the posts from? Forums differ on the forms below, and a wrong guess can break a
    link or leave text illegible, with nothing in the report. Each could be read the other way, or
    listed for a person to look at.
-   - `[quote=[mod] Ann]` and `[url=/?a[b]=1]`, with no quotation marks, aren't read as tags.
    - `[url][color=navy]http://a[/color][/url]` is a bare address, so its navy stays.
    - `[url=""]http://a[/url]` is a link with words, so a color tag may go inside it.
 3. Are any posts in Shift-JIS, Big5 or GBK? Their letters can hold a bracket's byte, so a tag whose
@@ -25,12 +24,14 @@
 5. Colors that an author told apart can still be told apart by a reader, or the report says that
    they can't.
 6. My original posts are never overwritten.
+7. A link's address and a quotation's author come out exactly as they went in.
 
 ## Other rules
 Reading a post:
 - A tag that's never closed lasts to the end of its quotation, or else of the post. Tags may
   overlap, and a stray closing tag does nothing.
-- A tag can hold brackets only in its first value, between single or double quotation marks.
+- A quotation mark quotes a value only if its partner comes before `]`, a space, `;` or `,`. So
+  `[quote='Tis [mod] Ann]` is unquoted and can hold pairs, and `[quote="Ann" date=[7]]` is text.
 - Nothing is markup inside code, `[noparse]`, a picture or video, or a `[url]` with no value. If one
   of those is never closed, its tag is just text. A picture, a video or a `[url]` wasn't closed if
   another of its name opens first.

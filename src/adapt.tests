@@ -106,6 +106,8 @@ table Fragment    | source: Str {
   named_value     | "[url a="
   open_picture    | "[img"
   prose           | "[0]"
+  unquoted_link   | "[url="
+  unquoted_pair   | "[quote=[0]"
   byte_order_mark | "\u{feff}"
 }
 

@@ -16,6 +16,7 @@ const name_bytes = ascii_set_where(c => c is 'a'..='z' | 'A'..='Z' | '0'..='9' |
 const argument_stops = ascii_set("[]\n")
 const value_starts = ascii_set("=[]\n")
 const value_ends = ascii_set("] ;,")
+const openings_with_pairs: List<Text> = ["url=", "email=", "quote="]
 
 // Reads the tag that begins with the bracket at `start`, or returns none if that's just a bracket.
 pub fn read_tag(post: [u8], start: Size) -> Tag? {
@@ -28,7 +29,7 @@ pub fn read_tag(post: [u8], start: Size) -> Tag? {
 
   bracket = match try post.get(name_end) {
     ']' => name_end
-    '=' | ' ' if not is_closing => try closing_bracket(post, name_end)
+    '=' | ' ' if not is_closing => try closing_bracket(post, name_start, name_end)
     else => return none
   }
 
@@ -41,14 +42,19 @@ pub fn read_tag(post: [u8], start: Size) -> Tag? {
   }
 }
 
-// An argument can hold brackets only in its first value, and between quotation marks, as in
-// [quote="[mod] Ann"] or [quote name='[mod] Ann']. A stray mark quotes nothing.
-fn closing_bracket(post: [u8], name_end: Size) -> Size? {
-  if quoted_value_end(post, name_end) is some(end) and next_bracket(post, end) is some(bracket) {
-    return bracket
-  }
+// An argument can hold brackets in its first value, between quotation marks, as in
+// [quote="[mod] Ann"] or [quote name='[mod] Ann']. A stray mark quotes nothing. The unquoted value
+// of a link or a quotation can hold pairs of them, as in [quote=[mod] Ann].
+fn closing_bracket(post: [u8], name_start: Size, name_end: Size) -> Size? {
+  quoted_end = quoted_value_end(post, name_end)
+  if quoted_end is some(end) and next_bracket(post, end) is some(bracket) { return bracket }
+  if next_bracket(post, name_end) is some(bracket) { return bracket }
 
-  next_bracket(post, name_end)
+  opening = post[name_start..name_end + 1]
+  if not openings_with_pairs.any(each => opening.equals_no_case_ascii(each)) { return none }
+  bracket = try next_unpaired_bracket(post, name_end)
+  is_quoted = quoted_end is some(end) and end <= bracket
+  if is_quoted { none } else { bracket }
 }
 
 fn quoted_value_end(post: [u8], name_end: Size) -> Size? {
@@ -65,6 +71,18 @@ fn quoted_value_end(post: [u8], name_end: Size) -> Size? {
 fn next_bracket(post: [u8], from: Size) -> Size? {
   stop = from + (try post[from..].find_in(argument_stops))
   if post[stop] == ']' { stop } else { none }
+}
+
+// Finds the line's next closing bracket that closes no pair. A pair holds no other bracket, so this
+// gives up within the next tag that has pairs of its own, and a line of those takes linear time.
+fn next_unpaired_bracket(post: [u8], from: Size) -> Size? {
+  var at = from
+  loop {
+    stop = at + (try post[at..].find_in(argument_stops))
+    if post[stop] == ']' { return stop }
+    if post[stop] == '\n' or post.get(stop + 1) == '/' { return none }
+    at = (try next_bracket(post, stop + 1)) + 1
+  }
 }
 
 fn unwrap_argument(post: [u8], start: Size, end: Size) -> Span {

@@ -22,6 +22,12 @@ test "an argument can be free text" {
   expect argument_of(`[color=]`) == ""
 }
 
+test "a stray mark leaves a value unquoted, and no pair can follow a quoted one" {
+  expect argument_of(`[quote='Tis [mod] Ann]`) == "'Tis [mod] Ann"
+  expect argument_of(`[quote="[mod] Ann]Say "hi" [b]`) == `"[mod] Ann`
+  expect argument_of(`[quote="Ann" date=[7]]`) is none
+}
+
 test "other brackets aren't tags" {
   source = each("[", "[/", "[]", "[ b]", "[b", "[b=x", "[b=x[i]", "[b=x\n]", "[/b=x]", "[a+b]")
   expect read_tag(source, 0) is none

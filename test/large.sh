@@ -16,14 +16,18 @@ BEGIN {
     printf "[code][x][url][a=\"[noparse]" > "posts/unclosed"
     printf "[a b=\047[a=\" " > "posts/quoted"
     printf "[img] [url]=" > "posts/reopened"
+    printf "[url=[a][b][quote=[" > "posts/unpaired"
+    printf "%s[a][url=b][]", n ? "" : "[quote=" > "posts/pairs"
   }
+  print "" > "posts/unpaired"
+  print "" > "posts/pairs"
   print "" > "posts/unclosed"
   print "" > "posts/quoted"
   print "[/img][/url]" > "posts/reopened"
 }'
 
 "$PROGRAM" posts out --theme "$theme" > summary
-grep -qF 'Adapted 5,005 posts' summary
+grep -qF 'Adapted 5,007 posts' summary
 grep -qx 'Contrast failures: 0' summary
 
 # Apart from color tags and the values of highlights, every byte is the same.
