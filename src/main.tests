@@ -317,3 +317,11 @@ test "no tag is put into an unquoted address that has brackets" with scenarios {
     expect adapt_one(post, example, palette, losses: 0).contains("[url=/?a[b]=1]")
   })
 }
+
+test "no tag is put into the address of a link whose value is empty" with scenarios {
+  with_tool(() => {
+    posts = [`[url=""]http://a[/url]`, "[email=]ann@example.org[/email]"]
+    expect run_unchanged(posts, example.replace("#7cc4ff", "#3355aa"), "#7cc4ff")
+      == summed_up(1, "2 posts", "Contrast failures: 2\nLost distinctions: 0")
+  })
+}
