@@ -309,6 +309,23 @@ test "a value with pairs of brackets is adapted as it is between quotation marks
   }
 }
 
+test "a link with an empty value is adapted as one with none" (seed: u64) {
+  sources = Token.all.map(token => token.source) + ["TAG", "TAGa[/url]", "TAGa[/email]"]
+  var rng = random.new(seed)
+  for _ in 0..20 {
+    palette = Palette(theme_of(draw(edit rng, Scheme.all), close_colors), 4.5)
+    post = List.filled_by(rng.below(12), _ => "{draw(edit rng, sources)}x").join("")
+    name = draw(edit rng, ["URL", "email"])
+    spaces = List.filled_by(3, _ => " ".repeat(rng.below(3)))
+    mark = draw(edit rng, ["", "\"", "'"])
+    (bare, empty) = ("[{name}]", "[{name}={spaces.join(mark)}]")
+    with_bare = adapt(post.replace("TAG", bare), palette)
+    with_empty = adapt(post.replace("TAG", empty), palette)
+    expect with_empty.post.utf8_lossy() == with_bare.post.utf8_lossy().replace(bare, empty)
+    expect with_empty.changes == with_bare.changes
+  }
+}
+
 // Checks that `prose` is adapted as a word would be, wherever it stands in a drawn post.
 fn check_is_word(edit rng: random.Rng, prose: Str) {
   palette = Palette(theme_of(:nord, close_colors), 4.5)
