@@ -8,7 +8,6 @@
    link or leave text illegible, with nothing in the report. Each could be read the other way, or
    listed for a person to look at.
    - `[url][color=navy]http://a[/color][/url]` is a bare address, so its navy stays.
-   - `[url=""]http://a[/url]` is a link with words, so a color tag may go inside it.
 3. Are any posts in Shift-JIS, Big5 or GBK? Their letters can hold a bracket's byte, so a tag whose
    value has such a letter is misread. As built, they have to be converted first, and aren't
    refused.
@@ -35,6 +34,8 @@ Reading a post:
 - Nothing is markup inside code, `[noparse]`, a picture or video, or a `[url]` with no value. If one
   of those is never closed, its tag is just text. A picture, a video or a `[url]` wasn't closed if
   another of its name opens first.
+- A `[url]` or `[email]` whose value is empty or only spaces, quoted or not, has no value. Its text
+  is then a bare address.
 - An unknown tag that holds only text is kept whole, so a new color tag goes around it.
 - A color value that can't be read is left as it is, taken to have no effect, and reported.
 - `[colour]` is `[color]`, and hex digits need no `#`. A translucent color is blended with its
