@@ -325,3 +325,23 @@ test "no tag is put into the address of a link whose value is empty" with scenar
       == summed_up(1, "2 posts", "Contrast failures: 2\nLost distinctions: 0")
   })
 }
+
+test "a color or a highlight inside a bare address is left, and listed" with scenarios {
+  with_tool(() => {
+    post = "[url][color=navy]http://a[/color][/url]\n"
+      + "[email][highlight=yellow]ann@example.org[/highlight][/email]"
+    counts = "Contrast failures: 0\nColor values that weren't read: 2\nLost distinctions: 0"
+    expect run_unchanged([post], example) == summed_up(1, "1 post", counts)
+    expect read_file("out/report.txt") is some(report)
+      and report.contains("weren't read\n0.txt:1: \"navy\"\n0.txt:2: \"yellow\"\n\n")
+  })
+}
+
+test "a key in an address isn't listed, and nor is a color in code or noparse" with scenarios {
+  with_tool(() => {
+    post = "[url]http://a/?f[color]=red[/url] [code][url][color=navy]x[/color][/url][/code] "
+      + "[noparse][color=navy]y[/color][/noparse]"
+    expect run_unchanged([post], example)
+      == summed_up(0, "1 post", "Contrast failures: 0\nLost distinctions: 0")
+  })
+}
