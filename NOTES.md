@@ -4,14 +4,10 @@
 1. Should `--contrast` below about 1.3 be refused, or text be kept from vanishing? As built, the
    ratio that's asked for is the only limit. At 1, visible text may get its background's own color,
    with no failure in the report.
-2. Which forum are the posts from? Forums differ on the forms below, and a wrong guess can break a
-   link or leave text illegible, with nothing in the report. Each could be read the other way, or
-   listed for a person to look at.
-   - `[url][color=navy]http://a[/color][/url]` is a bare address, so its navy stays.
-3. Are any posts in Shift-JIS, Big5 or GBK? Their letters can hold a bracket's byte, so a tag whose
+2. Are any posts in Shift-JIS, Big5 or GBK? Their letters can hold a bracket's byte, so a tag whose
    value has such a letter is misread. As built, they have to be converted first, and aren't
    refused.
-4. Rules 2 and 4 conflict if the theme's `link` or `text` is illegible in a bare address or code.
+3. Rules 2 and 4 conflict if the theme's `link` or `text` is illegible in a bare address or code.
    As built, rule 2 wins: other text with that pair stays illegible too, and is reported. The
    alternative makes it legible, and gives one color two replacements.
 
@@ -36,6 +32,9 @@ Reading a post:
   another of its name opens first.
 - A `[url]` or `[email]` whose value is empty or only spaces, quoted or not, has no value. Its text
   is then a bare address.
+- A color or highlight tag that opens and closes inside a bare address is listed by its value, on
+  the line where it opens, unless it's in code, `[noparse]` or a picture there. A key, as in
+  `?f[color]=red`, takes a closing tag only if no other tag is waiting for one.
 - An unknown tag that holds only text is kept whole, so a new color tag goes around it.
 - A color value that can't be read is left as it is, taken to have no effect, and reported.
 - `[colour]` is `[color]`, and hex digits need no `#`. A translucent color is blended with its

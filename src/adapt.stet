@@ -7,6 +7,7 @@ import ./inks { Palette }
 import ./merges { Swap }
 import ./plan { Plan, is_as_legible_as_can_be, make_plan }
 import ./rewrite { NewColors, place_colors, recolored, rewrite }
+import ./unread { Unread, find_unread }
 
 // One run of text, as it looked on the old page and as it looks on the new one.
 pub data Change { piece: Size, before: Pair, after: Pair }
@@ -16,6 +17,7 @@ pub type Adapted {
   pub readonly post: List<u8>,
   pub readonly changes: List<Change>,
   pub readonly bare_grounds: List<Swap>,  // the backgrounds of blanks and quotations
+  pub readonly unread: List<Unread>,
   new_colors: ProofOnly<NewColors>,
 }
   claim every change in @changes { change.piece < @original.size }
@@ -71,6 +73,7 @@ pub fn adapt(post: [u8], palette: Palette) -> Adapted {
   after = render(reread, palette.theme.after)
   changes = pair_up(before.runs, after.runs, plan)
   Adapted {
+    unread: find_unread(original),
     original,
     new_colors: proof_only(colors),
     post: adapted,

@@ -68,6 +68,17 @@ test "a value that isn't a color is left alone" {
   expect adapted_text("[color=NAME]a[/color]") == "[color=NAME]a[/color]"
 }
 
+test "a tag is listed if it's closed anywhere in the address that it opens in" {
+  (post, value) = each(
+    ("[url][color=navy]a[email]b[/colour][/email][/url]", "navy"),
+    ("[url][color=navy]a[color=red]b[/color][/url][/color]", "red"),
+    ("[url][bg=navy]=a[color=red]b[/highlight][/url]", "navy"),
+    ("[url]?f[color]=red[/color][/url]", ""),
+  )
+  expect adapt(post, Palette(dark_theme([]), 4.5)).unread
+    == [Unread { line: 1, value: value.bytes }]
+}
+
 table Fragment    | source: Str {
   open            | "["
   end             | "[/"

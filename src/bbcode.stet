@@ -23,6 +23,19 @@ pub data Piece { kind: Kind, bytes: List<u8> }
 
 pub fn join(pieces: [Piece]) -> List<u8> { pieces.flat_map(piece => piece.bytes) }
 
+// The line on which each piece begins.
+pub fn line_numbers(pieces: [Piece]) -> List<Int> {
+  claim result.size == pieces.size
+
+  var numbers = List<Int>(), line = 1
+  for piece in pieces {
+    numbers.push(line)
+    line += piece.bytes.count(byte => byte == '\n')
+  }
+
+  numbers
+}
+
 // Color values are the only bytes that are ever replaced, so nothing else may be taken for one.
 pub spec fn suits(kind: Kind, bytes: [u8]) -> Bool {
   match kind {

@@ -1,12 +1,13 @@
 // The report on all of the posts, with a line for each thing that was found.
 import printf { replace_control_chars }
 import ./adapt { Adapted, Change }
-import ./bbcode { Piece }
+import ./bbcode { Piece, line_numbers }
 import ./color { Color, Contrast, Pair }
 import ./inks { Palette }
 import ./merges { Merge }
 import ./theme { Theme }
 import ./review { Distinction, Loss, find_failures, find_losses, stays_hidden }
+import ./unread { Unread }
 
 table Section  | title: Str                       | needs_attention: Bool {
   failures     | "Contrast failures"              | true
@@ -45,7 +46,13 @@ spec fn Report.lists_failures(self, name: Str, adapted: Adapted, wanted: Contras
 // Whether the report has all that it owes of this post.
 pub spec fn Report.covers(self, name: Str, adapted: Adapted, palette: Palette) -> Bool {
   opaque
-  @lists_failures(name, adapted, palette.contrast) and @lists_losses(name, adapted, palette.theme)
+  @lists_failures(name, adapted, palette.contrast)
+    and @lists_unread(name, adapted.unread)
+    and @lists_losses(name, adapted, palette.theme)
+}
+
+spec fn Report.lists_unread(self, name: Str, values: [Unread]) -> Bool {
+  every unread in values { @lists(:unreadable, printable(unread_line(name, unread))) }
 }
 
 // Whether each distinction that was lost is part of a loss that has its line.
@@ -90,6 +97,7 @@ pub fn Report.add_post(edit self, name: Str, adapted: Adapted, palette: Palette)
   @count_post()
   lines = line_numbers(adapted.original)
   @add_failures(name, adapted, lines, palette.contrast)
+  @add_unread(name, adapted.unread)
   @add_losses(name, adapted, palette.theme)
   @add_details(name, adapted, lines)
 }
@@ -110,6 +118,16 @@ fn Report.add_failures(edit self, name: Str, adapted: Adapted, lines: [Int], wan
   }
 }
 
+fn Report.add_unread(edit self, name: Str, values: [Unread]) {
+  claim @extends(old self) and @lists_unread(name, values)
+
+  for at, unread in values {
+    invariant @lists_unread(name, values[..at])
+
+    @add(:unreadable, unread_line(name, unread))
+  }
+}
+
 fn Report.add_losses(edit self, name: Str, adapted: Adapted, theme: Theme) {
   claim @extends(old self) and @lists_losses(name, adapted, theme)
 
@@ -126,14 +144,10 @@ fn Report.add_details(edit self, name: Str, adapted: Adapted, lines: [Int]) {
   claim @extends(old self)
 
   pieces = adapted.original
-  for at, piece in pieces {
-    if piece.kind is :unreadable(_) { @add(:unreadable, "{name}:{lines[at]}: {excerpt(piece)}") }
-  }
-
   var seen = Set<Pair>()
   for change in adapted.changes {
     if stays_hidden(change) {
-      @add(:hidden, "{name}:{lines[change.piece]}: {excerpt(pieces[change.piece])}")
+      @add(:hidden, "{name}:{lines[change.piece]}: {excerpt(pieces[change.piece].bytes)}")
     } else if not seen.has(change.before) {
       seen.add(change.before)
       @add(:replacements, "{name}: {describe(change)}")
@@ -208,28 +222,19 @@ fn write_section(edit text: Text, section: Section, lines: [Text]) {
   for line in lines { text += "{line}\n" }
 }
 
-// The line on which each piece begins.
-fn line_numbers(pieces: [Piece]) -> List<Int> {
-  claim result.size == pieces.size
-
-  var numbers = List<Int>(), line = 1
-  for piece in pieces {
-    numbers.push(line)
-    line += piece.bytes.count(byte => byte == '\n')
-  }
-
-  numbers
-}
-
 const excerpt_bytes = 40
 
-fn excerpt(piece: Piece) -> Text {
-  words = piece.bytes.words().list().join(" ").utf8_lossy()
+fn excerpt(bytes: [u8]) -> Text {
+  words = bytes.words().list().join(" ").utf8_lossy()
   "\"{words.first_bytes(excerpt_bytes)}{if words.size > excerpt_bytes { "..." } else { "" }}\""
 }
 
 fn failure_line(name: Str, pieces: [Piece], lines: [Int], failure: Change) -> Text {
-  "{name}:{lines[failure.piece]}: {excerpt(pieces[failure.piece])}: {describe(failure)}"
+  "{name}:{lines[failure.piece]}: {excerpt(pieces[failure.piece].bytes)}: {describe(failure)}"
+}
+
+fn unread_line(name: Str, unread: Unread) -> Text {
+  "{name}:{unread.line}: {excerpt(unread.value)}"
 }
 
 fn loss_line(name: Str, loss: Loss) -> Text { "{name}: {describe_loss(loss)}" }

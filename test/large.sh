@@ -35,3 +35,17 @@ without_colors() { cat "$1"/* | sed -E 's,\[/?color[^]]*\],,g; s,\[bg=[^]]*\],[b
 without_colors posts > before
 without_colors out/posts > after
 cmp before after
+
+# One address can hold any number of color tags, and of keys that look like them.
+awk 'BEGIN {
+  printf "[url][email]"
+  for (n = 0; n < 50000; n++) print "[bg=red]?f[color]=red&f[url]=[img]="
+  for (n = 0; n < 50000; n++) printf "[/bg]"
+  print "[/email][/url]"
+}' > address
+code=0
+"$PROGRAM" address out --theme "$theme" > summary || code=$?
+[ "$code" = 1 ]
+grep -qx "Color values that weren't read: 50,000" summary
+grep -qx 'address:50000: "red"' out/report.txt
+cmp address out/posts/address

@@ -1,0 +1,65 @@
+// Finds the color values that are left as they were, for a person to look at.
+import ./bbcode { Element, Piece, line_numbers, split }
+
+pub data Unread { line: Int, value: List<u8> }
+
+// These are the values that aren't colors, and those of the tags inside a bare address, which some
+// forums draw and others take for part of the address.
+pub fn find_unread(pieces: [Piece]) -> List<Unread> {
+  lines = line_numbers(pieces)
+  var unread = List<Unread>()
+  for at, piece in pieces {
+    if piece.kind is :unreadable(_) { unread.push(Unread { line: lines[at], value: piece.bytes }) }
+    if piece.kind == :address and piece.bytes.has('[') {
+      unread += find_in_address(piece.bytes, lines[at])
+    }
+  }
+
+  unread
+}
+
+fn find_in_address(address: [u8], first_line: Int) -> List<Unread> {
+  pieces = split_address(address)
+  lines = line_numbers(pieces)
+  find_closed_values(pieces).map(at => {
+    Unread { line: first_line + lines[at] - 1, value: pieces[at].bytes }
+  })
+}
+
+// An address ends at its first closing tag, so only an [email] nests in a [url], or the other way
+// round.
+fn split_address(address: [u8]) -> List<Piece> {
+  split(address).flat_map(piece => {
+    if piece.kind == :address { split_address(piece.bytes) } else { List.filled(1, piece) }
+  })
+}
+
+// The position of the value in each color or highlight tag that's closed, in order.
+fn find_closed_values(pieces: [Piece]) -> List<Size> {
+  var stacks = List.filled(Element.all.size, Deque<Size>()), closed = List<Size>()
+  for at, piece in pieces {
+    element: Element = match piece.kind {
+      :color(_) => :color
+      :highlight(_) => :highlight
+      :unreadable(opened) => opened
+      :close(ended) => {
+        if stacks[Int(ended)].pop_back() is some(value) { closed.push(value) }
+        continue
+      }
+      else => continue
+    }
+
+    // A key, as in ?f[color]=red, takes a closing tag only if no other tag is waiting for one.
+    edit stack = stacks[Int(element)]
+    if is_key(pieces, at) { stack.push_front(at) } else { stack.push_back(at) }
+  }
+
+  closed.sorted()
+}
+
+// The piece after a value is the rest of its tag.
+fn is_key(pieces: [Piece], value: Size) -> Bool {
+  pieces[value].bytes.is_empty()
+    and pieces.get(value + 2) is some(next)
+    and next.bytes.starts_with("=")
+}
