@@ -345,3 +345,26 @@ test "a key in an address isn't listed, and nor is a color in code or noparse" w
       == summed_up(0, "1 post", "Contrast failures: 0\nLost distinctions: 0")
   })
 }
+
+test "a contrast below 1.5 is refused, as the help says" with scenarios {
+  contrast = each("1", "1.49")
+  with_tool(() => {
+    write_theme(example, "")
+    write_file("posts/a.txt", "[color=red]Stop[/color] [color=green]Go[/color]\n")
+    outcome = run_command("posts out --theme theme.json --contrast {contrast}")
+    expect outcome.exit_code == 2 and outcome.stdout == ""
+    expect outcome.stderr.contains("must be from 1.5 to 21")
+    expect read_file("out/posts/a.txt") is none
+    expect run_command("--help").stdout.contains("from 1.5 to 21")
+  })
+}
+
+test "a contrast of 1.5 can be asked for" with scenarios {
+  with_tool(() => {
+    write_theme(example, "")
+    write_file("posts/a.txt", "[color=red]Stop[/color]\n")
+    stdout = "Adapted 1 post for a contrast of 1.5:1.\nContrast failures: 0\n"
+      + "Lost distinctions: 0\nThe report is in out/report.txt.\n"
+    expect run_command("posts out --theme theme.json --contrast 1.5") == CommandResult { stdout }
+  })
+}
