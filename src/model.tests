@@ -647,6 +647,32 @@ test "distinctions are kept or reported, whatever look-alikes a palette has" (se
   }
 }
 
+test "no text vanishes unlisted, at any contrast that can be asked for" (
+  wanted: Contrast,
+  seed: u64,
+) {
+  var rng = random.new(seed)
+  for _ in 0..5 {
+    post = post_of(
+      List.filled_by(rng.below(12), _ => (draw(edit rng, Place.all), draw(edit rng, Words.all)))
+    )
+    accents = List.filled_by(rng.below(3), _ => draw(edit rng, close_colors))
+    palette = Palette(theme_of(draw(edit rng, Scheme.all), accents), wanted)
+    adapted = adapt(post, palette)
+    var report = Report(wanted)
+    report.add_post("post", adapted, palette)
+    failures = section(report.full_text(), "Contrast failures")
+    after = read_post(adapted.post.utf8_lossy(), palette.theme.after)
+    for at, was in read_post(post, palette.theme.before).letters {
+      now = after.letters[at]
+      if distance(was.text, was.background) >= 0.025
+          and distance(now.text, now.background) < 0.025 {
+        expect failures.any(line => line.contains("{was.text} on {was.background} -> "))
+      }
+    }
+  }
+}
+
 test "distinctions are kept or reported, for any two spans among plain text" {
   theme = theme_of(each(Scheme.all), close_colors[..12])
   spans = Place.all.flat_map(on => Words.all.map(words => (on, words)))
