@@ -1,13 +1,10 @@
 # Notes
 
 ## Open questions
-1. Should `--contrast` below about 1.3 be refused, or text be kept from vanishing? As built, the
-   ratio that's asked for is the only limit. At 1, visible text may get its background's own color,
-   with no failure in the report.
-2. Are any posts in Shift-JIS, Big5 or GBK? Their letters can hold a bracket's byte, so a tag whose
+1. Are any posts in Shift-JIS, Big5 or GBK? Their letters can hold a bracket's byte, so a tag whose
    value has such a letter is misread. As built, they have to be converted first, and aren't
    refused.
-3. Rules 2 and 4 conflict if the theme's `link` or `text` is illegible in a bare address or code.
+2. Rules 2 and 4 conflict if the theme's `link` or `text` is illegible in a bare address or code.
    As built, rule 2 wins: other text with that pair stays illegible too, and is reported. The
    alternative makes it legible, and gives one color two replacements.
 

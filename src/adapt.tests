@@ -162,7 +162,7 @@ test "no post is refused, with any markup and any theme" (seed: u64) {
       }
     }
 
-    contrast = [1.0, 1.5, 4.5][rng.below(3)]
+    contrast = [1.5, 3.0, 4.5][rng.below(3)]
     expect words_of(adapt(post, Palette(theme, contrast)).post) == words_of(post)
   }
 }

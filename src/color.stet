@@ -60,8 +60,9 @@ pub Pair is Shown {
   fn text(self) -> Text { "{@text} on {@background}" }
 }
 
-// A contrast ratio that can be asked for. Black on white has the highest.
-pub type Contrast = F64 where 1.0 <= it <= 21.0, "must be from 1 to 21"
+// A contrast ratio that can be asked for. Black on white has the highest. Much below the lowest,
+// text could meet it and still vanish into its background.
+pub type Contrast = F64 where 1.5 <= it <= 21.0, "must be from 1.5 to 21"
 
 const light_of_channel: List<F64> = List.filled_by(256, n => colors.srgb_to_linear(F64(n) / 255.0))
 

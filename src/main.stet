@@ -15,7 +15,7 @@ data Options {
   posts: cli.File,           // a post, or a folder of them
   out: cli.File,             // the folder to write posts/ and report.txt in
   theme: cli.File,           // the theme, in JSON
-  contrast: Contrast = 4.5,  // the least contrast ratio for text, from 1 to 21
+  contrast: Contrast = 4.5,  // the least contrast ratio for text, from 1.5 to 21
 }
 
 Options is cli.Cli {

@@ -47,7 +47,7 @@ fn color_of(levels: Coarse) -> Color {
 }
 
 table Wanted | ratio: Contrast {
-  any        | 1.0
+  least      | 1.5
   large_text | 3.0
   usual      | 4.5
   strict     | 7.0
