@@ -1,18 +1,15 @@
 # Notes
 
 ## Open questions
-1. Are any posts in Shift-JIS, Big5 or GBK? Their letters can hold a bracket's byte, so a tag whose
-   value has such a letter is misread. As built, they have to be converted first, and aren't
-   refused.
-2. Rules 2 and 4 conflict if the theme's `link` or `text` is illegible in a bare address or code.
-   As built, rule 2 wins: other text with that pair stays illegible too, and is reported. The
-   alternative makes it legible, and gives one color two replacements.
+None.
 
 ## Rules that must always hold
 1. Text that I could see meets the contrast that I asked for, or the report lists it as a failure.
 2. Within a post, the same color on the same background always gets the same replacement.
 3. My words, and all formatting but the colors, stay exactly as they were.
-4. Every replacement comes from my theme, and is legible if any of the theme's colors could be.
+4. Every replacement comes from my theme, and is legible if any of the theme's colors could be. The
+   exception is an illegible bare address or code, and other text that shares its colors. One
+   replacement for both (rule 2) outranks legibility, and the failures are listed.
 5. Colors that an author told apart can still be told apart by a reader, or the report says that
    they can't.
 6. My original posts are never overwritten.
@@ -65,8 +62,8 @@ Choosing colors:
   the original and are now two, as that would break rule 2.
 
 Files:
-- A post can be in any encoding that agrees with ASCII. A file with a zero byte, a link and a pipe
-  are skipped and reported. Names that begin with a dot are passed over.
+- A file with a zero byte, a link and a pipe are skipped and reported. Names that begin with a dot
+  are passed over.
 - A post that meets a bug while it's adapted, as when it doesn't read back as planned, isn't saved.
   It's reported as not adapted, and the other posts go on.
 - OUT can't hold the posts or the theme, or be among the posts.
