@@ -121,11 +121,7 @@ fn Report.add_failures(edit self, name: Str, adapted: Adapted, lines: [Int], wan
 fn Report.add_unread(edit self, name: Str, values: [Unread]) {
   claim @extends(old self) and @lists_unread(name, values)
 
-  for at, unread in values {
-    invariant @lists_unread(name, values[..at])
-
-    @add(:unreadable, unread_line(name, unread))
-  }
+  for unread in values { @add(:unreadable, unread_line(name, unread)) }
 }
 
 fn Report.add_losses(edit self, name: Str, adapted: Adapted, theme: Theme) {
