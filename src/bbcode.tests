@@ -35,6 +35,11 @@ test "tags inside code, addresses, pictures and noparse aren't markup" {
   expect texts_of("a [noparse][b][/noparse] c", :words) == ["a [noparse][b][/noparse] c"]
 }
 
+test "a link whose value is only spaces has none" {
+  expect texts_of(`[url=" "]a[/url]`, :address) == ["a"]
+  expect texts_of(`[url=" "]a`, :words) == [`[url=" "]a`]
+}
+
 test "a forum's own tag is never cut off from its closing tag" {
   expect texts_of("ask [user]12[/user]", :words) == ["ask [user]12[/user]"]
   expect texts_of("[spoiler]a [b]c[/b][/spoiler]", :words) == ["a", "c"]

@@ -277,8 +277,13 @@ test "a post is adapted the same, whatever its links and quotations say in their
     post = List.filled_by(rng.below(12), _ => "{draw(edit rng, sources)}x").join("")
     (tag, name) = draw(edit rng, [("[quote]", "quote"), ("[url=a]", "url")])
     respelled = "[{name}{draw_argument(edit rng)}]"
+
+    // A link whose value is only spaces has none. No token is spelled in capitals.
+    plain = if respelled.replace(" ", "") is `[url=""]` | "[url='']" { "[URL]" } else { tag }
     expect adapt("{tag}{post}".replace(tag, respelled), palette).post.utf8_lossy()
-      == adapt("{tag}{post}", palette).post.utf8_lossy().replace(tag, respelled)
+      == adapt("{tag}{post}".replace(tag, plain), palette).post
+        .utf8_lossy()
+        .replace(plain, respelled)
   }
 }
 
