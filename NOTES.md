@@ -1,7 +1,9 @@
 # Notes
 
 ## Open questions
-None.
+1. Does the forum have links with attributes and no address, such as `[url t=1]http://a[/url]` or
+   `[url="" t=1]http://a[/url]`? As built, those are links with words, so a color tag may go inside
+   the text, with nothing in the report.
 
 ## Rules that must always hold
 1. Text that I could see meets the contrast that I asked for, or the report lists it as a failure.
