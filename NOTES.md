@@ -1,9 +1,11 @@
 # Notes
 
 ## Open questions
-1. Does the forum have links with attributes and no address, such as `[url t=1]http://a[/url]` or
-   `[url="" t=1]http://a[/url]`? As built, those are links with words, so a color tag may go inside
-   the text, with nothing in the report.
+1. Should a highlight with no pin change so that a text pin on it can be followed? As built it does,
+   since pins outrank hues and distinctions. It may even merge with another background, which is
+   reported.
+2. Should plain text or links move when a pin takes their color? As built, the theme's own colors
+   stay, and the lost distinction is reported.
 
 ## Rules that must always hold
 1. Text that I could see meets the contrast that I asked for, or the report lists it as a failure.
@@ -16,6 +18,9 @@
    they can't.
 6. My original posts are never overwritten.
 7. A link's address and a quotation's author come out exactly as they went in.
+8. A color that I pinned has my replacement in every post, unless it's hidden text or the report
+   lists that pin for that post.
+9. A pin never makes text miss a contrast that it would have met without pins.
 
 ## Other rules
 Reading a post:
@@ -27,7 +32,8 @@ Reading a post:
   of those is never closed, its tag is just text. A picture, a video or a `[url]` wasn't closed if
   another of its name opens first.
 - A `[url]` or `[email]` whose value is empty or only spaces, quoted or not, has no value. Its text
-  is then a bare address.
+  is then a bare address, whatever attributes follow. An attribute is a space, a name and `=`, so
+  `[url t=1]` and `[url= t=1]` have no value, and `[url http://a?t=1]` and `[url faq]` have one.
 - A color or highlight tag that opens and closes inside a bare address is listed by its value, on
   the line where it opens, unless it's in code, `[noparse]` or a picture there. A key, as in
   `?f[color]=red`, takes a closing tag only if no other tag is waiting for one.
@@ -37,7 +43,7 @@ Reading a post:
   background, and gets an opaque replacement.
 - Whitespace isn't a run. Nor is what the forum draws itself, such as bullets and "Ann wrote:".
 
-Choosing colors:
+Choosing colors, where no pin decides:
 - Plain text and links keep the theme's colors where those are legible, and get a tag elsewhere.
 - Code and a bare address always have the theme's colors, and so does other text in the post that
   had the same pair. If those aren't legible, all of them are failures.
@@ -63,11 +69,36 @@ Choosing colors:
 - A theme is refused if its `text` and `link`, or its `background` and `quote`, were one color in
   the original and are now two, as that would break rule 2.
 
+Pins:
+- A pin covers its own color and those that are alike, but never the old page's exact `text` or
+  `link` as text, or its `background` or `quote` as a highlight. A color's own pin wins, then the
+  nearest, then the one for the lowest hex value. A translucent color counts as blended.
+- Covered text gets the pin's color wherever that's legible. Elsewhere it's chosen as if it had no
+  pin, so #333 joins plain text there. Hidden text stays hidden, and isn't held against a text pin.
+- A covered highlight gets the pin's color, even if a text pin then gives way. If some text on it
+  couldn't be legible, that pin gives way throughout the post. A hidden address counts as such text,
+  since it comes to show.
+- A highlight with no pin, or whose pin gave way, is chosen for legibility first, then for the text
+  pins that can be followed on it, then for distinctions and hue.
+- A pinned color never moves. One that clashes with it moves to a free color if there is one, apart
+  from the theme's own colors and the nearly plain text and page-like highlights that go with them.
+- A pin that a post doesn't follow throughout gets one line, for the first text that lacks its color.
+  For a highlight, spaces and hidden text count too.
+- A tag that colors nothing follows its pin by the same rules, and is never reported. One inside a
+  bare address isn't read, so no pin covers it (rule 7), and it's listed as unread.
+- A post with no covered color comes out exactly as it does without pins.
+- The pins' colors are strictly CSS, so hex digits need their `#`.
+
+Listing colors:
+- `--colors` counts saved posts, once for each original color and once for each of its replacements.
+  It leaves out text that stays hidden, and a highlight that has only that or spaces on it.
+- Colors are listed as blended, and look-alikes each have a line. The list isn't in the report.
+
 Files:
 - A file with a zero byte, a link and a pipe are skipped and reported. Names that begin with a dot
   are passed over.
 - A post that meets a bug while it's adapted, as when it doesn't read back as planned, isn't saved.
   It's reported as not adapted, and the other posts go on.
-- OUT can't hold the posts or the theme, or be among the posts.
+- OUT can't hold the posts, the theme or the pins, or be among the posts.
 - A run replaces its own files in OUT and leaves any others, even an earlier run's. It removes the
   old report first and writes the new one last, so a run that stops partway leaves none.
