@@ -150,7 +150,7 @@ fn Scanner.take_tag(edit self, tag: Tag, start: Size) -> Size {
   match meaning {
     :element(:color) => @cut_value(:color, tag, start)
     :element(:highlight) => @cut_value(:highlight, tag, start)
-    :element(:link) if tag.argument.start == tag.argument.end => @cut_target(:address, tag, start)
+    :element(:link) if not tag.has_value(@post, start) => @cut_target(:address, tag, start)
     :element(:link) => @cut_markup(:open_link, start, tag.end)
     :element(:quote) => @cut_markup(:open_quote, start, tag.end)
     :code => @cut_verbatim(:code, tag, start)

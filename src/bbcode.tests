@@ -40,6 +40,38 @@ test "a link whose value is only spaces has none" {
   expect texts_of(`[url=" "]a`, :words) == [`[url=" "]a`]
 }
 
+test "a link that has attributes and no value is a bare address" {
+  tag = each(
+    `[URL unfurl="true"]`,
+    "[url t=1]",
+    "[url nofollow t = 1]",
+    "[url t='[1]']",
+    "[url= t=1]",
+    `[url="" t=1]`,
+    `[url="" t="1"]`,
+    "[url=' ' nofollow]",
+    `[url="";7]`,
+  )
+  expect texts_of("{tag}a[/url]", :address) == ["a"]
+  expect texts_of("[email t=1]a[/email]", :address) == ["a"]
+}
+
+test "a link that has a value has words, with or without attributes" {
+  tag = each(
+    "[url=a t=1]",
+    `[url="a" t=""]`,
+    "[url=t=1]",
+    `[url=" t=1"]`,
+    "[url= http://a?t=1]",
+    "[url http://a?t=1]",
+    "[url faq]",
+    "[url =a]",
+    `[url=""a]`,
+    `[url="' t=1]`,
+  )
+  expect texts_of("{tag}a[/url]", :words) == ["a"]
+}
+
 test "a forum's own tag is never cut off from its closing tag" {
   expect texts_of("ask [user]12[/user]", :words) == ["ask [user]12[/user]"]
   expect texts_of("[spoiler]a [b]c[/b][/spoiler]", :words) == ["a", "c"]

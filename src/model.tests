@@ -278,10 +278,17 @@ test "a post is adapted the same, whatever its links and quotations say in their
     (tag, name) = draw(edit rng, [("[quote]", "quote"), ("[url=a]", "url")])
     respelled = "[{name}{draw_argument(edit rng)}]"
 
-    // A link whose value is only spaces has none. No token is spelled in capitals.
-    plain = if respelled.replace(" ", "") is `[url=""]` | "[url='']" { "[URL]" } else { tag }
-    expect adapt("{tag}{post}".replace(tag, respelled), palette).post.utf8_lossy()
-      == adapt("{tag}{post}".replace(tag, plain), palette).post
+    // A link has no value if it's only spaces or an attribute. No token is spelled in capitals.
+    is_bare = [`[url=""`, "[url=''", "[urlname="].any(start => {
+      respelled.replace(" ", "").starts_with(start)
+    })
+
+    plain = if is_bare { "[URL]" } else { tag }
+
+    // A bare address's tag is text unless it's closed, and then any tag that it holds is markup.
+    rest = if is_bare and respelled.count("[") > 1 { "a[/url]" } else { "" }
+    expect adapt("{tag}{post}".replace(tag, "{respelled}{rest}"), palette).post.utf8_lossy()
+      == adapt("{tag}{post}".replace(tag, "{plain}{rest}"), palette).post
         .utf8_lossy()
         .replace(plain, respelled)
   }
@@ -314,7 +321,7 @@ test "a value with pairs of brackets is adapted as it is between quotation marks
   }
 }
 
-test "a link with an empty value is adapted as one with none" (seed: u64) {
+test "a link with an empty value, or just attributes, is adapted as one with neither" (seed: u64) {
   sources = Token.all.map(token => token.source) + ["TAG", "TAGa[/url]", "TAGa[/email]"]
   var rng = random.new(seed)
   for _ in 0..20 {
@@ -323,7 +330,9 @@ test "a link with an empty value is adapted as one with none" (seed: u64) {
     name = draw(edit rng, ["URL", "email"])
     spaces = List.filled_by(3, _ => " ".repeat(rng.below(3)))
     mark = draw(edit rng, ["", "\"", "'"])
-    (bare, empty) = ("[{name}]", "[{name}={spaces.join(mark)}]")
+    attributes = draw(edit rng, ["", "", " t=1", ` unfurl="true" t=''`])
+    value = draw(edit rng, ["", "={spaces.join(mark)}"])
+    (bare, empty) = ("[{name}]", "[{name}{value}{attributes}]")
     with_bare = adapt(post.replace("TAG", bare), palette)
     with_empty = adapt(post.replace("TAG", empty), palette)
     expect with_empty.post.utf8_lossy() == with_bare.post.utf8_lossy().replace(bare, empty)

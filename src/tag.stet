@@ -13,6 +13,7 @@ pub data Tag {
 }
 
 const name_bytes = ascii_set_where(c => c is 'a'..='z' | 'A'..='Z' | '0'..='9' | '*' | '_' | '-')
+const attribute_bytes = ascii_set_where(c => name_bytes.has(c) or c == ' ')
 const argument_stops = ascii_set("[]\n")
 const value_starts = ascii_set("=[]\n")
 const value_ends = ascii_set("] ;,")
@@ -40,6 +41,31 @@ pub fn read_tag(post: [u8], start: Size) -> Tag? {
     is_bare: bracket == name_end,
     end: bracket + 1,
   }
+}
+
+// Whether the tag that begins at `start` has a value that isn't empty. Attributes aren't one, so
+// neither [url t=1] nor [url="" t=1] has.
+pub fn Tag.has_value(self, post: [u8], start: Size) -> Bool {
+  if @argument.start == @argument.end { return false }
+
+  after_name = post[start + 1 + @name.size..@end]
+  after_equals = after_name.strip_prefix("=") else after_name
+  rest = after_equals.trim_start()
+  is_attribute = rest.size < after_equals.size and begins_with_attribute(rest)
+  not is_attribute and not begins_with_empty_quotes(rest)
+}
+
+fn begins_with_attribute(rest: [u8]) -> Bool {
+  equals = rest.skip(0, attribute_bytes)
+  equals > 0 and rest.get(equals) == '='
+}
+
+fn begins_with_empty_quotes(rest: [u8]) -> Bool {
+  rest is [mark, ..]
+    and mark is '"' | '\''
+    and rest[1..].trim_start() is [partner, next, ..]
+    and partner == mark
+    and value_ends.has(next)
 }
 
 // An argument can hold brackets in its first value, between quotation marks, as in
