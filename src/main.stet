@@ -1,4 +1,4 @@
-// recolor POSTS OUT --theme FILE [--contrast RATIO]
+// recolor POSTS OUT --theme FILE [--contrast RATIO] [--colors]
 import cli
 import io
 import system
@@ -16,6 +16,7 @@ data Options {
   out: cli.File,             // the folder to write posts/ and report.txt in
   theme: cli.File,           // the theme, in JSON
   contrast: Contrast = 4.5,  // the least contrast ratio for text, from 1.5 to 21
+  colors: Bool,              // also list each original color, and what it became
 }
 
 Options is cli.Cli {
@@ -56,6 +57,7 @@ fn main() -> u8 {
   Console.print(
     "{report.summary()}The report is in {options.out.text().trim_suffix("/")}/{report_name}."
   )
+  for line in report.color_lines() { Console.print(line) }
   if report.needs_attention() { 1 } else { 0 }
 }
 
@@ -85,7 +87,7 @@ fn run(options: Options) -> Report {
   }
 
   palette = read_palette(options)
-  var report = Report(options.contrast)
+  var report = Report(options.contrast, lists_colors: options.colors)
   sources = find_sources(options, edit report) catch e { fail Failure.bad_input("{e}") }
   is_apart = is_out_apart(options) catch e { fail Failure.bad_input("{e}") }
   if not is_apart {

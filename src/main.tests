@@ -368,3 +368,42 @@ test "a contrast of 1.5 can be asked for" with scenarios {
     expect run_command("posts out --theme theme.json --contrast 1.5") == CommandResult { stdout }
   })
 }
+
+// Writes posts/a.txt, posts/b.txt and so on.
+fn write_posts(posts: [Str]) {
+  for at, post in posts { write_file("posts/{"abcd"[at..at + 1]}.txt", "{post}\n") }
+}
+
+fn with_colors(outcome: CommandResult, lines: [Str]) -> CommandResult {
+  CommandResult { ..outcome, stdout: "{outcome.stdout}{lines.join("\n")}\n" }
+}
+
+const nothing_lost = "Contrast failures: 0\nLost distinctions: 0"
+
+test "the colors of visible text and its highlights are listed after the summary" with scenarios {
+  with_tool(() => {
+    write_theme(example, "#ff8a85 #544a12")
+    write_posts([
+      "Do [color=red]this[/color], and [color=red]that[/color].",
+      "[color=#f00]Stop[/color] [color=white]spoiler[/color]",
+      "See [url=http://a]the wiki[/url] and press [highlight]Apply[/highlight].",
+    ])
+    summary = summed_up(0, "3 posts", "{nothing_lost}\nHidden text that stays hidden: 1")
+    expect run_command("posts plain --theme theme.json").exit_code == 0
+    expect run_command("posts out --theme theme.json --colors") == with_colors(summary, [
+      "text #000000 in 2 posts: #e6e6ea (2)",
+      "text #ff0000 in 2 posts: #ff8a85 (2)",
+      "text #0000ee in 1 post: #7cc4ff (1)",
+      "highlight #ffff00 in 1 post: #544a12 (1)",
+    ])
+    expect read_file("out/report.txt") == read_file("plain/report.txt")
+  })
+}
+
+test "a post that isn't saved has no colors listed" with scenarios {
+  with_tool(() => {
+    write_file("in/0", concat([warning, [0]]))
+    outcome = run_command("in/0 out --theme theme --colors")
+    expect outcome.exit_code == 1 and outcome.stdout.ends_with("out/report.txt.\n")
+  })
+}

@@ -2,6 +2,7 @@
 import printf { replace_control_chars }
 import ./adapt { Adapted, Change }
 import ./bbcode { Piece, line_numbers }
+import ./census { Census }
 import ./color { Color, Contrast, Pair }
 import ./inks { Palette }
 import ./merges { Merge }
@@ -18,7 +19,12 @@ table Section  | title: Str                       | needs_attention: Bool {
   replacements | "Replacements"                   | false
 }
 
-pub type Report { contrast: Contrast, post_count: Int, lines: List<List<Text>> }
+pub type Report {
+  contrast: Contrast,
+  post_count: Int,
+  lines: List<List<Text>>,
+  census: Census?,  // only kept if the colors are to be listed
+}
   claim @lines.size == Section.all.size
 
 spec fn Report.lists(self, section: Section, line: Text) -> Bool { @lines[Int(section)].has(line) }
@@ -84,8 +90,13 @@ proof fn still_needs_attention(earlier: Report, later: Report) {
   claim if later.extends(earlier) and earlier.needs_attention() { later.needs_attention() }
 }
 
-pub fn Report.new(contrast: Contrast) -> Report {
-  Report { contrast, post_count: 0, lines: List.filled(Section.all.size, List<Text>()) }
+pub fn Report.new(contrast: Contrast, lists_colors: Bool = false) -> Report {
+  Report {
+    contrast,
+    post_count: 0,
+    lines: List.filled(Section.all.size, List<Text>()),
+    census: if lists_colors { Census() } else { none },
+  }
 }
 
 pub fn Report.add_post(edit self, name: Str, adapted: Adapted, palette: Palette) {
@@ -95,6 +106,7 @@ pub fn Report.add_post(edit self, name: Str, adapted: Adapted, palette: Palette)
   claim never panics except [Report.count_post, line_numbers]
 
   @count_post()
+  if edit @census is some(census) { census.add_post(adapted.changes, palette.theme.before) }
   lines = line_numbers(adapted.original)
   @add_failures(name, adapted, lines, palette.contrast)
   @add_unread(name, adapted.unread)
@@ -186,6 +198,10 @@ pub fn Report.summary(self) -> Text {
   }
 
   summary
+}
+
+pub fn Report.color_lines(self) -> List<Text> {
+  if @census is some(census) { census.lines() } else { [] }
 }
 
 pub fn Report.full_text(self) -> Text {

@@ -1,6 +1,6 @@
 // The theme's file, which gives the new colors and the old ones that they stand in for.
 import json { Json }
-import ./color { Color, Pair, rgb }
+import ./color { Color, Pair, Role, rgb }
 
 // How a page draws what has no color of its own. The defaults are an old forum's.
 pub data Look {
@@ -11,6 +11,14 @@ pub data Look {
 }
 
 Look is Json
+
+// Whether this is exactly one of the two colors that the page itself has in this role.
+pub fn Look.owns(self, role: Role, color: Color) -> Bool {
+  match role {
+    :text => color == @text or color == @link
+    :highlight => color == @background or color == @quote
+  }
+}
 
 pub data Theme {
   before: Look,
