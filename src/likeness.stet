@@ -29,9 +29,12 @@ const noticeable_in_lettering = 0.055
 // About the distance of #000 from #3a3a3a.
 const slight = 0.08
 
-fn Shade.is_within(self, other: Shade, distance: F64) -> Bool {
+pub fn Shade.squared_distance(self, other: Shade) -> F64 {
   (@lightness - other.lightness).powi(2) + (@a - other.a).powi(2) + (@b - other.b).powi(2)
-    < distance * distance
+}
+
+fn Shade.is_within(self, other: Shade, distance: F64) -> Bool {
+  @squared_distance(other) < distance * distance
 }
 
 pub fn Shade.looks_like(self, other: Shade) -> Bool { @is_within(other, noticeable) }
