@@ -9,7 +9,7 @@ pub data Lettering {
   old_ground: Shade,
   replacement: Shade,
   new_ground: Shade,
-  is_fixed: Bool,  // the replacement is the theme's own text or link color, which stays
+  is_fixed: Bool,  // the replacement is a pin's, or the theme's own text or link color, and stays
 }
 
 pub fn Lettering.clashes_with(self, other: Lettering) -> Bool {

@@ -1,20 +1,23 @@
 // Chooses replacements for the text colors on one background.
 import ./clashes { Lettering, separate }
-import ./color { Color, Contrast, Pair }
+import ./color { Color, Contrast, Pair, Role }
 import ./likeness { Shade, mismatch, mismatch_limit }
 import ./matching { match_up }
+import ./pins { Pin, Pins }
 import ./theme { Theme }
 
 // Legibility comes first, then distinctions, then hues.
 pub const sharing_cost: u32 = 100 * mismatch_limit
 const failure_cost = 100_000 * Int(sharing_cost)
 
-// A theme and the contrast that's asked of it, made ready for many posts.
+// A theme, and the contrast and pins that are asked of it, made ready for many posts.
 pub type Palette {
   pub readonly theme: Theme,
   pub readonly contrast: Contrast,
   pub readonly swatches: List<Swatch>,
+  pub readonly pins: Pins,
 }
+  claim every pin in @pins.all { @theme.palette.has(pin.replacement) }
   claim every swatch in @swatches { @theme.palette.has(swatch.shade.color) }
 
 pub spec fn Palette.has(self, color: Color) -> Bool { @theme.palette.has(color) }
@@ -26,7 +29,8 @@ pub spec fn Palette.has_usual(self, ink: Ink) -> Bool {
 // `is_spare` is true if it looks like an earlier swatch, so that it can't add a distinction.
 pub data Swatch { shade: Shade, is_spare: Bool }
 
-pub fn Palette.new(theme: Theme, contrast: Contrast) -> Palette {
+pub fn Palette.new(theme: Theme, contrast: Contrast, pins: Pins = Pins([])) -> Palette {
+  require pins.all.all(pin => theme.palette.has(pin.replacement))
   claim identical(result.theme, theme) and result.contrast == contrast
 
   var swatches = List<Swatch>()
@@ -36,7 +40,11 @@ pub fn Palette.new(theme: Theme, contrast: Contrast) -> Palette {
     swatches.push(Swatch { shade, is_spare })
   }
 
-  Palette { theme, contrast, swatches }
+  Palette { theme, contrast, swatches, pins }
+}
+
+pub fn Palette.pin_for(self, role: Role, color: Color) -> Pin? {
+  @pins.covering(role, color, @theme.before)
 }
 
 // Returns the positions of the swatches that are neither spare nor like any of `taken`.

@@ -5,6 +5,7 @@ import ./color { Pair }
 import ./grounds { Choices, choose, is_hidden }
 import ./inks { Palette }
 import ./likeness { Shade, mismatch }
+import ./pinning { Pinning, find_pinning }
 
 // The replacement for each original pair.
 pub type Plan = Map<Pair, Pair>
@@ -20,6 +21,7 @@ pub fn make_plan(rendering: Rendering, palette: Palette) -> Plan {
 
   claim every _, replacement in result { palette.theme.has_pair(replacement) }
 
+  pinning = find_pinning(rendering, palette)
   choices = choose(rendering, palette)
   var plan = Map<Pair, Pair>()
 
@@ -38,18 +40,32 @@ pub fn make_plan(rendering: Rendering, palette: Palette) -> Plan {
     }
   }
 
+  // Text pins go over what was chosen without them, which stays wherever they aren't legible.
+  for original, edit replacement in plan {
+    if pinning.text_on(original, replacement.background, palette) is some(pinned) {
+      replacement.text = pinned
+    }
+  }
+
   look = palette.theme.after
   for _, originals in choices.shown.keys()
       .group_by(pair => look.surface_of(plan[pair].background)) {
-    separate_pairs(edit plan, originals, choices, palette)
+    separate_pairs(edit plan, originals, choices, pinning, palette)
   }
 
   plan
 }
 
 // Colors were chosen for one background at a time. But a reader sees the page together with its
-// quotations, and highlights may have come out as one, so text can still clash across them.
-fn separate_pairs(edit plan: Plan, originals: [Pair], choices: Choices, palette: Palette) {
+// quotations, and highlights may have come out as one, so text can still clash across them. It can
+// also clash with what a pin put beside it.
+fn separate_pairs(
+  edit plan: Plan,
+  originals: [Pair],
+  choices: Choices,
+  pinning: Pinning,
+  palette: Palette,
+) {
   proved require every _, replacement in plan { palette.theme.has_pair(replacement) }
   claim every _, replacement in plan { palette.theme.has_pair(replacement) }
   claim every original, replacement in plan {
@@ -61,17 +77,20 @@ fn separate_pairs(edit plan: Plan, originals: [Pair], choices: Choices, palette:
   }
 
   var letterings = originals.map(original => {
-    ink = choices.ink_of(original.text)
     chosen = plan[original]
+    is_pinned = pinning.text_on(original, chosen.background, palette) is not none
 
-    // What's nearly plain stays with plain text, but what only resembles a link can leave it.
+    // What's nearly plain stays with plain text unless it's pinned, but what only resembles a link
+    // can leave it.
+    leader = choices.ink_of(original.text)
+    ink = if is_pinned and leader == palette.theme.before.text { original.text } else { leader }
     role = if ink == palette.theme.before.text { ink } else { original.text }
     Lettering {
       ink: Shade(ink),
       old_ground: Shade(original.background),
       replacement: Shade(chosen.text),
       new_ground: Shade(chosen.background),
-      is_fixed: palette.theme.is_own_text(role, chosen.text),
+      is_fixed: is_pinned or palette.theme.is_own_text(role, chosen.text),
     }
   })
 
