@@ -4,6 +4,7 @@ import ./color { Color, Pair }
 import ./inks { Ink, Palette, free_swatches, sharing_cost }
 import ./likeness { Shade, find_leaders, find_lettering_leaders, look_alike, mismatch }
 import ./matching { match_up }
+import ./pinning { Pinning }
 import ./theme { Look }
 
 // Whether the author hid this text, as spoilers were hidden, by giving it its background's color.
@@ -31,7 +32,7 @@ pub spec fn Choices.are_from(self, palette: Palette) -> Bool {
     }
 }
 
-pub fn choose(rendering: Rendering, palette: Palette) -> Choices {
+pub fn choose(rendering: Rendering, pinning: Pinning, palette: Palette) -> Choices {
   claim result.are_from(palette)
   claim every pair in result.shown {
     not is_hidden(pair) or rendering.runs.any(run => run.is_locked and run.pair == pair)
@@ -45,9 +46,10 @@ pub fn choose(rendering: Rendering, palette: Palette) -> Choices {
   var choices = Choices {
     shown,
     text_leaders: find_text_leaders(shown.map(pair => pair.text), before),
-    ground_leaders: find_leaders(
-      [before.background, before.quote],
+    ground_leaders: find_ground_leaders(
       runs.map(run => run.pair.background) + rendering.bare_grounds,
+      pinning,
+      before,
     ),
     usual_inks: Map.of_pairs([(before.text, after.text), (before.link, after.link)]),
   }
@@ -76,8 +78,23 @@ pub fn choose(rendering: Rendering, palette: Palette) -> Choices {
     }
   }
 
+  for pin in Set.of(pinning.grounds.values()) {
+    if occurring.get(pin.original) is some(inks) {
+      choices.set_highlight(pin.original, pin.replacement, inks, palette)
+    }
+  }
+
+  occurring.retain((ground, _) => not choices.grounds.has(ground))
   choices.choose_highlights(occurring, palette)
   choices
+}
+
+// The color that a pin is for leads all the highlights that follow it, and no others.
+fn find_ground_leaders(grounds: [Color], pinning: Pinning, before: Look) -> Map<Color, Color> {
+  unpinned = grounds.filter(ground => not pinning.grounds.has(ground))
+  var leaders = find_leaders([before.background, before.quote], unpinned)
+  for ground, pin in pinning.grounds { leaders[ground] = pin.original }
+  leaders
 }
 
 // Text that was pasted from elsewhere is often nearly plain, such as #333 among black. Keeping that
@@ -139,11 +156,29 @@ fn Choices.choose_highlights(edit self, highlights: Map<Color, Inks>, palette: P
   taken = @grounds.values().map(color => Shade(color))
   free = free_swatches(palette.swatches, taken, Shade.looks_like)
   for at, choice in match_up(costs, free, sharing_cost) {
-    (ground, inks) = described[at]
-    replacement = palette.swatches[choice.candidate].shade
-    @grounds[ground.color] = replacement.color
-    @inks[ground.color] = palette.choose_inks(inks, ground, replacement).replacements
+    ground = described[at].0.color
+    @set_highlight(
+      ground,
+      palette.swatches[choice.candidate].shade.color,
+      highlights[ground],
+      palette,
+    )
   }
+}
+
+fn Choices.set_highlight(
+  edit self,
+  ground: Color,
+  replacement: Color,
+  inks: Inks,
+  palette: Palette,
+) {
+  proved require @are_from(palette) and palette.has(replacement)
+  claim @are_from(palette)
+
+  @grounds[ground] = replacement
+  @inks[ground] =
+    palette.choose_inks(@describe(inks), Shade(ground), Shade(replacement)).replacements
 }
 
 fn Choices.describe(self, inks: Inks) -> List<Ink> {
@@ -160,14 +195,16 @@ fn Choices.describe(self, inks: Inks) -> List<Ink> {
 pub fn Choices.ink_of(self, text: Color) -> Color { @text_leaders.get(text) else text }
 
 // Returns what was chosen for a pair. One that no text shows in competes with no other, and just
-// gets the nearest colors.
-pub fn Choices.for_pair(self, pair: Pair, palette: Palette) -> Pair {
+// gets its pin's background or the nearest colors.
+pub fn Choices.for_pair(self, pair: Pair, pinning: Pinning, palette: Palette) -> Pair {
   proved require @are_from(palette)
   claim palette.theme.has_pair(result)
 
   ground = @ground_leaders.get(pair.background) else pair.background
   ink = @ink_of(pair.text)
-  background = @grounds.get(ground) else nearest_ground(ground, palette)
+  background = @grounds.get(ground)
+    else pinning.grounds.get(pair.background)?.replacement
+    else nearest_ground(ground, palette)
   if @inks.get(ground) is some(chosen) and chosen.get(ink) is some(text) {
     return Pair { text, background }
   }

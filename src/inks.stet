@@ -67,6 +67,10 @@ pub fn Palette.is_legible(self, text: Color, background: Color) -> Bool {
   Pair { text, background }.meets(@contrast)
 }
 
+pub fn Palette.has_legible_on(self, background: Color) -> Bool {
+  @theme.palette.any(text => @is_legible(text, background))
+}
+
 pub fn Palette.most_legible_on(self, background: Color) -> Color {
   @theme.palette.max_by(text => Pair { text, background }.contrast())
     else panic("a palette has the theme's own colors")

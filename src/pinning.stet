@@ -1,18 +1,38 @@
 // Settles which pins apply to one post's colors.
-import ./cascade { Rendering }
+import ./cascade { Rendering, Run }
 import ./color { Color, Pair, Role }
 import ./grounds { is_hidden }
 import ./inks { Palette }
 import ./pins { Pin }
 
-// The pin for each of a post's original colors that has one.
-pub data Pinning { text: Map<Color, Pin> = Map() }
+// The pin for each of a post's original colors that has one. A highlight's is left out if it gives
+// way in this post.
+pub data Pinning { text: Map<Color, Pin> = Map(), grounds: Map<Color, Pin> = Map() }
 
 pub fn find_pinning(rendering: Rendering, palette: Palette) -> Pinning {
   if palette.pins.all.is_empty() { return Pinning {} }
 
   pairs = rendering.runs.map(run => run.pair) + rendering.values.map(value => value.pair)
-  Pinning { text: find_covered(:text, pairs.map(pair => pair.text), palette) }
+  var grounds = find_covered(:highlight, pairs.map(pair => pair.background), palette)
+  var giving_way = Set<Pin>()
+  for run in rendering.runs {
+    if grounds.get(run.pair.background) is some(pin)
+        and not can_go_on(run, pin.replacement, palette) {
+      giving_way.add(pin)
+    }
+  }
+
+  grounds.retain((_, pin) => not giving_way.has(pin))
+  Pinning { text: find_covered(:text, pairs.map(pair => pair.text), palette), grounds }
+}
+
+// The only locked text on a highlight is an address, which shows even if it was hidden.
+fn can_go_on(run: Run, new_ground: Color, palette: Palette) -> Bool {
+  if run.is_locked {
+    return palette.is_legible(palette.theme.after.link, new_ground)
+  }
+
+  is_hidden(run.pair) or palette.has_legible_on(new_ground)
 }
 
 fn find_covered(role: Role, originals: [Color], palette: Palette) -> Map<Color, Pin> {
@@ -24,7 +44,7 @@ fn find_covered(role: Role, originals: [Color], palette: Palette) -> Map<Color, 
   covered
 }
 
-pub fn Pinning.is_empty(self) -> Bool { @text.is_empty() }
+pub fn Pinning.is_empty(self) -> Bool { @text.is_empty() and @grounds.is_empty() }
 
 // The color that a pin gives to this text, unless it's hidden or that wouldn't be legible.
 pub fn Pinning.text_on(self, original: Pair, new_ground: Color, palette: Palette) -> Color? {

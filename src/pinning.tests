@@ -1,12 +1,17 @@
 import ./bbcode { split }
 import ./cascade { render }
 import ./color { rgb }
+import ./adapt { adapt }
 import ./pins { Pins }
 import ./plan { make_plan }
-import ./samples { dark_theme, green, orange, page, red, sky, white }
+import ./samples { dark_theme, green, olive, orange, page, panel, red, sky, white, yellow }
 
 fn text_pin(original: Int, replacement: Color) -> Pin {
   Pin { role: :text, original: rgb(original), replacement }
+}
+
+fn highlight_pin(original: Int, replacement: Color) -> Pin {
+  Pin { role: :highlight, original: rgb(original), replacement }
 }
 
 // The new text color and background of each run.
@@ -56,4 +61,46 @@ test "where its pin isn't legible, text is chosen as if it had none" {
 
 test "pinned text that's hidden stays hidden" {
   expect planned("[color=white]a", [red], [text_pin(0xffffff, red)]) == [(page, page)]
+}
+
+test "a highlight takes its pin's color, even if a text pin then gives way" {
+  pins = [highlight_pin(0xffff00, yellow), text_pin(0xff0000, red)]
+  expect planned("[bg=#fffa00]a[/bg][bg=yellow][color=red]b", [red, yellow, olive], pins)
+    == [(page, yellow), (olive, yellow)]
+}
+
+test "a pin takes a highlight away from the page" {
+  expect planned("[bg=#fafafa]a[bg=white]b", [olive], [highlight_pin(0xfafafa, olive)])
+    == [(white, olive), (white, page)]
+}
+
+test "a highlight that clashes with a pinned one moves" {
+  post = "[bg=yellow]a[/bg][bg=cyan]b"
+  expect planned(post, [olive, yellow], [highlight_pin(0x00ffff, olive)])
+    == [(page, yellow), (white, olive)]
+}
+
+test "a highlight's pin gives way throughout a post if an address on it would be illegible" {
+  post = "[bg=#fffa00]a[/bg][bg=yellow][url]b[/url][/bg][bg=cyan]c"
+  pins = [highlight_pin(0xffff00, yellow), highlight_pin(0x00ffff, orange)]
+  expect planned(post, [olive, yellow, orange], pins)
+    == [(white, olive), (sky, olive), (page, orange)]
+}
+
+// No color of these themes is legible on this.
+const middling = rgb(0x777777)
+
+test "a highlight's pin gives way if no text is legible on it, unless that's hidden" {
+  pins = [highlight_pin(0x000000, middling)]
+  expect planned("[bg=black]a", [middling], pins) == [(middling, middling)]
+  expect planned("[bg=black]a[color=white]b", [middling], pins).all(pair => pair.1 != middling)
+}
+
+test "a tag that colors nothing follows its pin, and takes nothing from one that does" {
+  pins = Pins([highlight_pin(0x00ffff, olive), text_pin(0xff0000, green)])
+  palette = Palette(dark_theme([red, green, olive, yellow]), 4.5, pins)
+  expect adapt("[bg=cyan][/bg][color=red][/color][bg=yellow][color=green]a", palette).post
+      .utf8_lossy()
+    == "[bg={olive}][/bg][color={green}][/color][bg={olive}][color={green}]a"
+  expect adapt("[bg=cyan] [/bg]", palette).post.utf8_lossy() == "[bg={olive}] [/bg]"
 }

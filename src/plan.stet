@@ -22,17 +22,19 @@ pub fn make_plan(rendering: Rendering, palette: Palette) -> Plan {
   claim every _, replacement in result { palette.theme.has_pair(replacement) }
 
   pinning = find_pinning(rendering, palette)
-  choices = choose(rendering, palette)
+  choices = choose(rendering, pinning, palette)
   var plan = Map<Pair, Pair>()
 
   // Locked runs come first, since all others with their colors have to match them.
   for run in rendering.runs {
-    if run.is_locked { plan[run.pair] = choices.for_pair(run.pair, palette) }
+    if run.is_locked {
+      plan[run.pair] = choices.for_pair(run.pair, pinning, palette)
+    }
   }
 
   for original in rendering.runs.map(run => run.pair) + rendering.values.map(value => value.pair) {
     if plan.has(original) { continue }
-    chosen = choices.for_pair(original, palette)
+    chosen = choices.for_pair(original, pinning, palette)
     plan[original] = if is_hidden(original) {
       Pair { ..chosen, text: chosen.background }
     } else {
