@@ -4,7 +4,8 @@ import ./color { Color, Pair }
 import ./inks { Ink, Palette, free_swatches, sharing_cost }
 import ./likeness { Shade, find_leaders, find_lettering_leaders, look_alike, mismatch }
 import ./matching { match_up }
-import ./pinning { Pinning }
+import ./pinning { Pinning, cost_to_pins }
+import ./pins { Pin }
 import ./theme { Look }
 
 // Whether the author hid this text, as spoilers were hidden, by giving it its background's color.
@@ -85,7 +86,7 @@ pub fn choose(rendering: Rendering, pinning: Pinning, palette: Palette) -> Choic
   }
 
   occurring.retain((ground, _) => not choices.grounds.has(ground))
-  choices.choose_highlights(occurring, palette)
+  choices.choose_highlights(occurring, pinning, palette)
   choices
 }
 
@@ -139,17 +140,25 @@ fn Choices.choose_for_page(
 }
 
 // A swatch suits a highlight as well as it suits both its color and the text that's on it.
-fn Choices.choose_highlights(edit self, highlights: Map<Color, Inks>, palette: Palette) {
+fn Choices.choose_highlights(
+  edit self,
+  highlights: Map<Color, Inks>,
+  pinning: Pinning,
+  palette: Palette,
+) {
   proved require @are_from(palette)
   claim @are_from(palette)
 
   old_page = Shade(palette.theme.before.background)
   new_page = Shade(palette.theme.after.background)
   described = highlights.map((ground, inks) => (Shade(ground), @describe(inks)))
+  text_pins = @text_pins_by_ground(pinning)
   costs = described.map(((ground, inks)) => {
+    pins = text_pins.get(ground.color) else Set()
     palette.swatches.map(swatch => {
       mismatch(ground, old_page, swatch.shade, new_page)
         + palette.choose_inks(inks, ground, swatch.shade).cost
+        + cost_to_pins(pins, swatch.shade.color, palette)
     })
   })
 
@@ -164,6 +173,17 @@ fn Choices.choose_highlights(edit self, highlights: Map<Color, Inks>, palette: P
       palette,
     )
   }
+}
+
+fn Choices.text_pins_by_ground(self, pinning: Pinning) -> Map<Color, Set<Pin>> {
+  var pins = Map<Color, Set<Pin>>()
+  for pair in @shown {
+    if pinning.text.get(pair.text) is some(pin) {
+      pins.get_or_insert(@ground_leaders[pair.background], Set()).add(pin)
+    }
+  }
+
+  pins
 }
 
 fn Choices.set_highlight(

@@ -6,9 +6,9 @@ import ./matching { match_up }
 import ./pins { Pin, Pins }
 import ./theme { Theme }
 
-// Legibility comes first, then distinctions, then hues.
+// Legibility comes first, then pins, then distinctions, then hues.
 pub const sharing_cost: u32 = 100 * mismatch_limit
-const failure_cost = 100_000 * Int(sharing_cost)
+pub const failure_cost = 100_000 * Int(sharing_cost)
 
 // A theme, and the contrast and pins that are asked of it, made ready for many posts.
 pub type Palette {

@@ -2,7 +2,7 @@
 import ./cascade { Rendering, Run }
 import ./color { Color, Pair, Role }
 import ./grounds { is_hidden }
-import ./inks { Palette }
+import ./inks { Palette, failure_cost }
 import ./pins { Pin }
 
 // The pin for each of a post's original colors that has one. A highlight's is left out if it gives
@@ -50,4 +50,11 @@ pub fn Pinning.is_empty(self) -> Bool { @text.is_empty() and @grounds.is_empty()
 pub fn Pinning.text_on(self, original: Pair, new_ground: Color, palette: Palette) -> Color? {
   pinned = (try @text.get(original.text)).replacement
   if is_hidden(original) or not palette.is_legible(pinned, new_ground) { none } else { pinned }
+}
+
+// What it costs to give a highlight this color, when text with these pins is on it. One pin that
+// can't be followed outweighs distinctions, and all of them together weigh less than a failure.
+pub fn cost_to_pins(pins: Set<Pin>, new_ground: Color, palette: Palette) -> Int {
+  missed = pins.count(pin => not palette.is_legible(pin.replacement, new_ground))
+  if missed == 0 { 0 } else { failure_cost / 2 / pins.size * missed }
 }

@@ -104,3 +104,17 @@ test "a tag that colors nothing follows its pin, and takes nothing from one that
     == "[bg={olive}][/bg][color={green}][/color][bg={olive}][color={green}]a"
   expect adapt("[bg=cyan] [/bg]", palette).post.utf8_lossy() == "[bg={olive}] [/bg]"
 }
+
+test "a highlight gives up its hue, or even a distinction, so that a text pin can be followed" {
+  post = "[bg=yellow][color=red]a"
+  pins = [text_pin(0xff0000, green)]
+  maroon = rgb(0x601010)
+  expect planned(post, [green, yellow, maroon], []) == [(maroon, yellow)]
+  expect planned(post, [green, yellow, maroon], pins)[0].0 == green
+  expect planned("[quote]a[/quote]{post}", [green, yellow], pins)[1].0 == green
+}
+
+test "a highlight doesn't make an address illegible so that a text pin can be followed" {
+  post = "[bg=yellow][url]a[/url][color=red]b"
+  expect planned(post, [red, yellow], [text_pin(0xff0000, page)]) == [(sky, panel), (red, panel)]
+}
