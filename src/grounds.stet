@@ -1,7 +1,7 @@
 // Chooses a post's backgrounds together with the text colors on each.
 import ./cascade { Rendering }
 import ./color { Color, Pair }
-import ./inks { Ink, Palette, free_swatches, sharing_cost }
+import ./inks { Ink, Palette, failure_cost, free_swatches, sharing_cost }
 import ./likeness { Shade, find_leaders, find_lettering_leaders, look_alike, mismatch }
 import ./matching { match_up }
 import ./pinning { Pinning, cost_to_pins }
@@ -155,10 +155,16 @@ fn Choices.choose_highlights(
   text_pins = @text_pins_by_ground(pinning)
   costs = described.map(((ground, inks)) => {
     pins = text_pins.get(ground.color) else Set()
+
+    // An address and the words that look like it count as one failure, though the words could be
+    // legible alone. That mustn't let pins push a highlight to where nothing is.
+    needs_check = not pinning.is_empty() and inks.any(ink => ink.is_locked)
     palette.swatches.map(swatch => {
+      is_hopeless = needs_check and not palette.has_legible_on(swatch.shade.color)
       mismatch(ground, old_page, swatch.shade, new_page)
         + palette.choose_inks(inks, ground, swatch.shade).cost
         + cost_to_pins(pins, swatch.shade.color, palette)
+        + if is_hopeless { failure_cost } else { 0 }
     })
   })
 

@@ -5,6 +5,7 @@ import ./adapt { adapt }
 import ./pins { Pins }
 import ./plan { make_plan }
 import ./samples { dark_theme, green, olive, orange, page, panel, red, sky, white, yellow }
+import ./theme { Look, new_theme }
 
 fn text_pin(original: Int, replacement: Color) -> Pin {
   Pin { role: :text, original: rgb(original), replacement }
@@ -117,4 +118,14 @@ test "a highlight gives up its hue, or even a distinction, so that a text pin ca
 test "a highlight doesn't make an address illegible so that a text pin can be followed" {
   post = "[bg=yellow][url]a[/url][color=red]b"
   expect planned(post, [red, yellow], [text_pin(0xff0000, page)]) == [(sky, panel), (red, panel)]
+}
+
+// The address is illegible on any background, so it fails wherever its highlight goes.
+test "a highlight that a pin displaces stays legible for words that look like an address" {
+  dull = rgb(0x858500)
+  after = Look { ..dark_theme([]).after, link: middling }
+  theme = new_theme(Look {}, after, [yellow, dull])
+  post = "[bg=#606000][url]a[/url][color=#0000f0]b[/color][/bg][bg=cyan]c"
+  pins = each(Pins([]), Pins([highlight_pin(0x00ffff, yellow)]))
+  expect adapt(post, Palette(theme, 7.0, pins)).changes[1].after.meets(7.0)
 }

@@ -11,17 +11,42 @@ import ./pinning { Pinning, find_pinning }
 pub type Plan = Map<Pair, Pair>
 
 pub fn make_plan(rendering: Rendering, palette: Palette) -> Plan {
-  // Text is left illegible only if it stays hidden, if no tag can reach it, or if no color of the
-  // palette would be legible on its new background.
-  claim every original, replacement in result {
+  claim is_sound(result, rendering, palette)
+
+  // A pin never makes text miss a contrast that it would have met without pins.
+  claim every run in rendering.runs {
+    if plan_with(Pinning {}, rendering, palette)[run.pair].meets(palette.contrast) {
+      result[run.pair].meets(palette.contrast)
+    }
+  }
+
+  unpinned = plan_with(Pinning {}, rendering, palette)
+  pinning = find_pinning(rendering, palette)
+  if pinning.is_empty() { return unpinned }
+
+  plan = plan_with(pinning, rendering, palette)
+  for run in rendering.runs {
+    if unpinned[run.pair].meets(palette.contrast) and not plan[run.pair].meets(palette.contrast) {
+      panic("pins cost no text its contrast")
+    }
+  }
+
+  plan
+}
+
+// All replacements are the theme's. Text is left illegible only if it stays hidden, if no tag can
+// reach it, or if no color of the palette would be legible on its new background.
+spec fn is_sound(plan: Plan, rendering: Rendering, palette: Palette) -> Bool {
+  (every original, replacement in plan {
     is_as_legible_as_can_be(replacement, palette)
       or (is_hidden(original) and replacement.text == replacement.background)
       or rendering.runs.any(run => run.is_locked and run.pair == original)
-  }
+  }) and every _, replacement in plan { palette.theme.has_pair(replacement) }
+}
 
-  claim every _, replacement in result { palette.theme.has_pair(replacement) }
+fn plan_with(pinning: Pinning, rendering: Rendering, palette: Palette) -> Plan {
+  claim is_sound(result, rendering, palette)
 
-  pinning = find_pinning(rendering, palette)
   choices = choose(rendering, pinning, palette)
   var plan = Map<Pair, Pair>()
 
