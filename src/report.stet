@@ -6,6 +6,7 @@ import ./census { Census }
 import ./color { Color, Contrast, Pair }
 import ./inks { Palette }
 import ./merges { Merge }
+import ./misses { Miss, find_misses }
 import ./theme { Theme }
 import ./review { Distinction, Loss, find_failures, find_losses, stays_hidden }
 import ./unread { Unread }
@@ -15,6 +16,7 @@ table Section  | title: Str                       | needs_attention: Bool {
   unreadable   | "Color values that weren't read" | true
   skipped      | "Files that weren't adapted"     | true
   losses       | "Lost distinctions"              | false
+  misses       | "Pins that weren't followed"     | false
   hidden       | "Hidden text that stays hidden"  | false
   replacements | "Replacements"                   | false
 }
@@ -111,6 +113,7 @@ pub fn Report.add_post(edit self, name: Str, adapted: Adapted, palette: Palette)
   @add_failures(name, adapted, lines, palette.contrast)
   @add_unread(name, adapted.unread)
   @add_losses(name, adapted, palette.theme)
+  @add_misses(name, adapted, lines, palette)
   @add_details(name, adapted, lines)
 }
 
@@ -145,6 +148,10 @@ fn Report.add_losses(edit self, name: Str, adapted: Adapted, theme: Theme) {
 
     @add(:losses, loss_line(name, loss))
   }
+}
+
+fn Report.add_misses(edit self, name: Str, adapted: Adapted, lines: [Int], palette: Palette) {
+  for miss in find_misses(adapted, palette) { @add(:misses, miss_line(name, lines, miss)) }
 }
 
 fn Report.add_details(edit self, name: Str, adapted: Adapted, lines: [Int]) {
@@ -250,6 +257,10 @@ fn unread_line(name: Str, unread: Unread) -> Text {
 }
 
 fn loss_line(name: Str, loss: Loss) -> Text { "{name}: {describe_loss(loss)}" }
+
+fn miss_line(name: Str, lines: [Int], miss: Miss) -> Text {
+  "{name}:{lines[miss.piece]}: {miss.pin}: used {miss.used} instead"
+}
 
 fn describe(change: Change) -> Text {
   // Rounded down, so that a failure never seems to have the ratio that it missed.

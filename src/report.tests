@@ -1,5 +1,7 @@
 import ./adapt { adapt }
-import ./samples { dark_theme }
+import ./color { rgb }
+import ./pins { Pin, Pins }
+import ./samples { dark_theme, olive, page, red, yellow }
 
 fn report_on(post: Str, contrast: Contrast = 4.5, name: Str = "post") -> Report {
   palette = Palette(dark_theme([]), contrast)
@@ -53,4 +55,32 @@ test "illegible or unknown colors need attention, and a loss or a spoiler doesn'
 test "a name or a post can't forge a line of the report" {
   text = report_on("\u{1b}[2J", 21.0, name: "a\nb").full_text()
   expect text.contains("a\u{fffd}b:1: \"\u{fffd}[2J\"")
+}
+
+test "each pin that isn't followed has one line, between the losses and the hidden text" {
+  pins = [
+    Pin { role: :text, original: rgb(0xff0000), replacement: page },
+    Pin { role: :text, original: rgb(0xffffff), replacement: red },
+    Pin { role: :text, original: rgb(0x008000), replacement: red },
+    Pin { role: :text, original: rgb(0x800080), replacement: red },
+    Pin { role: :highlight, original: rgb(0xffff00), replacement: yellow },
+  ]
+  post = "[color=green]a[/color] [color=purple]b[/color] [color=white]spoiler[/color]\n"
+    + "[bg=#fffa00] [/bg]\n[color=#fa0000]c[/color]\n[bg=yellow][url]d[/url][/bg] [color=red]e"
+  palette = Palette(dark_theme([red, yellow, olive]), 4.5, Pins(pins))
+  var report = Report(4.5)
+  report.add_post("post", adapt(post, palette), palette)
+  expect report.summary().ends_with(
+    "Lost distinctions: 1\nPins that weren't followed: 2\nHidden text that stays hidden: 1\n"
+  )
+  expect report.full_text().contains("""
+    post: text colors #008000, #800080 -> #ff8080 on #181818
+
+    ## Pins that weren't followed
+    post:2: highlight #ffff00 -> #ffff80: used #484000 instead
+    post:3: text #ff0000 -> #181818: used #eeeeee instead
+
+    ## Hidden text that stays hidden
+    """)
+  expect not report.needs_attention()
 }
