@@ -1,14 +1,16 @@
-// recolor POSTS OUT --theme FILE [--contrast RATIO] [--colors]
+// recolor POSTS OUT --theme FILE [--contrast RATIO] [--pins FILE] [--colors]
 import cli
 import io
+import json
 import system
 import tasks
 import ./adapt { Adapted, adapt }
 import ./color { Contrast }
 import ./inks { Palette }
+import ./pins { BadPins, Pins, parse_pins }
 import ./report { Report }
 import ./review { stays_hidden }
-import ./theme { Conflict, parse_theme }
+import ./theme { Conflict, Theme, parse_theme }
 
 // Adapts the text colors and highlights of BBCode posts to a new theme.
 data Options {
@@ -16,11 +18,16 @@ data Options {
   out: cli.File,             // the folder to write posts/ and report.txt in
   theme: cli.File,           // the theme, in JSON
   contrast: Contrast = 4.5,  // the least contrast ratio for text, from 1.5 to 21
+  pins: cli.File?,           // what some old colors become in every post, in JSON
   colors: Bool,              // also list each original color, and what it became
 }
 
 Options is cli.Cli {
-  posts as "POSTS", out as "OUT", theme as "--theme FILE", contrast as "--contrast RATIO"
+  posts as "POSTS",
+  out as "OUT",
+  theme as "--theme FILE",
+  contrast as "--contrast RATIO",
+  pins as "--pins FILE"
 }
 
 type Failure = bad_input(Text) | write_failed(Text)
@@ -76,6 +83,10 @@ fn run(options: Options) -> Report {
       and any is_out_apart(checked) returned true { identical(checked, options) }
   }
 
+  claim before write_all(_, out, _, _) {
+    if options.pins is some(pins) { is_outside(pins.path(), out) }
+  }
+
   claim never uses files except [files.read, write_all]
 
   claim if succeeds and not result.needs_attention() {
@@ -94,6 +105,14 @@ fn run(options: Options) -> Report {
     fail Failure.bad_input("OUT can't hold the posts or the theme, or be among the posts")
   }
 
+  if options.pins is some(pins) {
+    is_within = io.is_within(pins.path(), options.out.path()) catch e {
+      fail Failure.bad_input("{e}")
+    }
+
+    if is_within { fail Failure.bad_input("{pins}: OUT can't hold the pins") }
+  }
+
   write_all(sources, options.out.path(), palette, edit report) catch e {
     fail Failure.write_failed("the output is incomplete: {e}")
   }
@@ -106,7 +125,18 @@ fn read_palette(options: Options) -> Palette {
 
   source = io.read(options.theme.path()) catch e { fail Failure.bad_input("{e}") }
   theme = parse_theme(source) catch e { fail Failure.bad_input("{options.theme}: {e}") }
-  Palette(theme, options.contrast)
+  Palette(theme, options.contrast, read_pins(options, theme))
+}
+
+fn read_pins(options: Options, theme: Theme) -> Pins {
+  file = options.pins else return Pins([])
+  source = io.read(file.path()) catch e { fail Failure.bad_input("{e}") }
+  parse_pins(source, theme) catch e {
+    fail Failure.bad_input(match e {
+      BadPins(bad) => "{file}: {bad.message}"
+      json.Error(misshapen) => "{file}: {misshapen}"
+    })
+  }
 }
 
 spec fn is_outside(path: Path, folder: Path) -> Bool { io.is_within(path, folder) returned false }

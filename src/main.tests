@@ -407,3 +407,113 @@ test "a post that isn't saved has no colors listed" with scenarios {
     expect outcome.exit_code == 1 and outcome.stdout.ends_with("out/report.txt.\n")
   })
 }
+
+fn run_with_pins(pins: Str, options: Str = "--colors") -> CommandResult {
+  write_file("pins.json", "{pins}\n")
+  run_command("posts out --theme theme.json --pins pins.json {options}")
+}
+
+test "a pinned color has one replacement in every post, and others make room" with scenarios {
+  with_tool(() => {
+    write_theme(example, "#ff8a85 #ffb86c")
+    write_posts([
+      "[color=red]Stop[/color] [color=darkred]Careful[/color]",
+      "[color=#ff1111]Stop[/color] [color=darkred]Careful[/color]",
+      "[color=darkred]Careful[/color]",
+    ])
+    expect run_with_pins(`{"text": {"red": "#ff8a85"}}`)
+      == with_colors(summed_up(0, "3 posts", nothing_lost), [
+        "text #8b0000 in 3 posts: #ffb86c (2), #ff8a85 (1)",
+        "text #ff0000 in 1 post: #ff8a85 (1)",
+        "text #ff1111 in 1 post: #ff8a85 (1)",
+      ])
+  })
+}
+
+test "a text pin gives way where it isn't legible, and is listed once" with scenarios {
+  with_tool(() => {
+    roles = `"text": "#f8f8f2", "background": "#282a36", "link": "#8be9fd", "quote": "#44475a"`
+    write_theme(roles, "#ff5555 #ffb86c")
+    write_posts([
+      "[color=red]Stop[/color]",
+      "[color=red]Stop[/color]\n[quote][color=red]Wait[/color][/quote]\n"
+        + "[quote][color=red]No[/color][/quote]",
+    ])
+    summary = summed_up(0, "2 posts", "{nothing_lost}\nPins that weren't followed: 1")
+    expect run_with_pins(`{"text": {"red": "#ff5555"}}`)
+      == with_colors(summary, ["text #ff0000 in 2 posts: #ff5555 (2), #ffb86c (1)"])
+    expect read_file("out/report.txt") is some(report)
+      and report.contains("followed\nb.txt:2: text #ff0000 -> #ff5555: used #ffb86c instead\n\n")
+  })
+}
+
+test "pins outrank hues, distinctions, plain text and links, but not hiding" with scenarios {
+  with_tool(() => {
+    write_theme(example, "#ff8a85 #84dd8b #a2a5b0 #e0a0f5 #544a12 #1f3d63")
+    write_posts([
+      "[color=red]Stop[/color] [color=green]Go[/color]",
+      "Plain [color=#333]aside[/color] [color=white]spoiler[/color]",
+      "[color=blue]Note[/color] [url=http://a]wiki[/url]",
+      "Press [highlight]Apply[/highlight]",
+    ])
+    pins = `{"text": {"red": "#84dd8b", "green": "#84dd8b", "#333": "#a2a5b0", "white": "#ff8a85", `
+      + `"blue": "#e0a0f5"}, "highlight": {"yellow": "#1f3d63"}}`
+    counts = "Contrast failures: 0\nLost distinctions: 1\nHidden text that stays hidden: 1"
+    expect run_with_pins(pins) == with_colors(summed_up(0, "4 posts", counts), [
+      "text #000000 in 2 posts: #e6e6ea (2)",
+      "text #0000ee in 1 post: #7cc4ff (1)",
+      "text #0000ff in 1 post: #e0a0f5 (1)",
+      "text #008000 in 1 post: #84dd8b (1)",
+      "text #333333 in 1 post: #a2a5b0 (1)",
+      "text #ff0000 in 1 post: #84dd8b (1)",
+      "highlight #ffff00 in 1 post: #1f3d63 (1)",
+    ])
+  })
+}
+
+test "a highlight's pin outranks a text pin, and gives way to a bare address" with scenarios {
+  with_tool(() => {
+    write_theme(example, "#ff8a85 #f1e479 #544a12 #5c2326")
+    write_posts([
+      "Press [highlight]Apply[/highlight]",
+      `Get [highlight][URL unfurl="true"]http://a[/URL][/highlight]`,
+      "Do [highlight][color=red]not[/color][/highlight]",
+      "Get [highlight][url=http://a]this[/url][/highlight]",
+    ])
+    expect run_with_pins(`{"text": {"red": "#ff8a85"}, "highlight": {"yellow": "#f1e479"}}`, "")
+      == summed_up(0, "4 posts", "{nothing_lost}\nPins that weren't followed: 2")
+    expect read_file("out/posts/b.txt")
+      == "Get [highlight=#544a12][URL unfurl=\"true\"]http://a[/URL][/highlight]\n"
+    misses = "b.txt:1: highlight #ffff00 -> #f1e479: used #544a12 instead\n"
+      + "c.txt:1: text #ff0000 -> #ff8a85: used #5c2326 instead\n"
+    expect read_file("out/report.txt") is some(report) and report.contains(misses)
+  })
+}
+
+test "bad pins are refused before anything is written" with scenarios {
+  (pins, message) = each(
+    (`{"text": {"red": "#ff5555"}}`, `in "text", "#ff5555" isn't among the theme's colors`),
+    (
+      `{"text": {"red": "#ff8a85", "#f00": "#ffb86c"}}`,
+      `in "text", "#f00" pins #ff0000 twice, after "red"`,
+    ),
+    ("[]", "must be an object"),
+  )
+  with_tool(() => {
+    write_theme(example, "#ff8a85 #ffb86c")
+    write_posts(["[color=red]Stop[/color]"])
+    expect run_with_pins(pins) == refusal("pins.json: {message}")
+    expect read_file("out/posts/a.txt") is none and read_file("out/report.txt") is none
+  })
+}
+
+test "pins that are missing, or within OUT, are refused" with scenarios {
+  with_tool(() => {
+    write_file("out/pins.json", `{"text": {"red": "#ff8080"}}`)
+    expect run_command("in out --theme theme --pins out/pins.json")
+      == refusal("out/pins.json: OUT can't hold the pins")
+    expect run_command("in out --theme theme --pins none")
+      == refusal(`"none": no such file or folder`)
+    expect read_file("out/posts/a") is none and read_file("out/report.txt") is none
+  })
+}
