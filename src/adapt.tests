@@ -1,5 +1,6 @@
 import random
-import ./color { Color, rgb }
+import ./color { Color, Role, rgb }
+import ./pins { Pin, Pins }
 import ./samples { dark_theme, green, red, yellow }
 import ./theme { Look, new_theme }
 
@@ -140,7 +141,7 @@ fn draw_look(edit rng: random.Rng, bases: [Int]) -> Look {
   Look { text: colors[0], background: colors[1], link: colors[2], quote: colors[3] }
 }
 
-test "no post is refused, with any markup and any theme" (seed: u64) {
+test "no post is refused, with any markup, any theme and any pins" (seed: u64) {
   var rng = random.new(seed)
   for _ in 0..20 {
     bases = List.filled_by(3, _ => rng.below(0x1000000))
@@ -164,6 +165,14 @@ test "no post is refused, with any markup and any theme" (seed: u64) {
 
     contrast = [1.5, 3.0, 4.5][rng.below(3)]
     expect words_of(adapt(post, Palette(theme, contrast)).post) == words_of(post)
+
+    pins = List.filled_by(1 + rng.below(4), _ => Pin {
+      role: Role.all[rng.below(2)],
+      original: draw_color(edit rng, bases),
+      replacement: theme.palette[rng.below(theme.palette.size)],
+    })
+
+    expect words_of(adapt(post, Palette(theme, contrast, Pins(pins))).post) == words_of(post)
   }
 }
 

@@ -2,10 +2,11 @@
 // by a slow, plain reader that shares nothing with the program's.
 import random
 import ./adapt { adapt }
-import ./color { Color, Contrast, Pair, rgb }
+import ./color { Color, Contrast, Pair, Role, rgb }
 import ./grounds { is_hidden }
 import ./inks { Palette }
 import ./likeness { Shade, Use }
+import ./pins { Pin, Pins }
 import ./report { Report }
 import ./theme { Look, Theme, new_theme }
 
@@ -126,8 +127,8 @@ fn section(report: Str, title: Str) -> List<Text> {
   body.cut_text("\n## ").0.lines().map(line => Text(line))
 }
 
-fn check_rules(post: Str, theme: Theme, wanted: Contrast) {
-  palette = Palette(theme, wanted)
+fn check_rules(post: Str, theme: Theme, wanted: Contrast, pins: [Pin] = []) {
+  palette = Palette(theme, wanted, Pins(pins))
   adapted = adapt(post, palette)
   var report = Report(wanted)
   report.add_post("post", adapted, palette)
@@ -522,9 +523,10 @@ fn has_own_color_of_theme(seen: Seen, theme: Theme) -> Bool {
 }
 
 // Whatever an author told apart, a reader can tell apart too. If not, the report says so, and
-// neither color could have had a legible one that no other text beside it resembles.
-fn check_distinctions(post: Str, theme: Theme, wanted: Contrast) {
-  palette = Palette(theme, wanted)
+// neither color could have had a legible one that no other text beside it resembles, unless it's
+// pinned.
+fn check_distinctions(post: Str, theme: Theme, wanted: Contrast, pins: [Pin] = []) {
+  palette = Palette(theme, wanted, Pins(pins))
   adapted = adapt(post, palette)
   var report = Report(wanted)
   report.add_post("post", adapted, palette)
@@ -533,8 +535,7 @@ fn check_distinctions(post: Str, theme: Theme, wanted: Contrast) {
   var visible = List<Seen>()
   for at, was in read_post(post, theme.before).letters {
     now = after.letters[at]
-    is_spoiler = distance(was.text, was.background) < 0.025 and now.text == now.background
-    if not is_spoiler { visible.push_unique(Seen { was, now }) }
+    if not is_still_hidden(Seen { was, now }) { visible.push_unique(Seen { was, now }) }
   }
 
   var is_any_lost = false
@@ -555,7 +556,10 @@ fn check_distinctions(post: Str, theme: Theme, wanted: Contrast) {
 
       is_any_lost = true
       expect is_listed(losses, "text colors", seen.was.text, other.was.text)
-      are_both_plain = is_nearly_plain(seen, theme) and is_nearly_plain(other, theme)
+      if is_pinned(seen, pins, theme) { continue }
+      are_both_plain = is_nearly_plain(seen, theme)
+        and is_nearly_plain(other, theme)
+        and not is_pinned(other, pins, theme)
       if not are_both_plain and not has_own_color_of_theme(seen, theme) { expect free == [] }
     }
   }
@@ -754,4 +758,174 @@ test "text gets the same color beside illegible code or an address as beside wor
     by_locked = read_post(adapt(post + locked, palette).post.utf8_lossy(), after).letters[0]
     if ratio(by_words.text, by_words.background) >= 4.5 { expect by_locked == by_words }
   }
+}
+
+// The rest is about pins and the list of colors, and follows the words in which they were asked
+// for.
+
+fn pin_of(role: Role, color: Color, pins: [Pin], look: Look) -> Pin? {
+  (never_covered, limit) = match role {
+    :text => ([look.text, look.link], 0.055)
+    :highlight => ([look.background, look.quote], 0.025)
+  }
+
+  if never_covered.has(color) { return none }
+  pins
+    .filter(pin => pin.role == role and distance(pin.original, color) < limit)
+    .min_by(pin => (pin.original != color, distance(pin.original, color), "{pin.original}"))
+}
+
+fn is_pinned(seen: Seen, pins: [Pin], theme: Theme) -> Bool {
+  pin_of(:text, seen.was.text, pins, theme.before)?.replacement == seen.now.text
+}
+
+fn draw_pins(edit rng: random.Rng, theme: Theme) -> List<Pin> {
+  texts = [0x333333, 0x080808, 0x808080, 0xffffff, 0xff0000, 0xd40000, 0x800000, 0x008000, 0x0000ff]
+  grounds = [0xffff00, 0xfffc10, 0xc0c0c0, 0xfcfcfc, 0x000000]
+  (texts.map(code => (Role.text, code)) + grounds.map(code => (Role.highlight, code)))
+    .filter(_ => rng.below(3) == 0)
+    .map(((role, code)) => Pin {
+      role,
+      original: rgb(code),
+      replacement: draw(edit rng, theme.palette),
+    })
+}
+
+fn is_still_hidden(seen: Seen) -> Bool {
+  distance(seen.was.text, seen.was.background) < 0.025 and seen.now.text == seen.now.background
+}
+
+fn seen_in(post: Str, palette: Palette) -> List<Seen> {
+  before = read_post(post, palette.theme.before).letters
+  after = read_post(adapt(post, palette).post.utf8_lossy(), palette.theme.after).letters
+  List.filled_by(before.size, at => Seen { was: before[at], now: after[at] })
+}
+
+// Whether this letter could meet the contrast on that background, or needn't.
+fn could_go_on(was: Letter, ground: Color, theme: Theme, wanted: Contrast) -> Bool {
+  if was.is_locked { return ratio(theme.after.link, ground) >= wanted }
+  distance(was.text, was.background) < 0.025
+    or theme.palette.any(text => ratio(text, ground) >= wanted)
+}
+
+// The post has one letter on each line.
+fn check_pins(post: Str, theme: Theme, wanted: Contrast, pins: [Pin]) {
+  (palette, unpinned) = (Palette(theme, wanted, Pins(pins)), Palette(theme, wanted))
+  letters = seen_in(post, palette)
+  without = seen_in(post, unpinned)
+  var misses = Map<Pin, Text>()
+  for at, seen in letters {
+    Seen { was, now } = seen
+    expect theme.palette.has(now.text) and theme.palette.has(now.background)
+    if ratio(without[at].now.text, without[at].now.background) >= wanted {
+      expect ratio(now.text, now.background) >= wanted
+    }
+
+    if is_still_hidden(without[at]) and not was.is_locked { expect is_still_hidden(seen) }
+
+    var used = List<(Pin, Color)>()
+    if pin_of(:highlight, was.background, pins, theme.before) is some(pin) {
+      gives_way = letters.any(other => {
+        pin_of(:highlight, other.was.background, pins, theme.before) == pin
+          and not could_go_on(other.was, pin.replacement, theme, wanted)
+      })
+
+      expect gives_way or now.background == pin.replacement
+      used.push((pin, now.background))
+    }
+
+    if pin_of(:text, was.text, pins, theme.before) is some(pin) and not is_still_hidden(seen) {
+      expect ratio(pin.replacement, now.background) < wanted or now.text == pin.replacement
+      used.push((pin, now.text))
+    }
+
+    for (pin, color) in used.filter(each => each.1 != each.0.replacement) {
+      _ = misses.get_or_insert(pin, "post:{at + 1}: {pin}: used {color} instead")
+    }
+  }
+
+  var report = Report(wanted)
+  report.add_post("post", adapt(post, palette), palette)
+  expect section(report.full_text(), "Pins that weren't followed") == misses.values()
+  if not has_covered_color(post, pins, theme.before) {
+    expect adapt(post, palette).post == adapt(post, unpinned).post
+  }
+}
+
+// A tag's color counts even if it colors nothing, as a highlight around code doesn't.
+fn has_covered_color(post: Str, pins: [Pin], look: Look) -> Bool {
+  post.split('[').any(tag => {
+    (name, some(rest)) = tag.cut_text("=#") else return false
+    code = rest[..6].parse_digits(16) else panic("a value is in hex")
+    pin_of(if name == "color" { :text } else { :highlight }, rgb(Int(code)), pins, look) is not none
+  })
+}
+
+fn draw_lines(edit rng: random.Rng) -> Text {
+  words = Words.all.filter(each => each != :blank)
+  List
+    .filled_by(rng.below(10), _ => post_of([(draw(edit rng, Place.all), draw(edit rng, words))]))
+    .join("\n")
+}
+
+test "pins are followed or listed, and cost no text its contrast" (seed: u64) {
+  var rng = random.new(seed)
+  for _ in 0..10 {
+    accents = List.filled_by(rng.below(12), _ => draw(edit rng, close_colors))
+    theme = theme_of(draw(edit rng, Scheme.all), accents)
+    (post, pins) = (draw_lines(edit rng), draw_pins(edit rng, theme))
+    wanted = draw(edit rng, Wanted.all).ratio
+    check_pins(post, theme, wanted, pins)
+    check_distinctions(post, theme, wanted, pins)
+  }
+}
+
+test "the rules hold for any nesting, whatever is pinned" (seed: u64) {
+  var rng = random.new(seed)
+  for _ in 0..10 {
+    colors = List.filled_by(4 + rng.below(6), _ => {
+      color_of([draw(edit rng, Level.all), draw(edit rng, Level.all), draw(edit rng, Level.all)])
+    })
+
+    after = Look { text: colors[0], background: colors[1], link: colors[2], quote: colors[3] }
+    theme = new_theme(Look {}, after, colors)
+    post = List.filled_by(rng.below(16), _ => "{draw(edit rng, Token.all).source}x").join("")
+    check_rules(post, theme, draw(edit rng, Wanted.all).ratio, draw_pins(edit rng, theme))
+  }
+}
+
+// Each post is given as the original colors that it has in this role, with their replacements.
+fn color_lines_of(role: Role, posts: [List<(Color, Color)>]) -> List<Text> {
+  swaps = Set.of(posts.flat_map(post => post)).keys()
+  Set.of(swaps.map(swap => swap.0))
+    .map(was => (posts.count(post => post.any(swap => swap.0 == was)), was))
+    .sorted_by(((count, was)) => (-count, "{was}"))
+    .map(((count, was)) => {
+      replacements = swaps
+        .filter(swap => swap.0 == was)
+        .map(swap => (-posts.count(post => post.has(swap)), "{swap.1}"))
+        .sorted()
+        .map(each => "{each.1} ({-each.0})")
+      "{role.name} {was} in {count} post{if count == 1 { "" } else { "s" }}: {replacements.join(", ")}"
+    })
+}
+
+test "the list of colors counts what a reader sees in each post" (seed: u64) {
+  var rng = random.new(seed)
+  theme = theme_of(draw(edit rng, Scheme.all), close_colors)
+  palette = Palette(theme, 4.5, Pins(draw_pins(edit rng, theme)))
+  posts = List.filled_by(rng.below(8), _ => draw_lines(edit rng))
+  var report = Report(4.5, lists_colors: true)
+  for post in posts { report.add_post("post", adapt(post, palette), palette) }
+
+  visible = posts.map(post => seen_in(post, palette).filter(seen => not is_still_hidden(seen)))
+  text = visible.map(post => post.map(seen => (seen.was.text, seen.now.text)))
+  highlights = visible.map(post => {
+    post
+      .map(seen => (seen.was.background, seen.now.background))
+      .filter(swap => swap.0 != theme.before.background and swap.0 != theme.before.quote)
+  })
+
+  expect report.color_lines()
+    == color_lines_of(:text, text) + color_lines_of(:highlight, highlights)
 }
