@@ -21,6 +21,7 @@ pub type Adapted {
   new_colors: ProofOnly<NewColors>,
 }
   claim every change in @changes { change.piece < @original.size }
+  claim @bare_grounds.size == @original.count(piece => piece.kind is :blank | :open_quote)
 
 pub fn adapt(post: [u8], palette: Palette) -> Adapted {
   // The same color on the same background always gets the same replacement.

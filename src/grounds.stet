@@ -34,6 +34,7 @@ pub spec fn Choices.are_from(self, palette: Palette) -> Bool {
 }
 
 pub fn choose(rendering: Rendering, pinning: Pinning, palette: Palette) -> Choices {
+  proved require pinning.is_from(palette)
   claim result.are_from(palette)
   claim every pair in result.shown {
     not is_hidden(pair) or rendering.runs.any(run => run.is_locked and run.pair == pair)
@@ -223,7 +224,7 @@ pub fn Choices.ink_of(self, text: Color) -> Color { @text_leaders.get(text) else
 // Returns what was chosen for a pair. One that no text shows in competes with no other, and just
 // gets its pin's background or the nearest colors.
 pub fn Choices.for_pair(self, pair: Pair, pinning: Pinning, palette: Palette) -> Pair {
-  proved require @are_from(palette)
+  proved require @are_from(palette) and pinning.is_from(palette)
   claim palette.theme.has_pair(result)
 
   ground = @ground_leaders.get(pair.background) else pair.background

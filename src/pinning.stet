@@ -9,7 +9,14 @@ import ./pins { Pin }
 // way in this post.
 pub data Pinning { text: Map<Color, Pin> = Map(), grounds: Map<Color, Pin> = Map() }
 
+pub spec fn Pinning.is_from(self, palette: Palette) -> Bool {
+  (every _, pin in @text { palette.has(pin.replacement) })
+    and every _, pin in @grounds { palette.has(pin.replacement) }
+}
+
 pub fn find_pinning(rendering: Rendering, palette: Palette) -> Pinning {
+  claim result.is_from(palette)
+
   if palette.pins.all.is_empty() { return Pinning {} }
 
   pairs = rendering.runs.map(run => run.pair) + rendering.values.map(value => value.pair)
@@ -36,6 +43,8 @@ fn can_go_on(run: Run, new_ground: Color, palette: Palette) -> Bool {
 }
 
 fn find_covered(role: Role, originals: [Color], palette: Palette) -> Map<Color, Pin> {
+  claim every _, pin in result { palette.has(pin.replacement) }
+
   var covered = Map<Color, Pin>()
   for color in Set.of(originals) {
     if palette.pin_for(role, color) is some(pin) { covered[color] = pin }

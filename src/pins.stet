@@ -23,6 +23,16 @@ table use_of(role: Role) -> Use {
 }
 
 pub fn Pins.covering(self, role: Role, color: Color, old_page: Look) -> Pin? {
+  claim if result is some(pin) { @all.has(pin) and pin.role == role }
+  claim if old_page.owns(role, color) { result is none }
+
+  // No other pin takes a color from its own.
+  claim every pin in @all {
+    if pin.role == role and pin.original == color and not old_page.owns(role, color) {
+      result is some(found) and found.original == color
+    }
+  }
+
   if @all.is_empty() or old_page.owns(role, color) { return none }
 
   // Two dark colors can be no distance apart, so a color's own pin may not be the only nearest one.

@@ -15,8 +15,9 @@ pub fn make_plan(rendering: Rendering, palette: Palette) -> Plan {
 
   // A pin never makes text miss a contrast that it would have met without pins.
   claim every run in rendering.runs {
-    if plan_with(Pinning {}, rendering, palette)[run.pair].meets(palette.contrast) {
-      result[run.pair].meets(palette.contrast)
+    if plan_with(Pinning {}, rendering, palette).get(run.pair) is some(without_pins)
+        and without_pins.meets(palette.contrast) {
+      result.get(run.pair) is some(with_pins) and with_pins.meets(palette.contrast)
     }
   }
 
@@ -45,6 +46,7 @@ spec fn is_sound(plan: Plan, rendering: Rendering, palette: Palette) -> Bool {
 }
 
 fn plan_with(pinning: Pinning, rendering: Rendering, palette: Palette) -> Plan {
+  proved require pinning.is_from(palette)
   claim is_sound(result, rendering, palette)
 
   choices = choose(rendering, pinning, palette)

@@ -6,7 +6,8 @@ import ./census { Census }
 import ./color { Color, Contrast, Pair }
 import ./inks { Palette }
 import ./merges { Merge }
-import ./misses { Miss, find_misses }
+import ./misses { Miss, find_misses, is_missed }
+import ./pins { Pin }
 import ./theme { Theme }
 import ./review { Distinction, Loss, find_failures, find_losses, stays_hidden }
 import ./unread { Unread }
@@ -57,6 +58,7 @@ pub spec fn Report.covers(self, name: Str, adapted: Adapted, palette: Palette) -
   @lists_failures(name, adapted, palette.contrast)
     and @lists_unread(name, adapted.unread)
     and @lists_losses(name, adapted, palette.theme)
+    and @lists_misses(name, adapted, palette)
 }
 
 spec fn Report.lists_unread(self, name: Str, values: [Unread]) -> Bool {
@@ -69,6 +71,19 @@ spec fn Report.lists_losses(self, name: Str, adapted: Adapted, theme: Theme) -> 
     if lost.is_lost_in(adapted, theme) {
       any loss: Loss {
         loss.names(lost) and @lists(:losses, printable(loss_line(name, loss)))
+      }
+    }
+  }
+}
+
+// Whether each pin that isn't followed throughout has a line.
+spec fn Report.lists_misses(self, name: Str, adapted: Adapted, palette: Palette) -> Bool {
+  every pin: Pin {
+    if is_missed(pin, adapted, palette) {
+      any miss: Miss {
+        miss.pin == pin
+          and miss.piece < adapted.original.size
+          and @lists(:misses, printable(miss_line(name, line_numbers(adapted.original), miss)))
       }
     }
   }
@@ -151,7 +166,17 @@ fn Report.add_losses(edit self, name: Str, adapted: Adapted, theme: Theme) {
 }
 
 fn Report.add_misses(edit self, name: Str, adapted: Adapted, lines: [Int], palette: Palette) {
-  for miss in find_misses(adapted, palette) { @add(:misses, miss_line(name, lines, miss)) }
+  proved require lines == line_numbers(adapted.original) and lines.size == adapted.original.size
+  claim @extends(old self) and @lists_misses(name, adapted, palette)
+
+  misses = find_misses(adapted, palette)
+  for at, miss in misses {
+    invariant every done in misses[..at] {
+      @lists(:misses, printable(miss_line(name, lines, done)))
+    }
+
+    @add(:misses, miss_line(name, lines, miss))
+  }
 }
 
 fn Report.add_details(edit self, name: Str, adapted: Adapted, lines: [Int]) {
