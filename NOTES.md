@@ -82,8 +82,8 @@ Pins:
   pins that can be followed on it, then for distinctions and hue.
 - A pinned color never moves. One that clashes with it moves to a free color if there is one, apart
   from the theme's own colors and the nearly plain text and page-like highlights that go with them.
-- A pin that a post doesn't follow throughout gets one line, for the first text that lacks its color.
-  For a highlight, spaces and hidden text count too.
+- A pin that a post doesn't follow throughout gets one line, for the first text that lacks its
+  color. For a highlight, spaces and hidden text count too.
 - A tag that colors nothing follows its pin by the same rules, and is never reported. One inside a
   bare address isn't read, so no pin covers it (rule 7), and it's listed as unread.
 - A post with no covered color comes out exactly as it does without pins.

@@ -17,6 +17,24 @@ grep -qF '[color=#ff8a85]Back up [highlight=#f1e479][color=#5c2326]~/.icons[/col
   out/posts/icons.txt
 grep -qF 'quiz.txt: text colors #008000, #00ff00 -> #84dd8b on #1e1f26' out/report.txt
 
+# The example's colors are listed and pinned, as README.md shows.
+expect_exit 0 posts out --colors
+grep -qxF 'text #ff0000 in 2 posts: #ff8a85 (2), #5c2326 (1)' stdout
+grep -qxF 'highlight #ffff00 in 1 post: #f1e479 (1)' stdout
+expect_exit 0 posts out --colors --pins "$example/pins.json"
+grep -qxF 'text #ff0000 in 2 posts: #ff8a85 (2), #ffb86c (1)' stdout
+grep -qxF 'highlight #ffff00 in 1 post: #544a12 (1)' stdout
+grep -qxF 'icons.txt:3: text #ff0000 -> #ff8a85: used #ffb86c instead' out/report.txt
+grep -v highlight "$example/pins.json" | sed 's/},$/}/' > text_pins
+expect_exit 0 posts out --colors --pins text_pins
+grep -qxF 'text #ff0000 in 2 posts: #ff8a85 (2)' stdout
+
+# Pins are within OUT even if they're named by a link.
+cp text_pins out/pins.json
+ln -s out/pins.json linked_pins
+expect_exit 2 posts out --pins linked_pins
+grep -qF "OUT can't hold the pins" stderr
+
 # No link leads a write to an original.
 ln -s posts alias
 expect_exit 2 posts alias

@@ -36,6 +36,20 @@ without_colors posts > before
 without_colors out/posts > after
 cmp before after
 
+# The same posts, with a thousand pins in each part.
+awk 'BEGIN {
+  for (n = 1; n <= 1000; n++) {
+    part = part sprintf(",\"#%06x\":\"%s\"", n * 16001, n % 2 ? "#ff8a85" : "#5c2326")
+  }
+  printf "{\"text\":{%s},\"highlight\":{%s}}", substr(part, 2), substr(part, 2)
+}' > pins
+"$PROGRAM" posts pinned --theme "$theme" --pins pins --colors > summary
+grep -qF 'Adapted 5,007 posts' summary
+grep -qx 'Contrast failures: 0' summary
+grep -qE '^text #000000 in 5,0[0-9]{2} posts: #e6e6ea ' summary
+without_colors pinned/posts > after
+cmp before after
+
 # One address can hold any number of color tags, and of keys that look like them.
 awk 'BEGIN {
   printf "[url][email]"
