@@ -1,11 +1,11 @@
 # Notes
 
 ## Open questions
-1. Should a highlight with no pin change so that a text pin on it can be followed? As built it does,
-   since pins outrank hues and distinctions. It may even merge with another background, which is
-   reported.
-2. Should plain text or links move when a pin takes their color? As built, the theme's own colors
-   stay, and the lost distinction is reported.
+1. Should `--drop-plain` keep a tag whose going would turn words into markup? As built it does, since
+   rules 3 and 10 outrank the option. Without its tag, `a[[color=black]i[/color]]` would be `a[i]`,
+   which begins italics.
+2. Is a color tag whose value can't be read "a color tag that stays"? As built it is, so a plain tag
+   inside it stays too. A forum may draw a color that `recolor` can't read.
 
 ## Rules that must always hold
 1. Text that I could see meets the contrast that I asked for, or the report lists it as a failure.
@@ -21,6 +21,8 @@
 8. A color that I pinned has my replacement in every post, unless it's hidden text or the report
    lists that pin for that post.
 9. A pin never makes text miss a contrast that it would have met without pins.
+10. All text is drawn in the same colors with `--drop-plain` as without it.
+11. A run without `--drop-plain` drops no tag, and has no count of dropped tags.
 
 ## Other rules
 Reading a post:
@@ -79,7 +81,8 @@ Pins:
   couldn't be legible, that pin gives way throughout the post. A hidden address counts as such text,
   since it comes to show.
 - A highlight with no pin, or whose pin gave way, is chosen for legibility first, then for the text
-  pins that can be followed on it, then for distinctions and hue.
+  pins that can be followed on it, then for distinctions and hue. So it may merge with another
+  background, which is reported.
 - A pinned color never moves. One that clashes with it moves to a free color if there is one, apart
   from the theme's own colors and the nearly plain text and page-like highlights that go with them.
 - A pin that a post doesn't follow throughout gets one line, for the first text that lacks its
@@ -93,6 +96,17 @@ Listing colors:
 - `--colors` counts saved posts, once for each original color and once for each of its replacements.
   It leaves out text that stays hidden, and a highlight that has only that or spaces on it.
 - Colors are listed as blended, and look-alikes each have a line. The list isn't in the report.
+
+Dropping plain tags:
+- A color tag is dropped if its new value is exactly the theme's `text`, and no link or color tag
+  that stays is open where it opens. One whose value can't be read is a color tag that stays.
+- Its closing tag is the one that would have closed it. If the end of a quotation or of the post
+  closes it, it has none.
+- If dropping would join the text around some tags into a new tag, or lengthen one, the first of them
+  stays, and so do the color tags inside that. A name that's text because it's never closed, as in
+  `a[0]` or `[sic]`, isn't a new tag.
+- If the post would still be read differently, as it can be after a stray quotation mark in a tag,
+  all of its tags stay. A tag that stays isn't counted or reported.
 
 Files:
 - A file with a zero byte, a link and a pipe are skipped and reported. Names that begin with a dot
