@@ -47,7 +47,8 @@ pub spec fn suits(kind: Kind, bytes: [u8]) -> Bool {
 
 fn read_value(bytes: [u8]) -> Tint? { parse_tint(bytes.utf8_lossy()) }
 
-pub fn split(post: [u8]) -> List<Piece> {
+// A forum's own tag that holds only text counts as words, unless `keeps_own_tags_whole` is false.
+pub fn split(post: [u8], keeps_own_tags_whole: Bool = true) -> List<Piece> {
   // No byte is lost, added or moved.
   claim result.flat_map(piece => piece.bytes) == post
 
@@ -55,7 +56,7 @@ pub fn split(post: [u8]) -> List<Piece> {
   claim every piece in result { suits(piece.kind, piece.bytes) }
 
   var pieces = List<Piece>(), at: Size = 0
-  cuts = find_cuts(post)
+  cuts = find_cuts(post, keeps_own_tags_whole)
   for index, cut in cuts {
     invariant at == start_of(cuts, index)
     invariant at <= post.size and pieces.flat_map(piece => piece.bytes) == post[..at]
@@ -105,16 +106,18 @@ type Scanner {
   // Where each name's last closing tag begins. This saves searching the rest of the post again for
   // each tag that's never closed.
   last_closings: Map<Text, Size>,
+  keeps_own_tags_whole: Bool = true,
   cuts: List<Cut> = [],
 }
   claim all_suit(@cuts, @post)
 
-const byte_order_mark = "\u{feff}"
+pub const byte_order_mark = "\u{feff}"
 
-fn find_cuts(post: [u8]) -> List<Cut> {
+fn find_cuts(post: [u8], keeps_own_tags_whole: Bool) -> List<Cut> {
   claim all_suit(result, post)
 
-  var scanner = Scanner { post, last_closings: find_last_closings(post) }, at: Size = 0
+  var scanner = Scanner { post, last_closings: find_last_closings(post), keeps_own_tags_whole }
+  var at: Size = 0
   if post.starts_with(byte_order_mark) { scanner.cut(:other, byte_order_mark.size) }
   while post[at..].find('[') is some(distance) {
     start = at + distance
@@ -167,7 +170,7 @@ fn Scanner.take_unknown(edit self, tag: Tag, start: Size) -> Size {
   if @is_prose(tag) { return start + 1 }
   next = @find_tag(tag.end, each => not @is_prose(each))
     else panic("a tag that's closed has a closing tag")
-  if next.is_closing and next.name == tag.name {
+  if @keeps_own_tags_whole and next.is_closing and next.name == tag.name {
     next.end
   } else {
     @cut_markup(:other, start, tag.end)

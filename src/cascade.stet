@@ -77,6 +77,44 @@ fn locked_run(piece: Size, text: Color, background: Color) -> Run {
   Run { piece, pair: Pair { text, background }, color_tag: none, is_locked: true }
 }
 
+// A color tag, whether or not its value can be read. It's known by the piece that has its value.
+pub data ColorTag {
+  value: Size,
+  outer: Size?,  // the innermost color tag that's open where this one opens
+  is_in_link: Bool,
+  closing: Size? = none,
+}
+
+// The pieces on either side of a value are the rest of its opening tag.
+pub fn ColorTag.pieces(self) -> List<Size> {
+  var pieces: List<Size> = [@value - 1, @value, @value + 1]
+  if @closing is some(closing) { pieces.push(closing) }
+  pieces
+}
+
+// The tags come in the order that they open in.
+pub fn find_color_tags(pieces: [Piece]) -> List<ColorTag> {
+  var open = OpenTags { look: Look {} }, tags = Map<Size, ColorTag>()
+  for at, piece in pieces {
+    match piece.kind {
+      :color(_) | :unreadable(:color) => {
+        is_in_link = open.last(:link) is not none
+        tags[at] = ColorTag { value: at, outer: open.last(:color), is_in_link }
+        open.push_without_effect(:color, at)
+      }
+      :open_link => open.push_without_effect(:link, at)
+      :open_quote => open.push_without_effect(:quote, at)
+      :close(element) => {
+        if element == :color and open.last(:color) is some(value) { tags[value].closing = at }
+        open.close(element)
+      }
+      else => {}
+    }
+  }
+
+  tags.values()
+}
+
 // A color, and the piece that set it.
 data Paint { piece: Size, tint: Tint }
 
@@ -107,6 +145,8 @@ fn OpenTags.close(edit self, element: Element) {
     while stack.last() is some(tag) and tag.piece > closed.piece { _ = stack.pop() }
   }
 }
+
+fn OpenTags.last(self, element: Element) -> Size? { @stacks[Int(element)].last()?.piece }
 
 fn OpenTags.paint_of(self, element: Element) -> Paint? { (try @stacks[Int(element)].last()).paint }
 
