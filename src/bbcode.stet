@@ -139,6 +139,27 @@ fn find_last_closings(post: [u8]) -> Map<Text, Size> {
   closings
 }
 
+// Every tag that would be markup if it stood among words, even if it's in code or in another tag.
+pub fn find_possible_markup(post: [u8]) -> List<Span> {
+  scanner = Scanner { post, last_closings: find_last_closings(post) }
+  var spans = List<Span>()
+  for start, byte in post {
+    if byte != '[' { continue }
+    tag = read_tag(post, start) else continue
+    needs_closing = match meaning_of(tag.name) {
+      :element(:link) => not tag.has_value(post, start)
+      :element(_) | :formatting => false
+      :code | :literal | :media | :unknown => true
+    }
+
+    if tag.is_closing or not needs_closing or scanner.is_closed(tag) {
+      spans.push(Span { start, end: tag.end })
+    }
+  }
+
+  spans
+}
+
 // Returns where to look for the next tag. Whatever isn't cut here becomes part of the next words.
 fn Scanner.take_tag(edit self, tag: Tag, start: Size) -> Size {
   proved require if tag.is_bare { tag.argument.start == tag.argument.end }

@@ -56,15 +56,33 @@ test "a plain tag goes from inside a forum's own tag, and from before a byte ord
   expect_dropped("<\u{feff}a>", "\u{feff}a", 1)
 }
 
-test "a tag stays if the words around it would join into markup" {
+test "a tag stays if the words around it would join into markup, and other tags still go" {
+  joining = each(
+    "a[<i>]",
+    "<[>color=red]a",
+    "[</b>]",
+    "[<own>]a[/own]",
+    "[<noparse>]a[noparse]b[/noparse]",
+    "a[/co<de>]",
+    "[quote=<Ann>]a",
+    "[<url=a>]b",
+    `[b="a][color="#eeeeee"]b>"]`,
+  )
+  expect_dropped("[code]<x>{joining}<y>", "[code]x{joining}y", 2)
+}
+
+test "of the tags that would join words, the first stays, with those that are inside it" {
+  expect_dropped("<a[><i><]>", "<a[>i]", 2)
+  expect_dropped("<a[<i]<b>>c>", "a[<i]<b>>c", 1)
+  expect_dropped("<[b]><[i]>", "[b][i]", 2)
+}
+
+test "every tag stays if the post would still be read differently" {
   expect_kept(
     each(
-      "a[<i>]",
-      "<[>color=red]a",
-      "[<own>]a[/own]",
-      "[code]a[/co<de>]",
-      "[quote=<Ann>]a",
-      "[img]a[img]<=>[img]b[/img]",
+      "<a>[img]a[img]<=>[img]b[/img]",
+      `<a>[b="a]<b>[color="#eeeeee"]c>"]`,
+      `<a>[b="a]<>[color="#eeeeee"]>[i="]`,
     )
   )
 }
