@@ -5,6 +5,7 @@ import ./color { Color, Pair }
 import ./grounds { is_hidden }
 import ./inks { Palette }
 import ./merges { Swap }
+import ./plain { Stripped, drop_plain, letters_of }
 import ./plan { Plan, is_as_legible_as_can_be, make_plan }
 import ./rewrite { NewColors, place_colors, recolored, rewrite }
 import ./unread { Unread, find_unread }
@@ -18,12 +19,14 @@ pub type Adapted {
   pub readonly changes: List<Change>,
   pub readonly bare_grounds: List<Swap>,  // the backgrounds of blanks and quotations
   pub readonly unread: List<Unread>,
+  pub readonly dropped_count: Size,  // the plain color tags that were left out of `post`
   new_colors: ProofOnly<NewColors>,
+  with_all_tags: ProofOnly<List<u8>>,  // `post`, before any were left out
 }
   claim every change in @changes { change.piece < @original.size }
   claim @bare_grounds.size == @original.count(piece => piece.kind is :blank | :open_quote)
 
-pub fn adapt(post: [u8], palette: Palette) -> Adapted {
+pub fn adapt(post: [u8], palette: Palette, drops_plain: Bool = false) -> Adapted {
   // The same color on the same background always gets the same replacement.
   claim every first in result.changes {
     every second in result.changes {
@@ -33,11 +36,22 @@ pub fn adapt(post: [u8], palette: Palette) -> Adapted {
 
   // The adapted post has the original's bytes, apart from color values and tags around words.
   claim result.original == split(post)
-  claim result.post == recolored(result.original, result.new_colors)
+  claim result.with_all_tags == recolored(result.original, result.new_colors)
+
+  // Tags are only left out if that was asked for, and all text is drawn as it would be with them.
+  claim if drops_plain {
+    Stripped { post: result.post, dropped_count: result.dropped_count }
+      == drop_plain(result.with_all_tags, palette.theme.after)
+  } else {
+    result.post == result.with_all_tags and result.dropped_count == 0
+  }
+
+  claim letters_of(result.post, palette.theme.after)
+    == letters_of(result.with_all_tags, palette.theme.after)
 
   // Read back, it has the same text, so no words have become markup or code, or the other way
   // round.
-  claim text_of(split(result.post)) == text_of(split(post))
+  claim text_of(split(result.with_all_tags)) == text_of(split(post))
 
   // All text is in the theme's colors, and so is each value that's written, even if it colors none.
   claim every change in result.changes { palette.theme.has_pair(change.after) }
@@ -54,13 +68,13 @@ pub fn adapt(post: [u8], palette: Palette) -> Adapted {
 
   // The changes cover every run of the adapted post, in the colors that it really has.
   claim result.changes.map(change => change.after)
-    == render(split(result.post), palette.theme.after).runs.map(run => run.pair)
+    == render(split(result.with_all_tags), palette.theme.after).runs.map(run => run.pair)
   claim result.changes.map(change => change.before)
     == render(split(post), palette.theme.before).runs.map(run => run.pair)
 
   // The same goes for the backgrounds that show with no text on them.
   claim result.bare_grounds.map(swap => swap.now)
-    == render(split(result.post), palette.theme.after).bare_grounds
+    == render(split(result.with_all_tags), palette.theme.after).bare_grounds
   claim result.bare_grounds.map(swap => swap.was)
     == render(split(post), palette.theme.before).bare_grounds
 
@@ -73,11 +87,20 @@ pub fn adapt(post: [u8], palette: Palette) -> Adapted {
   if text_of(reread) != text_of(original) { panic("an adapted post has the text of its original") }
   after = render(reread, palette.theme.after)
   changes = pair_up(before.runs, after.runs, plan)
+  spec with_all_tags = adapted
+  stripped = if drops_plain {
+    drop_plain(adapted, palette.theme.after)
+  } else {
+    Stripped { post: adapted, dropped_count: 0 }
+  }
+
   Adapted {
     unread: find_unread(original),
     original,
     new_colors: proof_only(colors),
-    post: adapted,
+    with_all_tags: proof_only(with_all_tags),
+    post: stripped.post,
+    dropped_count: stripped.dropped_count,
     changes,
     bare_grounds: pair_up_grounds(before.bare_grounds, after.bare_grounds),
   }

@@ -1,4 +1,4 @@
-// recolor POSTS OUT --theme FILE [--contrast RATIO] [--pins FILE] [--colors]
+// recolor POSTS OUT --theme FILE [--contrast RATIO] [--pins FILE] [--colors] [--drop-plain]
 import cli
 import io
 import json
@@ -20,6 +20,7 @@ data Options {
   contrast: Contrast = 4.5,  // the least contrast ratio for text, from 1.5 to 21
   pins: cli.File?,           // what some old colors become in every post, in JSON
   colors: Bool,              // also list each original color, and what it became
+  drop_plain: Bool,          // leave out the color tags that only give text the theme's text color
 }
 
 Options is cli.Cli {
@@ -78,16 +79,19 @@ fn report_error(exit_code: u8, message: Str) -> u8 {
 
 fn run(options: Options) -> Report {
   // Nothing is written until OUT is known to be apart from the inputs.
-  claim before write_all(_, out, _, _) {
+  claim before write_all(_, out, _, _, _) {
     out == options.out.path()
       and any is_out_apart(checked) returned true { identical(checked, options) }
   }
 
-  claim before write_all(_, out, _, _) {
+  claim before write_all(_, out, _, _, _) {
     if options.pins is some(pins) { is_outside(pins.path(), out) }
   }
 
   claim never uses files except [files.read, write_all]
+
+  // Tags are dropped only with --drop-plain.
+  claim before write_all(_, _, _, drops_plain, _) { drops_plain == options.drop_plain }
 
   claim if succeeds and not result.needs_attention() {
     every save_post(_, _, adapted) returned _ { is_legible(adapted, options.contrast) }
@@ -98,7 +102,8 @@ fn run(options: Options) -> Report {
   }
 
   palette = read_palette(options)
-  var report = Report(options.contrast, lists_colors: options.colors)
+  var report =
+    Report(options.contrast, lists_colors: options.colors, drops_plain: options.drop_plain)
   sources = find_sources(options, edit report) catch e { fail Failure.bad_input("{e}") }
   is_apart = is_out_apart(options) catch e { fail Failure.bad_input("{e}") }
   if not is_apart {
@@ -113,7 +118,7 @@ fn run(options: Options) -> Report {
     if is_within { fail Failure.bad_input("{pins}: OUT can't hold the pins") }
   }
 
-  write_all(sources, options.out.path(), palette, edit report) catch e {
+  write_all(sources, options.out.path(), palette, options.drop_plain, edit report) catch e {
     fail Failure.write_failed("the output is incomplete: {e}")
   }
 
@@ -185,7 +190,13 @@ fn is_dot_file(path: Str) -> Bool { file_name(path).starts_with(".") }
 
 // The old report goes first and the new one comes last, so a report always describes the posts that
 // are beside it. A Folder follows no links, so none that's in OUT can lead a write to an original.
-fn write_all(sources: [Source], out: Path, palette: Palette, edit report: Report) {
+fn write_all(
+  sources: [Source],
+  out: Path,
+  palette: Palette,
+  drops_plain: Bool,
+  edit report: Report,
+) {
   // Files are saved and removed only through the Folder.
   claim before io.Folder.open_or_create(path) { path == out }
   claim never uses files except [
@@ -202,8 +213,9 @@ fn write_all(sources: [Source], out: Path, palette: Palette, edit report: Report
   claim before save_post(_, name, adapted) {
     last read_post(source, _) returned some(post)
       and source.name == name
-      and last adapt_alone(_, from, used, _) returned some(made)
+      and last adapt_alone(_, from, used, drops, _) returned some(made)
       and from == post
+      and drops == drops_plain
       and identical((used, made), (palette, adapted))
   }
 
@@ -234,7 +246,7 @@ fn write_all(sources: [Source], out: Path, palette: Palette, edit report: Report
     invariant report.needs_attention() or save_post.calls.size == at
 
     post = read_post(source, edit report) else continue
-    adapted = adapt_alone(source.name, post, palette, edit report) else continue
+    adapted = adapt_alone(source.name, post, palette, drops_plain, edit report) else continue
     save_post(folder, source.name, adapted)
     report.add_post(source.name, adapted, palette)
   }
@@ -280,15 +292,21 @@ fn read_post(source: Source, edit report: Report) -> List<u8>? {
 
 // Only a bug can make adapting panic, as it does if a post doesn't read back as planned. That post
 // mustn't be saved, but it needn't cost the rest of the archive.
-fn adapt_alone(name: Str, post: [u8], palette: Palette, edit report: Report) -> Adapted? {
+fn adapt_alone(
+  name: Str,
+  post: [u8],
+  palette: Palette,
+  drops_plain: Bool,
+  edit report: Report,
+) -> Adapted? {
   claim report.extends(old report)
   claim if result is some(adapted) {
-    identical(adapted, adapt(post, palette))
+    identical(adapted, adapt(post, palette, drops_plain))
   } else {
     report.needs_attention()
   }
 
-  tasks.isolated(() => adapt(post, palette)) catch tasks.StopReport(_) {
+  tasks.isolated(() => adapt(post, palette, drops_plain)) catch tasks.StopReport(_) {
     report.add_skipped(name, "it met a bug in recolor")
     return none
   }

@@ -96,7 +96,7 @@ test "a post that doesn't read back as planned is listed, and the rest go on"
   Fs.write_file("b", "[color=red]Stop")
   var report = Report(4.5)
   sources = [Source { name: "a", path: "a" }, Source { name: "b", path: "b" }]
-  write_all(sources, "out", Palette(theme, 4.5), edit report)
+  write_all(sources, "out", Palette(theme, 4.5), drops_plain: false, edit report)
   expect not io.exists("out/posts/a")
   expect io.read_text("out/posts/b") == "[color=#ff8080]Stop"
   expect io.read_text("out/report.txt")
@@ -143,6 +143,7 @@ fn adapt_with(accent: Color) {
     [Source { name: "a", path: "a" }],
     "out",
     Palette(dark_theme([accent]), 4.5),
+    drops_plain: false,
     edit report,
   )
 }
@@ -515,5 +516,125 @@ test "pins that are missing, or within OUT, are refused" with scenarios {
     expect run_command("in out --theme theme --pins none")
       == refusal(`"none": no such file or folder`)
     expect read_file("out/posts/a") is none and read_file("out/report.txt") is none
+  })
+}
+
+// Runs with --drop-plain, and checks that the posts come out as `wanted`. Apart from the count, all
+// else has to be as it is without the option.
+fn run_dropping(wanted: [Str], dropped: Str, options: Str = "") -> CommandResult {
+  without = run_command("posts out --theme theme.json {options}")
+  report = read_file("out/report.txt") else panic("the report was written")
+  outcome = run_command("posts out --theme theme.json --drop-plain {options}")
+  for at, post in wanted {
+    expect read_file("out/posts/{"abcd"[at..at + 1]}.txt") == "{post}\n"
+  }
+
+  counts = without.stdout.cut_text("The report is in").0
+  with_line = "{counts}Plain color tags dropped: {dropped}\n"
+  expect outcome == CommandResult { ..without, stdout: without.stdout.replace(counts, with_line) }
+  expect read_file("out/report.txt") == report.replace(counts, with_line)
+  outcome
+}
+
+const pasted: [Str] = [
+  "[color=#000000]Open Settings.[/color]",
+  `Then [COLOR="Black"]press [b]Apply[/b][/COLOR] and [colour=#000]wait.`,
+]
+
+test "plain tags are dropped and counted, and a later run finds plain text" with scenarios {
+  with_tool(() => {
+    write_theme(example, "#ff8a85 #544a12")
+    write_posts(pasted)
+    expect run_dropping(["Open Settings.", "Then press [b]Apply[/b] and wait."], "3")
+      == summed_up(0, "2 posts", "{nothing_lost}\nPlain color tags dropped: 3")
+    expect run_command("out/posts again --theme theme.json --colors").stdout
+      == "Adapted 2 posts for a contrast of 4.5:1.\n{nothing_lost}\n"
+        + "The report is in again/report.txt.\ntext #000000 in 2 posts: #e6e6ea (2)\n"
+  })
+}
+
+test "without the option, plain tags stay and aren't counted" with scenarios {
+  with_tool(() => {
+    write_theme(example, "#ff8a85 #544a12")
+    write_posts(pasted)
+    expect run_command("posts out --theme theme.json") == summed_up(0, "2 posts", nothing_lost)
+    expect read_file("out/posts/a.txt") == "[color=#e6e6ea]Open Settings.[/color]\n"
+  })
+}
+
+test "plain tags stay inside a color or a link, and a count of 0 is shown" with scenarios {
+  with_tool(() => {
+    write_theme(example, "#ff8a85 #544a12")
+    write_posts([
+      "[color=red]Stop [color=black]now[/color][/color]",
+      "See [url=http://a][color=black]the wiki[/color][/url]",
+    ])
+    wanted = [
+      "[color=#ff8a85]Stop [color=#e6e6ea]now[/color][/color]",
+      "See [url=http://a][color=#e6e6ea]the wiki[/color][/url]",
+    ]
+    expect run_dropping(wanted, "0")
+      == summed_up(0, "2 posts", "{nothing_lost}\nPlain color tags dropped: 0")
+  })
+}
+
+test "the losses and the list of colors still count the tags that were dropped" with scenarios {
+  with_tool(() => {
+    write_theme(example, "#ff8a85 #544a12")
+    write_posts([
+      "[color=#333]Do [color=red]not [color=black]ever[/color][/color] reboot[/color]",
+      "[color=black][color=black]Pasted twice[/color][/color]\n[quote][color=red]Stop[/quote]\n"
+        + "[color=black]Press [highlight]Apply[/highlight][/color]",
+    ])
+    wanted = [
+      "Do [color=#ff8a85]not [color=#e6e6ea]ever[/color][/color] reboot",
+      "Pasted twice\n[quote][color=#ff8a85]Stop[/quote]\nPress [highlight=#544a12]Apply[/highlight]",
+    ]
+    counts = "Contrast failures: 0\nLost distinctions: 1\nPlain color tags dropped: 4"
+    expect run_dropping(wanted, "4", "--colors") == with_colors(summed_up(0, "2 posts", counts), [
+      "text #000000 in 2 posts: #e6e6ea (2)",
+      "text #ff0000 in 2 posts: #ff8a85 (2)",
+      "text #333333 in 1 post: #e6e6ea (1)",
+      "highlight #ffff00 in 1 post: #544a12 (1)",
+    ])
+  })
+}
+
+test "code, an unread value, a spoiler and a stray closing tag aren't dropped" with scenarios {
+  with_tool(() => {
+    write_theme(example, "#ff8a85 #544a12")
+    unread = "[code][color=black]x[/color][/code]\n[color=nope]odd[/color]\n"
+    write_posts(["{unread}[color=white]spoiler[/color]\n[color=black]The end[/color][/color]"])
+    counts = "Contrast failures: 0\nColor values that weren't read: 1\nLost distinctions: 0\n"
+      + "Hidden text that stays hidden: 1\nPlain color tags dropped: 1"
+    expect run_dropping(["{unread}[color=#1e1f26]spoiler[/color]\nThe end[/color]"], "1")
+      == summed_up(1, "1 post", counts)
+  })
+}
+
+test "a pin can make a tag plain, or keep it from being so" with scenarios {
+  with_tool(() => {
+    write_theme(example, "#a2a5b0 #a8b1ff")
+    write_posts([
+      "[color=#333]An aside[/color]",
+      "[color=navy]One[/color]\n[color=navy]Two[/color]",
+    ])
+    write_file("pins.json", `{"text": {"#333": "#a2a5b0", "navy": "#e6e6ea"}}`)
+    wanted = ["[color=#a2a5b0]An aside[/color]", "One\nTwo"]
+    expect run_dropping(wanted, "2", "--pins pins.json --colors")
+      == with_colors(summed_up(0, "2 posts", "{nothing_lost}\nPlain color tags dropped: 2"), [
+        "text #000080 in 1 post: #e6e6ea (1)",
+        "text #333333 in 1 post: #a2a5b0 (1)",
+      ])
+  })
+}
+
+test "only tags that were left out of saved posts are counted" with scenarios {
+  with_tool(() => {
+    write_theme(example, "")
+    write_posts(["[color=black]a[/color]".repeat(1204), "a[[color=black]i[/color]]"])
+    write_file("posts/c.txt", concat(["[color=black]a", [0]]))
+    wanted = ["a".repeat(1204), "a[[color=#e6e6ea]i[/color]]"]
+    expect run_dropping(wanted.map(post => post[..]), "1,204").exit_code == 1
   })
 }

@@ -25,6 +25,7 @@ table Section  | title: Str                       | needs_attention: Bool {
 pub type Report {
   contrast: Contrast,
   post_count: Int,
+  dropped_count: Int?,  // only kept if plain color tags are to be dropped
   lines: List<List<Text>>,
   census: Census?,  // only kept if the colors are to be listed
 }
@@ -107,10 +108,15 @@ proof fn still_needs_attention(earlier: Report, later: Report) {
   claim if later.extends(earlier) and earlier.needs_attention() { later.needs_attention() }
 }
 
-pub fn Report.new(contrast: Contrast, lists_colors: Bool = false) -> Report {
+pub fn Report.new(
+  contrast: Contrast,
+  lists_colors: Bool = false,
+  drops_plain: Bool = false,
+) -> Report {
   Report {
     contrast,
     post_count: 0,
+    dropped_count: if drops_plain { 0 } else { none },
     lines: List.filled(Section.all.size, List<Text>()),
     census: if lists_colors { Census() } else { none },
   }
@@ -119,10 +125,10 @@ pub fn Report.new(contrast: Contrast, lists_colors: Bool = false) -> Report {
 pub fn Report.add_post(edit self, name: Str, adapted: Adapted, palette: Palette) {
   claim @extends(old self) and @covers(name, adapted, palette)
 
-  // A panic here would stop the whole run. These two only count posts and lines, in 63 bits.
+  // A panic here would stop the whole run. These two only count posts, tags and lines, in 63 bits.
   claim never panics except [Report.count_post, line_numbers]
 
-  @count_post()
+  @count_post(adapted.dropped_count)
   if edit @census is some(census) { census.add_post(adapted.changes, palette.theme.before) }
   lines = line_numbers(adapted.original)
   @add_failures(name, adapted, lines, palette.contrast)
@@ -132,7 +138,10 @@ pub fn Report.add_post(edit self, name: Str, adapted: Adapted, palette: Palette)
   @add_details(name, adapted, lines)
 }
 
-fn Report.count_post(edit self) { @post_count += 1 }
+fn Report.count_post(edit self, dropped_count: Size) {
+  @post_count += 1
+  if edit @dropped_count is some(total) { total += dropped_count }
+}
 
 fn Report.add_failures(edit self, name: Str, adapted: Adapted, lines: [Int], wanted: Contrast) {
   proved require lines == line_numbers(adapted.original) and lines.size == adapted.original.size
@@ -227,6 +236,10 @@ pub fn Report.summary(self) -> Text {
     count = @lines[Int(section)].size
     is_shown = section is :failures | :losses or (count > 0 and section != :replacements)
     if is_shown { summary += "{section.title}: {count.with_commas()}\n" }
+  }
+
+  if @dropped_count is some(count) {
+    summary += "Plain color tags dropped: {count.with_commas()}\n"
   }
 
   summary
