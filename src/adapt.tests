@@ -179,3 +179,41 @@ test "no post is refused, with any markup, any theme and any pins" (seed: u64) {
 fn words_of(post: [u8]) -> List<Piece> {
   split(post).filter(piece => piece.kind is :words | :address | :code)
 }
+
+// A post without its color tags, in which each opening bracket that isn't among words is doubled.
+fn outline_of(post: [u8]) -> List<u8> {
+  pieces = split(post, keeps_own_tags_whole: false)
+  var outline = List<u8>()
+  for at, piece in pieces {
+    is_in_color_tag = piece.kind == :close(:color)
+      or pieces[max(at - 1, 0)..].first_items(min(at + 2, 3)).any(each => each.kind is :color(_))
+    if is_in_color_tag { continue }
+    outline += if piece.kind == :words { piece.bytes } else { piece.bytes.replace("[", "[[") }
+  }
+
+  outline
+}
+
+test "dropping plain tags from broken markup makes no tag and unmakes none" (seed: u64) {
+  palette = Palette(dark_theme([red, yellow]), 4.5)
+  plain = ["[color=black]", `[color="#000"]`, "[/color]"]
+  joiners = ["[", "]", "b", "/", "x", "url", "code", "=", "\""]
+  var rng = random.new(seed)
+  for _ in 0..50 {
+    fragments = List.filled_by(5, _ => Fragment.all[rng.below(Fragment.all.size)].source)
+    var post = ""
+    for _ in 0..rng.below(30) {
+      post += match rng.below(3) {
+        0 => plain[rng.below(plain.size)]
+        1 => joiners[rng.below(joiners.size)]
+        else => fragments[rng.below(fragments.size)]
+      }
+    }
+
+    (kept, dropped) = (adapt(post, palette), adapt(post, palette, drops_plain: true))
+    expect outline_of(dropped.post) == outline_of(kept.post)
+    expect count_colors(kept.post) - count_colors(dropped.post) == dropped.dropped_count
+  }
+}
+
+fn count_colors(post: [u8]) -> Int { split(post).count(piece => piece.kind is :color(_)) }

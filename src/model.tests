@@ -929,3 +929,73 @@ test "the list of colors counts what a reader sees in each post" (seed: u64) {
   expect report.color_lines()
     == color_lines_of(:text, text) + color_lines_of(:highlight, highlights)
 }
+
+// The rest is about dropping plain tags, and follows the words in which that was asked for.
+
+data Opened { name: Text, stays: Bool }
+
+// Takes a post that was adapted without the option, and returns what's left and how many tags went.
+fn without_plain(post: Str, look: Look) -> (Text, Int) {
+  var open = List<Opened>(), left = post.cut('[').0 + "", count = 0
+  for part in post.split('[').list()[1..] {
+    (tag, some(text)) = part.cut(']') else panic("a tag ends")
+    name = tag.cut('=').0
+    var stays = true
+    if name is "color" | "url" | "quote" {
+      stays = tag != "color={look.text}"
+        or open.any(each => each.name == "url" or (each.name == "color" and each.stays))
+      open.push(Opened { name, stays })
+      if not stays { count += 1 }
+    } else if open.find_last_where(each => "/{each.name}" == name) is some(at) {
+      stays = open[at].stays
+      if name == "/quote" { open.truncate(at) } else { _ = open.remove(at) }
+    }
+
+    left += if stays { "[{tag}]{text}" } else { text }
+  }
+
+  (left, count)
+}
+
+fn check_dropping(post: Str, palette: Palette) {
+  look = palette.theme.after
+  (kept, dropped) = (adapt(post, palette), adapt(post, palette, drops_plain: true))
+  (long, short) = (kept.post.utf8_lossy(), dropped.post.utf8_lossy())
+  expect (short, dropped.dropped_count) == without_plain(long, look)
+  expect read_post(short, look) == read_post(long, look)
+
+  var report = Report(palette.contrast, lists_colors: true)
+  var counting = Report(palette.contrast, lists_colors: true, drops_plain: true)
+  report.add_post("post", kept, palette)
+  counting.add_post("post", dropped, palette)
+  line = "Plain color tags dropped: {dropped.dropped_count}\n"
+  expect counting.full_text()
+    == report.full_text().replace(report.summary(), report.summary() + line)
+  expect counting.color_lines() == report.color_lines()
+}
+
+test "just the plain tags are dropped and no color changes, with any nesting and pins" (seed: u64) {
+  sources = Token.all.map(token => token.source)
+    + ["[color=#333333]", "[color=#000000]", "[color=#000000]", "[/color]", "[/color]"]
+  var rng = random.new(seed)
+  for _ in 0..20 {
+    accents = List.filled_by(rng.below(8), _ => draw(edit rng, close_colors))
+    theme = theme_of(draw(edit rng, Scheme.all), accents)
+    pins = if rng.below(2) == 0 { draw_pins(edit rng, theme) } else { [] }
+    post = List
+      .filled_by(rng.below(20), _ => "{draw(edit rng, sources)}{draw(edit rng, ["", "x"])}")
+      .join("")
+    check_dropping(post, Palette(theme, draw(edit rng, Wanted.all).ratio, Pins(pins)))
+  }
+}
+
+test "just the plain tags are dropped, in every order of five tags that nest" {
+  palette = Palette(theme_of(:nord, [0xff9c9c]), 4.5)
+  tokens: List<Token> = [:black, :red, :end_color, :link, :end_link, :quote, :end_quote]
+  var posts: List<Text> = [""]
+  for _ in 0..5 {
+    posts = posts.flat_map(post => tokens.map(token => "{post}{token.source}x"))
+  }
+
+  for post in posts { check_dropping(post, palette) }
+}

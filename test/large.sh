@@ -63,3 +63,30 @@ code=0
 grep -qx "Color values that weren't read: 50,000" summary
 grep -qx 'address:50000: "red"' out/report.txt
 cmp address out/posts/address
+
+# Plain tags are dropped from the same posts, and from ones that are full of them. A tag stays if
+# its words would join into markup, and that costs no more than the others.
+awk 'BEGIN {
+  for (n = 0; n < 50000; n++) {
+    printf "[color=#000]a[/color] " > "posts/pasted"
+    printf "[color=black][quote]a" > "posts/nested"
+    printf "a[[color=black]i[/color]][[color=black]0[/color]]" > "posts/joining"
+    printf "%s[color=black]b[/color]", n ? "" : "[b=\"a]" > "posts/stray"
+  }
+  print "" > "posts/pasted"
+  print "" > "posts/nested"
+  print "" > "posts/joining"
+  print "[color=\"black\"]\"]" > "posts/stray"
+}'
+"$PROGRAM" posts kept --theme "$theme" > summary
+"$PROGRAM" posts dropped --theme "$theme" --drop-plain > summary
+grep -qF 'Adapted 5,011 posts' summary
+count_tags() { cat "$1"/posts/* | grep -oF '[color=' | wc -l; }
+tr -d , < summary | grep -qx "Plain color tags dropped: $(($(count_tags kept) - $(count_tags dropped)))"
+grep -v '^Plain color tags dropped: ' dropped/report.txt | cmp - kept/report.txt
+[ "$(cat dropped/posts/pasted dropped/posts/nested | grep -c color)" = 0 ]
+[ "$(grep -oF 'a[[color=#e6e6ea]i[/color]][0]' dropped/posts/joining | wc -l)" -eq 50000 ]
+cmp kept/posts/stray dropped/posts/stray
+without_colors kept/posts > before
+without_colors dropped/posts > after
+cmp before after
