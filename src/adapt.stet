@@ -40,8 +40,8 @@ pub fn adapt(post: [u8], palette: Palette, drops_plain: Bool = false) -> Adapted
 
   // Tags are only left out if that was asked for, and all text is drawn as it would be with them.
   claim if drops_plain {
-    Stripped { post: result.post, dropped_count: result.dropped_count }
-      == drop_plain(result.with_all_tags, palette.theme.after)
+    result.post == drop_plain(result.with_all_tags, palette.theme.after).post
+      and result.dropped_count == drop_plain(result.with_all_tags, palette.theme.after).dropped.size
   } else {
     result.post == result.with_all_tags and result.dropped_count == 0
   }
@@ -91,7 +91,7 @@ pub fn adapt(post: [u8], palette: Palette, drops_plain: Bool = false) -> Adapted
   stripped = if drops_plain {
     drop_plain(adapted, palette.theme.after)
   } else {
-    Stripped { post: adapted, dropped_count: 0 }
+    Stripped { post: adapted, dropped: [] }
   }
 
   Adapted {
@@ -100,7 +100,7 @@ pub fn adapt(post: [u8], palette: Palette, drops_plain: Bool = false) -> Adapted
     new_colors: proof_only(colors),
     with_all_tags: proof_only(with_all_tags),
     post: stripped.post,
-    dropped_count: stripped.dropped_count,
+    dropped_count: stripped.dropped.size,
     changes,
     bare_grounds: pair_up_grounds(before.bare_grounds, after.bare_grounds),
   }

@@ -86,7 +86,17 @@ pub data ColorTag {
 }
 
 // The pieces on either side of a value are the rest of its opening tag.
+pub spec fn ColorTag.covers(self, at: Int) -> Bool {
+  @value - 1 <= at <= @value + 1 or (@closing is some(closing) and closing == at)
+}
+
+pub spec fn ColorTag.is_in(self, pieces: [Piece]) -> Bool {
+  if @closing is some(closing) { pieces.get(closing)?.kind == :close(:color) } else { true }
+}
+
 pub fn ColorTag.pieces(self) -> List<Size> {
+  claim every at: Size { result.has(at) == @covers(at) }
+
   var pieces: List<Size> = [@value - 1, @value, @value + 1]
   if @closing is some(closing) { pieces.push(closing) }
   pieces
@@ -94,6 +104,8 @@ pub fn ColorTag.pieces(self) -> List<Size> {
 
 // The tags come in the order that they open in.
 pub fn find_color_tags(pieces: [Piece]) -> List<ColorTag> {
+  claim every tag in result { tag.is_in(pieces) }
+
   var open = OpenTags { look: Look {} }, tags = Map<Size, ColorTag>()
   for at, piece in pieces {
     match piece.kind {

@@ -4,10 +4,17 @@ import ./cascade { ColorTag, find_color_tags, render }
 import ./color { Pair, Tint }
 import ./theme { Look }
 
-// A post, and the number of opening tags that were left out of it.
-pub data Stripped { post: List<u8>, dropped_count: Size }
+// A post, and the tags that were left out of it.
+pub data Stripped { post: List<u8>, dropped: List<ColorTag> }
 
 pub fn drop_plain(post: [u8], look: Look) -> Stripped {
+  // The words are the same, and are drawn in the same colors.
+  claim letters_of(result.post, look) == letters_of(post, look)
+
+  // Nothing is left out but color tags of exactly the theme's text color.
+  claim result.post == left_by(result.dropped, split(post))
+  claim every tag in result.dropped { is_plain(tag, split(post), look) }
+
   pieces = split(post)
   tags = find_color_tags(pieces)
   joining = find_joining(pieces, find_plain(pieces, tags, Set(), look))
@@ -17,9 +24,33 @@ pub fn drop_plain(post: [u8], look: Look) -> Stripped {
   // Very odd markup can still change its meaning. Trying again could take a pass for each tag.
   is_same = (joining.is_empty() or find_joining(pieces, plain).is_empty())
     and letters_of(shorter, look) == letters_of(post, look)
-  if not is_same { return Stripped { post, dropped_count: 0 } }
+  if not is_same {
+    proof all_is_left(pieces, pieces.size)
+    return Stripped { post, dropped: [] }
+  }
 
-  Stripped { post: shorter, dropped_count: plain.size }
+  Stripped { post: shorter, dropped: plain }
+}
+
+spec fn is_plain(tag: ColorTag, pieces: [Piece], look: Look) -> Bool {
+  pieces.get(tag.value)?.kind == :color(Tint { color: look.text })
+    and if tag.closing is some(closing) { pieces.get(closing)?.kind == :close(:color) }
+}
+
+spec fn left_by(dropped: [ColorTag], pieces: [Piece]) -> [u8] {
+  range_list(0, pieces.size).flat_map(at => left_of_piece(dropped, pieces, at))
+}
+
+spec fn left_of_piece(dropped: [ColorTag], pieces: [Piece], at: Int) -> [u8] {
+  if dropped.any(tag => tag.covers(at)) { [] } else { pieces[at].bytes }
+}
+
+proof fn all_is_left(pieces: [Piece], count: Int) {
+  require 0 <= count <= pieces.size
+  claim range_list(0, count).flat_map(at => left_of_piece([], pieces, at))
+    == pieces[..count].flat_map(piece => piece.bytes)
+
+  if count > 0 { all_is_left(pieces, count - 1) }
 }
 
 // The tags that can go, if those in `kept` stay.
@@ -29,11 +60,14 @@ fn find_plain(
   kept: Set<ColorTag>,
   look: Look,
 ) -> List<ColorTag> {
+  proved require every tag in tags { tag.is_in(pieces) }
+  claim every tag in result { is_plain(tag, pieces, look) }
+
   var plain = Map<Size, ColorTag>()
   for tag in tags {
-    is_plain = pieces[tag.value].kind == :color(Tint { color: look.text })
+    has_text_color = pieces[tag.value].kind == :color(Tint { color: look.text })
     overrides = tag.is_in_link or (tag.outer is some(outer) and not plain.has(outer))
-    if is_plain and not overrides and not kept.has(tag) { plain[tag.value] = tag }
+    if has_text_color and not overrides and not kept.has(tag) { plain[tag.value] = tag }
   }
 
   plain.values()
@@ -62,9 +96,14 @@ fn find_joining(pieces: [Piece], dropped: [ColorTag]) -> Set<ColorTag> {
 }
 
 fn without(pieces: [Piece], tags: [ColorTag]) -> List<u8> {
+  claim result == left_by(tags, pieces)
+
   dropped = Set.of(tags.flat_map(tag => tag.pieces()))
   var post = List<u8>()
   for at, piece in pieces {
+    invariant post == range_list(0, at).flat_map(i => left_of_piece(tags, pieces, i))
+
+    prove dropped.has(at) == tags.any(tag => tag.covers(at))
     if not dropped.has(at) { post.extend(piece.bytes) }
   }
 

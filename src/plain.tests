@@ -8,7 +8,7 @@ fn spelled(post: Str) -> Text {
 fn expect_dropped(post: Str, wanted: Str, dropped_count: Size) {
   stripped = drop_plain(spelled(post), dark_theme([]).after)
   expect stripped.post.utf8_lossy() == spelled(wanted)
-  expect stripped.dropped_count == dropped_count
+  expect stripped.dropped.size == dropped_count
 }
 
 fn expect_kept(post: Str) { expect_dropped(post, post, 0) }
