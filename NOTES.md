@@ -1,9 +1,9 @@
 # Notes
 
 ## Open questions
-1. Should `--drop-plain` keep a tag whose going would turn words into markup? As built it does, since
-   rules 3 and 10 outrank the option. Without its tag, `a[[color=black]i[/color]]` would be `a[i]`,
-   which begins italics.
+1. Should `--drop-plain` keep a tag whose going would turn words into markup? As built it does,
+   since rules 3 and 10 outrank the option. Without its tag, `a[[color=black]i[/color]]` would be
+   `a[i]`, which begins italics.
 2. Is a color tag whose value can't be read "a color tag that stays"? As built it is, so a plain tag
    inside it stays too. A forum may draw a color that `recolor` can't read.
 
@@ -102,9 +102,9 @@ Dropping plain tags:
   that stays is open where it opens. One whose value can't be read is a color tag that stays.
 - Its closing tag is the one that would have closed it. If the end of a quotation or of the post
   closes it, it has none.
-- If dropping would join the text around some tags into a new tag, or lengthen one, the first of them
-  stays, and so do the color tags inside that. A name that's text because it's never closed, as in
-  `a[0]` or `[sic]`, isn't a new tag.
+- If dropping would join the text around some tags into a new tag, or lengthen one, the first of
+  them stays, and so do the color tags inside that. A name that's text because it's never closed, as
+  in `a[0]` or `[sic]`, isn't a new tag.
 - If the post would still be read differently, as it can be after a stray quotation mark in a tag,
   all of its tags stay. A tag that stays isn't counted or reported.
 
