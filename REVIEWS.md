@@ -90,3 +90,85 @@ gives no warning, unless that's said.
     4.08:1. It's listed as a failure.
 11. **Should a skipped post's earlier copy stay in OUT?** The report lists the post as not adapted,
     but the copy from the last run is still there, in that run's colors.
+
+## 2027-01-09, at 57c3e89
+A second review, of what the first didn't try. It found two more bugs, and neither loses data. Bugs
+and questions are numbered on from the first review's. The theme is example/theme.json unless
+another is given.
+
+**Tried,** all through the built program:
+- 72,000 drawn posts on six dark themes, looking for needlessly bad hues, look-alikes that were split
+  up, and highlights that merged while a color was free. That found bug 5 and question 18.
+- 57,600 more, on four old pages, one of them dark. Each was run plain, doubled, and with pins and
+  `--colors`. None was refused, doubling changed no replacement, no pin gave way without cause or
+  unlisted, and the list's counts of posts were right.
+- About 50 posts by hand, mostly of help prose with brackets, and 54 spellings of CSS colors.
+- OUT reached through `..`, missing folders and dangling links, pipes and folders in the way of its
+  files, and adapting the output again. No original was touched.
+- A table of 216 colors on 216 highlights, with a palette of 240 (4 s). One post of 52 MB took 5 s
+  and 1.2 GB, or 7 s and 1.9 GB with `--drop-plain`.
+
+### Bugs, worst first
+**4. Words such as `[Left Alt]` or `[right click]` are left illegible, and aren't listed.**
+
+    Hold [highlight=cyan][Left Alt][/highlight] and drag.
+    [color=red]Never [highlight]just [right click] it[/highlight]![/color]
+
+- Right: they're legible or listed (rule 1), as `[Alt]` and `[double click]` are in their place.
+  Those get #1e1f26 (10.40:1) and #5c2326 (9.34:1). These too are words that a reader sees. They're
+  never closed, and neither README.md nor NOTES.md makes a tag of them.
+- Seen: `[Left Alt]` is #e6e6ea on #6fe0d6, which is 1.26:1. In the second post, "just" and "it"
+  each get a tag, and `[right click]` between them is #ff8a85 on #f1e479, which is 1.74:1. The
+  report has no failure, and the exit code is 0.
+
+**5. Blue words leave the links' color, and take one that other text needed.** With the example
+theme's first four colors, and `"palette": ["#a8b1ff"]`:
+
+    a [color=steelblue]Note[/color] [quote][color=blue]Get[/color] [url=x]it[/url][/quote]
+
+- Right: "Get" is #7cc4ff like the link, "Note" is #a8b1ff, and nothing is lost. That's what comes
+  out without the `[quote]` tags, and both colors are legible on a quotation. NOTES.md says that a
+  color "that's like a link's joins the post's links", and README.md that colors are kept apart
+  while a legible one is free.
+- Seen: "Get" is #a8b1ff, and "Note" has the link's #7cc4ff. The lost distinction is listed.
+- With the whole example theme, "Get" still takes #a8b1ff, so "Note" turns gray. With Dracula's
+  colors and teal for steelblue, "Get" has the color of plain text if the post has none, and
+  `--drop-plain` then drops its tag. The report warns of neither.
+
+### For the owner to decide
+Each of these follows README.md or NOTES.md, or falls in a gap that they name, and could still hurt.
+The exit code is 0, and the report gives no warning, unless that's said.
+
+12. **Should a color tag with no `=` and no closing tag be words?**
+    `Choose [Color Black] in the menu.` becomes `Choose [Color #e6e6ea] in the menu.` With
+    `--drop-plain` the words are gone: `Choose  in the menu.`
+13. **Should `[email removed]` begin a link?** It's never closed, so the rest of the post is taken
+    for a link's text. In `[color=red]Mail [email removed] and [highlight]back up[/highlight][/color]`
+    the last words are reported at 4.73:1, in the link color. If the forum draws them red, they're
+    3.90:1. `[email protected]` is read the same way.
+14. **Does the forum show a closing tag that it doesn't know?** If so, `[/home]` is text that's
+    never checked. In `Mount [highlight=cyan][/home][/highlight] first.` it's 1.26:1.
+15. **Does it draw colors in code, in an author's name, or behind a table's cell?** The navy stays in
+    `[code]name=[color=navy]x[/color][/code]`, at 1.22:1, and in `[quote="[color=navy]Ann[/color]"]`.
+    In a bare address, it would be listed. Plain text in `[TD="bgcolor: #FFFFFF"]` is 1.24:1.
+16. **Should posts whose names begin with a dot be listed?** `.gtkrc-2.0 is ignored.txt` and
+    `...and icons?.txt` are missing from OUT, and the report doesn't mention them.
+17. **Should an old page that hides its own text be refused?** With
+    `"original": {"text": "#eee", "background": "#222"}`, the old `quote` is still its default of
+    #eeeeee. So the plain text of every quotation is taken for a spoiler, and made invisible:
+    `[quote][color=#2e303b]Try this[/color][/quote]`. It's listed, but only as hidden text.
+18. **Should two colors be able to trade hues?** With all of Nord, and #3b4252 for `quote`, "Safe"
+    comes out yellow (#ebcb8b) and "Risky" green (#a3be8c). The other way round is just as legible
+    and distinct.
+
+        a [color=orangered]Stop[/color] [quote][color=teal]Note[/color] [color=green]Safe[/color] [color=orange]Risky[/color][/quote]
+
+19. **Should a post that's all in one color become plain?** `[color=gray]Edited in 2009.[/color]`
+    gets the theme's `text`, though the palette has a gray, and `--drop-plain` then drops its tag.
+20. **Should a transparent highlight stay transparent?** Pasted `[bgcolor=transparent]` becomes
+    `[bgcolor=#1e1f26]`, even with `--drop-plain`. It will show as a box if the theme's `background`
+    is adjusted later.
+21. **Should a white spoiler stay hidden in a quotation?** `[color=white]Alt+F2[/color]` does on the
+    page. Inside `[quote]`, where it was all but invisible on #eeeeee, it's shown at 5.33:1.
+22. **Should a sample of a color be left alone?** In `[bgcolor=#2e3436]    [/bgcolor] #2e3436`, the
+    dark patch turns #e6e6ea beside its unchanged label.
