@@ -1,11 +1,7 @@
 # Notes
 
 ## Open questions
-1. Should `--drop-plain` keep a tag whose going would turn words into markup? As built it does,
-   since rules 3 and 10 outrank the option. Without its tag, `a[[color=black]i[/color]]` would be
-   `a[i]`, which begins italics.
-2. Is a color tag whose value can't be read "a color tag that stays"? As built it is, so a plain tag
-   inside it stays too. A forum may draw a color that `recolor` can't read.
+None.
 
 ## Rules that must always hold
 1. Text that I could see meets the contrast that I asked for, or the report lists it as a failure.
