@@ -113,6 +113,18 @@ test "the output can't overlap an input" with scenarios {
   })
 }
 
+test "a reversed run is refused, and the first can be run again" with scenarios {
+  with_tool(() => {
+    write_file("site/posts/a", warning)
+    first = run_command("site/posts dark --theme theme")
+    expect first.exit_code == 0
+    expect run_command("dark/posts site --theme theme")
+      == refusal("site: OUT has a report.txt or something in posts/, and no run made it")
+    expect read_file("site/posts/a") == warning and read_file("site/report.txt") is none
+    expect run_command("site/posts dark --theme theme") == first
+  })
+}
+
 test "bad input is refused before anything is written" with scenarios {
   with_tool(() => {
     write_file("bad", theme_with("reddish"))
