@@ -38,6 +38,9 @@ type Source { name: Text, path: Path }
 
 const report_name = "report.txt"
 
+// A run knows an OUT that an earlier one made by this file.
+const mark_name = ".made-by-recolor"
+
 claim never uses files except [files.read, run]
 
 fn main() -> u8 {
@@ -188,6 +191,18 @@ fn file_name(path: Str) -> Str { path.cut_last('/').1 else path }
 
 fn is_dot_file(path: Str) -> Bool { file_name(path).starts_with(".") }
 
+// Whether OUT was found to have a run's mark, or else no report and nothing in posts/.
+spec fn is_out_ours() -> Bool {
+  io.Folder.exists(_, mark_name) returned true
+    or (io.Folder.exists(_, report_name) returned false and has_no_posts())
+}
+
+spec fn has_no_posts() -> Bool {
+  (any io.Folder.stat(_, name) returned stat {
+    name == "posts" and stat?.kind != :folder and stat?.kind != :link
+  }) or any io.Folder.list_names(_, name) returned names { name == "posts" and names.is_empty() }
+}
+
 // The old report goes first and the new one comes last, so a report always describes the posts that
 // are beside it. A Folder follows no links, so none that's in OUT can lead a write to an original.
 fn write_all(
@@ -208,6 +223,10 @@ fn write_all(
     io.lock,
     io.sync_tree,
   ]
+
+  // No file is replaced or removed in an OUT that no run made.
+  claim before io.Folder.save(_, _, _, _, _) { is_out_ours() }
+  claim before io.Folder.remove(_, _) { is_out_ours() }
 
   // What's saved as a post is what `adapt` made of the bytes that were read.
   claim before save_post(_, name, adapted) {

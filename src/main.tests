@@ -125,6 +125,27 @@ test "a reversed run is refused, and the first can be run again" with scenarios 
   })
 }
 
+test "no file is replaced or removed in an OUT that no run made, whatever it has" with scenarios {
+  names = ["report.txt", "posts/a", "posts/old/b", "posts/.other", "a", "old/posts/a"]
+  mine = names.filter(_ => each(false, true))
+  with_tool(() => {
+    for name in mine { write_file("out/{name}", "mine") }
+    is_taken = mine.any(name => name == "report.txt" or name.starts_with("posts/"))
+
+    // A run that's refused mustn't make way for the next.
+    for _ in 0..2 {
+      expect run_command("in out --theme theme").exit_code == if is_taken { 2 } else { 0 }
+      for name in names {
+        if mine.has(name) {
+          expect read_file("out/{name}") == "mine"
+        } else if is_taken {
+          expect read_file("out/{name}") is none
+        }
+      }
+    }
+  })
+}
+
 test "bad input is refused before anything is written" with scenarios {
   with_tool(() => {
     write_file("bad", theme_with("reddish"))
