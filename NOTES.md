@@ -12,7 +12,8 @@ None.
    replacement for both (rule 2) outranks legibility, and the failures are listed.
 5. Colors that an author told apart can still be told apart by a reader, or the report says that
    they can't.
-6. My original posts are never overwritten.
+6. My original posts are never overwritten. A run never replaces or removes a file in an OUT that no
+   run made.
 7. A link's address and a quotation's author come out exactly as they went in.
 8. A color that I pinned has my replacement in every post, unless it's hidden text or the report
    lists that pin for that post.
@@ -110,5 +111,7 @@ Files:
 - A post that meets a bug while it's adapted, as when it doesn't read back as planned, isn't saved.
   It's reported as not adapted, and the other posts go on.
 - OUT can't hold the posts, the theme or the pins, or be among the posts.
+- In an OUT with no mark, a folder or a name that begins with a dot counts as something in posts/,
+  and so does a link in place of posts/.
 - A run replaces its own files in OUT and leaves any others, even an earlier run's. It removes the
   old report first and writes the new one last, so a run that stops partway leaves none.

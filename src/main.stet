@@ -33,6 +33,9 @@ Options is cli.Cli {
 
 type Failure = bad_input(Text) | write_failed(Text)
 
+// OUT has files that a run could replace, and no run made it.
+type ForeignOut {}
+
 // `name` is where the adapted post goes below OUT/posts.
 type Source { name: Text, path: Path }
 
@@ -122,7 +125,12 @@ fn run(options: Options) -> Report {
   }
 
   write_all(sources, options.out.path(), palette, options.drop_plain, edit report) catch e {
-    fail Failure.write_failed("the output is incomplete: {e}")
+    fail match e {
+      ForeignOut(_) => Failure.bad_input(
+        "{options.out}: OUT has a {report_name} or something in posts/, and no run made it"
+      )
+      io.Error(cause) => Failure.write_failed("the output is incomplete: {cause}")
+    }
   }
 
   report
@@ -217,6 +225,7 @@ fn write_all(
   claim never uses files except [
     files.read,
     io.Folder.open_or_create,
+    io.Folder.open_to_write,
     io.Folder.make_folders,
     io.Folder.save,
     io.Folder.remove,
@@ -227,6 +236,10 @@ fn write_all(
   // No file is replaced or removed in an OUT that no run made.
   claim before io.Folder.save(_, _, _, _, _) { is_out_ours() }
   claim before io.Folder.remove(_, _) { is_out_ours() }
+
+  // Nor is it marked. Any other OUT is, before a file is saved, so a run that stops can be redone.
+  claim before io.Folder.open_to_write(_, name, _, _, _) { name == mark_name and is_out_ours() }
+  claim before io.Folder.save(_, _, _, _, _) { io.Folder.open_to_write returned _ }
 
   // What's saved as a post is what `adapt` made of the bytes that were read.
   claim before save_post(_, name, adapted) {
@@ -260,6 +273,8 @@ fn write_all(
 
   folder = io.Folder.open_or_create(out)
   _lock = io.lock("{out}/")
+  if is_foreign(folder) { fail ForeignOut {} }
+  _ = folder.open_to_write(mark_name)
   folder.remove(report_name)
   for at, source in sources {
     invariant report.needs_attention() or save_post.calls.size == at
@@ -272,6 +287,14 @@ fn write_all(
 
   io.sync_tree(out)
   folder.save(report_name, report.full_text())
+}
+
+// We can't look behind a link, so one in place of posts/ is taken to have something in it.
+fn is_foreign(out: io.Folder) -> Bool {
+  if out.exists(mark_name) { return false }
+  if out.exists(report_name) { return true }
+  posts = out.stat("posts") else return false
+  posts.kind == :link or (posts.kind == :folder and not out.list_names("posts").is_empty())
 }
 
 fn save_post(folder: io.Folder, name: Str, adapted: Adapted) {

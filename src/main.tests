@@ -163,7 +163,8 @@ test "bad input is refused before anything is written" with scenarios {
 
 test "a run that can't finish leaves no report" with scenarios {
   with_tool(() => {
-    write_file("out/report.txt", "an earlier run's")
+    expect run_command("in/a out --theme theme").exit_code == 0
+    expect read_file("out/report.txt") is not none
     write_file("out/posts/old", "in the way of a folder")
     expect run_command("in out --theme theme").exit_code == 3
     expect read_file("out/report.txt") is none
@@ -208,6 +209,20 @@ test "a report describes the post beside it, wherever a power cut or a failure c
     accent = if io.read_text("out/report.txt").contains("-> {red}") { red } else { orange }
     expect io.read_text("out/posts/a") == "[color={accent}]Stop[/color] here"
   }
+}
+
+test "a first run can be redone, wherever a power cut or a failure stopped it"
+    with Fs, Disk, FileInfo, FileControl = FakeDisk.new() {
+  io.save("a", warning)
+  changes = each(0..30)
+  if each(true, false) { Disk.power_loss_after = changes } else { Fs.failing_changes = [changes] }
+  adapt_with(orange) catch _ { expect changes < 29 }
+  Disk.restart(each(0..6))
+  Fs.failing_changes = []
+  Disk.power_loss_after = -1
+
+  adapt_with(red)
+  expect io.read_text("out/posts/a") == adapted_warning and io.exists("out/report.txt")
 }
 
 test "two runs into one folder act as if one ran after the other" with scenarios {

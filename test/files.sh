@@ -38,16 +38,23 @@ grep -qF "OUT can't hold the pins" stderr
 # No link leads a write to an original.
 ln -s posts alias
 expect_exit 2 posts alias
-mkdir linked_folder
+mkdir -p linked_folder linked_file/posts hard_linked/posts
 ln -s ../posts linked_folder/posts
-expect_exit 3 posts linked_folder
-mkdir -p linked_file/posts
 ln -s ../../posts/icons.txt linked_file/posts/icons.txt
-expect_exit 3 posts linked_file
-mkdir -p hard_linked/posts
 ln posts/icons.txt hard_linked/posts/icons.txt
+for out in linked_folder linked_file hard_linked; do
+  expect_exit 2 posts $out
+  [ "$(ls -A $out)" = posts ]
+  touch $out/.made-by-recolor
+done
+expect_exit 3 posts linked_folder
+expect_exit 3 posts linked_file
 expect_exit 0 posts hard_linked
 diff -r "$example/posts" posts
+
+# An empty posts/ has nothing to lose.
+mkdir -p empty/posts
+expect_exit 0 posts empty
 
 # A link or a pipe among the posts is listed, and isn't opened.
 ln -s icons.txt posts/link
