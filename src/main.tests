@@ -235,6 +235,9 @@ test "two runs into one folder act as if one ran after the other" with scenarios
 const nord = `"text": "#d8dee9", "background": "#2e3440", "link": "#88c0d0", "quote": "#3b4252"`
 const example = `"text": "#e6e6ea", "background": "#1e1f26", "link": "#7cc4ff", "quote": "#2e303b"`
 
+const example_palette =
+  "#ff8a85 #ffb86c #f1e479 #84dd8b #6fe0d6 #a8b1ff #e0a0f5 #a2a5b0 #5c2326 #544a12 #1d4a28 #1f3d63"
+
 fn write_theme(roles: Str, palette: Str) {
   colors = palette.words().map(color => "\"{color}\"").join(", ")
   write_file("theme.json", "\{{roles}, \"palette\": [{colors}]}\n")
@@ -361,9 +364,7 @@ test "an unquoted address with any other brackets makes no link" with scenarios 
 test "no tag is put into an unquoted address that has brackets" with scenarios {
   with_tool(() => {
     post = "[color=red]See [highlight][url=/?a[b]=1]this[/url][/highlight][/color]"
-    palette = "#ff8a85 #ffb86c #f1e479 #84dd8b #6fe0d6 #a8b1ff #e0a0f5 #a2a5b0 #5c2326 #544a12 "
-      + "#1d4a28 #1f3d63"
-    expect adapt_one(post, example, palette, losses: 0).contains("[url=/?a[b]=1]")
+    expect adapt_one(post, example, example_palette, losses: 0).contains("[url=/?a[b]=1]")
   })
 }
 
@@ -420,7 +421,13 @@ test "a contrast of 1.5 can be asked for" with scenarios {
 
 // Writes posts/a.txt, posts/b.txt and so on.
 fn write_posts(posts: [Str]) {
-  for at, post in posts { write_file("posts/{"abcd"[at..at + 1]}.txt", "{post}\n") }
+  for at, post in posts { write_file("posts/{"abcde"[at..at + 1]}.txt", "{post}\n") }
+}
+
+fn expect_posts(wanted: [Str]) {
+  for at, post in wanted {
+    expect read_file("out/posts/{"abcde"[at..at + 1]}.txt") == "{post}\n"
+  }
 }
 
 fn with_colors(outcome: CommandResult, lines: [Str]) -> CommandResult {
@@ -573,9 +580,7 @@ fn run_dropping(wanted: [Str], dropped: Str, options: Str = "") -> CommandResult
   without = run_command("posts out --theme theme.json {options}")
   report = read_file("out/report.txt") else panic("the report was written")
   outcome = run_command("posts out --theme theme.json --drop-plain {options}")
-  for at, post in wanted {
-    expect read_file("out/posts/{"abcd"[at..at + 1]}.txt") == "{post}\n"
-  }
+  expect_posts(wanted)
 
   counts = without.stdout.cut_text("The report is in").0
   with_line = "{counts}Plain color tags dropped: {dropped}\n"
@@ -684,5 +689,52 @@ test "only tags that were left out of saved posts are counted" with scenarios {
     write_file("posts/c.txt", concat(["[color=black]a", [0]]))
     wanted = ["a".repeat(1204), "a[[color=#e6e6ea]i[/color]]"]
     expect run_dropping(wanted.map(post => post[..]), "1,204").exit_code == 1
+  })
+}
+
+test "words in brackets are neither rewritten nor dropped" with scenarios {
+  with_tool(() => {
+    write_theme(example, example_palette)
+    write_posts([
+      "Choose [Color Black] in the menu.",
+      "[Background]\nColor=30,31,38\n[color=red]Stop[/color]",
+      "[bg] Bulgarian, under [Color]",
+      "[color=red]Choose [Color Black] now[/color]",
+      "[color black]Pasted[/color] [highlight]Apply[/highlight]",
+    ])
+    wanted = [
+      "Choose [Color Black] in the menu.",
+      "[Background]\nColor=30,31,38\n[color=#ff8a85]Stop[/color]",
+      "[bg] Bulgarian, under [Color]",
+      "[color=#ff8a85]Choose [Color Black] now[/color]",
+      "Pasted [highlight=#544a12]Apply[/highlight]",
+    ]
+    expect run_dropping(wanted, "1", "--colors")
+      == with_colors(summed_up(0, "5 posts", "{nothing_lost}\nPlain color tags dropped: 1"), [
+        "text #000000 in 4 posts: #e6e6ea (4)",
+        "text #ff0000 in 2 posts: #ff8a85 (2)",
+        "highlight #ffff00 in 1 post: #544a12 (1)",
+      ])
+  })
+}
+
+test "words in brackets are made legible, and an unclosed [b] isn't words" with scenarios {
+  with_tool(() => {
+    write_theme(example, example_palette)
+    write_posts([
+      "Hold [highlight=cyan][Left Alt][/highlight] and drag.",
+      "[color=red][right click][/color]",
+      "[color=red]Mail [email removed] now[/color]",
+      "Plain [color=green][b][/color]",
+    ])
+    outcome = run_command("posts out --theme theme.json --colors")
+    expect_posts([
+      "Hold [highlight=#6fe0d6][color=#1e1f26][Left Alt][/color][/highlight] and drag.",
+    ])
+    expect outcome == with_colors(summed_up(0, "4 posts", nothing_lost), [
+      "text #000000 in 2 posts: #e6e6ea (2), #1e1f26 (1)",
+      "text #ff0000 in 2 posts: #ff8a85 (2)",
+      "highlight #00ffff in 1 post: #6fe0d6 (1)",
+    ])
   })
 }
