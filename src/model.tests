@@ -370,6 +370,93 @@ test "a forum's own tag that holds only text is a word, whatever the text" (seed
   }
 }
 
+// Parts of a post, with a bar between each two. One that begins with a bracket is a single tag, and
+// one that begins with x may hold tags where nothing is markup. A plus sign keeps parts together.
+const bracketed_parts =
+  "[Color Black]|[colour red]|[color]|[color=red]|[color=black]|[/color]|[/color]|[/COLOUR]|"
+    + "[Background]|[background=cyan]|[/background]|[bg]|"
+    + "[highlight]|[highlight cyan]|[highlight=cyan]|[/highlight]|"
+    + "[Left Alt]|[Left]|[left=1]|[/left]|[b]|[b ]|[* note]|"
+    + "[quote of the day]|[quote]|[quote by=Ann]|[/quote]|"
+    + "[email removed]|[/email]|[url here]|[url=a]|[/url]|[url]+a+[/url]|"
+    + "[own words]|[own=1]|[/own]|[own]+x+[/own]|"
+    + "[code here]|[plain text]|[img here]|[code c]+c+[/code]|[img=a]+[img here]+[/img]|"
+    + "x[code][/color][/left][highlight=red][/code]|x[plain][color=red][/email][/plain]|"
+    + "x[img][/background][/img]|x[font='[/color]']|x|x| "
+
+fn name_in(tag: Str) -> Text {
+  tag.trim_chars(ascii_set("[/]")).cut(' ').0.cut('=').0.lower_ascii().replace("colour", "color")
+}
+
+// The position of each part that's words in brackets, by the rule as it was asked for.
+fn find_words_in_brackets(parts: [Text]) -> List<Size> {
+  var open = List<Size>()
+  for at, part in parts {
+    if part.starts_with("[/") {
+      named = open.filter(each => name_in(parts[each]) == name_in(part))
+      closed = named.last_where(each => parts[each].has('=')) else named.last()
+      open.retain(each => each != closed)
+    } else if part.starts_with("[") {
+      open.push(at)
+    }
+  }
+
+  open.filter(at => {
+    is_color = name_in(parts[at]) is "color" | "highlight" | "background" | "bg"
+    not parts[at].has('=') and (is_color or parts[at].trim_suffix("]").words().count() > 1)
+  })
+}
+
+// Respells a tag so that it can't be words. Links that have no value are never drawn unclosed.
+fn with_equals(part: Str) -> Text {
+  if not part.starts_with("[") or part.starts_with("[/") or part.has('=') or part == "[url]" {
+    return part
+  }
+
+  if part.has(' ') { part.replace(" ", "=") } else { part.replace("]", "=yellow]") }
+}
+
+fn pairs_in(post: Str, palette: Palette) -> List<(Pair, Pair)> {
+  adapt(post, palette).changes.map(change => (change.before, change.after))
+}
+
+test "words in brackets are adapted as any words are, and all other tags are tags" (seed: u64) {
+  palette = Palette(theme_of(:nord, close_colors), 4.5)
+  all = bracketed_parts.split('|').list()
+  var rng = random.new(seed)
+  for _ in 0..50 {
+    // A post that repeats a few neighbors in the list is the likeliest to pair them up.
+    kinds = List.filled_by(3, _ => rng.below(all.size)).flat_map(at => all[at..].first_items(5))
+    parts = List
+      .filled_by(rng.below(14), _ => draw(edit rng, kinds))
+      .flat_map(each => each.split('+').map(part => Text(part)))
+    words = find_words_in_brackets(parts)
+    post = parts.join("")
+    unbracketed = List.filled_by(parts.size, at => {
+      if words.has(at) { "<{parts[at].trim_chars(ascii_set("[]"))}>" } else { parts[at] }
+    })
+
+    for drops_plain in [false, true] {
+      adapted = adapt(post, palette, drops_plain)
+      wanted = adapt(unbracketed.join(""), palette, drops_plain)
+
+      // A plain tag that its quotation ends may be waiting for a closing tag that comes later. If
+      // words would get that in its place, all of the tags stay.
+      if post.contains("[/quote]") and adapted.dropped_count == 0 and wanted.dropped_count > 0 {
+        expect adapted.post == adapt(post, palette).post and not words.is_empty()
+        continue
+      }
+
+      expect adapted.post == wanted.post.replace("<", "[").replace(">", "]")
+      expect adapted.changes == wanted.changes and adapted.unread == wanted.unread
+    }
+
+    respelled =
+      unbracketed.map(part => if part == "[color]" { "[color=]" } else { with_equals(part) })
+    expect pairs_in(post, palette) == pairs_in(respelled.join(""), palette)
+  }
+}
+
 // A post that's written a part at a time, with the report's line for each color that it will keep.
 data Draft { post: Text = "", unread: List<Text> = [] }
 
