@@ -1,7 +1,10 @@
 # Notes
 
 ## Open questions
-None.
+1. When a closing tag is given out, to tell words from tags, is a tag still open after its quotation
+   has ended? As built it is, since the rule doesn't mention quotations. So `[highlight]` is a tag
+   in `[quote][highlight]a[/quote][/highlight]`, but it's words in
+   `[quote][highlight=red]a[/quote] [highlight]b[/highlight]`.
 
 ## Rules that must always hold
 1. Text that I could see meets the contrast that I asked for, or the report lists it as a failure.
@@ -20,11 +23,16 @@ None.
 9. A pin never makes text miss a contrast that it would have met without pins.
 10. All text is drawn in the same colors with `--drop-plain` as without it.
 11. A run without `--drop-plain` drops no tag, and has no count of dropped tags.
+12. Words in brackets come out exactly as they went in, and are legible or listed.
 
 ## Other rules
 Reading a post:
 - A tag that's never closed lasts to the end of its quotation, or else of the post. Tags may
   overlap, and a stray closing tag does nothing.
+- In README.md's rule for words in brackets, anything but spaces after a name is another word.
+  `[colour]` and `[color]` are one name, but a highlight's five names are five. Tags that are only
+  shown, as in code, don't count, except that `[code here]`, `[plain text]`, `[img here]` and the
+  like are paired among all later tags of their name.
 - A quotation mark quotes a value only if its partner comes before `]`, a space, `;` or `,`. So
   `[quote='Tis [mod] Ann]` is unquoted and can hold pairs, and `[quote="Ann" date=[7]]` is text.
 - Nothing is markup inside code, `[noparse]`, a picture or video, or a `[url]` with no value. If one
@@ -101,9 +109,10 @@ Dropping plain tags:
   closes it, it has none.
 - If dropping would join the text around some tags into a new tag, or lengthen one, the first of
   them stays, and so do the color tags inside that. A name that's text because it's never closed, as
-  in `a[0]` or `[sic]`, isn't a new tag.
+  in `a[0]`, `[sic]` or `[Left Alt]`, isn't a new tag.
 - If the post would still be read differently, as it can be after a stray quotation mark in a tag,
-  all of its tags stay. A tag that stays isn't counted or reported.
+  or if words in brackets would get a closing tag, all of its tags stay. A tag that stays isn't
+  counted or reported.
 
 Files:
 - A file with a zero byte, a link and a pipe are skipped and reported. Names that begin with a dot

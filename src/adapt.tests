@@ -51,7 +51,7 @@ test "highlights that hold only spaces stay apart, as in a key to a chart" {
 }
 
 test "no tag is put into a link's address" {
-  expect adapted_text("[highlight]a[url='/?q[b]=1']b[/url]").contains("[url='/?q[b]=1']")
+  expect adapted_text("[highlight=yellow]a[url='/?q[b]=1']b[/url]").contains("[url='/?q[b]=1']")
 }
 
 test "a picture or an address that's never closed doesn't last to the end of a later one" {
@@ -61,7 +61,7 @@ test "a picture or an address that's never closed doesn't last to the end of a l
 }
 
 test "no tag is put into a forum's own tag whose text has brackets" {
-  expect adapted_text("[highlight][icode]argv[0][/icode]")
+  expect adapted_text("[highlight=yellow][icode]argv[0][/icode]")
     == "[highlight=#ffff80][color=#181818][icode]argv[0][/icode][/color]"
 }
 
@@ -75,6 +75,7 @@ test "a tag is listed if it's closed anywhere in the address that it opens in" {
     ("[url][color=navy]a[color=red]b[/color][/url][/color]", "red"),
     ("[url][bg=navy]=a[color=red]b[/highlight][/url]", "navy"),
     ("[url]?f[color]=red[/color][/url]", ""),
+    ("[url][color=navy]a[Color Black][/color][/url]", "navy"),
   )
   expect adapt(post, Palette(dark_theme([]), 4.5)).unread
     == [Unread { line: 1, value: value.bytes }]
@@ -118,6 +119,12 @@ table Fragment    | source: Str {
   named_value     | "[url a="
   open_picture    | "[img"
   prose           | "[0]"
+  lit             | "[highlight=yellow]"
+  color_words     | "[Color Black]"
+  link_words      | "[url x]"
+  code_words      | "[code x]"
+  picture_words   | "[img x]"
+  own_words       | "[x x]"
   unquoted_link   | "[url="
   unquoted_pair   | "[quote=[0]"
   byte_order_mark | "\u{feff}"
@@ -125,7 +132,8 @@ table Fragment    | source: Str {
 
 // Adapting panics if the result doesn't read back as planned.
 test "broken markup reads back with the same words" (is_lit: Bool, fragments: List<Fragment>) {
-  post = (if is_lit { "[highlight]" } else { "" }) + fragments.map(each => each.source).join("")
+  post =
+    (if is_lit { "[highlight=yellow]" } else { "" }) + fragments.map(each => each.source).join("")
   expect words_of(adapted(post)) == words_of(post)
 }
 

@@ -1,6 +1,7 @@
 // Cuts a post into pieces, and says what each means for color. A post is bytes and not text, since
 // old posts come in many encodings, and all of the markup is ASCII.
 import ./color { Tint, parse_tint }
+import ./pairing { Pairing, Turn }
 import ./tag { Span, Tag, read_tag, trim }
 
 // The tags that change how their contents are colored.
@@ -48,7 +49,12 @@ pub spec fn suits(kind: Kind, bytes: [u8]) -> Bool {
 fn read_value(bytes: [u8]) -> Tint? { parse_tint(bytes.utf8_lossy()) }
 
 // A forum's own tag that holds only text counts as words, unless `keeps_own_tags_whole` is false.
-pub fn split(post: [u8], keeps_own_tags_whole: Bool = true) -> List<Piece> {
+// `is_address` says that this is the text of a bare address, which may have keys such as ?f[bg]=1.
+pub fn split(
+  post: [u8],
+  keeps_own_tags_whole: Bool = true,
+  is_address: Bool = false,
+) -> List<Piece> {
   // No byte is lost, added or moved.
   claim result.flat_map(piece => piece.bytes) == post
 
@@ -56,7 +62,7 @@ pub fn split(post: [u8], keeps_own_tags_whole: Bool = true) -> List<Piece> {
   claim every piece in result { suits(piece.kind, piece.bytes) }
 
   var pieces = List<Piece>(), at: Size = 0
-  cuts = find_cuts(post, keeps_own_tags_whole)
+  cuts = scan(post, keeps_own_tags_whole, is_address).cuts
   for index, cut in cuts {
     invariant at == start_of(cuts, index)
     invariant at <= post.size and pieces.flat_map(piece => piece.bytes) == post[..at]
@@ -86,6 +92,17 @@ table meaning_of(name: Str) -> Meaning {
   else                                  => :unknown
 }
 
+// Whether a tag of this meaning never has markup inside it.
+fn Meaning.is_verbatim(self) -> Bool { self is :code | :literal | :media }
+
+// Whether this tag is words unless it has a closing tag of its own, as [Color Black],
+// [Background] and [Left Alt] are.
+fn may_be_words(post: [u8], tag: Tag, start: Size) -> Bool {
+  not tag.is_closing
+    and not tag.has_equals(post, start)
+    and (tag.has_value(post, start) or meaning_of(tag.name) is :element(:color | :highlight))
+}
+
 // A piece, which begins where the one before it ends.
 data Cut { kind: Kind, end: Size }
 
@@ -106,45 +123,85 @@ type Scanner {
   // Where each name's last closing tag begins. This saves searching the rest of the post again for
   // each tag that's never closed.
   last_closings: Map<Text, Size>,
-  keeps_own_tags_whole: Bool = true,
+  words_in_brackets: Set<Size>,  // where each begins
+  keeps_own_tags_whole: Bool,
   cuts: List<Cut> = [],
 }
   claim all_suit(@cuts, @post)
 
 pub const byte_order_mark = "\u{feff}"
 
-fn find_cuts(post: [u8], keeps_own_tags_whole: Bool) -> List<Cut> {
-  claim all_suit(result, post)
+// Only a scan shows which tags are markup, and so which of them are closed. If some turn out to be
+// words, it's done again.
+fn scan(post: [u8], keeps_own_tags_whole: Bool = true, is_address: Bool = false) -> Scanner {
+  claim result.post == post
 
-  var scanner = Scanner { post, last_closings: find_last_closings(post), keeps_own_tags_whole }
-  var at: Size = 0
-  if post.starts_with(byte_order_mark) { scanner.cut(:other, byte_order_mark.size) }
-  while post[at..].find('[') is some(distance) {
-    start = at + distance
-    at = if read_tag(post, start) is some(tag) { scanner.take_tag(tag, start) } else { start + 1 }
+  (last_closings, words_in_brackets) = look_ahead(post)
+  var scanner = Scanner { post, last_closings, words_in_brackets, keeps_own_tags_whole }
+  unclosed = scanner.cut_all(is_address).unclosed_words()
+  if not unclosed.is_empty() {
+    scanner.words_in_brackets.add_all(unclosed)
+    scanner.cuts.clear()
+    _ = scanner.cut_all(is_address)
   }
 
-  scanner.cut_text(:words, post.size)
-  scanner.cuts
+  scanner
 }
 
-fn find_last_closings(post: [u8]) -> Map<Text, Size> {
-  var closings = Map<Text, Size>()
-  for at, byte in post {
-    if byte == '[' and read_tag(post, at) is some(tag) and tag.is_closing {
-      closings[tag.name] = at
+// Finds each name's last closing tag, and words such as [code here]. A scan has to know those
+// beforehand, or it would take what follows them for code. It pairs the other tags itself.
+fn look_ahead(post: [u8]) -> (Map<Text, Size>, Set<Size>) {
+  var closings = Map<Text, Size>(), pairing = Pairing()
+  for start, byte in post {
+    if byte != '[' { continue }
+    tag = read_tag(post, start) else continue
+    if tag.is_closing {
+      closings[tag.name] = start
+      pairing.close(tag.name)
+    } else if meaning_of(tag.name).is_verbatim() {
+      // An earlier tag gets no turn before this one, since it may only be shown in code.
+      pairing.open(tag.name, :usual, if may_be_words(post, tag, start) { start } else { none })
     }
   }
 
-  closings
+  (closings, pairing.unclosed_words())
+}
+
+// Cuts the whole post, and returns how the tags that it met pair up.
+fn Scanner.cut_all(edit self, is_address: Bool) -> Pairing {
+  var pairing = Pairing(), at: Size = 0
+  if @post.starts_with(byte_order_mark) { @cut(:other, byte_order_mark.size) }
+  while @post[at..].find('[') is some(distance) {
+    start = at + distance
+    at = start + 1
+    tag = read_tag(@post, start) else continue
+    if @words_in_brackets.has(start) { continue }
+    at = @take_tag(tag, start)
+    if meaning_of(tag.name).is_verbatim() { continue }
+    if not tag.is_closing {
+      words_at: Size? = if may_be_words(@post, tag, start) { start } else { none }
+      pairing.open(tag.name, @turn_of(tag, start, is_address), words_at)
+    }
+
+    // An address or a forum's own tag may have been taken together with its closing tag.
+    if tag.is_closing or at > tag.end { pairing.close(tag.name) }
+  }
+
+  @cut_text(:words, @post.size)
+  pairing
+}
+
+fn Scanner.turn_of(self, tag: Tag, start: Size, is_address: Bool) -> Turn {
+  is_key = is_address and tag.is_bare and @post.get(tag.end) == '='
+  if tag.has_equals(@post, start) { :first } else if is_key { :last } else { :usual }
 }
 
 // Every tag that would be markup if it stood among words, even if it's in code or in another tag.
 pub fn find_possible_markup(post: [u8]) -> List<Span> {
-  scanner = Scanner { post, last_closings: find_last_closings(post) }
+  scanner = scan(post)
   var spans = List<Span>()
   for start, byte in post {
-    if byte != '[' { continue }
+    if byte != '[' or scanner.words_in_brackets.has(start) { continue }
     tag = read_tag(post, start) else continue
     needs_closing = match meaning_of(tag.name) {
       :element(:link) => not tag.has_value(post, start)
@@ -189,7 +246,7 @@ fn Scanner.take_tag(edit self, tag: Tag, start: Size) -> Size {
 // it stays whole among the words and no tag goes inside.
 fn Scanner.take_unknown(edit self, tag: Tag, start: Size) -> Size {
   if @is_prose(tag) { return start + 1 }
-  next = @find_tag(tag.end, each => not @is_prose(each))
+  next = @find_tag(tag.end, (each, _) => not @is_prose(each))
     else panic("a tag that's closed has a closing tag")
   if @keeps_own_tags_whole and next.is_closing and next.name == tag.name {
     next.end
@@ -223,7 +280,11 @@ fn Scanner.cut_value(edit self, element: Element, tag: Tag, start: Size) -> Size
 fn Scanner.cut_target(edit self, kind: Kind, tag: Tag, start: Size) -> Size {
   proved require kind is not :color(_) | :highlight(_)
 
-  next = @find_tag(tag.end, each => each.name == tag.name) else return start + 1
+  // If this has an equals sign, words such as [url here] can't take its closing tag.
+  has_equals = tag.has_equals(@post, start)
+  next = @find_tag(tag.end, (each, at) => {
+    each.name == tag.name and not (has_equals and may_be_words(@post, each, at))
+  }) else return start + 1
 
   // An address may have a key that looks like a tag, as in ?page[url]=1.
   is_reopened = not next.is_closing and @post.get(next.end) != '='
@@ -276,9 +337,11 @@ fn Scanner.is_closed(self, tag: Tag) -> Bool {
   @last_closings.get(tag.name) is some(last) and last >= tag.end
 }
 
-fn Scanner.find_tag(self, from: Size, is_wanted: fn(Tag) -> Bool) -> Tag? {
+// `is_wanted` is given each tag and where it begins.
+fn Scanner.find_tag(self, from: Size, is_wanted: fn(Tag, Size) -> Bool) -> Tag? {
   for at in from..@post.size {
-    if @post[at] == '[' and read_tag(@post, at) is some(tag) and is_wanted(tag) { return tag }
+    if @post[at] != '[' or @words_in_brackets.has(at) { continue }
+    if read_tag(@post, at) is some(tag) and is_wanted(tag, at) { return tag }
   }
 
   none

@@ -26,6 +26,22 @@ test "brackets in prose are words" {
   expect texts_of("the [code] tag", :words) == ["the [code] tag"]
 }
 
+test "a closing tag goes to the latest open tag of its name, those with an equals sign first" {
+  expect texts_of("[Left Alt][left x]a[/left]", :words) == ["[Left Alt]", "a"]
+  expect texts_of("[colour=red][Color Black][/color]", :words) == ["[Color Black]"]
+  expect texts_of("[color=red][Color Black]a[/color][/color]", :words) == ["a"]
+  expect texts_of("[Background]a[/highlight]", :words) == ["[Background]a"]
+  expect texts_of("[quote][bg]a[/quote][/bg]", :words) == ["a"]
+  expect texts_of("[code here][code]a[/code]", :words) == ["[code here]"]
+  expect texts_of("[url t=1]a[url here][/url]", :address) == ["a[url here]"]
+}
+
+test "a tag that's only shown in code neither closes another nor takes its closing tag" {
+  expect texts_of("[Color Black][code][/color][/code]", :words) == ["[Color Black]"]
+  expect texts_of("[bg][code][bg=red][/code]a[/bg]", :words) == ["a"]
+  expect texts_of("[code][code=c][/code][code c]a[/code]", :code) == ["[code=c]", "a"]
+}
+
 test "tags inside code, addresses, pictures and noparse aren't markup" {
   expect texts_of("[code][color=red]a[/color][/CODE]", :code) == ["[color=red]a[/color]"]
   expect texts_of("[url]/?a[b]=1[/url]", :address) == ["/?a[b]=1"]

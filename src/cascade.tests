@@ -21,7 +21,7 @@ test "a link overrides a color around it, but not one inside it" {
 }
 
 test "a quotation covers a highlight and inherits a color, and code inherits neither" {
-  expect seen("[color=red][highlight][quote]a[/quote]b[code]c[/code]")
+  expect seen("[color=red][highlight=yellow][quote]a[/quote]b[code]c[/code]")
     == ["a #ff0000 on #eeeeee", "b #ff0000 on #ffff00", "c #000000 on #eeeeee"]
 }
 
@@ -35,7 +35,7 @@ test "tags can overlap, and a stray closing tag does nothing" {
 }
 
 test "the end of a quotation closes what was opened in it" {
-  expect seen("[color=red][quote][color=green][highlight]a[/quote]b")
+  expect seen("[color=red][quote][color=green][highlight=yellow]a[/quote]b")
     == ["a #008000 on #ffff00", "b #ff0000 on #ffffff"]
 }
 
@@ -45,5 +45,6 @@ test "a value that isn't a color has no effect, but takes its closing tag" {
 }
 
 test "a translucent color shows what's under it" {
-  expect seen("[highlight][highlight=transparent][color=#00000080]a") == ["a #7f7f00 on #ffff00"]
+  expect seen("[highlight=yellow][highlight=transparent][color=#00000080]a")
+    == ["a #7f7f00 on #ffff00"]
 }

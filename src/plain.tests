@@ -62,6 +62,7 @@ test "a tag stays if the words around it would join into markup, and other tags 
     "<[>color=red]a",
     "[</b>]",
     "[<own>]a[/own]",
+    "[<Left Alt>]a[/left]",
     "[<noparse>]a[noparse]b[/noparse]",
     "a[/co<de>]",
     "[quote=<Ann>]a",
@@ -81,6 +82,7 @@ test "every tag stays if the post would still be read differently" {
   expect_kept(
     each(
       "<a>[img]a[img]<=>[img]b[/img]",
+      "[quote]<a[/quote][Color Black]>",
       `<a>[b="a]<b>[color="#eeeeee"]c>"]`,
       `<a>[b="a]<>[color="#eeeeee"]>[i="]`,
     )
@@ -88,6 +90,6 @@ test "every tag stays if the post would still be read differently" {
 }
 
 test "a tag goes if the words around it join into other words" {
-  name = each("0", "sic", "see below", "img", "url", "code")
+  name = each("0", "sic", "see below", "img", "url", "code", "Left Alt", "Background")
   expect_dropped("a[<{name}>]", "a[{name}]", 1)
 }

@@ -41,23 +41,23 @@ test "a color that reads like a link is replaced as one only if the post has lin
 }
 
 test "a highlight takes a dark tint of its hue if there is one, and else its text turns dark" {
-  expect planned("[highlight]a", [red, yellow, olive]) == [(white, olive)]
-  expect planned("[highlight]a", [red, yellow]) == [(page, yellow)]
+  expect planned("[highlight=yellow]a", [red, yellow, olive]) == [(white, olive)]
+  expect planned("[highlight=yellow]a", [red, yellow]) == [(page, yellow)]
 }
 
 test "a highlight suits text that no tag can recolor" {
-  expect planned("[highlight][url]a[/url]", [yellow]) == [(sky, panel)]
+  expect planned("[highlight=yellow][url]a[/url]", [yellow]) == [(sky, panel)]
 }
 
 test "a highlight gives up its hue before it merges the colors on it" {
-  post = "[highlight][color=red]a[color=green]b[color=navy]c"
+  post = "[highlight=yellow][color=red]a[color=green]b[color=navy]c"
   expect planned(post, [red, green, yellow]) == [(red, panel), (green, panel), (sky, panel)]
 }
 
 test "a highlight gives up its hue before the colors on it read alike" {
   gold = rgb(0x686000)
   cream = rgb(0xffffe8)
-  post = "[highlight]a[color=red]b"
+  post = "[highlight=yellow]a[color=red]b"
   expect planned(post, [gold, cream, red]) == [(white, panel), (red, panel)]
 }
 

@@ -43,6 +43,8 @@ pub fn read_tag(post: [u8], start: Size) -> Tag? {
   }
 }
 
+pub fn Tag.has_equals(self, post: [u8], start: Size) -> Bool { post[start..@end].has('=') }
+
 // Whether the tag that begins at `start` has a value that isn't empty. Attributes aren't one, so
 // neither [url t=1] nor [url="" t=1] has.
 pub fn Tag.has_value(self, post: [u8], start: Size) -> Bool {

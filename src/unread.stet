@@ -29,7 +29,7 @@ fn find_in_address(address: [u8], first_line: Int) -> List<Unread> {
 // An address ends at its first closing tag, so only an [email] nests in a [url], or the other way
 // round.
 fn split_address(address: [u8]) -> List<Piece> {
-  split(address).flat_map(piece => {
+  split(address, is_address: true).flat_map(piece => {
     if piece.kind == :address { split_address(piece.bytes) } else { List.filled(1, piece) }
   })
 }
