@@ -738,3 +738,34 @@ test "words in brackets are made legible, and an unclosed [b] isn't words" with 
     ])
   })
 }
+
+test "a highlight suits an address that has to fail, and the words beside it" with scenarios {
+  with_tool(() => {
+    roles = `"text": "#839496", "background": "#002b36", "link": "#268bd2", "quote": "#073642"`
+    write_theme(roles, "#fdf6e3 #d33682")
+    write_posts([
+      "[highlight=pink][color=blue]Download:[/color] [url]http://a[/url][/highlight]",
+      "[highlight]Get [url]http://a/b[/url][/highlight]",
+    ])
+    expect run_command("posts out --theme theme.json")
+      == summed_up(1, "2 posts", "Contrast failures: 2\nLost distinctions: 2")
+    failure = `a.txt:1: "http://a": #0000ee on #ffc0cb -> #268bd2 on #002b36 (4.08:1)`
+    expect read_file("out/report.txt") is some(report)
+      and report.contains("failures\n{failure}\nb.txt:1: \"http://a/b\": ")
+      and report.contains("a.txt: backgrounds #ffffff, #ffc0cb -> #002b36\n")
+  })
+}
+
+test "where nothing is legible, words like an address get the most contrast" with scenarios {
+  with_tool(() => {
+    write_theme(example, example_palette)
+    write_posts(["[quote][color=blue]See[/color] [url]http://a[/url][/quote]"])
+    stdout = "Adapted 1 post for a contrast of 12:1.\nContrast failures: 2\n"
+      + "Lost distinctions: 0\nThe report is in out/report.txt.\n"
+    expect run_command("posts out --theme theme.json --contrast 12 --colors")
+      == with_colors(CommandResult { exit_code: 1, stdout }, [
+        "text #0000ee in 1 post: #7cc4ff (1)",
+        "text #0000ff in 1 post: #e6e6ea (1)",
+      ])
+  })
+}
