@@ -57,8 +57,8 @@ pub fn adapt(post: [u8], palette: Palette, drops_plain: Bool = false) -> Adapted
   claim every change in result.changes { palette.theme.has_pair(change.after) }
   claim every _, color in result.new_colors { palette.has(color) }
 
-  // Text is illegible only if no color of the theme would be legible on its new background, if it
-  // stays hidden, or if it has the colors of code or an address, where no tag can go.
+  // Text is illegible only if it has the most contrast that the theme allows on its new background,
+  // if it stays hidden, or if it has the colors of code or an address, where no tag can go.
   claim every change in result.changes {
     is_as_legible_as_can_be(change.after, palette)
       or (is_hidden(change.before) and change.after.text == change.after.background)

@@ -153,11 +153,10 @@ fn check_rules(post: Str, theme: Theme, wanted: Contrast, pins: [Pin] = []) {
       expect failures.any(line => line.contains(change))
       expect is_locked or theme.palette.all(text => ratio(text, now.background) < wanted)
 
-      // A highlight could have taken any color, unless code or an address is on it.
+      // A highlight could have taken any color.
       is_highlight =
         was.background != theme.before.background and was.background != theme.before.quote
-      if is_highlight
-          and not before.letters.any(each => each.is_locked and each.background == was.background) {
+      if is_highlight and not is_locked {
         expect theme.palette.all(ground => theme.palette.all(text => ratio(text, ground) < wanted))
       }
     }
@@ -1015,6 +1014,76 @@ test "the list of colors counts what a reader sees in each post" (seed: u64) {
 
   expect report.color_lines()
     == color_lines_of(:text, text) + color_lines_of(:highlight, highlights)
+}
+
+// The rest is about addresses that have to fail, and follows the words in which that was asked for.
+
+fn check_failing_addresses(post: Str, theme: Theme, wanted: Contrast, pins: [Pin]) {
+  palette = Palette(theme, wanted, Pins(pins))
+  letters = seen_in(post, palette)
+  is_locked = List.filled_by(letters.size, at => {
+    letters.any(each => each.was.is_locked and is_same_pair(each.was, letters[at].was))
+  })
+
+  others = List
+    .filled_by(letters.size, at => at)
+    .filter(at => not is_locked[at] and not is_still_hidden(letters[at]))
+
+  // Other text is legible, or else has the most contrast that it can.
+  for now in others.map(at => letters[at].now) {
+    most = theme.palette.map(text => ratio(text, now.background)).max() else panic("a palette")
+    expect ratio(now.text, now.background) >= min(wanted, most)
+  }
+
+  link = theme.after.link
+  if theme.palette.any(ground => ratio(link, ground) >= wanted) { return }
+
+  // None of it fails that wouldn't with hidden words in place of each address.
+  without = seen_in(with_addresses_hidden(post, theme.before), palette)
+  for at in others {
+    if ratio(without[at].now.text, without[at].now.background) >= wanted {
+      expect ratio(letters[at].now.text, letters[at].now.background) >= wanted
+    }
+  }
+
+  // A highlight gives its address the most, unless it only stands for the page or a quotation.
+  for address in letters.filter(each => each.was.letter == 'a') {
+    ground = address.was.background
+    if [theme.before.background, theme.before.quote].any(each => distance(each, ground) < 0.025) {
+      continue
+    }
+
+    suitable = theme.palette.filter(each => theme.palette.any(text => ratio(text, each) >= wanted))
+    has_others = others.any(at => letters[at].was.background == ground)
+    choices = if has_others and not suitable.is_empty() { suitable } else { theme.palette }
+    expect choices.has(address.now.background)
+    expect choices.all(each => ratio(link, each) <= ratio(link, address.now.background))
+  }
+}
+
+// The post has one letter on each line.
+fn with_addresses_hidden(post: Str, look: Look) -> Text {
+  post.lines()
+    .map(line => {
+      ground = read_post(line, look).letters[0].background
+      line.replace("[url]a[/url]", "[color={ground}]x[/color]")
+    })
+    .join("\n")
+}
+
+test "an address that has to fail gets what it can, and costs other text nothing" (seed: u64) {
+  words: List<Words> = [:address, :address, :link, :code, :plain, :dark_gray, :blue, :red, :white]
+  var rng = random.new(seed)
+  for _ in 0..20 {
+    colors = List.filled_by(4 + rng.below(5), _ => rgb(rng.below(0x1000000)))
+    after = Look { text: colors[0], background: colors[1], link: colors[2], quote: colors[3] }
+    theme = new_theme(Look {}, after, colors)
+    post = List
+      .filled_by(rng.below(8), _ => post_of([(draw(edit rng, Place.all), draw(edit rng, words))]))
+      .join("\n")
+    pins = if rng.below(2) == 0 { draw_pins(edit rng, theme) } else { [] }
+    check_failing_addresses(post, theme, draw(edit rng, Wanted.all).ratio, pins)
+  }
 }
 
 // The rest is about dropping plain tags, and follows the words in which that was asked for.

@@ -36,7 +36,8 @@ pub fn make_plan(rendering: Rendering, palette: Palette) -> Plan {
 }
 
 // All replacements are the theme's. Text is left illegible only if it stays hidden, if no tag can
-// reach it, or if no color of the palette would be legible on its new background.
+// reach it, or if no color of the palette would be legible on its new background and it has the
+// one with the most contrast.
 spec fn is_sound(plan: Plan, rendering: Rendering, palette: Palette) -> Bool {
   (every original, replacement in plan {
     is_as_legible_as_can_be(replacement, palette)
@@ -128,8 +129,10 @@ fn separate_pairs(
 }
 
 pub spec fn is_as_legible_as_can_be(pair: Pair, palette: Palette) -> Bool {
-  pair.meets(palette.contrast)
-    or not palette.theme.palette.any(text => Pair { ..pair, text }.meets(palette.contrast))
+  pair.meets(palette.contrast) or (
+    not palette.theme.palette.any(text => Pair { ..pair, text }.meets(palette.contrast))
+      and pair.text == palette.most_legible_on(pair.background)
+  )
 }
 
 // A choice can fall short if it was made for a locked color that only looks like this one.
