@@ -24,6 +24,7 @@
 10. All text is drawn in the same colors with `--drop-plain` as without it.
 11. A run without `--drop-plain` drops no tag, and has no count of dropped tags.
 12. Words in brackets come out exactly as they went in, and are legible or listed.
+13. An address that fails makes no text of another color fail.
 
 ## Other rules
 Reading a post:
@@ -55,6 +56,11 @@ Choosing colors, where no pin decides:
 - Code and a bare address always have the theme's colors, and so does other text in the post that
   had the same pair. If those aren't legible, all of them are failures.
 - If no color of the palette is legible on a background, text gets the one with the most contrast.
+  That includes text whose color is only like that of code or an address.
+- If a bare address can't meet the contrast on any color, a highlight under it gets the one that
+  gives it the most, among those on which the highlight's other text can be legible, or among all if
+  there are none. That outranks text pins, distinctions and hue. Hidden text and text with the
+  address's own colors aren't other text. A highlight like the page or a quotation still joins it.
 - Backgrounds that a reader would confuse, such as #fff and #f8f8f8, aren't a distinction, in a post
   or in the palette. Highlights that were all alike are replaced as one, and one that was like the
   page or a quotation gets its color.
@@ -88,6 +94,8 @@ Pins:
 - A highlight with no pin, or whose pin gave way, is chosen for legibility first, then for the text
   pins that can be followed on it, then for distinctions and hue. So it may merge with another
   background, which is reported.
+- A highlight that's like the page or a quotation joins it when its pin gives way, unless no color
+  is legible there (rule 13). Then it's chosen as other highlights are.
 - A pinned color never moves. One that clashes with it moves to a free color if there is one, apart
   from the theme's own colors and the nearly plain text and page-like highlights that go with them.
 - A pin that a post doesn't follow throughout gets one line, for the first text that lacks its

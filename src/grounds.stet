@@ -1,7 +1,7 @@
 // Chooses a post's backgrounds together with the text colors on each.
 import ./cascade { Rendering }
 import ./color { Color, Pair }
-import ./inks { Ink, Palette, failure_cost, free_swatches, sharing_cost }
+import ./inks { Ink, Palette, free_swatches, sharing_cost }
 import ./likeness { Shade, find_leaders, find_lettering_leaders, look_alike, mismatch }
 import ./matching { match_up }
 import ./pinning { Pinning, cost_to_pins }
@@ -86,16 +86,18 @@ pub fn choose(rendering: Rendering, pinning: Pinning, palette: Palette) -> Choic
     }
   }
 
+  choices.choose_under_failing_addresses(occurring, locked, palette)
   occurring.retain((ground, _) => not choices.grounds.has(ground))
   choices.choose_highlights(occurring, pinning, palette)
   choices
 }
 
-// The color that a pin is for leads all the highlights that follow it, and no others.
+// The color that a pin is for leads all the highlights that follow it, or that it left stranded.
 fn find_ground_leaders(grounds: [Color], pinning: Pinning, before: Look) -> Map<Color, Color> {
   unpinned = grounds.filter(ground => not pinning.grounds.has(ground))
   var leaders = find_leaders([before.background, before.quote], unpinned)
   for ground, pin in pinning.grounds { leaders[ground] = pin.original }
+  for ground, pin in pinning.stranded { leaders[ground] = pin.original }
   leaders
 }
 
@@ -140,6 +142,31 @@ fn Choices.choose_for_page(
   @inks[ground] = inking.replacements
 }
 
+// An address that's illegible on every color would cost the same on each, so it isn't left to be
+// weighed against hues and distinctions. The only locked text on a highlight is an address.
+fn Choices.choose_under_failing_addresses(
+  edit self,
+  highlights: Map<Color, Inks>,
+  locked: Set<Pair>,
+  palette: Palette,
+) {
+  proved require @are_from(palette)
+  claim @are_from(palette)
+
+  if locked.is_empty() or palette.has_ground_for_address() { return }
+  with_other_text = Set.of(@shown.difference(locked).map(pair => @ground_leaders[pair.background]))
+  for ground, inks in highlights {
+    if inks.any((_, is_locked) => is_locked) {
+      @set_highlight(
+        ground,
+        palette.best_ground_for_address(with_other_text.has(ground)),
+        inks,
+        palette,
+      )
+    }
+  }
+}
+
 // A swatch suits a highlight as well as it suits both its color and the text that's on it.
 fn Choices.choose_highlights(
   edit self,
@@ -156,16 +183,10 @@ fn Choices.choose_highlights(
   text_pins = @text_pins_by_ground(pinning)
   costs = described.map(((ground, inks)) => {
     pins = text_pins.get(ground.color) else Set()
-
-    // An address and the words that look like it count as one failure, though the words could be
-    // legible alone. That mustn't let pins push a highlight to where nothing is.
-    needs_check = not pinning.is_empty() and inks.any(ink => ink.is_locked)
     palette.swatches.map(swatch => {
-      is_hopeless = needs_check and not palette.has_legible_on(swatch.shade.color)
       mismatch(ground, old_page, swatch.shade, new_page)
         + palette.choose_inks(inks, ground, swatch.shade).cost
         + cost_to_pins(pins, swatch.shade.color, palette)
-        + if is_hopeless { failure_cost } else { 0 }
     })
   })
 

@@ -749,7 +749,9 @@ test "a highlight suits an address that has to fail, and the words beside it" wi
     ])
     expect run_command("posts out --theme theme.json")
       == summed_up(1, "2 posts", "Contrast failures: 2\nLost distinctions: 2")
-    failure = `a.txt:1: "http://a": #0000ee on #ffc0cb -> #268bd2 on #002b36 (4.08:1)`
+
+    // The report rounds 4.079 down.
+    failure = `a.txt:1: "http://a": #0000ee on #ffc0cb -> #268bd2 on #002b36 (4.07:1)`
     expect read_file("out/report.txt") is some(report)
       and report.contains("failures\n{failure}\nb.txt:1: \"http://a/b\": ")
       and report.contains("a.txt: backgrounds #ffffff, #ffc0cb -> #002b36\n")

@@ -761,7 +761,11 @@ test "no text vanishes unlisted, at any contrast that can be asked for" (
       List.filled_by(rng.below(12), _ => (draw(edit rng, Place.all), draw(edit rng, Words.all)))
     )
     accents = List.filled_by(rng.below(3), _ => draw(edit rng, close_colors))
-    palette = Palette(theme_of(draw(edit rng, Scheme.all), accents), wanted)
+    theme = theme_of(draw(edit rng, Scheme.all), accents)
+
+    // An address vanishes in a quotation that has the links' color.
+    look = Look { ..theme.after, quote: draw(edit rng, [theme.after.quote, theme.after.link]) }
+    palette = Palette(new_theme(theme.before, look, theme.palette), wanted)
     adapted = adapt(post, palette)
     var report = Report(wanted)
     report.add_post("post", adapted, palette)

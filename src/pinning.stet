@@ -3,11 +3,18 @@ import ./cascade { Rendering, Run }
 import ./color { Color, Pair, Role }
 import ./grounds { is_hidden }
 import ./inks { Palette, failure_cost }
+import ./likeness { look_alike }
 import ./pins { Pin }
 
 // The pin for each of a post's original colors that has one. A highlight's is left out if it gives
 // way in this post.
-pub data Pinning { text: Map<Color, Pin> = Map(), grounds: Map<Color, Pin> = Map() }
+pub data Pinning {
+  text: Map<Color, Pin> = Map(),
+  grounds: Map<Color, Pin> = Map(),
+  // The highlights whose pin gives way, and that mustn't go back to the color of the page or a
+  // quotation, since no text is legible there.
+  stranded: Map<Color, Pin> = Map(),
+}
 
 pub spec fn Pinning.is_from(self, palette: Palette) -> Bool {
   (every _, pin in @text { palette.has(pin.replacement) })
@@ -29,8 +36,16 @@ pub fn find_pinning(rendering: Rendering, palette: Palette) -> Pinning {
     }
   }
 
+  var stranded = copy grounds
+  stranded.retain((ground, pin) => giving_way.has(pin) and is_like_illegible_page(ground, palette))
   grounds.retain((_, pin) => not giving_way.has(pin))
-  Pinning { text: find_covered(:text, pairs.map(pair => pair.text), palette), grounds }
+  Pinning { text: find_covered(:text, pairs.map(pair => pair.text), palette), grounds, stranded }
+}
+
+fn is_like_illegible_page(ground: Color, palette: Palette) -> Bool {
+  (before, after) = (palette.theme.before, palette.theme.after)
+  if look_alike(ground, before.background) { return not palette.has_legible_on(after.background) }
+  look_alike(ground, before.quote) and not palette.has_legible_on(after.quote)
 }
 
 // The only locked text on a highlight is an address, which shows even if it was hidden.
@@ -53,7 +68,9 @@ fn find_covered(role: Role, originals: [Color], palette: Palette) -> Map<Color, 
   covered
 }
 
-pub fn Pinning.is_empty(self) -> Bool { @text.is_empty() and @grounds.is_empty() }
+pub fn Pinning.is_empty(self) -> Bool {
+  @text.is_empty() and @grounds.is_empty() and @stranded.is_empty()
+}
 
 // The color that a pin gives to this text, unless it's hidden or that wouldn't be legible.
 pub fn Pinning.text_on(self, original: Pair, new_ground: Color, palette: Palette) -> Color? {

@@ -129,3 +129,10 @@ test "a highlight that a pin displaces stays legible for words that look like an
   pins = each(Pins([]), Pins([highlight_pin(0x00ffff, yellow)]))
   expect adapt(post, Palette(theme, 7.0, pins)).changes[1].after.meets(7.0)
 }
+
+// Nothing is legible in a quotation at this contrast, and the address isn't anywhere.
+test "an address doesn't send a pinned highlight's words to where they can't be legible" {
+  palette = Palette(dark_theme([]), 12.0, Pins([highlight_pin(0xf0f0f0, page)]))
+  post = "[bg=#f0f0f0]a{each("", "[url]b[/url]")}"
+  expect adapt(post, palette).changes[0].after == Pair { text: white, background: page }
+}

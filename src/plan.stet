@@ -129,10 +129,9 @@ fn separate_pairs(
 }
 
 pub spec fn is_as_legible_as_can_be(pair: Pair, palette: Palette) -> Bool {
-  pair.meets(palette.contrast) or (
-    not palette.theme.palette.any(text => Pair { ..pair, text }.meets(palette.contrast))
-      and pair.text == palette.most_legible_on(pair.background)
-  )
+  pair.meets(palette.contrast)
+    or (not palette.theme.palette.any(text => Pair { ..pair, text }.meets(palette.contrast))
+      and pair.text == palette.most_legible_on(pair.background))
 }
 
 // A choice can fall short if it was made for a locked color that only looks like this one.
@@ -146,5 +145,5 @@ fn made_legible(original: Pair, chosen: Pair, palette: Palette) -> Pair {
   old_ground = Shade(original.background)
   new_ground = Shade(chosen.background)
   nearest = legible.min_by(text => mismatch(ink, old_ground, Shade(text), new_ground))
-  Pair { ..chosen, text: nearest else chosen.text }
+  Pair { ..chosen, text: nearest else palette.most_legible_on(chosen.background) }
 }

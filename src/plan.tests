@@ -128,6 +128,13 @@ test "a color that only looks like a locked one is still made legible" {
   expect rendering.runs.map(run => plan[run.pair].text) == [sky, white]
 }
 
+test "where nothing is legible, text that looks like code gets the most contrast" {
+  theme = dark_theme([rgb(0xffffff)])
+  rendering = render(split("[code]a[/code][quote][color=#333]b"), theme.before)
+  plan = make_plan(rendering, Palette(theme, 21.0))
+  expect rendering.runs.map(run => plan[run.pair].text) == [white, rgb(0xffffff)]
+}
+
 test "a color that looks like an illegible address keeps its hue" {
   theme = with_link(rgb(0x4060c0), [red, sky])
   expect planned_for("[color=blue]a[/color][url]b[/url]", theme)[0] == (sky, page)
