@@ -771,3 +771,24 @@ test "where nothing is legible, words like an address get the most contrast" wit
       ])
   })
 }
+
+test "a no-break space takes no color from a warning" with scenarios {
+  with_tool(() => {
+    write_theme(example, example_palette)
+    write_posts([
+      "[color=red]Warning[/color][color=darkred]\u{a0}[/color] text",
+      "Plain[color=#333]\u{a0} \u{3000}\u{2009}[/color]text",
+      "Go [color=green]\u{e0}[/color] Paris",
+    ])
+    outcome = run_command("posts out --theme theme.json --colors")
+    expect_posts([
+      "[color=#ff8a85]Warning[/color][color=#ff8a85]\u{a0}[/color] text",
+      "Plain[color=#e6e6ea]\u{a0} \u{3000}\u{2009}[/color]text",
+    ])
+    expect outcome == with_colors(summed_up(0, "3 posts", nothing_lost), [
+      "text #000000 in 3 posts: #e6e6ea (3)",
+      "text #008000 in 1 post: #84dd8b (1)",
+      "text #ff0000 in 1 post: #ff8a85 (1)",
+    ])
+  })
+}
