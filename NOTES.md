@@ -50,6 +50,8 @@ Reading a post:
 - `[colour]` is `[color]`, and hex digits need no `#`. A translucent color is blended with its
   background, and gets an opaque replacement.
 - Whitespace isn't a run. Nor is what the forum draws itself, such as bullets and "Ann wrote:".
+- Unicode's spaces are its White_Space characters beyond ASCII, so a zero-width space isn't one.
+  Inside a tag they aren't spaces.
 
 Choosing colors, where no pin decides:
 - Plain text and links keep the theme's colors where those are legible, and get a tag elsewhere.

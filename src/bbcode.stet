@@ -2,7 +2,8 @@
 // old posts come in many encodings, and all of the markup is ASCII.
 import ./color { Tint, parse_tint }
 import ./pairing { Pairing, Turn }
-import ./tag { Span, Tag, read_tag, trim }
+import ./spaces { Encoding, encoding_of, takes_room }
+import ./tag { Span, Tag, read_tag }
 
 // The tags that change how their contents are colored.
 pub type Element = color | highlight | link | quote
@@ -120,6 +121,7 @@ spec fn all_suit(cuts: [Cut], post: [u8]) -> Bool {
 
 type Scanner {
   post: [u8],
+  encoding: Encoding,
   // Where each name's last closing tag begins. This saves searching the rest of the post again for
   // each tag that's never closed.
   last_closings: Map<Text, Size>,
@@ -137,7 +139,14 @@ fn scan(post: [u8], keeps_own_tags_whole: Bool = true, is_address: Bool = false)
   claim result.post == post
 
   (last_closings, words_in_brackets) = look_ahead(post)
-  var scanner = Scanner { post, last_closings, words_in_brackets, keeps_own_tags_whole }
+  var scanner = Scanner {
+    post,
+    encoding: encoding_of(post),
+    last_closings,
+    words_in_brackets,
+    keeps_own_tags_whole,
+  }
+
   unclosed = scanner.cut_all(is_address).unclosed_words()
   if not unclosed.is_empty() {
     scanner.words_in_brackets.add_all(unclosed)
@@ -316,14 +325,14 @@ fn Scanner.cut_text(edit self, kind: Kind, end: Size) {
   proved require kind is not :color(_) | :highlight(_)
 
   start = @cuts.last()?.end else 0
-  visible = trim(@post, Span { start, end })
+  visible = @encoding.trim(@post, Span { start, end })
   if start < visible.start { @cut_whitespace(kind, start, visible.start) }
   if visible.start < visible.end { @cut(kind, visible.end) }
   if visible.end < end { @cut_whitespace(kind, visible.end, end) }
 }
 
 fn Scanner.cut_whitespace(edit self, beside: Kind, start: Size, end: Size) {
-  is_blank = beside == :words and @post[start..end].any(byte => byte is ' ' | '\t')
+  is_blank = beside == :words and takes_room(@post[start..end])
   @cut(if is_blank { :blank } else { :other }, end)
 }
 

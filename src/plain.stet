@@ -2,6 +2,7 @@
 import ./bbcode { Piece, byte_order_mark, find_possible_markup, split }
 import ./cascade { ColorTag, find_color_tags, render }
 import ./color { Pair, Tint }
+import ./spaces { encoding_of }
 import ./theme { Look }
 
 // A post, and the tags that were left out of it.
@@ -117,10 +118,10 @@ pub data Letter { byte: u8, pair: Pair, is_locked: Bool }
 // own tag holding only text, which is no change to that tag.
 pub fn letters_of(post: [u8], look: Look) -> List<Letter> {
   pieces = split(post, keeps_own_tags_whole: false)
+  encoding = encoding_of(post)
   var letters = List<Letter>()
   for run in render(pieces, look).runs {
-    for byte in pieces[run.piece].bytes.replace(byte_order_mark, "") {
-      if byte.is_space() { continue }
+    for byte in encoding.without_spaces(pieces[run.piece].bytes.replace(byte_order_mark, "")) {
       letters.push(Letter { byte, pair: run.pair, is_locked: run.is_locked })
     }
   }

@@ -126,7 +126,7 @@ fn unwrap_argument(post: [u8], start: Size, end: Size) -> Span {
 }
 
 // Narrows a span to leave out the whitespace at its ends.
-pub fn trim(post: [u8], span: Span) -> Span {
+fn trim(post: [u8], span: Span) -> Span {
   start = span.end - post[span.start..span.end].trim_start().size
   Span { start, end: start + post[start..span.end].trim_end().size }
 }

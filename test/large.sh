@@ -16,12 +16,14 @@ BEGIN {
     printf "[code][x][url][a=\"[noparse]" > "posts/unclosed"
     printf "[a b=\047[a=\" " > "posts/quoted"
     printf "%s[Left Alt][bg][code x][url x][img x]", n ? "" : "[own][url t=1][img=a]" > "posts/words"
+    printf "\302\240\343\200\200%s", n == 25000 ? "x" : "" > "posts/spaces"
     printf "[img] [url]=" > "posts/reopened"
     printf "[url=[a][b][quote=[" > "posts/unpaired"
     printf "%s[a][url=b][]", n ? "" : "[quote=" > "posts/pairs"
   }
   print "" > "posts/unpaired"
   print "" > "posts/pairs"
+  print "" > "posts/spaces"
   print "" > "posts/unclosed"
   print "" > "posts/quoted"
   print "[/img][/url]" > "posts/reopened"
@@ -29,7 +31,7 @@ BEGIN {
 }'
 
 "$PROGRAM" posts out --theme "$theme" > summary
-grep -qF 'Adapted 5,008 posts' summary
+grep -qF 'Adapted 5,009 posts' summary
 grep -qx 'Contrast failures: 0' summary
 cmp posts/words out/posts/words
 
@@ -47,7 +49,7 @@ awk 'BEGIN {
   printf "{\"text\":{%s},\"highlight\":{%s}}", substr(part, 2), substr(part, 2)
 }' > pins
 "$PROGRAM" posts pinned --theme "$theme" --pins pins --colors > summary
-grep -qF 'Adapted 5,008 posts' summary
+grep -qF 'Adapted 5,009 posts' summary
 grep -qx 'Contrast failures: 0' summary
 grep -qE '^text #000000 in 5,0[0-9]{2} posts: #e6e6ea ' summary
 without_colors pinned/posts > after
@@ -83,7 +85,7 @@ awk 'BEGIN {
 }'
 "$PROGRAM" posts kept --theme "$theme" > summary
 "$PROGRAM" posts dropped --theme "$theme" --drop-plain > summary
-grep -qF 'Adapted 5,012 posts' summary
+grep -qF 'Adapted 5,013 posts' summary
 count_tags() { cat "$1"/posts/* | grep -oF '[color=' | wc -l; }
 tr -d , < summary | grep -qx "Plain color tags dropped: $(($(count_tags kept) - $(count_tags dropped)))"
 grep -v '^Plain color tags dropped: ' dropped/report.txt | cmp - kept/report.txt
