@@ -186,7 +186,7 @@ fn Scanner.cut_all(edit self, is_address: Bool) -> Pairing {
     tag = read_tag(@post, start) else continue
     if @words_in_brackets.has(start) { continue }
     at = @take_tag(tag, start)
-    if meaning_of(tag.name).is_verbatim() { continue }
+    if meaning_of(tag.name).is_verbatim() or @is_prose(tag) { continue }
     if not tag.is_closing {
       words_at: Size? = if may_be_words(@post, tag, start) { start } else { none }
       pairing.open(tag.name, @turn_of(tag, start, is_address), words_at)
