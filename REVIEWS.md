@@ -1,4 +1,6 @@
 # Reviews
+Bugs 1 to 4 have been fixed, and so has what questions 1, 2, 10, 12 and 13 describe. The owner
+settled the other questions as built. Bug 5 stays, and README.md gives it as a limit.
 
 ## 2027-01-09, at 2715bf1
 Three bugs were found. None loses data, and none is in `--drop-plain`. The theme is
