@@ -136,7 +136,7 @@ pub const byte_order_mark = "\u{feff}"
 // Only a scan shows which tags are markup, and so which of them are closed. If some turn out to be
 // words, it's done again.
 fn scan(post: [u8], keeps_own_tags_whole: Bool = true, is_address: Bool = false) -> Scanner {
-  claim result.post == post
+  claim all_suit(result.cuts, post)
 
   (last_closings, words_in_brackets) = look_ahead(post)
   var scanner = Scanner {
