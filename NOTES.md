@@ -5,6 +5,10 @@
    has ended? As built it is, since the rule doesn't mention quotations. So `[highlight]` is a tag
    in `[quote][highlight]a[/quote][/highlight]`, but it's words in
    `[quote][highlight=red]a[/quote] [highlight]b[/highlight]`.
+2. Should a run spare a file that I put into a marked OUT myself? As built the mark covers the whole
+   folder, so a file in its posts/ that has a post's name is replaced.
+3. Should a highlight that's like the page or a quotation leave that color for an address that has
+   to fail? As built it doesn't, since that would make up a distinction.
 
 ## Rules that must always hold
 1. Text that I could see meets the contrast that I asked for, or the report lists it as a failure.
