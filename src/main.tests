@@ -16,8 +16,11 @@ fn theme_with(accent: Str) -> Text {
 const warning = "[color=red]Stop[/color] here"
 const adapted_warning = "[color=#ff8080]Stop[/color] here"
 
-fn with_tool(scene: fn()) {
-  scenarios.run(main, autostart: false, () => {
+fn with_tool(scene: fn()) { scenarios.run(main, autostart: false, scene) }
+
+// For the tests of files and folders, which need only a theme and some posts in in/.
+fn with_samples(scene: fn()) {
+  with_tool(() => {
     write_file("theme", theme_with("#ff8080"))
     write_file("in/a", warning)
     write_file("in/old/b", "[url]b[/url]")
@@ -29,29 +32,47 @@ fn refusal(message: Str) -> CommandResult {
   CommandResult { exit_code: 2, stderr: "recolor: {message}\n" }
 }
 
+const nothing_lost = "Contrast failures: 0\nLost distinctions: 0"
+
+fn summed_up(
+  exit_code: u8,
+  posts: Str,
+  counts: Str,
+  contrast: Str = "4.5",
+  out: Str = "out",
+) -> CommandResult {
+  heading = "Adapted {posts} for a contrast of {contrast}:1."
+  CommandResult { exit_code, stdout: "{heading}\n{counts}\nThe report is in {out}/report.txt.\n" }
+}
+
+// What the report begins with too.
+fn summary_in(outcome: CommandResult) -> Text { outcome.stdout.cut_text("The report is in").0 }
+
+fn with_colors(outcome: CommandResult, lines: [Str]) -> CommandResult {
+  CommandResult { ..outcome, stdout: "{outcome.stdout}{lines.join("\n")}\n" }
+}
+
 test "a folder of posts is adapted, and reported on" with scenarios {
-  with_tool(() => {
+  with_samples(() => {
     write_file("in/.git/config", "not a post")
-    summary =
-      "Adapted 2 posts for a contrast of 4.5:1.\nContrast failures: 0\nLost distinctions: 0\n"
-    expect run_command("in out --theme theme")
-      == CommandResult { stdout: "{summary}The report is in out/report.txt.\n" }
+    outcome = run_command("in out --theme theme")
+    expect outcome == summed_up(0, "2 posts", nothing_lost)
     expect read_file("out/posts/a") == adapted_warning
     expect read_file("out/posts/old/b") == "[url]b[/url]"
-    expect read_file("out/report.txt") is some(report) and report.starts_with(summary)
+    expect read_file("out/report.txt") is some(report) and report.starts_with(summary_in(outcome))
     expect read_file("in/a") == warning
   })
 }
 
 test "one post can be adapted alone" with scenarios {
-  with_tool(() => {
+  with_samples(() => {
     expect run_command("in/a out --theme theme").exit_code == 0
     expect read_file("out/posts/a") == adapted_warning
   })
 }
 
 test "a failure is listed, and the posts are still written" with scenarios {
-  with_tool(() => {
+  with_samples(() => {
     expect run_command("in out --theme theme --contrast 12").exit_code == 1
     expect read_file("out/report.txt") is some(report) and report.contains("\nold/b:1: \"b\": ")
     expect read_file("out/posts/a") == "[color=#eeeeee]Stop[/color] here"
@@ -59,7 +80,7 @@ test "a failure is listed, and the posts are still written" with scenarios {
 }
 
 test "a file that isn't text is listed, and the rest go on" with scenarios {
-  with_tool(() => {
+  with_samples(() => {
     write_file("in/0", [0xff, 0xfe, '[', 0])
     expect run_command("in out --theme theme").exit_code == 1
     expect read_file("out/report.txt") is some(report) and report.contains("\n0: it's binary")
@@ -70,7 +91,7 @@ test "a file that isn't text is listed, and the rest go on" with scenarios {
 
 test "a post or a folder that can't be read is listed, and the rest go on" with scenarios {
   name = each("a", "old")
-  with_tool(() => {
+  with_samples(() => {
     write_file("in/z", warning)
     main_host().edit_disk((edit disk) => {
       with Fs, Disk, FileInfo, FileControl = edit disk {
@@ -106,7 +127,7 @@ test "a post that doesn't read back as planned is listed, and the rest go on"
 
 test "the output can't overlap an input" with scenarios {
   arguments = each("in in", "in in/new", "in/old in", "in/a in", "in .", "in out/../in")
-  with_tool(() => {
+  with_samples(() => {
     write_file("out/other", "")
     expect run_command("{arguments} --theme theme")
       == refusal("OUT can't hold the posts or the theme, or be among the posts")
@@ -114,7 +135,7 @@ test "the output can't overlap an input" with scenarios {
 }
 
 test "a reversed run is refused, and the first can be run again" with scenarios {
-  with_tool(() => {
+  with_samples(() => {
     write_file("site/posts/a", warning)
     first = run_command("site/posts dark --theme theme")
     expect first.exit_code == 0
@@ -128,7 +149,7 @@ test "a reversed run is refused, and the first can be run again" with scenarios 
 test "no file is replaced or removed in an OUT that no run made, whatever it has" with scenarios {
   names = ["report.txt", "posts/a", "posts/old/b", "posts/.other", "a", "old/posts/a"]
   mine = names.filter(_ => each(false, true))
-  with_tool(() => {
+  with_samples(() => {
     for name in mine { write_file("out/{name}", "mine") }
     is_taken = mine.any(name => name == "report.txt" or name.starts_with("posts/"))
 
@@ -147,7 +168,7 @@ test "no file is replaced or removed in an OUT that no run made, whatever it has
 }
 
 test "bad input is refused before anything is written" with scenarios {
-  with_tool(() => {
+  with_samples(() => {
     write_file("bad", theme_with("reddish"))
     expect run_command("in out --theme bad")
       == refusal(`bad: "palette[0]": must be an opaque color, such as #ff8800 or orange`)
@@ -162,7 +183,7 @@ test "bad input is refused before anything is written" with scenarios {
 }
 
 test "a run that can't finish leaves no report" with scenarios {
-  with_tool(() => {
+  with_samples(() => {
     expect run_command("in/a out --theme theme").exit_code == 0
     expect read_file("out/report.txt") is not none
     write_file("out/posts/old", "in the way of a folder")
@@ -226,7 +247,7 @@ test "a first run can be redone, wherever a power cut or a failure stopped it"
 }
 
 test "two runs into one folder act as if one ran after the other" with scenarios {
-  with_tool(() => {
+  with_samples(() => {
     write_file("other", theme_with("pink"))
     check_concurrent("in out --theme theme", "in out --theme other")
   })
@@ -234,6 +255,10 @@ test "two runs into one folder act as if one ran after the other" with scenarios
 
 const nord = `"text": "#d8dee9", "background": "#2e3440", "link": "#88c0d0", "quote": "#3b4252"`
 const example = `"text": "#e6e6ea", "background": "#1e1f26", "link": "#7cc4ff", "quote": "#2e303b"`
+
+// This theme's links look like its text, so each post that has a link loses a distinction.
+const pale_links =
+  `"text": "#d8dee9", "background": "#2e3440", "link": "#eceff4", "quote": "#3b4252"`
 
 const example_palette =
   "#ff8a85 #ffb86c #f1e479 #84dd8b #6fe0d6 #a8b1ff #e0a0f5 #a2a5b0 #5c2326 #544a12 #1d4a28 #1f3d63"
@@ -243,28 +268,40 @@ fn write_theme(roles: Str, palette: Str) {
   write_file("theme.json", "\{{roles}, \"palette\": [{colors}]}\n")
 }
 
-// Adapts one post that has no contrast failure, and returns what was written for it.
-fn adapt_one(post: Str, roles: Str, palette: Str, losses: Int) -> Text {
-  write_theme(roles, palette)
-  write_file("posts/p.txt", "{post}\n")
-  stdout = "Adapted 1 post for a contrast of 4.5:1.\nContrast failures: 0\n"
-    + "Lost distinctions: {losses}\nThe report is in out/report.txt.\n"
-  expect run_command("posts out --theme theme.json") == CommandResult { stdout }
-  read_file("out/posts/p.txt") else panic("the post was written")
+// The posts are a.txt, b.txt and so on.
+fn post_name(at: Size) -> Text { "{"abcde"[at..at + 1]}.txt" }
+
+fn write_posts(posts: [Str]) {
+  for at, post in posts { write_file("posts/{post_name(at)}", "{post}\n") }
+}
+
+fn run_on_posts(options: Str = "") -> CommandResult {
+  run_command("posts out --theme theme.json {options}")
+}
+
+fn saved_post(at: Size = 0) -> Text {
+  read_file("out/posts/{post_name(at)}") else panic("the post was saved")
+}
+
+fn expect_posts(wanted: [Str]) {
+  for at, post in wanted { expect saved_post(at) == "{post}\n" }
 }
 
 const warning_and_link = "[color=red]Back up first.[/color] Read [url=faq]this[/url]."
 
 test "a warning doesn't come out looking like plain text while a color is free" with scenarios {
   with_tool(() => {
-    post = "[color=red]Back up first.[/color] Then [color=darkorange]restart[/color]."
     palette = "#434c5e #4c566a #e5e9f0 #eceff4 #8fbcbb #81a1c1 #5e81ac #bf616a #d08770 #ebcb8b "
       + "#a3be8c #b48ead"
-    adapted = adapt_one(post, nord, palette, losses: 0)
-    for plain in ["#d8dee9", "#e5e9f0", "#eceff4"] { expect not adapted.contains(plain) }
+    write_theme(nord, palette)
+    write_posts(["[color=red]Back up first.[/color] Then [color=darkorange]restart[/color]."])
+    expect run_on_posts() == summed_up(0, "1 post", nothing_lost)
+    for plain in ["#d8dee9", "#e5e9f0", "#eceff4"] { expect not saved_post().contains(plain) }
 
-    expect adapt_one(warning_and_link, nord, "#e5e9f0 #a3be8c", losses: 0)
-      .starts_with("[color=#a3be8c]Back")
+    write_theme(nord, "#e5e9f0 #a3be8c")
+    write_posts([warning_and_link])
+    expect run_on_posts() == summed_up(0, "1 post", nothing_lost)
+    expect saved_post().starts_with("[color=#a3be8c]Back")
   })
 }
 
@@ -274,15 +311,21 @@ test "text colors that come out alike are reported" with scenarios {
     ("Read [url=faq]this[/url]. [quote][color=red]Back up first.[/color][/quote]", "#eceff4"),
     ("[color=green]Safe.[/color] Read [url=faq]this[/url].", "#8fbcbb"),
   )
-  with_tool(() => { _ = adapt_one(post, nord, palette, losses: 1) })
+  with_tool(() => {
+    write_theme(nord, palette)
+    write_posts([post])
+    expect run_on_posts() == summed_up(0, "1 post", "Contrast failures: 0\nLost distinctions: 1")
+  })
 }
 
 test "the theme's own text and link stay, and are reported if they're alike" with scenarios {
   with_tool(() => {
     post = "Read [url=faq]this[/url]."
-    roles = nord.replace("#88c0d0", "#eceff4")
-    expect adapt_one(post, roles, each("", "#a3be8c"), losses: 1) == "{post}\n"
-    loss = "p.txt: text colors #000000, #0000ee -> look-alikes #d8dee9, #eceff4 on #2e3440"
+    write_theme(pale_links, each("", "#a3be8c"))
+    write_posts([post])
+    expect run_on_posts() == summed_up(0, "1 post", "Contrast failures: 0\nLost distinctions: 1")
+    expect_posts([post])
+    loss = "a.txt: text colors #000000, #0000ee -> look-alikes #d8dee9, #eceff4 on #2e3440"
     expect read_file("out/report.txt") is some(report) and report.contains("\n{loss}\n")
   })
 }
@@ -291,50 +334,41 @@ test "text is legible in a quotation whose author has brackets in the name" with
   tag = each("[quote='[mod] Ann' pid='7']", `[quote name="[mod] Ann"]`, "[quote=[mod] Ann]")
   with_tool(() => {
     // This blue is legible on the page, and not in a quotation.
-    expect not adapt_one("{tag}[color=navy]Try this.[/color][/quote]", nord, "#81a1c1", losses: 0)
-      .contains("#81a1c1")
+    write_theme(nord, "#81a1c1")
+    write_posts(["{tag}[color=navy]Try this.[/color][/quote]"])
+    expect run_on_posts() == summed_up(0, "1 post", nothing_lost)
+    expect not saved_post().contains("#81a1c1")
   })
 }
 
 test "a text color just past the limit is a distinction" with scenarios {
   with_tool(() => {
-    post = "[color=purple]Optional.[/color] Read [url=faq]this[/url]."
-    expect adapt_one(post, example, "#a8b1ff", losses: 0).starts_with("[color=#a8b1ff]Optional")
+    write_theme(example, "#a8b1ff")
+    write_posts(["[color=purple]Optional.[/color] Read [url=faq]this[/url]."])
+    expect run_on_posts() == summed_up(0, "1 post", nothing_lost)
+    expect saved_post().starts_with("[color=#a8b1ff]Optional")
   })
 }
 
 test "backgrounds can be closer than text colors, and still differ" with scenarios {
   with_tool(() => {
-    post = "Plain [quote]quoted[/quote] [highlight=silver]marked[/highlight]"
-    expect adapt_one(post, nord, "#434c5e", losses: 0).contains("[highlight=#434c5e]marked")
+    write_theme(nord, "#434c5e")
+    write_posts(["Plain [quote]quoted[/quote] [highlight=silver]marked[/highlight]"])
+    expect run_on_posts() == summed_up(0, "1 post", nothing_lost)
+    expect saved_post().contains("[highlight=#434c5e]marked")
   })
-}
-
-// Adapts posts that have to come out as they went in.
-fn run_unchanged(posts: [Str], roles: Str, palette: Str = "") -> CommandResult {
-  write_theme(roles, palette)
-  for at, post in posts { write_file("posts/{at}.txt", "{post}\n") }
-  outcome = run_command("posts out --theme theme.json")
-  for at, post in posts { expect read_file("out/posts/{at}.txt") == "{post}\n" }
-  outcome
-}
-
-fn summed_up(exit_code: u8, posts: Str, counts: Str) -> CommandResult {
-  stdout = "Adapted {posts} for a contrast of 4.5:1.\n{counts}\nThe report is in out/report.txt.\n"
-  CommandResult { exit_code, stdout }
 }
 
 test "a failure is listed in a quotation whose unquoted author has brackets" with scenarios {
   with_tool(() => {
     roles = `"text": "#999999", "background": "#000000", "link": "#6688ff", "quote": "#444444"`
-    expect run_unchanged(["[quote=[mod] Ann]Hello[/quote]"], roles)
-      == summed_up(1, "1 post", "Contrast failures: 1\nLost distinctions: 0")
+    posts = ["[quote=[mod] Ann]Hello[/quote]"]
+    write_theme(roles, "")
+    write_posts(posts)
+    expect run_on_posts() == summed_up(1, "1 post", "Contrast failures: 1\nLost distinctions: 0")
+    expect_posts(posts)
   })
 }
-
-// This theme's links look like its text, so each post that has a link loses a distinction.
-const pale_links =
-  `"text": "#d8dee9", "background": "#2e3440", "link": "#eceff4", "quote": "#3b4252"`
 
 test "a link's unquoted address can hold pairs of brackets" with scenarios {
   with_tool(() => {
@@ -343,8 +377,10 @@ test "a link's unquoted address can hold pairs of brackets" with scenarios {
       "Read [URL=/?a[]=1&c[d][e]=2]this[/URL].",
       "Ask [email=ann[at]example.org]Ann[/email].",
     ]
-    expect run_unchanged(posts, pale_links)
-      == summed_up(0, "3 posts", "Contrast failures: 0\nLost distinctions: 3")
+    write_theme(pale_links, "")
+    write_posts(posts)
+    expect run_on_posts() == summed_up(0, "3 posts", "Contrast failures: 0\nLost distinctions: 3")
+    expect_posts(posts)
   })
 }
 
@@ -356,23 +392,29 @@ test "an unquoted address with any other brackets makes no link" with scenarios 
       "Read [url=/?a[b[c]]=1]this[/url].",
       "Read [url=/?a[b]\n=1]this[/url].",
     ]
-    expect run_unchanged(posts, pale_links)
-      == summed_up(0, "4 posts", "Contrast failures: 0\nLost distinctions: 0")
+    write_theme(pale_links, "")
+    write_posts(posts)
+    expect run_on_posts() == summed_up(0, "4 posts", nothing_lost)
+    expect_posts(posts)
   })
 }
 
 test "no tag is put into an unquoted address that has brackets" with scenarios {
   with_tool(() => {
-    post = "[color=red]See [highlight][url=/?a[b]=1]this[/url][/highlight][/color]"
-    expect adapt_one(post, example, example_palette, losses: 0).contains("[url=/?a[b]=1]")
+    write_theme(example, example_palette)
+    write_posts(["[color=red]See [highlight][url=/?a[b]=1]this[/url][/highlight][/color]"])
+    expect run_on_posts() == summed_up(0, "1 post", nothing_lost)
+    expect saved_post().contains("[url=/?a[b]=1]")
   })
 }
 
 test "no tag is put into the address of a link whose value is empty" with scenarios {
   with_tool(() => {
     posts = [`[url=""]http://a[/url]`, "[email=]ann@example.org[/email]"]
-    expect run_unchanged(posts, example.replace("#7cc4ff", "#3355aa"), "#7cc4ff")
-      == summed_up(1, "2 posts", "Contrast failures: 2\nLost distinctions: 0")
+    write_theme(example.replace("#7cc4ff", "#3355aa"), "#7cc4ff")
+    write_posts(posts)
+    expect run_on_posts() == summed_up(1, "2 posts", "Contrast failures: 2\nLost distinctions: 0")
+    expect_posts(posts)
   })
 }
 
@@ -381,9 +423,12 @@ test "a color or a highlight inside a bare address is left, and listed" with sce
     post = "[url][color=navy]http://a[/color][/url]\n"
       + "[email][highlight=yellow]ann@example.org[/highlight][/email]"
     counts = "Contrast failures: 0\nColor values that weren't read: 2\nLost distinctions: 0"
-    expect run_unchanged([post], example) == summed_up(1, "1 post", counts)
+    write_theme(example, "")
+    write_posts([post])
+    expect run_on_posts() == summed_up(1, "1 post", counts)
+    expect_posts([post])
     expect read_file("out/report.txt") is some(report)
-      and report.contains("weren't read\n0.txt:1: \"navy\"\n0.txt:2: \"yellow\"\n\n")
+      and report.contains("weren't read\na.txt:1: \"navy\"\na.txt:2: \"yellow\"\n\n")
   })
 }
 
@@ -391,8 +436,10 @@ test "a key in an address isn't listed, and nor is a color in code or noparse" w
   with_tool(() => {
     post = "[url]http://a/?f[color]=red[/url] [code][url][color=navy]x[/color][/url][/code] "
       + "[noparse][color=navy]y[/color][/noparse]"
-    expect run_unchanged([post], example)
-      == summed_up(0, "1 post", "Contrast failures: 0\nLost distinctions: 0")
+    write_theme(example, "")
+    write_posts([post])
+    expect run_on_posts() == summed_up(0, "1 post", nothing_lost)
+    expect_posts([post])
   })
 }
 
@@ -400,8 +447,8 @@ test "a contrast below 1.5 is refused, as the help says" with scenarios {
   contrast = each("1", "1.49")
   with_tool(() => {
     write_theme(example, "")
-    write_file("posts/a.txt", "[color=red]Stop[/color] [color=green]Go[/color]\n")
-    outcome = run_command("posts out --theme theme.json --contrast {contrast}")
+    write_posts(["[color=red]Stop[/color] [color=green]Go[/color]"])
+    outcome = run_on_posts("--contrast {contrast}")
     expect outcome.exit_code == 2 and outcome.stdout == ""
     expect outcome.stderr.contains("must be from 1.5 to 21")
     expect read_file("out/posts/a.txt") is none
@@ -412,29 +459,10 @@ test "a contrast below 1.5 is refused, as the help says" with scenarios {
 test "a contrast of 1.5 can be asked for" with scenarios {
   with_tool(() => {
     write_theme(example, "")
-    write_file("posts/a.txt", "[color=red]Stop[/color]\n")
-    stdout = "Adapted 1 post for a contrast of 1.5:1.\nContrast failures: 0\n"
-      + "Lost distinctions: 0\nThe report is in out/report.txt.\n"
-    expect run_command("posts out --theme theme.json --contrast 1.5") == CommandResult { stdout }
+    write_posts(["[color=red]Stop[/color]"])
+    expect run_on_posts("--contrast 1.5") == summed_up(0, "1 post", nothing_lost, contrast: "1.5")
   })
 }
-
-// Writes posts/a.txt, posts/b.txt and so on.
-fn write_posts(posts: [Str]) {
-  for at, post in posts { write_file("posts/{"abcde"[at..at + 1]}.txt", "{post}\n") }
-}
-
-fn expect_posts(wanted: [Str]) {
-  for at, post in wanted {
-    expect read_file("out/posts/{"abcde"[at..at + 1]}.txt") == "{post}\n"
-  }
-}
-
-fn with_colors(outcome: CommandResult, lines: [Str]) -> CommandResult {
-  CommandResult { ..outcome, stdout: "{outcome.stdout}{lines.join("\n")}\n" }
-}
-
-const nothing_lost = "Contrast failures: 0\nLost distinctions: 0"
 
 test "the colors of visible text and its highlights are listed after the summary" with scenarios {
   with_tool(() => {
@@ -446,7 +474,7 @@ test "the colors of visible text and its highlights are listed after the summary
     ])
     summary = summed_up(0, "3 posts", "{nothing_lost}\nHidden text that stays hidden: 1")
     expect run_command("posts plain --theme theme.json").exit_code == 0
-    expect run_command("posts out --theme theme.json --colors") == with_colors(summary, [
+    expect run_on_posts("--colors") == with_colors(summary, [
       "text #000000 in 2 posts: #e6e6ea (2)",
       "text #ff0000 in 2 posts: #ff8a85 (2)",
       "text #0000ee in 1 post: #7cc4ff (1)",
@@ -457,7 +485,7 @@ test "the colors of visible text and its highlights are listed after the summary
 }
 
 test "a post that isn't saved has no colors listed" with scenarios {
-  with_tool(() => {
+  with_samples(() => {
     write_file("in/0", concat([warning, [0]]))
     outcome = run_command("in/0 out --theme theme --colors")
     expect outcome.exit_code == 1 and outcome.stdout.ends_with("out/report.txt.\n")
@@ -466,7 +494,7 @@ test "a post that isn't saved has no colors listed" with scenarios {
 
 fn run_with_pins(pins: Str, options: Str = "--colors") -> CommandResult {
   write_file("pins.json", "{pins}\n")
-  run_command("posts out --theme theme.json --pins pins.json {options}")
+  run_on_posts("--pins pins.json {options}")
 }
 
 test "a pinned color has one replacement in every post, and others make room" with scenarios {
@@ -538,7 +566,7 @@ test "a highlight's pin outranks a text pin, and gives way to a bare address" wi
     ])
     expect run_with_pins(`{"text": {"red": "#ff8a85"}, "highlight": {"yellow": "#f1e479"}}`, "")
       == summed_up(0, "4 posts", "{nothing_lost}\nPins that weren't followed: 2")
-    expect read_file("out/posts/b.txt")
+    expect saved_post(1)
       == "Get [highlight=#544a12][URL unfurl=\"true\"]http://a[/URL][/highlight]\n"
     misses = "b.txt:1: highlight #ffff00 -> #f1e479: used #544a12 instead\n"
       + "c.txt:1: text #ff0000 -> #ff8a85: used #5c2326 instead\n"
@@ -564,7 +592,7 @@ test "bad pins are refused before anything is written" with scenarios {
 }
 
 test "pins that are missing, or within OUT, are refused" with scenarios {
-  with_tool(() => {
+  with_samples(() => {
     write_file("out/pins.json", `{"text": {"red": "#ff8080"}}`)
     expect run_command("in out --theme theme --pins out/pins.json")
       == refusal("out/pins.json: OUT can't hold the pins")
@@ -577,12 +605,12 @@ test "pins that are missing, or within OUT, are refused" with scenarios {
 // Runs with --drop-plain, and checks that the posts come out as `wanted`. Apart from the count, all
 // else has to be as it is without the option.
 fn run_dropping(wanted: [Str], dropped: Str, options: Str = "") -> CommandResult {
-  without = run_command("posts out --theme theme.json {options}")
+  without = run_on_posts(options)
   report = read_file("out/report.txt") else panic("the report was written")
-  outcome = run_command("posts out --theme theme.json --drop-plain {options}")
+  outcome = run_on_posts("--drop-plain {options}")
   expect_posts(wanted)
 
-  counts = without.stdout.cut_text("The report is in").0
+  counts = summary_in(without)
   with_line = "{counts}Plain color tags dropped: {dropped}\n"
   expect outcome == CommandResult { ..without, stdout: without.stdout.replace(counts, with_line) }
   expect read_file("out/report.txt") == report.replace(counts, with_line)
@@ -600,9 +628,10 @@ test "plain tags are dropped and counted, and a later run finds plain text" with
     write_posts(pasted)
     expect run_dropping(["Open Settings.", "Then press [b]Apply[/b] and wait."], "3")
       == summed_up(0, "2 posts", "{nothing_lost}\nPlain color tags dropped: 3")
-    expect run_command("out/posts again --theme theme.json --colors").stdout
-      == "Adapted 2 posts for a contrast of 4.5:1.\n{nothing_lost}\n"
-        + "The report is in again/report.txt.\ntext #000000 in 2 posts: #e6e6ea (2)\n"
+    expect run_command("out/posts again --theme theme.json --colors")
+      == with_colors(summed_up(0, "2 posts", nothing_lost, out: "again"), [
+        "text #000000 in 2 posts: #e6e6ea (2)",
+      ])
   })
 }
 
@@ -610,8 +639,8 @@ test "without the option, plain tags stay and aren't counted" with scenarios {
   with_tool(() => {
     write_theme(example, "#ff8a85 #544a12")
     write_posts(pasted)
-    expect run_command("posts out --theme theme.json") == summed_up(0, "2 posts", nothing_lost)
-    expect read_file("out/posts/a.txt") == "[color=#e6e6ea]Open Settings.[/color]\n"
+    expect run_on_posts() == summed_up(0, "2 posts", nothing_lost)
+    expect_posts(["[color=#e6e6ea]Open Settings.[/color]"])
   })
 }
 
@@ -727,7 +756,7 @@ test "words in brackets are made legible, and an unclosed [b] isn't words" with 
       "[color=red]Mail [email removed] now[/color]",
       "Plain [color=green][b][/color]",
     ])
-    outcome = run_command("posts out --theme theme.json --colors")
+    outcome = run_on_posts("--colors")
     expect_posts([
       "Hold [highlight=#6fe0d6][color=#1e1f26][Left Alt][/color][/highlight] and drag.",
     ])
@@ -747,8 +776,7 @@ test "a highlight suits an address that has to fail, and the words beside it" wi
       "[highlight=pink][color=blue]Download:[/color] [url]http://a[/url][/highlight]",
       "[highlight]Get [url]http://a/b[/url][/highlight]",
     ])
-    expect run_command("posts out --theme theme.json")
-      == summed_up(1, "2 posts", "Contrast failures: 2\nLost distinctions: 2")
+    expect run_on_posts() == summed_up(1, "2 posts", "Contrast failures: 2\nLost distinctions: 2")
 
     // The report rounds 4.079 down.
     failure = `a.txt:1: "http://a": #0000ee on #ffc0cb -> #268bd2 on #002b36 (4.07:1)`
@@ -762,13 +790,11 @@ test "where nothing is legible, words like an address get the most contrast" wit
   with_tool(() => {
     write_theme(example, example_palette)
     write_posts(["[quote][color=blue]See[/color] [url]http://a[/url][/quote]"])
-    stdout = "Adapted 1 post for a contrast of 12:1.\nContrast failures: 2\n"
-      + "Lost distinctions: 0\nThe report is in out/report.txt.\n"
-    expect run_command("posts out --theme theme.json --contrast 12 --colors")
-      == with_colors(CommandResult { exit_code: 1, stdout }, [
-        "text #0000ee in 1 post: #7cc4ff (1)",
-        "text #0000ff in 1 post: #e6e6ea (1)",
-      ])
+    summary = summed_up(1, "1 post", "Contrast failures: 2\nLost distinctions: 0", contrast: "12")
+    expect run_on_posts("--contrast 12 --colors") == with_colors(summary, [
+      "text #0000ee in 1 post: #7cc4ff (1)",
+      "text #0000ff in 1 post: #e6e6ea (1)",
+    ])
   })
 }
 
@@ -780,7 +806,7 @@ test "a no-break space takes no color from a warning" with scenarios {
       "Plain[color=#333]\u{a0} \u{3000}\u{2009}[/color]text",
       "Go [color=green]\u{e0}[/color] Paris",
     ])
-    outcome = run_command("posts out --theme theme.json --colors")
+    outcome = run_on_posts("--colors")
     expect_posts([
       "[color=#ff8a85]Warning[/color][color=#ff8a85]\u{a0}[/color] text",
       "Plain[color=#e6e6ea]\u{a0} \u{3000}\u{2009}[/color]text",
