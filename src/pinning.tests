@@ -1,10 +1,7 @@
-import ./bbcode { split }
-import ./cascade { render }
 import ./color { rgb }
 import ./adapt { adapt }
 import ./pins { Pins }
-import ./plan { make_plan }
-import ./samples { dark_theme, green, olive, orange, page, panel, red, sky, white, yellow }
+import ./samples { dark_theme, green, olive, orange, page, panel, planned, red, sky, white, yellow }
 import ./theme { Look, new_theme }
 
 fn text_pin(original: Int, replacement: Color) -> Pin {
@@ -13,14 +10,6 @@ fn text_pin(original: Int, replacement: Color) -> Pin {
 
 fn highlight_pin(original: Int, replacement: Color) -> Pin {
   Pin { role: :highlight, original: rgb(original), replacement }
-}
-
-// The new text color and background of each run.
-fn planned(post: Str, accents: [Color], pins: [Pin]) -> List<(Color, Color)> {
-  theme = dark_theme(accents)
-  rendering = render(split(post), theme.before)
-  plan = make_plan(rendering, Palette(theme, 4.5, Pins(pins)))
-  rendering.runs.map(run => (plan[run.pair].text, plan[run.pair].background))
 }
 
 fn inks(post: Str, accents: [Color], pins: [Pin]) -> List<Color> {

@@ -1,22 +1,11 @@
-import ./bbcode { split }
-import ./cascade { render }
 import ./color { Color, rgb }
-import ./samples { dark_theme, green, olive, orange, page, panel, red, sky, white, yellow }
-import ./theme { Look, Theme, new_theme }
-
-// The new text color and background of each run.
-fn planned_for(post: Str, theme: Theme) -> List<(Color, Color)> {
-  rendering = render(split(post), theme.before)
-  plan = make_plan(rendering, Palette(theme, 4.5))
-  rendering.runs.map(run => (plan[run.pair].text, plan[run.pair].background))
+import ./samples {
+  dark_theme, green, olive, orange, page, panel, planned, planned_for, red, sky, white, yellow,
 }
+import ./theme { Look, new_theme }
 
-fn planned(post: Str, accents: [Color]) -> List<(Color, Color)> {
-  planned_for(post, dark_theme(accents))
-}
-
-fn with_link(link: Color, accents: [Color]) -> Theme {
-  new_theme(Look {}, Look { ..dark_theme([]).after, link }, accents)
+fn with_link(link: Color, accents: [Color]) -> Palette {
+  Palette(new_theme(Look {}, Look { ..dark_theme([]).after, link }, accents), 4.5)
 }
 
 test "the theme's own colors go to what had the old theme's, even by a tag" {
@@ -35,9 +24,9 @@ test "text colors that read alike leave the spare color to one that didn't" {
 }
 
 test "a color that reads like a link is replaced as one only if the post has links" {
-  theme = with_link(orange, [sky])
-  expect planned_for("[color=#0000d0]a", theme) == [(sky, page)]
-  expect planned_for("[color=#0000d0]a[url=x]b", theme) == [(orange, page), (orange, page)]
+  palette = with_link(orange, [sky])
+  expect planned_for("[color=#0000d0]a", palette) == [(sky, page)]
+  expect planned_for("[color=#0000d0]a[url=x]b", palette) == [(orange, page), (orange, page)]
 }
 
 test "a highlight takes a dark tint of its hue if there is one, and else its text turns dark" {
@@ -122,20 +111,17 @@ test "a spoiler stays hidden" {
 }
 
 test "a color that only looks like a locked one is still made legible" {
-  theme = dark_theme([])
-  rendering = render(split("[url]a[/url][color=#0000ef]b"), theme.before)
-  plan = make_plan(rendering, Palette(theme, 12.0))
-  expect rendering.runs.map(run => plan[run.pair].text) == [sky, white]
+  palette = Palette(dark_theme([]), 12.0)
+  expect planned_for("[url]a[/url][color=#0000ef]b", palette).map(pair => pair.0) == [sky, white]
 }
 
 test "where nothing is legible, text that looks like code gets the most contrast" {
-  theme = dark_theme([rgb(0xffffff)])
-  rendering = render(split("[code]a[/code][quote][color=#333]b"), theme.before)
-  plan = make_plan(rendering, Palette(theme, 21.0))
-  expect rendering.runs.map(run => plan[run.pair].text) == [white, rgb(0xffffff)]
+  palette = Palette(dark_theme([rgb(0xffffff)]), 21.0)
+  expect planned_for("[code]a[/code][quote][color=#333]b", palette).map(pair => pair.0)
+    == [white, rgb(0xffffff)]
 }
 
 test "a color that looks like an illegible address keeps its hue" {
-  theme = with_link(rgb(0x4060c0), [red, sky])
-  expect planned_for("[color=blue]a[/color][url]b[/url]", theme)[0] == (sky, page)
+  palette = with_link(rgb(0x4060c0), [red, sky])
+  expect planned_for("[color=blue]a[/color][url]b[/url]", palette)[0] == (sky, page)
 }

@@ -1,5 +1,10 @@
-// Themes that several modules' tests share.
+// Themes and helpers that several modules' tests share.
+import ./bbcode { split }
+import ./cascade { render }
 import ./color { Color, rgb }
+import ./inks { Palette }
+import ./pins { Pin, Pins }
+import ./plan { make_plan }
 import ./theme { Look, Theme, new_theme }
 
 pub const white = rgb(0xeeeeee)
@@ -16,4 +21,16 @@ pub const olive = rgb(0x484000)
 pub fn dark_theme(accents: [Color]) -> Theme {
   after = Look { text: white, background: page, link: sky, quote: panel }
   new_theme(Look {}, after, accents) catch e { panic("{e}") }
+}
+
+// The new text color and background of each run.
+pub fn planned_for(post: Str, palette: Palette) -> List<(Color, Color)> {
+  rendering = render(split(post), palette.theme.before)
+  plan = make_plan(rendering, palette)
+  rendering.runs.map(run => (plan[run.pair].text, plan[run.pair].background))
+}
+
+// The same, on the dark theme and at the usual contrast.
+pub fn planned(post: Str, accents: [Color], pins: [Pin] = []) -> List<(Color, Color)> {
+  planned_for(post, Palette(dark_theme(accents), 4.5, Pins(pins)))
 }
