@@ -263,6 +263,7 @@ const pale_links =
 const example_palette =
   "#ff8a85 #ffb86c #f1e479 #84dd8b #6fe0d6 #a8b1ff #e0a0f5 #a2a5b0 #5c2326 #544a12 #1d4a28 #1f3d63"
 
+// `roles` has all of the theme's fields but its palette.
 fn write_theme(roles: Str, palette: Str) {
   colors = palette.words().map(color => "\"{color}\"").join(", ")
   write_file("theme.json", "\{{roles}, \"palette\": [{colors}]}\n")
@@ -443,6 +444,24 @@ test "a key in an address isn't listed, and nor is a color in code or noparse" w
   })
 }
 
+test "OUT is refused among the posts, even before it exists" with scenarios {
+  with_tool(() => {
+    write_theme(example, "")
+    write_posts(["Hello"])
+    expect run_command("posts posts/dark --theme theme.json")
+      == refusal("OUT can't hold the posts or the theme, or be among the posts")
+  })
+}
+
+test "a theme is refused if it would give one old color two replacements" with scenarios {
+  with_tool(() => {
+    write_theme(example + `, "original": {"link": "black"}`, "")
+    write_posts(["Hello"])
+    expect run_on_posts()
+      == refusal("theme.json: text and link are the same in the original, so they must stay so")
+  })
+}
+
 test "a contrast below 1.5 is refused, as the help says" with scenarios {
   contrast = each("1", "1.49")
   with_tool(() => {
@@ -481,6 +500,44 @@ test "the colors of visible text and its highlights are listed after the summary
       "highlight #ffff00 in 1 post: #544a12 (1)",
     ])
     expect read_file("out/report.txt") == read_file("plain/report.txt")
+  })
+}
+
+test "the old page can be dark, and a spoiler on it stays hidden" with scenarios {
+  with_tool(() => {
+    original = `{"text": "#cccccc", "background": "#000033", "link": "yellow", "quote": "#222255"}`
+    write_theme("{example}, \"original\": {original}", "#ff8a85")
+    write_posts(["Read [url=faq]this[/url] [color=red]now[/color]. [color=#000033]Spoiler[/color]"])
+    summary = summed_up(0, "1 post", "{nothing_lost}\nHidden text that stays hidden: 1")
+    expect run_on_posts("--colors") == with_colors(summary, [
+      "text #cccccc in 1 post: #e6e6ea (1)",
+      "text #ff0000 in 1 post: #ff8a85 (1)",
+      "text #ffff00 in 1 post: #7cc4ff (1)",
+    ])
+  })
+}
+
+test "a translucent color is listed as blended, and hex digits need no #" with scenarios {
+  with_tool(() => {
+    write_theme(example, "#ff8a85 #84dd8b")
+    write_posts(["[color=#ff000080]Faint[/color] [color=008000]Go[/color]"])
+    expect run_command("posts/a.txt out --theme theme.json --colors")
+      == with_colors(summed_up(0, "1 post", nothing_lost), [
+        "text #008000 in 1 post: #84dd8b (1)",
+        "text #ff7f7f in 1 post: #ff8a85 (1)",
+      ])
+  })
+}
+
+test "posts in subfolders are listed, but not a binary file or what's behind a dot" with scenarios {
+  with_tool(() => {
+    write_theme(example, "#ff8a85")
+    write_file("posts/2019/may/a.txt", "[color=red]Stop[/color]\n")
+    write_file("posts/.drafts/b.txt", "[color=green]Go[/color]\n")
+    write_file("posts/photo.png", concat(["[color=navy]", [0], "x\n"]))
+    counts = "Contrast failures: 0\nFiles that weren't adapted: 1\nLost distinctions: 0"
+    expect run_on_posts("--colors")
+      == with_colors(summed_up(1, "1 post", counts), ["text #ff0000 in 1 post: #ff8a85 (1)"])
   })
 }
 
@@ -571,6 +628,20 @@ test "a highlight's pin outranks a text pin, and gives way to a bare address" wi
     misses = "b.txt:1: highlight #ffff00 -> #f1e479: used #544a12 instead\n"
       + "c.txt:1: text #ff0000 -> #ff8a85: used #5c2326 instead\n"
     expect read_file("out/report.txt") is some(report) and report.contains(misses)
+  })
+}
+
+test "a highlight whose pin gives way doesn't join an illegible quotation" with scenarios {
+  with_tool(() => {
+    write_theme(example, "")
+    write_posts(["[bg=#f0f0f0]Get [url]http://a[/url][/bg]"])
+    summary = summed_up(1, "1 post", "Contrast failures: 1\nLost distinctions: 1", contrast: "12")
+    expect run_with_pins(`{"highlight": {"#f0f0f0": "#1e1f26"}}`, "--contrast 12 --colors")
+      == with_colors(summary, [
+        "text #000000 in 1 post: #e6e6ea (1)",
+        "text #0000ee in 1 post: #7cc4ff (1)",
+        "highlight #f0f0f0 in 1 post: #1e1f26 (1)",
+      ])
   })
 }
 
@@ -718,6 +789,46 @@ test "only tags that were left out of saved posts are counted" with scenarios {
     write_file("posts/c.txt", concat(["[color=black]a", [0]]))
     wanted = ["a".repeat(1204), "a[[color=#e6e6ea]i[/color]]"]
     expect run_dropping(wanted.map(post => post[..]), "1,204").exit_code == 1
+  })
+}
+
+test "a plain tag stays where dropping it would make markup of words" with scenarios {
+  with_tool(() => {
+    write_theme(example, "")
+    write_posts([
+      "a[[color=black]i[/color]]",
+      "a[[color=black]0[/color]]",
+      "[spoiler][color=black]The butler[/color][/spoiler]",
+      "[quote][color=black]Pick[/quote] [Color Black][/color]",
+    ])
+    wanted = [
+      "a[[color=#e6e6ea]i[/color]]",
+      "a[0]",
+      "[spoiler]The butler[/spoiler]",
+      "[quote][color=#e6e6ea]Pick[/quote] [Color Black][/color]",
+    ]
+    expect run_dropping(wanted, "2")
+      == summed_up(0, "4 posts", "{nothing_lost}\nPlain color tags dropped: 2")
+  })
+}
+
+test "a closing tag isn't taken by [code here], or by a key in an address" with scenarios {
+  with_tool(() => {
+    write_theme(example, "#ff8a85 #84dd8b")
+    write_posts([
+      "[code here] [color=red]Stop[/color] [code]x[/code]",
+      "[quote][color=green]Go[/quote] on",
+      "[url][color=navy]http://a/?f[color]=red[/color][/url]",
+    ])
+    counts = "Contrast failures: 0\nColor values that weren't read: 1\nLost distinctions: 0"
+    expect run_on_posts("--colors") == with_colors(summed_up(1, "3 posts", counts), [
+      "text #000000 in 2 posts: #e6e6ea (2)",
+      "text #0000ee in 1 post: #7cc4ff (1)",
+      "text #008000 in 1 post: #84dd8b (1)",
+      "text #ff0000 in 1 post: #ff8a85 (1)",
+    ])
+    expect read_file("out/report.txt") is some(report)
+      and report.contains("weren't read\nc.txt:1: \"navy\"\n\n")
   })
 }
 
