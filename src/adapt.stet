@@ -2,9 +2,9 @@
 import ./bbcode { Kind, Piece, split }
 import ./cascade { Run, render }
 import ./color { Color, Pair }
-import ./grounds { is_hidden }
-import ./inks { Palette }
+import ./likeness { is_hidden }
 import ./merges { Swap }
+import ./palette { Palette }
 import ./plain { Stripped, drop_plain, letters_of }
 import ./plan { Plan, is_as_legible_as_can_be, make_plan }
 import ./rewrite { NewColors, place_colors, recolored, rewrite }

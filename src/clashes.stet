@@ -1,7 +1,7 @@
 // Moves apart the replacements of text colors that a reader would take for one.
 import ./color { Color }
-import ./inks { Palette, Swatch }
 import ./likeness { Shade, mismatch }
+import ./palette { Palette, Swatch }
 
 // An original text color on one background, and the replacement that it has there so far.
 pub data Lettering {

@@ -1,15 +1,13 @@
 // Chooses a post's backgrounds together with the text colors on each.
 import ./cascade { Rendering }
 import ./color { Color, Pair }
-import ./inks { Ink, Palette, free_swatches, sharing_cost }
-import ./likeness { Shade, find_leaders, find_lettering_leaders, look_alike, mismatch }
+import ./inks { Ink, choose_inks, sharing_cost }
+import ./likeness { Shade, find_leaders, find_lettering_leaders, is_hidden, look_alike, mismatch }
 import ./matching { match_up }
+import ./palette { Palette, free_swatches }
 import ./pinning { Pinning, cost_to_pins }
 import ./pins { Pin }
 import ./theme { Look }
-
-// Whether the author hid this text, as spoilers were hidden, by giving it its background's color.
-pub fn is_hidden(pair: Pair) -> Bool { look_alike(pair.text, pair.background) }
 
 // The text colors that show on one background, and whether each is locked there.
 type Inks = Map<Color, Bool>
@@ -136,7 +134,7 @@ fn Choices.choose_for_page(
   }
 
   reserved = in_use.map(color => Shade(color))
-  inking = palette.choose_inks(@describe(inks), Shade(ground), Shade(replacement), reserved)
+  inking = choose_inks(palette, @describe(inks), Shade(ground), Shade(replacement), reserved)
   for ink, chosen in inking.replacements { _ = @usual_inks.get_or_insert(ink, chosen) }
   @grounds[ground] = replacement
   @inks[ground] = inking.replacements
@@ -185,7 +183,7 @@ fn Choices.choose_highlights(
     pins = text_pins.get(ground.color) else Set()
     palette.swatches.map(swatch => {
       mismatch(ground, old_page, swatch.shade, new_page)
-        + palette.choose_inks(inks, ground, swatch.shade).cost
+        + choose_inks(palette, inks, ground, swatch.shade).cost
         + cost_to_pins(pins, swatch.shade.color, palette)
     })
   })
@@ -226,7 +224,7 @@ fn Choices.set_highlight(
 
   @grounds[ground] = replacement
   @inks[ground] =
-    palette.choose_inks(@describe(inks), Shade(ground), Shade(replacement)).replacements
+    choose_inks(palette, @describe(inks), Shade(ground), Shade(replacement)).replacements
 }
 
 fn Choices.describe(self, inks: Inks) -> List<Ink> {
@@ -258,7 +256,7 @@ pub fn Choices.for_pair(self, pair: Pair, pinning: Pinning, palette: Palette) ->
   }
 
   alone = @describe(Map.of_pairs([(ink, false)]))
-  inking = palette.choose_inks(alone, Shade(ground), Shade(background))
+  inking = choose_inks(palette, alone, Shade(ground), Shade(background))
   Pair { text: inking.replacements[ink], background }
 }
 

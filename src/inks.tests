@@ -1,4 +1,4 @@
-import ./color { rgb }
+import ./color { Contrast, rgb }
 import ./samples { dark_theme, green, orange, page, red, sky, white, yellow }
 
 const plain = Ink { shade: Shade(rgb(0x000000)), usual: white }
@@ -7,7 +7,7 @@ const link = Ink { shade: Shade(rgb(0x0000ee)), usual: sky }
 fn ink(code: Int) -> Ink { Ink { shade: Shade(rgb(code)) } }
 
 fn inking(accents: [Color], inks: [Ink], on: Color = page, contrast: Contrast = 4.5) -> Inking {
-  Palette(dark_theme(accents), contrast).choose_inks(inks, Shade(rgb(0xffffff)), Shade(on))
+  choose_inks(Palette(dark_theme(accents), contrast), inks, Shade(rgb(0xffffff)), Shade(on))
 }
 
 test "each color gets the nearest hue" {

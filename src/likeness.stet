@@ -1,6 +1,6 @@
 // How alike two colors look, and how well one stands in for another.
 import colors
-import ./color { Color }
+import ./color { Color, Pair }
 
 // A color with its place in Oklab, where equal distances look about equally large.
 pub type Shade { pub readonly color: Color, lightness: F64, a: F64, b: F64 }
@@ -45,6 +45,9 @@ pub fn Shade.reads_like(self, other: Shade) -> Bool { @is_within(other, noticeab
 pub fn Shade.is_near(self, other: Shade) -> Bool { @is_within(other, slight) }
 
 pub fn look_alike(first: Color, second: Color) -> Bool { Shade(first).looks_like(Shade(second)) }
+
+// Whether the author hid this text, as spoilers were hidden, by giving it its background's color.
+pub fn is_hidden(pair: Pair) -> Bool { look_alike(pair.text, pair.background) }
 
 // Whether two colors are compared as areas, such as backgrounds, or as text.
 pub type Use = area | lettering

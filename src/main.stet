@@ -6,7 +6,7 @@ import system
 import tasks
 import ./adapt { Adapted, adapt }
 import ./color { Contrast }
-import ./inks { Palette }
+import ./palette { Palette }
 import ./pins { BadPins, Pins, parse_pins }
 import ./report { Report }
 import ./review { stays_hidden }

@@ -2,8 +2,8 @@
 import ./adapt { Adapted }
 import ./bbcode { Piece }
 import ./color { Color, Role }
-import ./inks { Palette }
 import ./merges { Swap }
+import ./palette { Palette }
 import ./pins { Pin }
 import ./review { stays_hidden }
 

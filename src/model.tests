@@ -3,9 +3,8 @@
 import random
 import ./adapt { adapt }
 import ./color { Color, Contrast, Pair, Role, rgb }
-import ./grounds { is_hidden }
-import ./inks { Palette }
-import ./likeness { Shade, Use }
+import ./likeness { Shade, Use, is_hidden }
+import ./palette { Palette }
 import ./pins { Pin, Pins }
 import ./report { Report }
 import ./theme { Look, Theme, new_theme }

@@ -1,9 +1,9 @@
 // Settles which pins apply to one post's colors.
 import ./cascade { Rendering, Run }
 import ./color { Color, Pair, Role }
-import ./grounds { is_hidden }
-import ./inks { Palette, failure_cost }
-import ./likeness { look_alike }
+import ./inks { failure_cost }
+import ./likeness { is_hidden, look_alike }
+import ./palette { Palette }
 import ./pins { Pin }
 
 // The pin for each of a post's original colors that has one. A highlight's is left out if it gives

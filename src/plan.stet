@@ -2,9 +2,9 @@
 import ./cascade { Rendering }
 import ./clashes { Lettering, separate }
 import ./color { Pair }
-import ./grounds { Choices, choose, is_hidden }
-import ./inks { Palette }
-import ./likeness { Shade, mismatch }
+import ./grounds { Choices, choose }
+import ./likeness { Shade, is_hidden, mismatch }
+import ./palette { Palette }
 import ./pinning { Pinning, find_pinning }
 
 // The replacement for each original pair.

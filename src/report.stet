@@ -4,12 +4,12 @@ import ./adapt { Adapted, Change }
 import ./bbcode { Piece, line_numbers }
 import ./census { Census }
 import ./color { Color, Contrast, Pair }
-import ./inks { Palette }
 import ./merges { Merge }
 import ./misses { Miss, find_misses, is_missed }
+import ./palette { Palette }
 import ./pins { Pin }
-import ./theme { Theme }
 import ./review { Distinction, Loss, find_failures, find_losses, stays_hidden }
+import ./theme { Theme }
 import ./unread { Unread }
 
 table Section  | title: Str                       | needs_attention: Bool {

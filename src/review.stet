@@ -1,7 +1,7 @@
 // Finds what an adapted post has lost, going only by how it looked before and how it looks now.
 import ./adapt { Adapted, Change }
 import ./color { Color, Contrast }
-import ./grounds { is_hidden }
+import ./likeness { is_hidden }
 import ./merges { Merge, Swap, find_merges, is_lost }
 import ./theme { Theme }
 

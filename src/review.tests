@@ -1,6 +1,6 @@
 import ./adapt { adapt }
 import ./color { Pair, rgb }
-import ./inks { Palette }
+import ./palette { Palette }
 import ./samples { dark_theme, page, panel, red, white }
 import ./theme { Look, new_theme }
 

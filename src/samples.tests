@@ -2,7 +2,7 @@
 import ./bbcode { split }
 import ./cascade { render }
 import ./color { Color, rgb }
-import ./inks { Palette }
+import ./palette { Palette }
 import ./pins { Pin, Pins }
 import ./plan { make_plan }
 import ./theme { Look, Theme, new_theme }
