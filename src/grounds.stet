@@ -78,9 +78,9 @@ pub fn choose(rendering: Rendering, pinning: Pinning, palette: Palette) -> Choic
     }
   }
 
-  for pin in Set.of(pinning.grounds.values()) {
-    if occurring.get(pin.original) is some(inks) {
-      choices.set_highlight(pin.original, pin.replacement, inks, palette)
+  for ground, replacement in pinning.grounds {
+    if occurring.get(ground) is some(inks) {
+      choices.set_highlight(ground, replacement, inks, palette)
     }
   }
 
@@ -90,12 +90,10 @@ pub fn choose(rendering: Rendering, pinning: Pinning, palette: Palette) -> Choic
   choices
 }
 
-// The color that a pin is for leads all the highlights that follow it, or that it left stranded.
 fn find_ground_leaders(grounds: [Color], pinning: Pinning, before: Look) -> Map<Color, Color> {
-  unpinned = grounds.filter(ground => not pinning.grounds.has(ground))
+  unpinned = grounds.filter(ground => not pinning.ground_leaders.has(ground))
   var leaders = find_leaders([before.background, before.quote], unpinned)
-  for ground, pin in pinning.grounds { leaders[ground] = pin.original }
-  for ground, pin in pinning.stranded { leaders[ground] = pin.original }
+  for ground, leader in pinning.ground_leaders { leaders[ground] = leader }
   leaders
 }
 
@@ -248,9 +246,8 @@ pub fn Choices.for_pair(self, pair: Pair, pinning: Pinning, palette: Palette) ->
 
   ground = @ground_leaders.get(pair.background) else pair.background
   ink = @ink_of(pair.text)
-  background = @grounds.get(ground)
-    else pinning.grounds.get(pair.background)?.replacement
-    else nearest_ground(ground, palette)
+  background =
+    @grounds.get(ground) else pinning.grounds.get(ground) else nearest_ground(ground, palette)
   if @inks.get(ground) is some(chosen) and chosen.get(ink) is some(text) {
     return Pair { text, background }
   }

@@ -6,19 +6,17 @@ import ./likeness { is_hidden, look_alike }
 import ./palette { Palette }
 import ./pins { Pin }
 
-// The pin for each of a post's original colors that has one. A highlight's is left out if it gives
-// way in this post.
+// What the pins decide in one post.
 pub data Pinning {
-  text: Map<Color, Pin> = Map(),
-  grounds: Map<Color, Pin> = Map(),
-  // The highlights whose pin gives way, and that mustn't go back to the color of the page or a
-  // quotation, since no text is legible there.
-  stranded: Map<Color, Pin> = Map(),
+  text: Map<Color, Pin> = Map(),  // for each text color that has one
+  // The highlights that a pin groups, each with its leader, which is the color that the pin is for.
+  ground_leaders: Map<Color, Color> = Map(),
+  grounds: Map<Color, Color> = Map(),  // the replacement for each leader whose pin is followed
 }
 
 pub spec fn Pinning.is_from(self, palette: Palette) -> Bool {
   (every _, pin in @text { palette.has(pin.replacement) })
-    and every _, pin in @grounds { palette.has(pin.replacement) }
+    and every _, replacement in @grounds { palette.has(replacement) }
 }
 
 pub fn find_pinning(rendering: Rendering, palette: Palette) -> Pinning {
@@ -27,19 +25,34 @@ pub fn find_pinning(rendering: Rendering, palette: Palette) -> Pinning {
   if palette.pins.all.is_empty() { return Pinning {} }
 
   pairs = rendering.runs.map(run => run.pair) + rendering.values.map(value => value.pair)
-  var grounds = find_covered(:highlight, pairs.map(pair => pair.background), palette)
+  highlights = find_covered(:highlight, pairs.map(pair => pair.background), palette)
+  giving_way = find_giving_way(highlights, rendering.runs, palette)
+  var pinning = Pinning { text: find_covered(:text, pairs.map(pair => pair.text), palette) }
+  for ground, pin in highlights {
+    is_followed = not giving_way.has(pin)
+    if is_followed { pinning.grounds[pin.original] = pin.replacement }
+
+    // With no pin to follow, a highlight goes back among its look-alikes. But it mustn't join a
+    // page or a quotation on which no text is legible.
+    if is_followed or is_like_illegible_page(ground, palette) {
+      pinning.ground_leaders[ground] = pin.original
+    }
+  }
+
+  pinning
+}
+
+// A highlight's pin gives way throughout a post if any text can't go on its color.
+fn find_giving_way(highlights: Map<Color, Pin>, runs: [Run], palette: Palette) -> Set<Pin> {
   var giving_way = Set<Pin>()
-  for run in rendering.runs {
-    if grounds.get(run.pair.background) is some(pin)
+  for run in runs {
+    if highlights.get(run.pair.background) is some(pin)
         and not can_go_on(run, pin.replacement, palette) {
       giving_way.add(pin)
     }
   }
 
-  var stranded = copy grounds
-  stranded.retain((ground, pin) => giving_way.has(pin) and is_like_illegible_page(ground, palette))
-  grounds.retain((_, pin) => not giving_way.has(pin))
-  Pinning { text: find_covered(:text, pairs.map(pair => pair.text), palette), grounds, stranded }
+  giving_way
 }
 
 fn is_like_illegible_page(ground: Color, palette: Palette) -> Bool {
@@ -68,9 +81,7 @@ fn find_covered(role: Role, originals: [Color], palette: Palette) -> Map<Color, 
   covered
 }
 
-pub fn Pinning.is_empty(self) -> Bool {
-  @text.is_empty() and @grounds.is_empty() and @stranded.is_empty()
-}
+pub fn Pinning.is_empty(self) -> Bool { @text.is_empty() and @ground_leaders.is_empty() }
 
 // The color that a pin gives to this text, unless it's hidden or that wouldn't be legible.
 pub fn Pinning.text_on(self, original: Pair, new_ground: Color, palette: Palette) -> Color? {
