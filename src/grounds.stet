@@ -1,23 +1,15 @@
 // Chooses a post's backgrounds together with the text colors on each.
 import ./cascade { Rendering }
 import ./color { Color, Pair }
+import ./groups { Contents, Groups, Inks, find_groups }
 import ./inks { Ink, choose_inks, sharing_cost }
-import ./likeness { Shade, find_leaders, find_lettering_leaders, is_hidden, look_alike, mismatch }
+import ./likeness { Shade, is_hidden, mismatch }
 import ./matching { match_up }
 import ./palette { Palette, free_swatches }
 import ./pinning { Pinning, cost_to_pins }
-import ./pins { Pin }
-import ./theme { Look }
-
-// The text colors that show on one background, and whether each is locked there.
-type Inks = Map<Color, Bool>
 
 pub type Choices {
-  pub readonly shown: Set<Pair>,  // the original pairs in which text will be seen
-
-  // Colors that look alike are replaced as one, by way of their leader.
-  text_leaders: Map<Color, Color>,
-  ground_leaders: Map<Color, Color>,
+  pub readonly groups: Groups,  // the colors below are replaced by way of their leaders here
   grounds: Map<Color, Color> = Map(),
   inks: Map<Color, Map<Color, Color>> = Map(),  // by ground
   usual_inks: Map<Color, Color>,                // those of the theme, the page and its quotations
@@ -34,81 +26,39 @@ pub spec fn Choices.are_from(self, palette: Palette) -> Bool {
 pub fn choose(rendering: Rendering, pinning: Pinning, palette: Palette) -> Choices {
   proved require pinning.is_from(palette)
   claim result.are_from(palette)
-  claim every pair in result.shown {
+  claim every pair in result.groups.shown {
     not is_hidden(pair) or rendering.runs.any(run => run.is_locked and run.pair == pair)
   }
 
-  runs = rendering.runs
   before = palette.theme.before
   after = palette.theme.after
-  locked = Set.of(runs.filter(run => run.is_locked).map(run => run.pair))
-  shown = Set.of(runs.map(run => run.pair)).filter(pair => locked.has(pair) or not is_hidden(pair))
   var choices = Choices {
-    shown,
-    text_leaders: find_text_leaders(shown.map(pair => pair.text), before),
-    ground_leaders: find_ground_leaders(
-      runs.map(run => run.pair.background) + rendering.bare_grounds,
-      pinning,
-      before,
-    ),
+    groups: find_groups(rendering, pinning, before),
     usual_inks: Map.of_pairs([(before.text, after.text), (before.link, after.link)]),
   }
 
-  // The page shows around everything, even if no text is directly on it.
-  var occurring = Map.of_pairs([(before.background, Map<Color, Bool>())])
-  for run in runs {
-    edit inks = occurring.get_or_insert(choices.ground_leaders[run.pair.background], Map())
-    if choices.shown.has(run.pair) {
-      edit is_locked = inks.get_or_insert(choices.text_leaders[run.pair.text], false)
-      is_locked = is_locked or run.is_locked
-    }
-  }
-
-  for ground in rendering.bare_grounds {
-    _ = occurring.get_or_insert(choices.ground_leaders[ground], Map())
-  }
+  var occurring = choices.groups.contents_by_ground(rendering, pinning, before)
 
   // Once the page and its quotations are taken out, what's left are the highlights.
   for (ground, replacement) in [
     (before.background, after.background),
     (before.quote, after.quote),
   ] {
-    if occurring.swap_remove(ground) is some(inks) {
-      choices.choose_for_page(ground, replacement, inks, palette)
+    if occurring.swap_remove(ground) is some(contents) {
+      choices.choose_for_page(ground, replacement, contents.inks, palette)
     }
   }
 
   for ground, replacement in pinning.grounds {
-    if occurring.get(ground) is some(inks) {
-      choices.set_highlight(ground, replacement, inks, palette)
+    if occurring.get(ground) is some(contents) {
+      choices.set_highlight(ground, replacement, contents.inks, palette)
     }
   }
 
-  choices.choose_under_failing_addresses(occurring, locked, palette)
+  choices.choose_under_failing_addresses(occurring, palette)
   occurring.retain((ground, _) => not choices.grounds.has(ground))
-  choices.choose_highlights(occurring, pinning, palette)
+  choices.choose_highlights(occurring, palette)
   choices
-}
-
-fn find_ground_leaders(grounds: [Color], pinning: Pinning, before: Look) -> Map<Color, Color> {
-  unpinned = grounds.filter(ground => not pinning.ground_leaders.has(ground))
-  var leaders = find_leaders([before.background, before.quote], unpinned)
-  for ground, leader in pinning.ground_leaders { leaders[ground] = leader }
-  leaders
-}
-
-// Text that was pasted from elsewhere is often nearly plain, such as #333 among black. Keeping that
-// distinct could turn whole paragraphs pink, so it's replaced as plain text is.
-fn find_text_leaders(text_colors: [Color], before: Look) -> Map<Color, Color> {
-  plain = Shade(before.text)
-  others = text_colors.filter(color => color == before.link or not Shade(color).is_near(plain))
-
-  // If any text looks like a link, the link's color comes first, so that it leads its group.
-  var links = others.filter(color => look_alike(color, before.link))
-  if not links.is_empty() { links.insert(0, before.link) }
-  var leaders = find_lettering_leaders(links + others)
-  for color in text_colors { _ = leaders.get_or_insert(color, before.text) }
-  leaders
 }
 
 // A reader takes the page and its quotations as one, so a color on either keeps its meaning on the
@@ -142,72 +92,44 @@ fn Choices.choose_for_page(
 // weighed against hues and distinctions. The only locked text on a highlight is an address.
 fn Choices.choose_under_failing_addresses(
   edit self,
-  highlights: Map<Color, Inks>,
-  locked: Set<Pair>,
+  highlights: Map<Color, Contents>,
   palette: Palette,
 ) {
   proved require @are_from(palette)
   claim @are_from(palette)
 
-  if locked.is_empty() or palette.has_ground_for_address() { return }
-  with_other_text = Set.of(@shown.difference(locked).map(pair => @ground_leaders[pair.background]))
-  for ground, inks in highlights {
-    if inks.any((_, is_locked) => is_locked) {
-      @set_highlight(
-        ground,
-        palette.best_ground_for_address(with_other_text.has(ground)),
-        inks,
-        palette,
-      )
+  for ground, contents in highlights {
+    if contents.inks.any((_, is_locked) => is_locked) and not palette.has_ground_for_address() {
+      best = palette.best_ground_for_address(contents.has_free_text)
+      @set_highlight(ground, best, contents.inks, palette)
     }
   }
 }
 
 // A swatch suits a highlight as well as it suits both its color and the text that's on it.
-fn Choices.choose_highlights(
-  edit self,
-  highlights: Map<Color, Inks>,
-  pinning: Pinning,
-  palette: Palette,
-) {
+fn Choices.choose_highlights(edit self, highlights: Map<Color, Contents>, palette: Palette) {
   proved require @are_from(palette)
   claim @are_from(palette)
 
   old_page = Shade(palette.theme.before.background)
   new_page = Shade(palette.theme.after.background)
-  described = highlights.map((ground, inks) => (Shade(ground), @describe(inks)))
-  text_pins = @text_pins_by_ground(pinning)
-  costs = described.map(((ground, inks)) => {
-    pins = text_pins.get(ground.color) else Set()
+  costs = highlights.map((color, contents) => {
+    ground = Shade(color)
+    inks = @describe(contents.inks)
     palette.swatches.map(swatch => {
       mismatch(ground, old_page, swatch.shade, new_page)
         + choose_inks(palette, inks, ground, swatch.shade).cost
-        + cost_to_pins(pins, swatch.shade.color, palette)
+        + cost_to_pins(contents.text_pins, swatch.shade.color, palette)
     })
   })
 
   taken = @grounds.values().map(color => Shade(color))
   free = free_swatches(palette.swatches, taken, Shade.looks_like)
+  grounds = highlights.keys()
   for at, choice in match_up(costs, free, sharing_cost) {
-    ground = described[at].0.color
-    @set_highlight(
-      ground,
-      palette.swatches[choice.candidate].shade.color,
-      highlights[ground],
-      palette,
-    )
+    replacement = palette.swatches[choice.candidate].shade.color
+    @set_highlight(grounds[at], replacement, highlights[grounds[at]].inks, palette)
   }
-}
-
-fn Choices.text_pins_by_ground(self, pinning: Pinning) -> Map<Color, Set<Pin>> {
-  var pins = Map<Color, Set<Pin>>()
-  for pair in @shown {
-    if pinning.text.get(pair.text) is some(pin) {
-      pins.get_or_insert(@ground_leaders[pair.background], Set()).add(pin)
-    }
-  }
-
-  pins
 }
 
 fn Choices.set_highlight(
@@ -235,17 +157,14 @@ fn Choices.describe(self, inks: Inks) -> List<Ink> {
   })
 }
 
-// The color that stands for this text color and those that are replaced with it.
-pub fn Choices.ink_of(self, text: Color) -> Color { @text_leaders.get(text) else text }
-
 // Returns what was chosen for a pair. One that no text shows in competes with no other, and just
 // gets its pin's background or the nearest colors.
 pub fn Choices.for_pair(self, pair: Pair, pinning: Pinning, palette: Palette) -> Pair {
   proved require @are_from(palette) and pinning.is_from(palette)
   claim palette.theme.has_pair(result)
 
-  ground = @ground_leaders.get(pair.background) else pair.background
-  ink = @ink_of(pair.text)
+  ground = @groups.ground_of(pair.background)
+  ink = @groups.ink_of(pair.text)
   background =
     @grounds.get(ground) else pinning.grounds.get(ground) else nearest_ground(ground, palette)
   if @inks.get(ground) is some(chosen) and chosen.get(ink) is some(text) {

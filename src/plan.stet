@@ -2,7 +2,8 @@
 import ./cascade { Rendering }
 import ./clashes { Lettering, separate }
 import ./color { Pair }
-import ./grounds { Choices, choose }
+import ./grounds { choose }
+import ./groups { Groups }
 import ./likeness { Shade, is_hidden, mismatch }
 import ./palette { Palette }
 import ./pinning { Pinning, find_pinning }
@@ -66,7 +67,7 @@ fn plan_with(pinning: Pinning, rendering: Rendering, palette: Palette) -> Plan {
     plan[original] = if is_hidden(original) {
       Pair { ..chosen, text: chosen.background }
     } else {
-      made_legible(Pair { ..original, text: choices.ink_of(original.text) }, chosen, palette)
+      made_legible(Pair { ..original, text: choices.groups.ink_of(original.text) }, chosen, palette)
     }
   }
 
@@ -78,9 +79,9 @@ fn plan_with(pinning: Pinning, rendering: Rendering, palette: Palette) -> Plan {
   }
 
   look = palette.theme.after
-  for _, originals in choices.shown.keys()
+  for _, originals in choices.groups.shown.keys()
       .group_by(pair => look.surface_of(plan[pair].background)) {
-    separate_pairs(edit plan, originals, choices, pinning, palette)
+    separate_pairs(edit plan, originals, choices.groups, pinning, palette)
   }
 
   plan
@@ -92,7 +93,7 @@ fn plan_with(pinning: Pinning, rendering: Rendering, palette: Palette) -> Plan {
 fn separate_pairs(
   edit plan: Plan,
   originals: [Pair],
-  choices: Choices,
+  groups: Groups,
   pinning: Pinning,
   palette: Palette,
 ) {
@@ -112,7 +113,7 @@ fn separate_pairs(
 
     // What's nearly plain stays with plain text unless it's pinned, but what only resembles a link
     // can leave it.
-    leader = choices.ink_of(original.text)
+    leader = groups.ink_of(original.text)
     ink = if is_pinned and leader == palette.theme.before.text { original.text } else { leader }
     role = if ink == palette.theme.before.text { ink } else { original.text }
     Lettering {
