@@ -30,84 +30,88 @@ pub fn choose(rendering: Rendering, pinning: Pinning, palette: Palette) -> Choic
     not is_hidden(pair) or rendering.runs.any(run => run.is_locked and run.pair == pair)
   }
 
-  before = palette.theme.before
-  after = palette.theme.after
+  (before, after) = (palette.theme.before, palette.theme.after)
   var choices = Choices {
     groups: find_groups(rendering, pinning, before),
     usual_inks: Map.of_pairs([(before.text, after.text), (before.link, after.link)]),
   }
 
-  var occurring = choices.groups.contents_by_ground(rendering, pinning, before)
+  // There are four kinds of background, and these are in their order of rank. Each step takes those
+  // that it settles out of `waiting`.
+  var waiting = choices.groups.contents_by_ground(rendering, pinning, before)
+  choices.settle_page_and_quotations(edit waiting, palette)
+  choices.settle_pinned(edit waiting, pinning, palette)
+  choices.settle_under_failing_addresses(edit waiting, palette)
+  choices.settle_by_cost(waiting, palette)
+  choices
+}
 
-  // Once the page and its quotations are taken out, what's left are the highlights.
+// The backgrounds that have no replacement yet. Their order settles ties between highlights, so
+// taking one out in another way can change a post's colors.
+type Waiting = Map<Color, Contents>
+
+fn Choices.settle_page_and_quotations(edit self, edit waiting: Waiting, palette: Palette) {
+  proved require @are_from(palette)
+  claim @are_from(palette)
+
+  (before, after) = (palette.theme.before, palette.theme.after)
   for (ground, replacement) in [
     (before.background, after.background),
     (before.quote, after.quote),
   ] {
-    if occurring.swap_remove(ground) is some(contents) {
-      choices.choose_for_page(ground, replacement, contents.inks, palette)
+    if waiting.swap_remove(ground) is some(contents) {
+      @set_page(ground, replacement, contents.inks, palette)
     }
   }
-
-  for ground, replacement in pinning.grounds {
-    if occurring.get(ground) is some(contents) {
-      choices.set_highlight(ground, replacement, contents.inks, palette)
-    }
-  }
-
-  choices.choose_under_failing_addresses(occurring, palette)
-  occurring.retain((ground, _) => not choices.grounds.has(ground))
-  choices.choose_highlights(occurring, palette)
-  choices
 }
 
-// A reader takes the page and its quotations as one, so a color on either keeps its meaning on the
-// other.
-fn Choices.choose_for_page(
-  edit self,
-  ground: Color,
-  replacement: Color,
-  inks: Inks,
-  palette: Palette,
-) {
-  proved require @are_from(palette) and palette.has(replacement)
+fn Choices.settle_pinned(edit self, edit waiting: Waiting, pinning: Pinning, palette: Palette) {
+  proved require @are_from(palette) and pinning.is_from(palette)
   claim @are_from(palette)
 
-  // An ink that's here too reserves nothing, so it can have a look-alike of its own replacement.
-  var in_use = Set<Color>()
-  for _, chosen in @inks {
-    for ink, color in chosen {
-      if not inks.has(ink) { in_use.add(color) }
+  for ground, contents in waiting {
+    if pinning.grounds.get(ground) is some(pinned) {
+      @set_highlight(ground, pinned, contents.inks, palette)
     }
   }
 
-  reserved = in_use.map(color => Shade(color))
-  inking = choose_inks(palette, @describe(inks), Shade(ground), Shade(replacement), reserved)
-  for ink, chosen in inking.replacements { _ = @usual_inks.get_or_insert(ink, chosen) }
-  @grounds[ground] = replacement
-  @inks[ground] = inking.replacements
+  waiting.retain((ground, _) => not @grounds.has(ground))
 }
 
-// An address that's illegible on every color would cost the same on each, so it isn't left to be
-// weighed against hues and distinctions. The only locked text on a highlight is an address.
-fn Choices.choose_under_failing_addresses(
-  edit self,
-  highlights: Map<Color, Contents>,
-  palette: Palette,
-) {
+fn Choices.settle_under_failing_addresses(edit self, edit waiting: Waiting, palette: Palette) {
   proved require @are_from(palette)
   claim @are_from(palette)
 
-  for ground, contents in highlights {
-    if contents.inks.any((_, is_locked) => is_locked) and not palette.has_ground_for_address() {
-      best = palette.best_ground_for_address(contents.has_free_text)
+  for ground, contents in waiting {
+    if ground_for_failing_address(contents, palette) is some(best) {
       @set_highlight(ground, best, contents.inks, palette)
     }
   }
+
+  waiting.retain((ground, _) => not @grounds.has(ground))
+}
+
+// An address that's illegible on every color would cost the same on each, so it isn't left to be
+// weighed against hues and distinctions. Its highlight gets the color that gives it the most
+// contrast, though any other text there comes first. Returns none if there's no such address.
+fn ground_for_failing_address(highlight: Contents, palette: Palette) -> Color? {
+  claim if result is some(best) { palette.has(best) }
+
+  // The only locked text on a highlight is an address.
+  link = palette.theme.after.link
+  grounds = palette.theme.palette
+  if not highlight.has_locked_text() or grounds.any(ground => palette.is_legible(link, ground)) {
+    return none
+  }
+
+  grounds.max_by(background => {
+    suits_other_text = highlight.has_free_text and palette.has_legible_on(background)
+    (suits_other_text, Pair { text: link, background }.contrast())
+  })
 }
 
 // A swatch suits a highlight as well as it suits both its color and the text that's on it.
-fn Choices.choose_highlights(edit self, highlights: Map<Color, Contents>, palette: Palette) {
+fn Choices.settle_by_cost(edit self, highlights: Waiting, palette: Palette) {
   proved require @are_from(palette)
   claim @are_from(palette)
 
@@ -130,6 +134,27 @@ fn Choices.choose_highlights(edit self, highlights: Map<Color, Contents>, palett
     replacement = palette.swatches[choice.candidate].shade.color
     @set_highlight(grounds[at], replacement, highlights[grounds[at]].inks, palette)
   }
+}
+
+// A reader takes the page and its quotations as one, so a color on either keeps its meaning on the
+// other.
+fn Choices.set_page(edit self, ground: Color, replacement: Color, inks: Inks, palette: Palette) {
+  proved require @are_from(palette) and palette.has(replacement)
+  claim @are_from(palette)
+
+  // An ink that's here too reserves nothing, so it can have a look-alike of its own replacement.
+  var in_use = Set<Color>()
+  for _, chosen in @inks {
+    for ink, color in chosen {
+      if not inks.has(ink) { in_use.add(color) }
+    }
+  }
+
+  reserved = in_use.map(color => Shade(color))
+  inking = choose_inks(palette, @describe(inks), Shade(ground), Shade(replacement), reserved)
+  for ink, chosen in inking.replacements { _ = @usual_inks.get_or_insert(ink, chosen) }
+  @grounds[ground] = replacement
+  @inks[ground] = inking.replacements
 }
 
 fn Choices.set_highlight(

@@ -73,6 +73,8 @@ pub data Contents {
   text_pins: Set<Pin> = Set(),
 }
 
+pub fn Contents.has_locked_text(self) -> Bool { @inks.any((_, is_locked) => is_locked) }
+
 // Has each group's leader, in the order that they're first seen in.
 pub fn Groups.contents_by_ground(
   self,

@@ -69,19 +69,3 @@ pub fn Palette.most_legible_on(self, background: Color) -> Color {
   @theme.palette.max_by(text => Pair { text, background }.contrast())
     else panic("a palette has the theme's own colors")
 }
-
-pub fn Palette.has_ground_for_address(self) -> Bool {
-  @theme.palette.any(background => @is_legible(@theme.after.link, background))
-}
-
-// The background that gives an address the most contrast. Any other text on it comes first.
-pub fn Palette.best_ground_for_address(self, has_other_text: Bool) -> Color {
-  claim @has(result)
-
-  @theme.palette.max_by(
-    background => (
-      has_other_text and @has_legible_on(background),
-      Pair { text: @theme.after.link, background }.contrast(),
-    )
-  ) else panic("a palette has the theme's own colors")
-}
