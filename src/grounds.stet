@@ -105,7 +105,7 @@ fn ground_for_failing_address(highlight: Contents, palette: Palette) -> Color? {
   }
 
   grounds.max_by(background => {
-    suits_other_text = highlight.has_free_text and palette.has_legible_on(background)
+    suits_other_text = highlight.has_unlocked_text and palette.has_legible_on(background)
     (suits_other_text, Pair { text: link, background }.contrast())
   })
 }

@@ -69,7 +69,7 @@ pub type Inks = Map<Color, Bool>
 // What shows on one group of backgrounds.
 pub data Contents {
   inks: Inks = Map(),
-  has_free_text: Bool = false,  // text in other colors than those of code or an address
+  has_unlocked_text: Bool = false,  // text in other colors than those of code or an address
   text_pins: Set<Pin> = Set(),
 }
 
@@ -91,7 +91,7 @@ pub fn Groups.contents_by_ground(
   for pair in @shown {
     edit contents = grounds[@ground_of(pair.background)]
     edit is_locked = contents.inks.get_or_insert(@ink_of(pair.text), false)
-    if @locked.has(pair) { is_locked = true } else { contents.has_free_text = true }
+    if @locked.has(pair) { is_locked = true } else { contents.has_unlocked_text = true }
     if pinning.text.get(pair.text) is some(pin) { contents.text_pins.add(pin) }
   }
 
