@@ -81,6 +81,20 @@ test "a tag is listed if it's closed anywhere in the address that it opens in" {
     == [Unread { line: 1, value: value.bytes }]
 }
 
+// These are the places where the rules for a key differ in what they take for one.
+test "a tag before an equals sign gives way as a key does, by how it's spelled" {
+  (address, line, value) = each(
+    ("[color navy]a[color]=[/color]", 1, "navy"),
+    ("[color navy]a[color ]=[/color]", 1, ""),
+    ("[color=navy]a[color=]=[/color]", 1, "navy"),
+    ("[color=navy]a[color=red]=[/color]", 1, "red"),
+    ("[color=]=\n[color=]=[/color]", 1, ""),
+    ("[color]=\n[color]=[/color]", 2, ""),
+  )
+  expect adapt("[url]{address}[/url]", Palette(dark_theme([]), 4.5)).unread
+    == [Unread { line, value: value.bytes }]
+}
+
 table Fragment    | source: Str {
   open            | "["
   end             | "[/"

@@ -34,6 +34,7 @@ test "a closing tag goes to the latest open tag of its name, those with an equal
   expect texts_of("[quote][bg]a[/quote][/bg]", :words) == ["a"]
   expect texts_of("[code here][code]a[/code]", :words) == ["[code here]"]
   expect texts_of("[url t=1]a[url here][/url]", :address) == ["a[url here]"]
+  expect texts_of("[img=a]b[img here][/img]", :words) == []
 }
 
 test "a tag that's only shown in code neither closes another nor takes its closing tag" {
