@@ -1,12 +1,10 @@
 // Cuts a post into pieces, and says what each means for color. A post is bytes and not text, since
 // old posts come in many encodings, and all of the markup is ASCII.
 import ./color { Tint, parse_tint }
+import ./meaning { Element, meaning_of }
 import ./pairing { Pairing, Turn }
 import ./spaces { Encoding, encoding_of, takes_room }
 import ./tag { Span, Tag, read_tag }
-
-// The tags that change how their contents are colored.
-pub type Element = color | highlight | link | quote
 
 pub type Kind =
   | words                // visible text, which a color tag can be put around
@@ -76,32 +74,12 @@ pub fn split(
   pieces
 }
 
-type Meaning = element(Element) | code | literal | media | formatting | unknown
-
-table meaning_of(name: Str) -> Meaning {
-  "color" or "colour"                   => :element(:color)
-  "highlight" or "bgcolor" or "backcolor" or "background" or "bg" => :element(:highlight)
-  "url" or "email"                      => :element(:link)
-  "quote"                               => :element(:quote)
-  "code" or "php" or "html"             => :code
-  "noparse" or "nobbc" or "plain"       => :literal
-  "img" or "video" or "youtube" or "media" or "attach" or "attachment" => :media
-  "b" or "i" or "u" or "s" or "sub" or "sup" or "size" or "font" => :formatting
-  "left" or "center" or "right" or "indent" or "hr" or "br" => :formatting
-  "list" or "*" or "ul" or "ol" or "li" => :formatting
-  "table" or "tr" or "td" or "th"       => :formatting
-  else                                  => :unknown
-}
-
-// Whether a tag of this meaning never has markup inside it.
-fn Meaning.is_verbatim(self) -> Bool { self is :code | :literal | :media }
-
 // Whether this tag is words unless it has a closing tag of its own, as [Color Black],
 // [Background] and [Left Alt] are.
-fn may_be_words(post: [u8], tag: Tag, start: Size) -> Bool {
+fn may_be_words(post: [u8], tag: Tag) -> Bool {
   not tag.is_closing
-    and not tag.has_equals(post, start)
-    and (tag.has_value(post, start) or meaning_of(tag.name) is :element(:color | :highlight))
+    and not tag.has_equals(post)
+    and (tag.has_value(post) or meaning_of(tag.name) is :element(:color | :highlight))
 }
 
 // A piece, which begins where the one before it ends.
@@ -169,7 +147,7 @@ fn look_ahead(post: [u8]) -> (Map<Text, Size>, Set<Size>) {
       pairing.close(tag.name)
     } else if meaning_of(tag.name).is_verbatim() {
       // An earlier tag gets no turn before this one, since it may only be shown in code.
-      pairing.open(tag.name, :usual, if may_be_words(post, tag, start) { start } else { none })
+      pairing.open(tag.name, :usual, if may_be_words(post, tag) { start } else { none })
     }
   }
 
@@ -185,11 +163,11 @@ fn Scanner.cut_all(edit self, is_address: Bool) -> Pairing {
     at = start + 1
     tag = read_tag(@post, start) else continue
     if @words_in_brackets.has(start) { continue }
-    at = @take_tag(tag, start)
+    at = @take_tag(tag)
     if meaning_of(tag.name).is_verbatim() or @is_prose(tag) { continue }
     if not tag.is_closing {
-      words_at: Size? = if may_be_words(@post, tag, start) { start } else { none }
-      pairing.open(tag.name, @turn_of(tag, start, is_address), words_at)
+      words_at: Size? = if may_be_words(@post, tag) { start } else { none }
+      pairing.open(tag.name, @turn_of(tag, is_address), words_at)
     }
 
     // An address or a forum's own tag may have been taken together with its closing tag.
@@ -200,9 +178,9 @@ fn Scanner.cut_all(edit self, is_address: Bool) -> Pairing {
   pairing
 }
 
-fn Scanner.turn_of(self, tag: Tag, start: Size, is_address: Bool) -> Turn {
+fn Scanner.turn_of(self, tag: Tag, is_address: Bool) -> Turn {
   is_key = is_address and tag.is_bare and @post.get(tag.end) == '='
-  if tag.has_equals(@post, start) { :first } else if is_key { :last } else { :usual }
+  if tag.has_equals(@post) { :first } else if is_key { :last } else { :usual }
 }
 
 // Every tag that would be markup if it stood among words, even if it's in code or in another tag.
@@ -213,12 +191,12 @@ pub fn find_possible_markup(post: [u8]) -> List<Span> {
     if byte != '[' or scanner.words_in_brackets.has(start) { continue }
     tag = read_tag(post, start) else continue
     needs_closing = match meaning_of(tag.name) {
-      :element(:link) => not tag.has_value(post, start)
+      :element(:link) => not tag.has_value(post)
       :element(_) | :formatting => false
       :code | :literal | :media | :unknown => true
     }
 
-    if tag.is_closing or not needs_closing or scanner.is_closed(tag) {
+    if tag.is_closing or not needs_closing or scanner.has_later_closing(tag) {
       spans.push(Span { start, end: tag.end })
     }
   }
@@ -227,49 +205,49 @@ pub fn find_possible_markup(post: [u8]) -> List<Span> {
 }
 
 // Returns where to look for the next tag. Whatever isn't cut here becomes part of the next words.
-fn Scanner.take_tag(edit self, tag: Tag, start: Size) -> Size {
+fn Scanner.take_tag(edit self, tag: Tag) -> Size {
   proved require if tag.is_bare { tag.argument.start == tag.argument.end }
 
   meaning = meaning_of(tag.name)
   if tag.is_closing {
     // Even a stray one is markup. As words, it could close a tag that we put around them.
     kind: Kind = if meaning is :element(element) { :close(element) } else { :other }
-    return @cut_markup(kind, start, tag.end)
+    return @cut_markup(kind, tag.start, tag.end)
   }
 
   match meaning {
-    :element(:color) => @cut_value(:color, tag, start)
-    :element(:highlight) => @cut_value(:highlight, tag, start)
-    :element(:link) if not tag.has_value(@post, start) => @cut_target(:address, tag, start)
-    :element(:link) => @cut_markup(:open_link, start, tag.end)
-    :element(:quote) => @cut_markup(:open_quote, start, tag.end)
-    :code => @cut_verbatim(:code, tag, start)
-    :media => @cut_target(:other, tag, start)
-    :literal => @next_closing(tag)?.end else start + 1
-    :formatting => @cut_markup(:other, start, tag.end)
-    :unknown => @take_unknown(tag, start)
+    :element(:color) => @cut_value(:color, tag)
+    :element(:highlight) => @cut_value(:highlight, tag)
+    :element(:link) if not tag.has_value(@post) => @cut_target(:address, tag)
+    :element(:link) => @cut_markup(:open_link, tag.start, tag.end)
+    :element(:quote) => @cut_markup(:open_quote, tag.start, tag.end)
+    :code => @cut_verbatim(:code, tag)
+    :media => @cut_target(:other, tag)
+    :literal => @next_closing(tag)?.end else tag.start + 1
+    :formatting => @cut_markup(:other, tag.start, tag.end)
+    :unknown => @take_unknown(tag)
   }
 }
 
-// An unknown name that's closed is a forum's own tag. If it holds only text, that may be an id, so
-// it stays whole among the words and no tag goes inside.
-fn Scanner.take_unknown(edit self, tag: Tag, start: Size) -> Size {
-  if @is_prose(tag) { return start + 1 }
-  next = @find_tag(tag.end, (each, _) => not @is_prose(each))
-    else panic("a tag that's closed has a closing tag")
+// An unknown name that has a later closing tag is a forum's own tag. If it holds only text, that
+// may be an id, so it stays whole among the words and no tag goes inside.
+fn Scanner.take_unknown(edit self, tag: Tag) -> Size {
+  if @is_prose(tag) { return tag.start + 1 }
+  next = @find_tag(tag.end, each => not @is_prose(each))
+    else panic("a later closing tag was found before")
   if @keeps_own_tags_whole and next.is_closing and next.name == tag.name {
     next.end
   } else {
-    @cut_markup(:other, start, tag.end)
+    @cut_markup(:other, tag.start, tag.end)
   }
 }
 
-// A name that's unknown and never closed is prose, such as [sic].
+// An unknown name that has no later closing tag is prose, such as [sic].
 fn Scanner.is_prose(self, tag: Tag) -> Bool {
-  not tag.is_closing and meaning_of(tag.name) == :unknown and not @is_closed(tag)
+  not tag.is_closing and meaning_of(tag.name) == :unknown and not @has_later_closing(tag)
 }
 
-fn Scanner.cut_value(edit self, element: Element, tag: Tag, start: Size) -> Size {
+fn Scanner.cut_value(edit self, element: Element, tag: Tag) -> Size {
   proved require if tag.is_bare { tag.argument.start == tag.argument.end }
 
   value = @post[tag.argument.start..tag.argument.end]
@@ -279,33 +257,33 @@ fn Scanner.cut_value(edit self, element: Element, tag: Tag, start: Size) -> Size
     none => :unreadable(element)
   }
 
-  _ = @cut_markup(:other, start, tag.argument.start)
+  _ = @cut_markup(:other, tag.start, tag.argument.start)
   @cut(kind, tag.argument.end)
   @cut(:other, tag.end)
   tag.end
 }
 
 // Cuts an address or a picture. These don't nest, so one that's opened again was never closed.
-fn Scanner.cut_target(edit self, kind: Kind, tag: Tag, start: Size) -> Size {
+fn Scanner.cut_target(edit self, kind: Kind, tag: Tag) -> Size {
   proved require kind is not :color(_) | :highlight(_)
 
   // If this has an equals sign, words such as [url here] can't take its closing tag.
-  has_equals = tag.has_equals(@post, start)
-  next = @find_tag(tag.end, (each, at) => {
-    each.name == tag.name and not (has_equals and may_be_words(@post, each, at))
-  }) else return start + 1
+  has_equals = tag.has_equals(@post)
+  next = @find_tag(tag.end, each => {
+    each.name == tag.name and not (has_equals and may_be_words(@post, each))
+  }) else return tag.start + 1
 
   // An address may have a key that looks like a tag, as in ?page[url]=1.
   is_reopened = not next.is_closing and @post.get(next.end) != '='
-  if is_reopened { start + 1 } else { @cut_verbatim(kind, tag, start) }
+  if is_reopened { tag.start + 1 } else { @cut_verbatim(kind, tag) }
 }
 
 // Cuts an element whose contents aren't markup. If it's never closed, its tag is just words.
-fn Scanner.cut_verbatim(edit self, kind: Kind, tag: Tag, start: Size) -> Size {
+fn Scanner.cut_verbatim(edit self, kind: Kind, tag: Tag) -> Size {
   proved require kind is not :color(_) | :highlight(_)
 
-  closing = @next_closing(tag) else return start + 1
-  _ = @cut_markup(:other, start, tag.end)
+  closing = @next_closing(tag) else return tag.start + 1
+  _ = @cut_markup(:other, tag.start, tag.end)
   @cut_text(kind, closing.start)
   @cut(:other, closing.end)
   closing.end
@@ -342,27 +320,27 @@ fn Scanner.cut(edit self, kind: Kind, end: Size) {
   @cuts.push(Cut { kind, end })
 }
 
-fn Scanner.is_closed(self, tag: Tag) -> Bool {
+// Whether a closing tag of this name comes later, though that may go to another tag.
+fn Scanner.has_later_closing(self, tag: Tag) -> Bool {
   @last_closings.get(tag.name) is some(last) and last >= tag.end
 }
 
-// `is_wanted` is given each tag and where it begins.
-fn Scanner.find_tag(self, from: Size, is_wanted: fn(Tag, Size) -> Bool) -> Tag? {
+fn Scanner.find_tag(self, from: Size, is_wanted: fn(Tag) -> Bool) -> Tag? {
   for at in from..@post.size {
     if @post[at] != '[' or @words_in_brackets.has(at) { continue }
-    if read_tag(@post, at) is some(tag) and is_wanted(tag, at) { return tag }
+    if read_tag(@post, at) is some(tag) and is_wanted(tag) { return tag }
   }
 
   none
 }
 
 fn Scanner.next_closing(self, tag: Tag) -> Span? {
-  if not @is_closed(tag) { return none }
+  if not @has_later_closing(tag) { return none }
   for at in tag.end..@post.size {
     if @closing_at(at, tag) is some(closing) { return closing }
   }
 
-  panic("a tag that's closed has a closing tag")
+  panic("a later closing tag was found before")
 }
 
 fn Scanner.closing_at(self, start: Size, opening: Tag) -> Span? {

@@ -1,6 +1,7 @@
 // Works out the colors that a post's text inherits from the tags around it.
-import ./bbcode { Element, Piece }
+import ./bbcode { Piece }
 import ./color { Color, Pair, Tint, rgb }
+import ./meaning { Element }
 import ./theme { Look }
 
 // A stretch of text between two tags, as a reader sees it.

@@ -11,13 +11,12 @@ pub type Pairing { by_name: Map<Text, Waiting> }
 pub fn Pairing.new() -> Pairing { Pairing { by_name: Map() } }
 
 pub fn Pairing.open(edit self, name: Str, turn: Turn, words_at: Size?) {
-  edit waiting =
-    @by_name.get_or_insert_by(one_spelling(name), () => List.filled(Turn.all.size, List<Size?>()))
+  edit waiting = @by_name.get_or_insert_by(name, () => List.filled(Turn.all.size, List<Size?>()))
   waiting[Int(turn)].push(words_at)
 }
 
 pub fn Pairing.close(edit self, name: Str) {
-  edit waiting = @by_name.get(one_spelling(name)) else return
+  edit waiting = @by_name.get(name) else return
   if waiting.find_where(tags => not tags.is_empty()) is some(turn) { _ = waiting[turn].pop() }
 }
 
@@ -29,8 +28,4 @@ pub fn Pairing.unclosed_words(self) -> Set<Size> {
   }
 
   starts
-}
-
-fn one_spelling(name: Str) -> Str {
-  if name == "colour" { "color" } else { name }
 }

@@ -3,7 +3,9 @@
 pub data Span { start: Size, end: Size }
 
 pub data Tag {
-  name: Text,  // in lower case
+  start: Size,
+  name: Text,  // in lower case, and "color" for either spelling
+  name_end: Size,
   is_closing: Bool,
   // What follows the name, without its equals sign, quotation marks or outer spaces. If nothing
   // does, this is empty and comes just before the closing bracket.
@@ -35,7 +37,9 @@ pub fn read_tag(post: [u8], start: Size) -> Tag? {
   }
 
   Tag {
-    name: post[name_start..name_end].utf8_lossy().lower_ascii(),
+    start,
+    name: read_name(post[name_start..name_end]),
+    name_end,
     is_closing,
     argument: unwrap_argument(post, min(name_end + 1, bracket), bracket),
     is_bare: bracket == name_end,
@@ -43,14 +47,19 @@ pub fn read_tag(post: [u8], start: Size) -> Tag? {
   }
 }
 
-pub fn Tag.has_equals(self, post: [u8], start: Size) -> Bool { post[start..@end].has('=') }
+fn read_name(spelling: [u8]) -> Text {
+  name = spelling.utf8_lossy().lower_ascii()
+  if name == "colour" { "color" } else { name }
+}
 
-// Whether the tag that begins at `start` has a value that isn't empty. Attributes aren't one, so
-// neither [url t=1] nor [url="" t=1] has.
-pub fn Tag.has_value(self, post: [u8], start: Size) -> Bool {
+pub fn Tag.has_equals(self, post: [u8]) -> Bool { post[@name_end..@end].has('=') }
+
+// Whether the tag has a value that isn't empty. Attributes aren't one, so neither [url t=1] nor
+// [url="" t=1] has.
+pub fn Tag.has_value(self, post: [u8]) -> Bool {
   if @argument.start == @argument.end { return false }
 
-  after_name = post[start + 1 + @name.size..@end]
+  after_name = post[@name_end..@end]
   after_equals = after_name.strip_prefix("=") else after_name
   rest = after_equals.trim_start()
   is_attribute = rest.size < after_equals.size and begins_with_attribute(rest)

@@ -1,5 +1,6 @@
 // Finds the color values that are left as they were, for a person to look at.
-import ./bbcode { Element, Piece, line_numbers, split }
+import ./bbcode { Piece, line_numbers, split }
+import ./meaning { Element }
 
 pub data Unread { line: Int, value: List<u8> }
 
