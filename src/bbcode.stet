@@ -2,7 +2,7 @@
 // old posts come in many encodings, and all of the markup is ASCII.
 import ./color { Tint, parse_tint }
 import ./meaning { Element, meaning_of }
-import ./pairing { Pairing, Turn }
+import ./pairing { Pairing, turn_of }
 import ./spaces { Encoding, encoding_of, takes_room }
 import ./tag { Span, Tag, read_tag }
 
@@ -74,14 +74,6 @@ pub fn split(
   pieces
 }
 
-// Whether this tag is words unless it has a closing tag of its own, as [Color Black],
-// [Background] and [Left Alt] are.
-fn may_be_words(post: [u8], tag: Tag) -> Bool {
-  not tag.is_closing
-    and not tag.has_equals(post)
-    and (tag.has_value(post) or meaning_of(tag.name) is :element(:color | :highlight))
-}
-
 // A piece, which begins where the one before it ends.
 data Cut { kind: Kind, end: Size }
 
@@ -125,62 +117,54 @@ fn scan(post: [u8], keeps_own_tags_whole: Bool = true, is_address: Bool = false)
     keeps_own_tags_whole,
   }
 
-  unclosed = scanner.cut_all(is_address).unclosed_words()
+  var pairing = Pairing(post, is_address)
+  scanner.cut_all(tag => if not meaning_of(tag.name).is_verbatim() { pairing.add(tag) })
+  unclosed = pairing.unclosed_words()
   if not unclosed.is_empty() {
     scanner.words_in_brackets.add_all(unclosed)
     scanner.cuts.clear()
-    _ = scanner.cut_all(is_address)
+    scanner.cut_all(_ => {})
   }
 
   scanner
 }
 
-// Finds each name's last closing tag, and words such as [code here]. A scan has to know those
-// beforehand, or it would take what follows them for code. It pairs the other tags itself.
+// Finds each name's last closing tag, and the words with a verbatim tag's name, such as
+// [code here]. A scan has to know those beforehand, or it would take what follows them for code.
 fn look_ahead(post: [u8]) -> (Map<Text, Size>, Set<Size>) {
-  var closings = Map<Text, Size>(), pairing = Pairing()
+  var closings = Map<Text, Size>(), pairing = Pairing(post)
   for start, byte in post {
     if byte != '[' { continue }
     tag = read_tag(post, start) else continue
-    if tag.is_closing {
-      closings[tag.name] = start
-      pairing.close(tag.name)
-    } else if meaning_of(tag.name).is_verbatim() {
-      // An earlier tag gets no turn before this one, since it may only be shown in code.
-      pairing.open(tag.name, :usual, if may_be_words(post, tag) { start } else { none })
-    }
+    if tag.is_closing { closings[tag.name] = start }
+    if meaning_of(tag.name).is_verbatim() { pairing.add(tag) }
   }
 
   (closings, pairing.unclosed_words())
 }
 
-// Cuts the whole post, and returns how the tags that it met pair up.
-fn Scanner.cut_all(edit self, is_address: Bool) -> Pairing {
-  var pairing = Pairing(), at: Size = 0
+// Cuts the whole post. `on_tag` is given each tag that's met on the way, in order, which leaves out
+// prose and whatever is only shown, as in code.
+fn Scanner.cut_all(edit self, on_tag: fn(Tag)) {
+  var at: Size = 0
   if @post.starts_with(byte_order_mark) { @cut(:other, byte_order_mark.size) }
   while @post[at..].find('[') is some(distance) {
     start = at + distance
     at = start + 1
     tag = read_tag(@post, start) else continue
-    if @words_in_brackets.has(start) { continue }
-    at = @take_tag(tag)
-    if meaning_of(tag.name).is_verbatim() or @is_prose(tag) { continue }
-    if not tag.is_closing {
-      words_at: Size? = if may_be_words(@post, tag) { start } else { none }
-      pairing.open(tag.name, @turn_of(tag, is_address), words_at)
+    if @words_in_brackets.has(start) or @is_prose(tag) { continue }
+    on_tag(tag)
+    match @take_tag(tag) {
+      :nothing => {}
+      :tag => at = tag.end
+      :through(closing) => {
+        on_tag(closing)
+        at = closing.end
+      }
     }
-
-    // An address or a forum's own tag may have been taken together with its closing tag.
-    if tag.is_closing or at > tag.end { pairing.close(tag.name) }
   }
 
   @cut_text(:words, @post.size)
-  pairing
-}
-
-fn Scanner.turn_of(self, tag: Tag, is_address: Bool) -> Turn {
-  is_key = is_address and tag.is_bare and @post.get(tag.end) == '='
-  if tag.has_equals(@post) { :first } else if is_key { :last } else { :usual }
 }
 
 // Every tag that would be markup if it stood among words, even if it's in code or in another tag.
@@ -204,41 +188,46 @@ pub fn find_possible_markup(post: [u8]) -> List<Span> {
   spans
 }
 
-// Returns where to look for the next tag. Whatever isn't cut here becomes part of the next words.
-fn Scanner.take_tag(edit self, tag: Tag) -> Size {
+// How much of the post goes with a tag, and so isn't searched for more tags.
+type Taken =
+  | nothing  // it's just text
+  | tag
+  | through(Tag)  // its contents and this closing tag, too
+
+// Whatever isn't cut here becomes part of the next words.
+fn Scanner.take_tag(edit self, tag: Tag) -> Taken {
   proved require if tag.is_bare { tag.argument.start == tag.argument.end }
 
   meaning = meaning_of(tag.name)
   if tag.is_closing {
     // Even a stray one is markup. As words, it could close a tag that we put around them.
     kind: Kind = if meaning is :element(element) { :close(element) } else { :other }
-    return @cut_markup(kind, tag.start, tag.end)
+    return @cut_tag(kind, tag)
   }
 
   match meaning {
     :element(:color) => @cut_value(:color, tag)
     :element(:highlight) => @cut_value(:highlight, tag)
     :element(:link) if not tag.has_value(@post) => @cut_target(:address, tag)
-    :element(:link) => @cut_markup(:open_link, tag.start, tag.end)
-    :element(:quote) => @cut_markup(:open_quote, tag.start, tag.end)
+    :element(:link) => @cut_tag(:open_link, tag)
+    :element(:quote) => @cut_tag(:open_quote, tag)
     :code => @cut_verbatim(:code, tag)
     :media => @cut_target(:other, tag)
-    :literal => @next_closing(tag)?.end else tag.start + 1
-    :formatting => @cut_markup(:other, tag.start, tag.end)
+    :literal => if @next_closing(tag) is some(closing) { :through(closing) } else { :nothing }
+    :formatting => @cut_tag(:other, tag)
     :unknown => @take_unknown(tag)
   }
 }
 
 // An unknown name that has a later closing tag is a forum's own tag. If it holds only text, that
 // may be an id, so it stays whole among the words and no tag goes inside.
-fn Scanner.take_unknown(edit self, tag: Tag) -> Size {
-  if @is_prose(tag) { return tag.start + 1 }
+fn Scanner.take_unknown(edit self, tag: Tag) -> Taken {
   next = @find_tag(tag.end, each => not @is_prose(each))
     else panic("a later closing tag was found before")
   if @keeps_own_tags_whole and next.is_closing and next.name == tag.name {
-    next.end
+    :through(next)
   } else {
-    @cut_markup(:other, tag.start, tag.end)
+    @cut_tag(:other, tag)
   }
 }
 
@@ -247,7 +236,7 @@ fn Scanner.is_prose(self, tag: Tag) -> Bool {
   not tag.is_closing and meaning_of(tag.name) == :unknown and not @has_later_closing(tag)
 }
 
-fn Scanner.cut_value(edit self, element: Element, tag: Tag) -> Size {
+fn Scanner.cut_value(edit self, element: Element, tag: Tag) -> Taken {
   proved require if tag.is_bare { tag.argument.start == tag.argument.end }
 
   value = @post[tag.argument.start..tag.argument.end]
@@ -257,45 +246,44 @@ fn Scanner.cut_value(edit self, element: Element, tag: Tag) -> Size {
     none => :unreadable(element)
   }
 
-  _ = @cut_markup(:other, tag.start, tag.argument.start)
+  @cut_text(:words, tag.start)
+  @cut(:other, tag.argument.start)
   @cut(kind, tag.argument.end)
   @cut(:other, tag.end)
-  tag.end
+  :tag
 }
 
 // Cuts an address or a picture. These don't nest, so one that's opened again was never closed.
-fn Scanner.cut_target(edit self, kind: Kind, tag: Tag) -> Size {
+fn Scanner.cut_target(edit self, kind: Kind, tag: Tag) -> Taken {
   proved require kind is not :color(_) | :highlight(_)
 
-  // If this has an equals sign, words such as [url here] can't take its closing tag.
-  has_equals = tag.has_equals(@post)
-  next = @find_tag(tag.end, each => {
-    each.name == tag.name and not (has_equals and may_be_words(@post, each))
-  }) else return tag.start + 1
+  turn = turn_of(tag, @post)
+  next = @find_tag(tag.end, each => each.name == tag.name and not turn.makes_words_of(each, @post))
+    else return :nothing
 
   // An address may have a key that looks like a tag, as in ?page[url]=1.
   is_reopened = not next.is_closing and @post.get(next.end) != '='
-  if is_reopened { tag.start + 1 } else { @cut_verbatim(kind, tag) }
+  if is_reopened { :nothing } else { @cut_verbatim(kind, tag) }
 }
 
 // Cuts an element whose contents aren't markup. If it's never closed, its tag is just words.
-fn Scanner.cut_verbatim(edit self, kind: Kind, tag: Tag) -> Size {
+fn Scanner.cut_verbatim(edit self, kind: Kind, tag: Tag) -> Taken {
   proved require kind is not :color(_) | :highlight(_)
 
-  closing = @next_closing(tag) else return tag.start + 1
-  _ = @cut_markup(:other, tag.start, tag.end)
+  closing = @next_closing(tag) else return :nothing
+  _ = @cut_tag(:other, tag)
   @cut_text(kind, closing.start)
   @cut(:other, closing.end)
-  closing.end
+  :through(closing)
 }
 
-// Cuts the words that come before some markup, and then the markup. Returns its end.
-fn Scanner.cut_markup(edit self, kind: Kind, start: Size, end: Size) -> Size {
+// Cuts the words that come before a tag, and then the tag.
+fn Scanner.cut_tag(edit self, kind: Kind, tag: Tag) -> Taken {
   proved require kind is not :color(_) | :highlight(_)
 
-  @cut_text(:words, start)
-  @cut(kind, end)
-  end
+  @cut_text(:words, tag.start)
+  @cut(kind, tag.end)
+  :tag
 }
 
 // Cuts text apart from the whitespace around it, which shows no text color.
@@ -334,7 +322,7 @@ fn Scanner.find_tag(self, from: Size, is_wanted: fn(Tag) -> Bool) -> Tag? {
   none
 }
 
-fn Scanner.next_closing(self, tag: Tag) -> Span? {
+fn Scanner.next_closing(self, tag: Tag) -> Tag? {
   if not @has_later_closing(tag) { return none }
   for at in tag.end..@post.size {
     if @closing_at(at, tag) is some(closing) { return closing }
@@ -343,8 +331,8 @@ fn Scanner.next_closing(self, tag: Tag) -> Span? {
   panic("a later closing tag was found before")
 }
 
-fn Scanner.closing_at(self, start: Size, opening: Tag) -> Span? {
+fn Scanner.closing_at(self, start: Size, opening: Tag) -> Tag? {
   if not @post[start..].starts_with("[/") { return none }
   tag = try read_tag(@post, start)
-  if tag.name == opening.name { Span { start, end: tag.end } } else { none }
+  if tag.name == opening.name { tag } else { none }
 }
