@@ -1,4 +1,5 @@
 import random
+import ./bbcode { split_finely }
 import ./color { Color, Role, rgb }
 import ./pins { Pin, Pins }
 import ./samples { dark_theme, green, red, yellow }
@@ -204,7 +205,7 @@ fn words_of(post: [u8]) -> List<Piece> {
 
 // A post without its color tags, in which each opening bracket that isn't among words is doubled.
 fn outline_of(post: [u8]) -> List<u8> {
-  pieces = split(post, keeps_own_tags_whole: false)
+  pieces = split_finely(post)
   var outline = List<u8>()
   for at, piece in pieces {
     is_in_color_tag = piece.kind == :close(:color)

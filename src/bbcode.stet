@@ -47,13 +47,23 @@ pub spec fn suits(kind: Kind, bytes: [u8]) -> Bool {
 
 fn read_value(bytes: [u8]) -> Tint? { parse_tint(bytes.utf8_lossy()) }
 
-// A forum's own tag that holds only text counts as words, unless `keeps_own_tags_whole` is false.
-// `is_address` says that this is the text of a bare address, which may have keys such as ?f[bg]=1.
-pub fn split(
-  post: [u8],
-  keeps_own_tags_whole: Bool = true,
-  is_address: Bool = false,
-) -> List<Piece> {
+pub fn split(post: [u8]) -> List<Piece> { split_as(:post, post) }
+
+// Like `split`, but a forum's own tag is markup even if it holds only text.
+pub fn split_finely(post: [u8]) -> List<Piece> { split_as(:fine, post) }
+
+// Cuts the text of a bare address as if it could have markup. An address ends at its first closing
+// tag, so only an [email] nests in a [url], or the other way round.
+pub fn split_address(address: [u8]) -> List<Piece> {
+  split_as(:address, address).flat_map(piece => {
+    if piece.kind == :address { split_address(piece.bytes) } else { List.filled(1, piece) }
+  })
+}
+
+// Which of the three functions above is asking.
+type Reading = post | fine | address
+
+fn split_as(reading: Reading, post: [u8]) -> List<Piece> {
   // No byte is lost, added or moved.
   claim result.flat_map(piece => piece.bytes) == post
 
@@ -61,7 +71,7 @@ pub fn split(
   claim every piece in result { suits(piece.kind, piece.bytes) }
 
   var pieces = List<Piece>(), at: Size = 0
-  cuts = scan(post, keeps_own_tags_whole, is_address).cuts
+  cuts = scan(reading, post).cuts
   for index, cut in cuts {
     invariant at == start_of(cuts, index)
     invariant at <= post.size and pieces.flat_map(piece => piece.bytes) == post[..at]
@@ -90,13 +100,13 @@ spec fn all_suit(cuts: [Cut], post: [u8]) -> Bool {
 }
 
 type Scanner {
+  reading: Reading,
   post: [u8],
   encoding: Encoding,
   // Where each name's last closing tag begins. This saves searching the rest of the post again for
   // each tag that's never closed.
   last_closings: Map<Text, Size>,
   words_in_brackets: Set<Size>,  // where each begins
-  keeps_own_tags_whole: Bool,
   cuts: List<Cut> = [],
 }
   claim all_suit(@cuts, @post)
@@ -105,19 +115,19 @@ pub const byte_order_mark = "\u{feff}"
 
 // Only a scan shows which tags are markup, and so which of them are closed. If some turn out to be
 // words, it's done again.
-fn scan(post: [u8], keeps_own_tags_whole: Bool = true, is_address: Bool = false) -> Scanner {
+fn scan(reading: Reading, post: [u8]) -> Scanner {
   claim all_suit(result.cuts, post)
 
   (last_closings, words_in_brackets) = look_ahead(post)
   var scanner = Scanner {
+    reading,
     post,
     encoding: encoding_of(post),
     last_closings,
     words_in_brackets,
-    keeps_own_tags_whole,
   }
 
-  var pairing = Pairing(post, is_address)
+  var pairing = Pairing(post, is_in_address: reading == :address)
   scanner.cut_all(tag => if not meaning_of(tag.name).is_verbatim() { pairing.add(tag) })
   unclosed = pairing.unclosed_words()
   if not unclosed.is_empty() {
@@ -169,7 +179,7 @@ fn Scanner.cut_all(edit self, on_tag: fn(Tag)) {
 
 // Every tag that would be markup if it stood among words, even if it's in code or in another tag.
 pub fn find_possible_markup(post: [u8]) -> List<Span> {
-  scanner = scan(post)
+  scanner = scan(:post, post)
   var spans = List<Span>()
   for start, byte in post {
     if byte != '[' or scanner.words_in_brackets.has(start) { continue }
@@ -224,7 +234,7 @@ fn Scanner.take_tag(edit self, tag: Tag) -> Taken {
 fn Scanner.take_unknown(edit self, tag: Tag) -> Taken {
   next = @find_tag(tag.end, each => not @is_prose(each))
     else panic("a later closing tag was found before")
-  if @keeps_own_tags_whole and next.is_closing and next.name == tag.name {
+  if @reading != :fine and next.is_closing and next.name == tag.name {
     :through(next)
   } else {
     @cut_tag(:other, tag)

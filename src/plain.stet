@@ -1,5 +1,5 @@
 // Leaves out of an adapted post the color tags that only give text the color it would have anyway.
-import ./bbcode { Piece, byte_order_mark, find_possible_markup, split }
+import ./bbcode { Piece, byte_order_mark, find_possible_markup, split, split_finely }
 import ./cascade { ColorTag, find_color_tags, render }
 import ./color { Pair, Tint }
 import ./spaces { encoding_of }
@@ -117,7 +117,7 @@ pub data Letter { byte: u8, pair: Pair, is_locked: Bool }
 // Dropping a tag joins runs, so posts are compared by their letters. It can also leave a forum's
 // own tag holding only text, which is no change to that tag.
 pub fn letters_of(post: [u8], look: Look) -> List<Letter> {
-  pieces = split(post, keeps_own_tags_whole: false)
+  pieces = split_finely(post)
   encoding = encoding_of(post)
   var letters = List<Letter>()
   for run in render(pieces, look).runs {

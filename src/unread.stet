@@ -1,5 +1,5 @@
 // Finds the color values that are left as they were, for a person to look at.
-import ./bbcode { Piece, line_numbers, split }
+import ./bbcode { Piece, line_numbers, split_address }
 import ./meaning { Element }
 
 pub data Unread { line: Int, value: List<u8> }
@@ -24,14 +24,6 @@ fn find_in_address(address: [u8], first_line: Int) -> List<Unread> {
   lines = line_numbers(pieces)
   find_closed_values(pieces).map(at => {
     Unread { line: first_line + lines[at] - 1, value: pieces[at].bytes }
-  })
-}
-
-// An address ends at its first closing tag, so only an [email] nests in a [url], or the other way
-// round.
-fn split_address(address: [u8]) -> List<Piece> {
-  split(address, is_address: true).flat_map(piece => {
-    if piece.kind == :address { split_address(piece.bytes) } else { List.filled(1, piece) }
   })
 }
 
