@@ -14,6 +14,7 @@ pub type Kind =
   | color(Tint)          // the value in a color tag
   | highlight(Tint?)     // the value in a highlight tag, or the empty place for one
   | unreadable(Element)  // a value in either tag that isn't a color
+  | key(Element)         // the empty value of either tag, if it's a key in an address that's split
   | open_link
   | open_quote
   | close(Element)
@@ -252,6 +253,7 @@ fn Scanner.cut_value(edit self, element: Element, tag: Tag) -> Taken {
   value = @post[tag.argument.start..tag.argument.end]
   kind: Kind = match read_value(value) {
     some(tint) => if element == :color { :color(tint) } else { :highlight(tint) }
+    none if @reading == :address and tag.is_like_key(@post) => :key(element)
     none if element == :highlight and tag.is_bare => :highlight(none)
     none => :unreadable(element)
   }
@@ -272,7 +274,7 @@ fn Scanner.cut_target(edit self, kind: Kind, tag: Tag) -> Taken {
     else return :nothing
 
   // An address may have a key that looks like a tag, as in ?page[url]=1.
-  is_reopened = not next.is_closing and @post.get(next.end) != '='
+  is_reopened = not next.is_closing and not next.is_before_equals(@post)
   if is_reopened { :nothing } else { @cut_verbatim(kind, tag) }
 }
 

@@ -60,7 +60,7 @@ pub fn render(pieces: [Piece], look: Look) -> Rendering {
 
         values.push(Value { piece: at, pair: open.pair() })
       }
-      :unreadable(element) => open.push_without_effect(element, at)
+      :unreadable(element) | :key(element) => open.push_without_effect(element, at)
       :open_link => open.push(:link, at, Tint { color: look.link })
       :open_quote => {
         open.push(:quote, at, Tint { color: look.quote })

@@ -10,7 +10,7 @@ pub type Turn =
 
 pub fn turn_of(tag: Tag, post: [u8], is_in_address: Bool = false) -> Turn {
   if tag.has_equals(post) { return :with_equals }
-  if is_in_address and tag.is_bare and post.get(tag.end) == '=' { :key } else { :usual }
+  if is_in_address and tag.is_bare and tag.is_like_key(post) { :key } else { :usual }
 }
 
 // Whether this tag is words unless it has a closing tag of its own, as [Color Black],

@@ -54,6 +54,13 @@ fn read_name(spelling: [u8]) -> Text {
 
 pub fn Tag.has_equals(self, post: [u8]) -> Bool { post[@name_end..@end].has('=') }
 
+pub fn Tag.is_before_equals(self, post: [u8]) -> Bool { post.get(@end) == '=' }
+
+// Whether this would be a key if it stood in an address, as the [color] in ?f[color]=red is.
+pub fn Tag.is_like_key(self, post: [u8]) -> Bool {
+  @argument.start == @argument.end and @is_before_equals(post)
+}
+
 // Whether the tag has a value that isn't empty. Attributes aren't one, so neither [url t=1] nor
 // [url="" t=1] has.
 pub fn Tag.has_value(self, post: [u8]) -> Bool {

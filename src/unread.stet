@@ -31,28 +31,17 @@ fn find_in_address(address: [u8], first_line: Int) -> List<Unread> {
 fn find_closed_values(pieces: [Piece]) -> List<Size> {
   var stacks = List.filled(Element.all.size, Deque<Size>()), closed = List<Size>()
   for at, piece in pieces {
-    element: Element = match piece.kind {
-      :color(_) => :color
-      :highlight(_) => :highlight
-      :unreadable(opened) => opened
-      :close(ended) => {
-        if stacks[Int(ended)].pop_back() is some(value) { closed.push(value) }
-        continue
-      }
-      else => continue
-    }
+    match piece.kind {
+      :color(_) => stacks[Int(Element.color)].push_back(at)
+      :highlight(_) => stacks[Int(Element.highlight)].push_back(at)
+      :unreadable(element) => stacks[Int(element)].push_back(at)
 
-    // A key, as in ?f[color]=red, takes a closing tag only if no other tag is waiting for one.
-    edit stack = stacks[Int(element)]
-    if is_key(pieces, at) { stack.push_front(at) } else { stack.push_back(at) }
+      // A key takes a closing tag only if no other tag is waiting for one.
+      :key(element) => stacks[Int(element)].push_front(at)
+      :close(element) => if stacks[Int(element)].pop_back() is some(value) { closed.push(value) }
+      else => {}
+    }
   }
 
   closed.sorted()
-}
-
-// The piece after a value is the rest of its tag.
-fn is_key(pieces: [Piece], value: Size) -> Bool {
-  pieces[value].bytes.is_empty()
-    and pieces.get(value + 2) is some(next)
-    and next.bytes.starts_with("=")
 }
