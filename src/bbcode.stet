@@ -48,7 +48,16 @@ pub spec fn suits(kind: Kind, bytes: [u8]) -> Bool {
 
 fn read_value(bytes: [u8]) -> Tint? { parse_tint(bytes.utf8_lossy()) }
 
-pub fn split(post: [u8]) -> List<Piece> { split_as(:post, post) }
+// A forum's own tag that holds only text counts as words.
+pub fn split(post: [u8]) -> List<Piece> {
+  // No byte is lost, added or moved.
+  claim result.flat_map(piece => piece.bytes) == post
+
+  // What's marked as a color value is a color, with nothing else in it.
+  claim every piece in result { suits(piece.kind, piece.bytes) }
+
+  split_as(:post, post)
+}
 
 // Like `split`, but a forum's own tag is markup even if it holds only text.
 pub fn split_finely(post: [u8]) -> List<Piece> { split_as(:fine, post) }
@@ -65,10 +74,7 @@ pub fn split_address(address: [u8]) -> List<Piece> {
 type Reading = post | fine | address
 
 fn split_as(reading: Reading, post: [u8]) -> List<Piece> {
-  // No byte is lost, added or moved.
   claim result.flat_map(piece => piece.bytes) == post
-
-  // What's marked as a color value is a color, with nothing else in it.
   claim every piece in result { suits(piece.kind, piece.bytes) }
 
   var pieces = List<Piece>(), at: Size = 0
@@ -128,6 +134,7 @@ fn scan(reading: Reading, post: [u8]) -> Scanner {
     words_in_brackets,
   }
 
+  // Verbatim tags were paired in `look_ahead`.
   var pairing = Pairing(post, is_in_address: reading == :address)
   scanner.cut_all(tag => if not meaning_of(tag.name).is_verbatim() { pairing.add(tag) })
   unclosed = pairing.unclosed_words()
