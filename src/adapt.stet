@@ -1,17 +1,14 @@
 // Adapts one post, and reads the result back to see how it really looks.
 import ./bbcode { Kind, Piece, split }
 import ./cascade { Run, render }
-import ./color { Color, Pair }
+import ./change { Change, Swap }
+import ./color { Color }
 import ./likeness { is_hidden }
-import ./merges { Swap }
 import ./palette { Palette }
 import ./plain { Stripped, drop_plain, letters_of }
 import ./plan { Plan, is_as_legible_as_can_be, make_plan }
 import ./rewrite { NewColors, place_colors, recolored, rewrite }
 import ./unread { Unread, find_unread }
-
-// One run of text, as it looked on the old page and as it looks on the new one.
-pub data Change { piece: Size, before: Pair, after: Pair }
 
 pub type Adapted {
   pub readonly original: List<Piece>,

@@ -1,9 +1,7 @@
 // Counts the posts in which each original color is seen, and those in which it has each
 // replacement.
-import ./adapt { Change }
+import ./change { Change, Swap }
 import ./color { Color, Role }
-import ./merges { Swap }
-import ./review { stays_hidden }
 import ./theme { Look }
 
 // A number of posts for each color.
@@ -18,11 +16,10 @@ pub fn Census.new() -> Census { Census { text: Tally {}, highlights: Tally {} } 
 pub fn Census.add_post(edit self, changes: [Change], old_page: Look) {
   var text = Set<Swap>(), highlights = Set<Swap>()
   for change in changes {
-    if stays_hidden(change) { continue }
-    text.add(Swap { was: change.before.text, now: change.after.text })
-    if not old_page.owns(:highlight, change.before.background) {
-      highlights.add(Swap { was: change.before.background, now: change.after.background })
-    }
+    // A highlight is only listed if there's visible text on it.
+    text.add(change.visible_text() else continue)
+    background = change.background()
+    if not old_page.owns(:highlight, background.was) { highlights.add(background) }
   }
 
   @text.add_post(text)

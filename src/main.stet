@@ -5,11 +5,11 @@ import json
 import system
 import tasks
 import ./adapt { Adapted, adapt }
+import ./change { stays_hidden }
 import ./color { Contrast }
 import ./palette { Palette }
 import ./pins { BadPins, Pins, parse_pins }
 import ./report { Report }
-import ./review { stays_hidden }
 import ./theme { Conflict, Theme, parse_theme }
 
 // Adapts the text colors and highlights of BBCode posts to a new theme.

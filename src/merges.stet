@@ -1,9 +1,7 @@
 // Finds the colors that a reader could tell apart, and whose replacements look alike.
+import ./change { Swap }
 import ./color { Color }
 import ./likeness { Shade, Use }
-
-// What became of one color.
-pub data Swap { was: Color, now: Color }
 
 // Colors that didn't all look alike, and now do. They have one replacement, or two that look alike.
 pub data Merge { originals: List<Color>, replacements: List<Color> }

@@ -1,11 +1,10 @@
 // Finds the pins that an adapted post doesn't follow, going only by how it looked and how it looks.
 import ./adapt { Adapted }
 import ./bbcode { Piece }
+import ./change { Swap, stays_hidden }
 import ./color { Color, Role }
-import ./merges { Swap }
 import ./palette { Palette }
 import ./pins { Pin }
-import ./review { stays_hidden }
 
 // The first piece in which a pin isn't followed, and the color that's used there instead.
 pub data Miss { pin: Pin, piece: Size, used: Color }
@@ -98,13 +97,11 @@ fn find_sightings(adapted: Adapted) -> List<Sighting> {
   }
 
   grounds = adapted.changes.map(change => {
-    swap = Swap { was: change.before.background, now: change.after.background }
-    Sighting { piece: change.piece, role: :highlight, swap }
+    Sighting { piece: change.piece, role: :highlight, swap: change.background() }
   })
 
-  text = adapted.changes.filter(change => not stays_hidden(change)).map(change => {
-    swap = Swap { was: change.before.text, now: change.after.text }
-    Sighting { piece: change.piece, role: :text, swap }
+  text = adapted.changes.filter_map(change => {
+    Sighting { piece: change.piece, role: :text, swap: try change.visible_text() }
   })
 
   bare_pieces = find_bare_pieces(adapted.original)

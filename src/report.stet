@@ -1,14 +1,15 @@
 // The report on all of the posts, with a line for each thing that was found.
 import printf { replace_control_chars }
-import ./adapt { Adapted, Change }
+import ./adapt { Adapted }
 import ./bbcode { Piece, line_numbers }
 import ./census { Census }
+import ./change { Change, stays_hidden }
 import ./color { Color, Contrast, Pair }
 import ./merges { Merge }
 import ./misses { Miss, find_misses, is_missed }
 import ./palette { Palette }
 import ./pins { Pin }
-import ./review { Distinction, Loss, find_failures, find_losses, stays_hidden }
+import ./review { Distinction, Loss, find_failures, find_losses }
 import ./theme { Theme }
 import ./unread { Unread }
 

@@ -1,13 +1,10 @@
 // Finds what an adapted post has lost, going only by how it looked before and how it looks now.
-import ./adapt { Adapted, Change }
+import ./adapt { Adapted }
+import ./change { Change, Swap, stays_hidden }
 import ./color { Color, Contrast }
 import ./likeness { is_hidden }
-import ./merges { Merge, Swap, find_merges, is_lost }
+import ./merges { Merge, find_merges, is_lost }
 import ./theme { Theme }
-
-pub fn stays_hidden(change: Change) -> Bool {
-  change.after.text == change.after.background and is_hidden(change.before)
-}
 
 pub fn find_failures(changes: [Change], wanted: Contrast) -> List<Change> {
   // Every visible run meets the contrast or is listed, and nothing is listed without cause.
@@ -102,9 +99,7 @@ fn find_lost_backgrounds(adapted: Adapted, theme: Theme) -> List<Loss> {
 
   var swaps: List<Swap> = [Swap { was: theme.before.background, now: theme.after.background }]
   swaps += adapted.bare_grounds
-  swaps += adapted.changes.map(change => {
-    Swap { was: change.before.background, now: change.after.background }
-  })
+  swaps += adapted.changes.map(change => change.background())
 
   prove every swap: Swap { swaps.has(swap) == is_background(swap, adapted, theme) }
   losses = find_merges(swaps, :area).map(merge => Loss.backgrounds(merge))
@@ -192,8 +187,7 @@ fn text_by_surface(changes: [Change], theme: Theme) -> Map<Color, List<Swap>> {
       }
     }
 
-    if stays_hidden(change) { continue }
-    swap = Swap { was: change.before.text, now: change.after.text }
+    swap = change.visible_text() else continue
     surfaces.get_or_insert(theme.after.surface_of(change.after.background), []).push(swap)
   }
 
