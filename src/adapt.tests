@@ -1,6 +1,7 @@
 import random
 import ./bbcode { split_finely }
-import ./color { Color, Role, rgb }
+import ./color { Color, rgb }
+import ./likeness { Role }
 import ./pins { Pin, Pins }
 import ./samples { dark_theme, green, red, yellow }
 import ./theme { Look, new_theme }

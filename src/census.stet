@@ -1,7 +1,8 @@
 // Counts the posts in which each original color is seen, and those in which it has each
 // replacement.
 import ./change { Change, Swap }
-import ./color { Color, Role }
+import ./color { Color }
+import ./likeness { Role }
 import ./theme { Look }
 
 // A number of posts for each color.

@@ -6,9 +6,6 @@ pub data Color { red: u8, green: u8, blue: u8 }
 
 pub Color is Ordered  // by hex value
 
-// What an author can give a color to.
-pub type Role = text | highlight
-
 pub Color is Shown {
   fn text(self) -> Text {
     // This is written into posts, where any other byte could be taken for markup.

@@ -49,15 +49,16 @@ pub fn look_alike(first: Color, second: Color) -> Bool { Shade(first).looks_like
 // Whether the author hid this text, as spoilers were hidden, by giving it its background's color.
 pub fn is_hidden(pair: Pair) -> Bool { look_alike(pair.text, pair.background) }
 
-// Whether two colors are compared as areas, such as backgrounds, or as text.
-pub type Use = area | lettering
+// What a color is for, which sets how close two can be and still be told apart. The page and its
+// quotations are compared as highlights are.
+pub type Role = text | highlight
 
 // The order of two colors makes no difference to their distance, but the prover can't see that of
 // floats. Asking both ways lets a proof rely on it.
-pub fn Use.confuses(self, first: Shade, second: Shade) -> Bool {
+pub fn Role.confuses(self, first: Shade, second: Shade) -> Bool {
   match self {
-    :area => first.looks_like(second) or second.looks_like(first)
-    :lettering => first.reads_like(second) or second.reads_like(first)
+    :text => first.reads_like(second) or second.reads_like(first)
+    :highlight => first.looks_like(second) or second.looks_like(first)
   }
 }
 

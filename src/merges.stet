@@ -1,56 +1,56 @@
 // Finds the colors that a reader could tell apart, and whose replacements look alike.
 import ./change { Swap }
 import ./color { Color }
-import ./likeness { Shade, Use }
+import ./likeness { Role, Shade }
 
 // Colors that didn't all look alike, and now do. They have one replacement, or two that look alike.
 pub data Merge { originals: List<Color>, replacements: List<Color> }
 
 // Whether a reader could tell two colors apart, and now can't.
-pub spec fn is_lost(use: Use, first: Swap, second: Swap) -> Bool {
-  not are_alike(use, first.was, second.was)
-    and (first.now == second.now or are_alike(use, first.now, second.now))
+pub spec fn is_lost(role: Role, first: Swap, second: Swap) -> Bool {
+  not are_alike(role, first.was, second.was)
+    and (first.now == second.now or are_alike(role, first.now, second.now))
 }
 
-spec fn are_alike(use: Use, first: Color, second: Color) -> Bool {
+spec fn are_alike(role: Role, first: Color, second: Color) -> Bool {
   opaque
-  use.confuses(Shade(first), Shade(second))
+  role.confuses(Shade(first), Shade(second))
 }
 
 pub spec fn Merge.names(self, first: Color, second: Color) -> Bool {
   @originals.has(first) and @originals.has(second)
 }
 
-spec fn has_cause(merge: Merge, swaps: [Swap], use: Use) -> Bool {
+spec fn has_cause(merge: Merge, swaps: [Swap], role: Role) -> Bool {
   any first in swaps {
     any second in swaps {
-      is_lost(use, first, second) and merge.names(first.was, second.was)
+      is_lost(role, first, second) and merge.names(first.was, second.was)
     }
   }
 }
 
-pub fn find_merges(swaps: [Swap], use: Use) -> List<Merge> {
+pub fn find_merges(swaps: [Swap], role: Role) -> List<Merge> {
   claim every first in swaps {
     every second in swaps {
-      if is_lost(use, first, second) {
+      if is_lost(role, first, second) {
         any merge in result { merge.names(first.was, second.was) }
       }
     }
   }
 
-  claim every merge in result { has_cause(merge, swaps, use) }
+  claim every merge in result { has_cause(merge, swaps, role) }
 
   groups = group_swaps(swaps)
   var merges = List<Merge>()
   for at, group in groups {
     // Each group so far has been compared with itself and with all that follow it.
-    invariant covers_first(at, groups, merges, use)
+    invariant covers_first(at, groups, merges, role)
 
     for other in at..groups.size {
-      invariant covers_first(at, groups, merges, use)
-      invariant every done in at..other { covers(group, groups[done], merges, use) }
+      invariant covers_first(at, groups, merges, role)
+      invariant every done in at..other { covers(group, groups[done], merges, role) }
 
-      if merge_groups(group, groups[other], use) is some(merge) { merges.push(merge) }
+      if merge_groups(group, groups[other], role) is some(merge) { merges.push(merge) }
     }
   }
 
@@ -81,11 +81,11 @@ fn group_swaps(swaps: [Swap]) -> List<Group> {
 }
 
 // The two groups may be one and the same.
-fn merge_groups(group: Group, other: Group, use: Use) -> Merge? {
+fn merge_groups(group: Group, other: Group, role: Role) -> Merge? {
   proved require if group.key == other.key { group.value == other.value }
   claim (result is not none) == any a in group.value {
     any b in other.value {
-      is_lost(use, Swap { was: a, now: group.key }, Swap { was: b, now: other.key })
+      is_lost(role, Swap { was: a, now: group.key }, Swap { was: b, now: other.key })
     }
   }
 
@@ -96,8 +96,8 @@ fn merge_groups(group: Group, other: Group, use: Use) -> Merge? {
   }
 
   is_same = group.key == other.key
-  if not is_same and not use.confuses(Shade(group.key), Shade(other.key)) { return none }
-  if not any_differ(group.value, other.value, use) { return none }
+  if not is_same and not role.confuses(Shade(group.key), Shade(other.key)) { return none }
+  if not any_differ(group.value, other.value, role) { return none }
   if is_same {
     return Merge { originals: group.value.keys(), replacements: [group.key] }
   }
@@ -106,34 +106,36 @@ fn merge_groups(group: Group, other: Group, use: Use) -> Merge? {
   Merge { originals, replacements: [group.key, other.key] }
 }
 
-fn any_differ(first: Set<Color>, second: Set<Color>, use: Use) -> Bool {
+fn any_differ(first: Set<Color>, second: Set<Color>, role: Role) -> Bool {
   claim result == any a in first {
-    any b in second { not are_alike(use, a, b) }
+    any b in second { not are_alike(role, a, b) }
   }
 
   others = second.map(color => Shade(color))
-  first.map(color => Shade(color)).any(shade => others.any(other => not use.confuses(shade, other)))
+  first
+    .map(color => Shade(color))
+    .any(shade => others.any(other => not role.confuses(shade, other)))
 }
 
 // Whether all that was lost between these two groups is among the merges.
-spec fn covers(group: Group, other: Group, merges: [Merge], use: Use) -> Bool {
+spec fn covers(group: Group, other: Group, merges: [Merge], role: Role) -> Bool {
   every a in group.value {
     every b in other.value {
-      if is_lost(use, Swap { was: a, now: group.key }, Swap { was: b, now: other.key }) {
+      if is_lost(role, Swap { was: a, now: group.key }, Swap { was: b, now: other.key }) {
         any merge in merges { merge.names(a, b) }
       }
     }
   }
 }
 
-spec fn covers_first(count: Int, groups: [Group], merges: [Merge], use: Use) -> Bool {
+spec fn covers_first(count: Int, groups: [Group], merges: [Merge], role: Role) -> Bool {
   every at in 0..count {
-    every other in at..groups.size { covers(groups[at], groups[other], merges, use) }
+    every other in at..groups.size { covers(groups[at], groups[other], merges, role) }
   }
 }
 
 // This is why each two groups are compared only once.
-proof fn likeness_is_mutual(use: Use, first: Color, second: Color) {
-  about are_alike(use, first, second)
-  claim are_alike(use, first, second) == are_alike(use, second, first)
+proof fn likeness_is_mutual(role: Role, first: Color, second: Color) {
+  about are_alike(role, first, second)
+  claim are_alike(role, first, second) == are_alike(role, second, first)
 }

@@ -2,7 +2,8 @@
 import ./adapt { Adapted }
 import ./bbcode { Piece }
 import ./change { Swap, stays_hidden }
-import ./color { Color, Role }
+import ./color { Color }
+import ./likeness { Role }
 import ./palette { Palette }
 import ./pins { Pin }
 

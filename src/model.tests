@@ -2,8 +2,8 @@
 // by a slow, plain reader that shares nothing with the program's.
 import random
 import ./adapt { adapt }
-import ./color { Color, Contrast, Pair, Role, rgb }
-import ./likeness { Shade, Use, is_hidden }
+import ./color { Color, Contrast, Pair, rgb }
+import ./likeness { Role, Shade, is_hidden }
 import ./palette { Palette }
 import ./pins { Pin, Pins }
 import ./report { Report }
@@ -618,8 +618,8 @@ test "the program measures colors as the plain reader does" (seed: u64) {
     apart = distance(text, background)
     if (apart - 0.025).abs() < 1e-6 or (apart - 0.055).abs() < 1e-6 { continue }
     expect is_hidden(pair) == (apart < 0.025)
-    expect Use.area.confuses(Shade(text), Shade(background)) == (apart < 0.025)
-    expect Use.lettering.confuses(Shade(text), Shade(background)) == (apart < 0.055)
+    expect Role.highlight.confuses(Shade(text), Shade(background)) == (apart < 0.025)
+    expect Role.text.confuses(Shade(text), Shade(background)) == (apart < 0.055)
   }
 }
 

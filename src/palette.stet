@@ -1,6 +1,6 @@
 // The colors that a run chooses among, and what's asked of them.
-import ./color { Color, Contrast, Pair, Role }
-import ./likeness { Shade }
+import ./color { Color, Contrast, Pair }
+import ./likeness { Role, Shade }
 import ./pins { Pin, Pins }
 import ./theme { Theme }
 

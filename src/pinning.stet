@@ -1,8 +1,8 @@
 // Settles which pins apply to one post's colors.
 import ./cascade { Rendering, Run }
-import ./color { Color, Pair, Role }
+import ./color { Color, Pair }
 import ./inks { failure_cost }
-import ./likeness { is_hidden, look_alike }
+import ./likeness { Role, is_hidden, look_alike }
 import ./palette { Palette }
 import ./pins { Pin }
 

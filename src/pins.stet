@@ -1,8 +1,8 @@
 // The pins' file, which says what some old colors become in every post.
 import colors
 import json
-import ./color { Color, Role }
-import ./likeness { Shade, Use }
+import ./color { Color }
+import ./likeness { Role, Shade }
 import ./theme { Look, Theme }
 
 pub data Pin { role: Role, original: Color, replacement: Color }
@@ -16,11 +16,6 @@ pub type Pins { pub readonly all: List<Pin>, shades: List<Shade> }
   claim @shades.size == @all.size
 
 pub fn Pins.new(all: [Pin]) -> Pins { Pins { all, shades: all.map(pin => Shade(pin.original)) } }
-
-table use_of(role: Role) -> Use {
-  :text      => :lettering
-  :highlight => :area
-}
 
 pub fn Pins.covering(self, role: Role, color: Color, old_page: Look) -> Pin? {
   claim if result is some(pin) { @all.has(pin) and pin.role == role }
@@ -41,7 +36,7 @@ pub fn Pins.covering(self, role: Role, color: Color, old_page: Look) -> Pin? {
   shade = Shade(color)
   var alike = List<(F64, Pin)>()
   for at, pin in @all {
-    if pin.role == role and use_of(role).confuses(@shades[at], shade) {
+    if pin.role == role and role.confuses(@shades[at], shade) {
       alike.push((@shades[at].squared_distance(shade), pin))
     }
   }

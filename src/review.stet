@@ -33,12 +33,12 @@ pub spec fn Distinction.is_lost_in(self, adapted: Adapted, theme: Theme) -> Bool
     :backgrounds(first, second) => {
       is_background(first, adapted, theme)
         and is_background(second, adapted, theme)
-        and is_lost(:area, first, second)
+        and is_lost(:highlight, first, second)
     }
     :text(first, second, on) => {
       is_text_on(on, first, adapted.changes, theme)
         and is_text_on(on, second, adapted.changes, theme)
-        and is_lost(:lettering, first, second)
+        and is_lost(:text, first, second)
     }
   }
 }
@@ -102,12 +102,12 @@ fn find_lost_backgrounds(adapted: Adapted, theme: Theme) -> List<Loss> {
   swaps += adapted.changes.map(change => change.background())
 
   prove every swap: Swap { swaps.has(swap) == is_background(swap, adapted, theme) }
-  losses = find_merges(swaps, :area).map(merge => Loss.backgrounds(merge))
+  losses = find_merges(swaps, :highlight).map(merge => Loss.backgrounds(merge))
 
   // This names the distinction that each loss stands for.
   prove every first in swaps {
     every second in swaps {
-      if is_lost(:area, first, second) {
+      if is_lost(:highlight, first, second) {
         Distinction.backgrounds(first, second).is_lost_in(adapted, theme)
           and any loss in losses { loss.names(:backgrounds(first, second)) }
       }
@@ -144,12 +144,12 @@ fn find_lost_text_colors(adapted: Adapted, theme: Theme) -> List<Loss> {
       }
     }
 
-    found = find_merges(swaps, :lettering).map(merge => Loss.text(merge, on: surface))
+    found = find_merges(swaps, :text).map(merge => Loss.text(merge, on: surface))
 
     // This names the distinction that each loss stands for.
     prove every first in swaps {
       every second in swaps {
-        if is_lost(:lettering, first, second) {
+        if is_lost(:text, first, second) {
           Distinction.text(first, second, on: surface).is_lost_in(adapted, theme)
             and any loss in found { loss.names(:text(first, second, on: surface)) }
         }

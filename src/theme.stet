@@ -1,6 +1,7 @@
 // The theme's file, which gives the new colors and the old ones that they stand in for.
 import json { Json }
-import ./color { Color, Pair, Role, rgb }
+import ./color { Color, Pair, rgb }
+import ./likeness { Role }
 
 // How a page draws what has no color of its own. The defaults are an old forum's.
 pub data Look {
