@@ -33,12 +33,26 @@ Options is cli.Cli {
 
 type Failure = bad_input(Text) | write_failed(Text)
 
-// OUT has files that a run could replace, and no run made it.
-type ForeignOut {}
+// Why a run may not write to OUT.
+type BadOut =
+  | overlaps_inputs
+  | holds_pins(cli.File)
+  | is_foreign  // it has files that a run could replace, and no run made it
+
+fn BadOut.message(self, out: cli.File) -> Text {
+  match self {
+    :overlaps_inputs => "OUT can't hold the posts or the theme, or be among the posts"
+    :holds_pins(pins) => "{pins}: OUT can't hold the pins"
+    :is_foreign => {
+      "{out}: OUT has a {report_name} or something in {posts_name}/, and no run made it"
+    }
+  }
+}
 
 // `name` is where the adapted post goes below OUT/posts.
 type Source { name: Text, path: Path }
 
+const posts_name = "posts"
 const report_name = "report.txt"
 
 // A run knows an OUT that an earlier one made by this file.
@@ -85,15 +99,7 @@ fn report_error(exit_code: u8, message: Str) -> u8 {
 
 fn run(options: Options) -> Report {
   // Nothing is written until OUT is known to be apart from the inputs.
-  claim before write_all(_, out, _, _, _) {
-    out == options.out.path()
-      and any is_out_apart(checked) returned true { identical(checked, options) }
-  }
-
-  claim before write_all(_, out, _, _, _) {
-    if options.pins is some(pins) { is_outside(pins.path(), out) }
-  }
-
+  claim before write_all(_, out, _, _, _) { out == options.out.path() and is_out_apart(options) }
   claim never uses files except [files.read, write_all]
 
   // Tags are dropped only with --drop-plain.
@@ -111,24 +117,16 @@ fn run(options: Options) -> Report {
   var report =
     Report(options.contrast, lists_colors: options.colors, drops_plain: options.drop_plain)
   sources = find_sources(options, edit report) catch e { fail Failure.bad_input("{e}") }
-  is_apart = is_out_apart(options) catch e { fail Failure.bad_input("{e}") }
-  if not is_apart {
-    fail Failure.bad_input("OUT can't hold the posts or the theme, or be among the posts")
-  }
-
-  if options.pins is some(pins) {
-    is_within = io.is_within(pins.path(), options.out.path()) catch e {
-      fail Failure.bad_input("{e}")
-    }
-
-    if is_within { fail Failure.bad_input("{pins}: OUT can't hold the pins") }
+  check_out_is_apart(options) catch e {
+    fail Failure.bad_input(match e {
+      BadOut(bad) => bad.message(options.out)
+      io.Error(cause) => "{cause}"
+    })
   }
 
   write_all(sources, options.out.path(), palette, options.drop_plain, edit report) catch e {
     fail match e {
-      ForeignOut(_) => Failure.bad_input(
-        "{options.out}: OUT has a {report_name} or something in posts/, and no run made it"
-      )
+      BadOut(bad) => Failure.bad_input(bad.message(options.out))
       io.Error(cause) => Failure.write_failed("the output is incomplete: {cause}")
     }
   }
@@ -153,21 +151,6 @@ fn read_pins(options: Options, theme: Theme) -> Pins {
       json.Error(misshapen) => "{file}: {misshapen}"
     })
   }
-}
-
-spec fn is_outside(path: Path, folder: Path) -> Bool { io.is_within(path, folder) returned false }
-
-fn is_out_apart(options: Options) -> Bool {
-  claim if succeeds and result {
-    is_outside(options.posts.path(), options.out.path())
-      and is_outside(options.theme.path(), options.out.path())
-      and is_outside(options.out.path(), options.posts.path())
-  }
-
-  out = options.out.path()
-  not io.is_within(options.posts.path(), out)
-    and not io.is_within(options.theme.path(), out)
-    and not io.is_within(out, options.posts.path())
 }
 
 fn find_sources(options: Options, edit report: Report) -> List<Source> {
@@ -199,6 +182,30 @@ fn file_name(path: Str) -> Str { path.cut_last('/').1 else path }
 
 fn is_dot_file(path: Str) -> Bool { file_name(path).starts_with(".") }
 
+// Whether OUT was found to hold none of the inputs, and not to be among the posts.
+spec fn is_out_apart(options: Options) -> Bool {
+  is_outside(options.posts.path(), options.out.path())
+    and is_outside(options.theme.path(), options.out.path())
+    and is_outside(options.out.path(), options.posts.path())
+    and if options.pins is some(pins) { is_outside(pins.path(), options.out.path()) }
+}
+
+spec fn is_outside(path: Path, folder: Path) -> Bool { io.is_within(path, folder) returned false }
+
+// The first of OUT's two guards. It comes before OUT is made.
+fn check_out_is_apart(options: Options) {
+  claim if succeeds { is_out_apart(options) }
+
+  (posts, out) = (options.posts.path(), options.out.path())
+  if io.is_within(posts, out)
+      or io.is_within(options.theme.path(), out)
+      or io.is_within(out, posts) {
+    fail BadOut.overlaps_inputs
+  }
+
+  if options.pins is some(pins) and io.is_within(pins.path(), out) { fail BadOut.holds_pins(pins) }
+}
+
 // Whether OUT was found to have a run's mark, or else no report and nothing in posts/.
 spec fn is_out_ours() -> Bool {
   io.Folder.exists(_, mark_name) returned true
@@ -207,8 +214,23 @@ spec fn is_out_ours() -> Bool {
 
 spec fn has_no_posts() -> Bool {
   (any io.Folder.stat(_, name) returned stat {
-    name == "posts" and stat?.kind != :folder and stat?.kind != :link
-  }) or any io.Folder.list_names(_, name) returned names { name == "posts" and names.is_empty() }
+    name == posts_name and stat?.kind != :folder and stat?.kind != :link
+  }) or any io.Folder.list_names(_, name) returned names { name == posts_name and names.is_empty() }
+}
+
+// The second guard. It comes once OUT is locked, since another run may be filling it.
+fn check_out_is_ours(out: io.Folder) {
+  claim if succeeds { is_out_ours() }
+
+  if not out.exists(mark_name) and (out.exists(report_name) or has_posts(out)) {
+    fail BadOut.is_foreign
+  }
+}
+
+// We can't look behind a link, so one in place of posts/ is taken to have something in it.
+fn has_posts(out: io.Folder) -> Bool {
+  posts = out.stat(posts_name) else return false
+  posts.kind == :link or (posts.kind == :folder and not out.list_names(posts_name).is_empty())
 }
 
 // The old report goes first and the new one comes last, so a report always describes the posts that
@@ -273,7 +295,7 @@ fn write_all(
 
   folder = io.Folder.open_or_create(out)
   _lock = io.lock("{out}/")
-  if is_foreign(folder) { fail ForeignOut {} }
+  check_out_is_ours(folder)
   _ = folder.open_to_write(mark_name)
   folder.remove(report_name)
   for at, source in sources {
@@ -289,22 +311,14 @@ fn write_all(
   folder.save(report_name, report.full_text())
 }
 
-// We can't look behind a link, so one in place of posts/ is taken to have something in it.
-fn is_foreign(out: io.Folder) -> Bool {
-  if out.exists(mark_name) { return false }
-  if out.exists(report_name) { return true }
-  posts = out.stat("posts") else return false
-  posts.kind == :link or (posts.kind == :folder and not out.list_names("posts").is_empty())
-}
-
 fn save_post(folder: io.Folder, name: Str, adapted: Adapted) {
   claim before io.Folder.save(_, saved_as, bytes, _, _) {
-    saved_as == "posts/{name}" and bytes == adapted.post
+    saved_as == "{posts_name}/{name}" and bytes == adapted.post
   }
 
   claim if succeeds { io.Folder.save.calls.size == 1 }
 
-  path = "posts/{name}"
+  path = "{posts_name}/{name}"
   folder.make_folders(path.cut_last('/').0, durable: false)
   folder.save(path, adapted.post, durable: false)
 }
