@@ -7,6 +7,7 @@ import tasks
 import ./adapt { Adapted, adapt }
 import ./change { stays_hidden }
 import ./color { Contrast }
+import ./job { Job }
 import ./palette { Palette }
 import ./pins { BadPins, Pins, parse_pins }
 import ./report { Report }
@@ -99,11 +100,11 @@ fn report_error(exit_code: u8, message: Str) -> u8 {
 
 fn run(options: Options) -> Report {
   // Nothing is written until OUT is known to be apart from the inputs.
-  claim before write_all(_, out, _, _, _) { out == options.out.path() and is_out_apart(options) }
+  claim before write_all(_, out, _, _) { out == options.out.path() and is_out_apart(options) }
   claim never uses files except [files.read, write_all]
 
   // Tags are dropped only with --drop-plain.
-  claim before write_all(_, _, _, drops_plain, _) { drops_plain == options.drop_plain }
+  claim before write_all(_, _, asked, _) { asked.drops_plain == options.drop_plain }
 
   claim if succeeds and not result.needs_attention() {
     every save_post(_, _, adapted) returned _ { is_legible(adapted, options.contrast) }
@@ -113,9 +114,8 @@ fn run(options: Options) -> Report {
     any find_sources(_, _) returned sources { save_post.calls.size == sources.size }
   }
 
-  palette = read_palette(options)
-  var report =
-    Report(options.contrast, lists_colors: options.colors, drops_plain: options.drop_plain)
+  job = read_job(options)
+  var report = Report(job)
   sources = find_sources(options, edit report) catch e { fail Failure.bad_input("{e}") }
   check_out_is_apart(options) catch e {
     fail Failure.bad_input(match e {
@@ -124,7 +124,7 @@ fn run(options: Options) -> Report {
     })
   }
 
-  write_all(sources, options.out.path(), palette, options.drop_plain, edit report) catch e {
+  write_all(sources, options.out.path(), job, edit report) catch e {
     fail match e {
       BadOut(bad) => Failure.bad_input(bad.message(options.out))
       io.Error(cause) => Failure.write_failed("the output is incomplete: {cause}")
@@ -134,12 +134,16 @@ fn run(options: Options) -> Report {
   report
 }
 
-fn read_palette(options: Options) -> Palette {
-  claim if succeeds { result.contrast == options.contrast }
+fn read_job(options: Options) -> Job {
+  claim if succeeds { result.palette.contrast == options.contrast }
 
   source = io.read(options.theme.path()) catch e { fail Failure.bad_input("{e}") }
   theme = parse_theme(source) catch e { fail Failure.bad_input("{options.theme}: {e}") }
-  Palette(theme, options.contrast, read_pins(options, theme))
+  Job {
+    palette: Palette(theme, options.contrast, read_pins(options, theme)),
+    drops_plain: options.drop_plain,
+    lists_colors: options.colors,
+  }
 }
 
 fn read_pins(options: Options, theme: Theme) -> Pins {
@@ -235,13 +239,7 @@ fn has_posts(out: io.Folder) -> Bool {
 
 // The old report goes first and the new one comes last, so a report always describes the posts that
 // are beside it. A Folder follows no links, so none that's in OUT can lead a write to an original.
-fn write_all(
-  sources: [Source],
-  out: Path,
-  palette: Palette,
-  drops_plain: Bool,
-  edit report: Report,
-) {
+fn write_all(sources: [Source], out: Path, job: Job, edit report: Report) {
   // Files are saved and removed only through the Folder.
   claim before io.Folder.open_or_create(path) { path == out }
   claim never uses files except [
@@ -267,10 +265,9 @@ fn write_all(
   claim before save_post(_, name, adapted) {
     last read_post(source, _) returned some(post)
       and source.name == name
-      and last adapt_alone(_, from, used, drops, _) returned some(made)
+      and last adapt_alone(_, from, used, _) returned some(made)
       and from == post
-      and drops == drops_plain
-      and identical((used, made), (palette, adapted))
+      and identical((used, made), (job, adapted))
   }
 
   // Nothing else is saved but the report.
@@ -284,7 +281,7 @@ fn write_all(
 
   // The report that's saved lists the failures and losses of every post that was saved.
   claim if succeeds {
-    every save_post(_, name, adapted) returned _ { report.covers(name, adapted, palette) }
+    every save_post(_, name, adapted) returned _ { report.covers(name, adapted, job.palette) }
   }
 
   claim if succeeds {
@@ -302,9 +299,9 @@ fn write_all(
     invariant report.needs_attention() or save_post.calls.size == at
 
     post = read_post(source, edit report) else continue
-    adapted = adapt_alone(source.name, post, palette, drops_plain, edit report) else continue
+    adapted = adapt_alone(source.name, post, job, edit report) else continue
     save_post(folder, source.name, adapted)
-    report.add_post(source.name, adapted, palette)
+    report.add_post(source.name, adapted, job.palette)
   }
 
   io.sync_tree(out)
@@ -348,21 +345,15 @@ fn read_post(source: Source, edit report: Report) -> List<u8>? {
 
 // Only a bug can make adapting panic, as it does if a post doesn't read back as planned. That post
 // mustn't be saved, but it needn't cost the rest of the archive.
-fn adapt_alone(
-  name: Str,
-  post: [u8],
-  palette: Palette,
-  drops_plain: Bool,
-  edit report: Report,
-) -> Adapted? {
+fn adapt_alone(name: Str, post: [u8], job: Job, edit report: Report) -> Adapted? {
   claim report.extends(old report)
   claim if result is some(adapted) {
-    identical(adapted, adapt(post, palette, drops_plain))
+    identical(adapted, adapt(post, job.palette, job.drops_plain))
   } else {
     report.needs_attention()
   }
 
-  tasks.isolated(() => adapt(post, palette, drops_plain)) catch tasks.StopReport(_) {
+  tasks.isolated(() => adapt(post, job.palette, job.drops_plain)) catch tasks.StopReport(_) {
     report.add_skipped(name, "it met a bug in recolor")
     return none
   }

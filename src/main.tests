@@ -4,8 +4,8 @@ import system { FakeDisk }
 import server/scenarios {
   CommandResult, check_concurrent, read_file, main_host, run_command, write_file,
 }
-import ./samples { dark_theme, orange, red }
 import ./color { Color }
+import ./samples { dark_theme, orange, red }
 import ./theme { Look, Theme }
 
 fn theme_with(accent: Str) -> Text {
@@ -115,9 +115,10 @@ test "a post that doesn't read back as planned is listed, and the rest go on"
   theme = Theme { ..dark_theme([red]), before: Look { link: Look {}.text } }
   Fs.write_file("a", "[quote][url]address[/url][code]code[/code]")
   Fs.write_file("b", "[color=red]Stop")
-  var report = Report(4.5)
+  job = Job { palette: Palette(theme, 4.5) }
+  var report = Report(job)
   sources = [Source { name: "a", path: "a" }, Source { name: "b", path: "b" }]
-  write_all(sources, "out", Palette(theme, 4.5), drops_plain: false, edit report)
+  write_all(sources, "out", job, edit report)
   expect not io.exists("out/posts/a")
   expect io.read_text("out/posts/b") == "[color=#ff8080]Stop"
   expect io.read_text("out/report.txt")
@@ -193,14 +194,9 @@ test "a run that can't finish leaves no report" with scenarios {
 }
 
 fn adapt_with(accent: Color) {
-  var report = Report(4.5)
-  write_all(
-    [Source { name: "a", path: "a" }],
-    "out",
-    Palette(dark_theme([accent]), 4.5),
-    drops_plain: false,
-    edit report,
-  )
+  job = Job { palette: Palette(dark_theme([accent]), 4.5) }
+  var report = Report(job)
+  write_all([Source { name: "a", path: "a" }], "out", job, edit report)
 }
 
 test "a report describes the post beside it, wherever a power cut or a failure comes"

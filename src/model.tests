@@ -3,6 +3,7 @@
 import random
 import ./adapt { adapt }
 import ./color { Color, Contrast, Pair, rgb }
+import ./job { Job }
 import ./likeness { Role, Shade, is_hidden }
 import ./palette { Palette }
 import ./pins { Pin, Pins }
@@ -129,7 +130,7 @@ fn section(report: Str, title: Str) -> List<Text> {
 fn check_rules(post: Str, theme: Theme, wanted: Contrast, pins: [Pin] = []) {
   palette = Palette(theme, wanted, Pins(pins))
   adapted = adapt(post, palette)
-  var report = Report(wanted)
+  var report = Report(Job { palette })
   report.add_post("post", adapted, palette)
   failures = section(report.full_text(), "Contrast failures")
   losses = section(report.full_text(), "Lost distinctions")
@@ -544,7 +545,7 @@ test "the colors that a post keeps are listed, each once and with its line" (see
       }
     }
 
-    var report = Report(4.5)
+    var report = Report(Job { palette })
     report.add_post("post", adapt(draft.post, palette), palette)
     expect section(report.full_text(), "Color values that weren't read") == draft.unread
   }
@@ -647,7 +648,7 @@ fn has_own_color_of_theme(seen: Seen, theme: Theme) -> Bool {
 fn check_distinctions(post: Str, theme: Theme, wanted: Contrast, pins: [Pin] = []) {
   palette = Palette(theme, wanted, Pins(pins))
   adapted = adapt(post, palette)
-  var report = Report(wanted)
+  var report = Report(Job { palette })
   report.add_post("post", adapted, palette)
   losses = section(report.full_text(), "Lost distinctions")
   after = read_post(adapted.post.utf8_lossy(), theme.after)
@@ -800,7 +801,7 @@ test "no text vanishes unlisted, at any contrast that can be asked for" (
     look = Look { ..theme.after, quote: draw(edit rng, [theme.after.quote, theme.after.link]) }
     palette = Palette(new_theme(theme.before, look, theme.palette), wanted)
     adapted = adapt(post, palette)
-    var report = Report(wanted)
+    var report = Report(Job { palette })
     report.add_post("post", adapted, palette)
     failures = section(report.full_text(), "Contrast failures")
     after = read_post(adapted.post.utf8_lossy(), palette.theme.after)
@@ -967,7 +968,7 @@ fn check_pins(post: Str, theme: Theme, wanted: Contrast, pins: [Pin]) {
     }
   }
 
-  var report = Report(wanted)
+  var report = Report(Job { palette })
   report.add_post("post", adapt(post, palette), palette)
   expect section(report.full_text(), "Pins that weren't followed") == misses.values()
   if not has_covered_color(post, pins, theme.before) {
@@ -1038,7 +1039,7 @@ test "the list of colors counts what a reader sees in each post" (seed: u64) {
   theme = theme_of(draw(edit rng, Scheme.all), close_colors)
   palette = Palette(theme, 4.5, Pins(draw_pins(edit rng, theme)))
   posts = List.filled_by(rng.below(8), _ => draw_lines(edit rng))
-  var report = Report(4.5, lists_colors: true)
+  var report = Report(Job { palette, lists_colors: true })
   for post in posts { report.add_post("post", adapt(post, palette), palette) }
 
   visible = posts.map(post => seen_in(post, palette).filter(seen => not is_still_hidden(seen)))
@@ -1157,8 +1158,8 @@ fn check_dropping(post: Str, palette: Palette) {
   expect (short, dropped.dropped_count) == without_plain(long, look)
   expect read_post(short, look) == read_post(long, look)
 
-  var report = Report(palette.contrast, lists_colors: true)
-  var counting = Report(palette.contrast, lists_colors: true, drops_plain: true)
+  var report = Report(Job { palette, lists_colors: true })
+  var counting = Report(Job { palette, lists_colors: true, drops_plain: true })
   report.add_post("post", kept, palette)
   counting.add_post("post", dropped, palette)
   line = "Plain color tags dropped: {dropped.dropped_count}\n"

@@ -5,6 +5,7 @@ import ./bbcode { Piece, line_numbers }
 import ./census { Census }
 import ./change { Change, stays_hidden }
 import ./color { Color, Contrast, Pair }
+import ./job { Job }
 import ./merges { Merge }
 import ./misses { Miss, find_misses, is_missed }
 import ./palette { Palette }
@@ -109,17 +110,13 @@ proof fn still_needs_attention(earlier: Report, later: Report) {
   claim if later.extends(earlier) and earlier.needs_attention() { later.needs_attention() }
 }
 
-pub fn Report.new(
-  contrast: Contrast,
-  lists_colors: Bool = false,
-  drops_plain: Bool = false,
-) -> Report {
+pub fn Report.new(job: Job) -> Report {
   Report {
-    contrast,
+    contrast: job.palette.contrast,
     post_count: 0,
-    dropped_count: if drops_plain { 0 } else { none },
+    dropped_count: if job.drops_plain { 0 } else { none },
     lines: List.filled(Section.all.size, List<Text>()),
-    census: if lists_colors { Census() } else { none },
+    census: if job.lists_colors { Census() } else { none },
   }
 }
 

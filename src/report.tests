@@ -5,7 +5,7 @@ import ./samples { dark_theme, olive, page, red, yellow }
 
 fn report_on(post: Str, contrast: Contrast = 4.5, name: Str = "post") -> Report {
   palette = Palette(dark_theme([]), contrast)
-  var report = Report(contrast)
+  var report = Report(Job { palette })
   report.add_post(name, adapt(post, palette), palette)
   report
 }
@@ -68,7 +68,7 @@ test "each pin that isn't followed has one line, between the losses and the hidd
   post = "[color=green]a[/color] [color=purple]b[/color] [color=white]spoiler[/color]\n"
     + "[bg=#fffa00] [/bg]\n[color=#fa0000]c[/color]\n[bg=yellow][url]d[/url][/bg] [color=red]e"
   palette = Palette(dark_theme([red, yellow, olive]), 4.5, Pins(pins))
-  var report = Report(4.5)
+  var report = Report(Job { palette })
   report.add_post("post", adapt(post, palette), palette)
   expect report.summary().ends_with(
     "Lost distinctions: 1\nPins that weren't followed: 2\nHidden text that stays hidden: 1\n"
