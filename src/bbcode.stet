@@ -1,7 +1,7 @@
 // Cuts a post into pieces, and says what each means for color. A post is bytes and not text, since
 // old posts come in many encodings, and all of the markup is ASCII.
 import ./color { Tint, parse_tint }
-import ./meaning { Element, meaning_of }
+import ./meaning { Element }
 import ./pairing { Pairing, turn_of }
 import ./spaces { Encoding, encoding_of, takes_room }
 import ./tag { Span, Tag, read_tag }
@@ -136,7 +136,7 @@ fn scan(reading: Reading, post: [u8]) -> Scanner {
 
   // Verbatim tags were paired in `look_ahead`.
   var pairing = Pairing(post, is_in_address: reading == :address)
-  scanner.cut_all(tag => if not meaning_of(tag.name).is_verbatim() { pairing.add(tag) })
+  scanner.cut_all(tag => if not tag.meaning.is_verbatim() { pairing.add(tag) })
   unclosed = pairing.unclosed_words()
   if not unclosed.is_empty() {
     scanner.words_in_brackets.add_all(unclosed)
@@ -155,7 +155,7 @@ fn look_ahead(post: [u8]) -> (Map<Text, Size>, Set<Size>) {
     if byte != '[' { continue }
     tag = read_tag(post, start) else continue
     if tag.is_closing { closings[tag.name] = start }
-    if meaning_of(tag.name).is_verbatim() { pairing.add(tag) }
+    if tag.meaning.is_verbatim() { pairing.add(tag) }
   }
 
   (closings, pairing.unclosed_words())
@@ -192,7 +192,7 @@ pub fn find_possible_markup(post: [u8]) -> List<Span> {
   for start, byte in post {
     if byte != '[' or scanner.words_in_brackets.has(start) { continue }
     tag = read_tag(post, start) else continue
-    needs_closing = match meaning_of(tag.name) {
+    needs_closing = match tag.meaning {
       :element(:link) => not tag.has_value(post)
       :element(_) | :formatting => false
       :code | :literal | :media | :unknown => true
@@ -216,14 +216,13 @@ type Taken =
 fn Scanner.take_tag(edit self, tag: Tag) -> Taken {
   proved require if tag.is_bare { tag.argument.start == tag.argument.end }
 
-  meaning = meaning_of(tag.name)
   if tag.is_closing {
     // Even a stray one is markup. As words, it could close a tag that we put around them.
-    kind: Kind = if meaning is :element(element) { :close(element) } else { :other }
+    kind: Kind = if tag.meaning is :element(element) { :close(element) } else { :other }
     return @cut_tag(kind, tag)
   }
 
-  match meaning {
+  match tag.meaning {
     :element(:color) => @cut_value(:color, tag)
     :element(:highlight) => @cut_value(:highlight, tag)
     :element(:link) if not tag.has_value(@post) => @cut_target(:address, tag)
@@ -251,7 +250,7 @@ fn Scanner.take_unknown(edit self, tag: Tag) -> Taken {
 
 // An unknown name that has no later closing tag is prose, such as [sic].
 fn Scanner.is_prose(self, tag: Tag) -> Bool {
-  not tag.is_closing and meaning_of(tag.name) == :unknown and not @has_later_closing(tag)
+  not tag.is_closing and tag.meaning == :unknown and not @has_later_closing(tag)
 }
 
 fn Scanner.cut_value(edit self, element: Element, tag: Tag) -> Taken {

@@ -1,5 +1,4 @@
 // Tells tags from words in brackets, by giving each closing tag to an open tag of its name.
-import ./meaning { meaning_of }
 import ./tag { Tag }
 
 // A closing tag goes to the latest open tag among those whose turn is soonest.
@@ -18,7 +17,7 @@ pub fn turn_of(tag: Tag, post: [u8], is_in_address: Bool = false) -> Turn {
 fn may_be_words(tag: Tag, post: [u8]) -> Bool {
   not tag.is_closing
     and not tag.has_equals(post)
-    and (tag.has_value(post) or meaning_of(tag.name) is :element(:color | :highlight))
+    and (tag.has_value(post) or tag.meaning is :element(:color | :highlight))
 }
 
 // Whether an open tag with this turn would take the next closing tag from a later one of its name,
@@ -43,8 +42,7 @@ pub fn Pairing.add(edit self, tag: Tag) {
 
 fn Pairing.open(edit self, tag: Tag) {
   // An earlier [code=c] gets no turn before a later [code c], since it may only be shown in code.
-  is_verbatim = meaning_of(tag.name).is_verbatim()
-  turn: Turn = if is_verbatim { :usual } else { turn_of(tag, @post, @is_in_address) }
+  turn: Turn = if tag.meaning.is_verbatim() { :usual } else { turn_of(tag, @post, @is_in_address) }
   words_at: Size? = if may_be_words(tag, @post) { tag.start } else { none }
   edit waiting =
     @by_name.get_or_insert_by(tag.name, () => List.filled(Turn.all.size, List<Size?>()))

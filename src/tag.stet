@@ -1,4 +1,5 @@
-// The syntax of one BBCode tag, whatever it means.
+// Reads one BBCode tag, whatever is around it.
+import ./meaning { Meaning, meaning_of }
 
 pub data Span { start: Size, end: Size }
 
@@ -6,6 +7,7 @@ pub data Tag {
   start: Size,
   name: Text,  // in lower case, and "color" for either spelling
   name_end: Size,
+  meaning: Meaning,
   is_closing: Bool,
   // What follows the name, without its equals sign, quotation marks or outer spaces. If nothing
   // does, this is empty and comes just before the closing bracket.
@@ -36,9 +38,11 @@ pub fn read_tag(post: [u8], start: Size) -> Tag? {
     else => return none
   }
 
+  name = read_name(post[name_start..name_end])
   Tag {
     start,
-    name: read_name(post[name_start..name_end]),
+    meaning: meaning_of(name),
+    name,
     name_end,
     is_closing,
     argument: unwrap_argument(post, min(name_end + 1, bracket), bracket),
