@@ -5,6 +5,8 @@ import ./adapt { adapt }
 import ./color { Color, Contrast, Pair, rgb }
 import ./job { Job }
 import ./likeness { Role, Shade, is_hidden }
+import ./model/measures { can_tell, distance, pin_of, ratio }
+import ./model/reader { Letter, Seen, backgrounds_in, is_same_pair, is_still_hidden, read_post }
 import ./palette { Palette }
 import ./pins { Pin, Pins }
 import ./report { Report }
@@ -53,73 +55,6 @@ table Wanted | ratio: Contrast {
   usual      | 4.5
   strict     | 7.0
   most       | 21.0
-}
-
-data Letter { letter: Char, text: Color, background: Color, is_locked: Bool }
-data Open { name: Text, color: Color }
-
-// `skeleton` is the post without its color tags and its highlights' values. `backgrounds` has what
-// shows behind each letter and space.
-data Reading { letters: List<Letter>, backgrounds: List<Color>, skeleton: Text }
-
-fn read_post(post: Str, look: Look) -> Reading {
-  var open = List<Open>(), letters = List<Letter>(), skeleton = "", rest = post
-  var backgrounds = List<Color>()
-  while rest.char_list().first() is some(letter) {
-    if letter != '[' {
-      text = open.last_where(tag => tag.name is "color" | "url")?.color else look.text
-      background =
-        open.last_where(tag => tag.name is "highlight" | "quote")?.color else look.background
-      if letter == 'x' {
-        letters.push(Letter { letter, text, background, is_locked: false })
-      }
-
-      if letter == 'a' {
-        letters.push(Letter { letter, text: look.link, background, is_locked: true })
-      }
-
-      if letter == 'c' {
-        letters.push(Letter { letter, text: look.text, background: look.quote, is_locked: true })
-      }
-
-      if letter != '\n' {
-        backgrounds.push(if letter == 'c' { look.quote } else { background })
-      }
-
-      skeleton.push_char(letter)
-      rest = rest[1..]
-      continue
-    }
-
-    (tag, after) = rest[1..].cut(']')
-    rest = after else panic("a tag ends")
-    (name, value) = tag.cut('=')
-    if name is not "color" | "/color" {
-      skeleton += "[{if name == "highlight" { name } else { tag }}]"
-    }
-
-    if name is "color" | "highlight" {
-      code = (value else "").trim_prefix("#").parse_digits(16) else panic("a value is in hex")
-      open.push(Open { name, color: rgb(Int(code)) })
-    } else if name is "url" | "quote" {
-      open.push(Open { name, color: if name == "url" { look.link } else { look.quote } })
-    } else if open.find_last_where(each => "/{each.name}" == name) is some(at) {
-      if name == "/quote" { open.truncate(at) } else { _ = open.remove(at) }
-    }
-  }
-
-  Reading { letters, backgrounds, skeleton }
-}
-
-fn light(channel: u8) -> F64 {
-  level = F64(channel) / 255.0
-  if level <= 0.04045 { level / 12.92 } else { ((level + 0.055) / 1.055).pow(2.4) }
-}
-
-fn ratio(first: Color, second: Color) -> F64 {
-  a = 0.2126 * light(first.red) + 0.7152 * light(first.green) + 0.0722 * light(first.blue)
-  b = 0.2126 * light(second.red) + 0.7152 * light(second.green) + 0.0722 * light(second.blue)
-  (max(a, b) + 0.05) / (min(a, b) + 0.05)
 }
 
 fn section(report: Str, title: Str) -> List<Text> {
@@ -180,8 +115,6 @@ fn check_rules(post: Str, theme: Theme, wanted: Contrast, pins: [Pin] = []) {
     == (spoiler_count == 0)
   check_backgrounds(post, adapted.post.utf8_lossy(), theme, losses)
 }
-
-fn is_same_pair(a: Letter, b: Letter) -> Bool { a.text == b.text and a.background == b.background }
 
 fn is_listed(losses: [Text], what: Str, first: Color, second: Color) -> Bool {
   losses.any(line => {
@@ -551,38 +484,6 @@ test "the colors that a post keeps are listed, each once and with its line" (see
   }
 }
 
-// The rest is about colors that are close together, and what a reader makes of them in lettering.
-
-// A channel's light with 5% of glare, at the nearest level that a screen can show.
-fn light_with_glare(channel: u8) -> F64 {
-  seen = (light(channel) + 0.05) / 1.05
-  level = (1.055 * seen.pow(1.0 / 2.4) - 0.055) * 255.0
-  light(u8(level.round().to_int() else panic("a level is finite")))
-}
-
-// A color's place in Oklab, by Ottosson's formulas.
-fn place(color: Color) -> [F64; 3] {
-  r = light_with_glare(color.red)
-  g = light_with_glare(color.green)
-  b = light_with_glare(color.blue)
-  l = (0.4122214708 * r + 0.5363325363 * g + 0.0514459929 * b).cbrt()
-  m = (0.2119034982 * r + 0.6806995451 * g + 0.1073969566 * b).cbrt()
-  s = (0.0883024619 * r + 0.2817188376 * g + 0.6299787005 * b).cbrt()
-  [
-    0.2104542553 * l + 0.7936177850 * m - 0.0040720468 * s,
-    1.9779984951 * l - 2.4285922050 * m + 0.4505937099 * s,
-    0.0259040371 * l + 0.7827717662 * m - 0.8086757660 * s,
-  ]
-}
-
-fn distance(first: Color, second: Color) -> F64 {
-  a = place(first)
-  b = place(second)
-  ((a[0] - b[0]).powi(2) + (a[1] - b[1]).powi(2) + (a[2] - b[2]).powi(2)).sqrt()
-}
-
-fn can_tell(first: Color, second: Color) -> Bool { distance(first, second) >= 0.055 }
-
 test "the plain reader sees colors as the theme's artist does" {
   (first, second) = each(
     (0xd8dee9, 0xe5e9f0),
@@ -623,8 +524,6 @@ test "the program measures colors as the plain reader does" (seed: u64) {
     expect Role.text.confuses(Shade(text), Shade(background)) == (apart < 0.055)
   }
 }
-
-data Seen { was: Letter, now: Letter }
 
 // Whether a reader has the two side by side. The page and its quotations count as one.
 fn are_together(a: Seen, b: Seen, look: Look) -> Bool {
@@ -686,14 +585,6 @@ fn check_distinctions(post: Str, theme: Theme, wanted: Contrast, pins: [Pin] = [
 
   expect losses.any(line => line.contains("text colors")) == is_any_lost
   check_backgrounds(post, adapted.post.utf8_lossy(), theme, losses)
-}
-
-// The page and a quotation show around their text, even if all of that is highlighted.
-fn backgrounds_in(post: Str, look: Look) -> List<Color> {
-  var shown = read_post(post, look).backgrounds
-  shown.push(look.background)
-  if post.contains("[quote]") { shown.push(look.quote) }
-  shown
 }
 
 // Two backgrounds that differed and now look alike are reported, and no others are.
@@ -884,21 +775,6 @@ test "text gets the same color beside illegible code or an address as beside wor
   }
 }
 
-// The rest is about pins and the list of colors, and follows the words in which they were asked
-// for.
-
-fn pin_of(role: Role, color: Color, pins: [Pin], look: Look) -> Pin? {
-  (never_covered, limit) = match role {
-    :text => ([look.text, look.link], 0.055)
-    :highlight => ([look.background, look.quote], 0.025)
-  }
-
-  if never_covered.has(color) { return none }
-  pins
-    .filter(pin => pin.role == role and distance(pin.original, color) < limit)
-    .min_by(pin => (pin.original != color, distance(pin.original, color), "{pin.original}"))
-}
-
 fn is_pinned(seen: Seen, pins: [Pin], theme: Theme) -> Bool {
   pin_of(:text, seen.was.text, pins, theme.before)?.replacement == seen.now.text
 }
@@ -913,10 +789,6 @@ fn draw_pins(edit rng: random.Rng, theme: Theme) -> List<Pin> {
       original: rgb(code),
       replacement: draw(edit rng, theme.palette),
     })
-}
-
-fn is_still_hidden(seen: Seen) -> Bool {
-  distance(seen.was.text, seen.was.background) < 0.025 and seen.now.text == seen.now.background
 }
 
 fn seen_in(post: Str, palette: Palette) -> List<Seen> {
@@ -1054,8 +926,6 @@ test "the list of colors counts what a reader sees in each post" (seed: u64) {
     == color_lines_of(:text, text) + color_lines_of(:highlight, highlights)
 }
 
-// The rest is about addresses that have to fail, and follows the words in which that was asked for.
-
 fn check_failing_addresses(post: Str, theme: Theme, wanted: Contrast, pins: [Pin]) {
   palette = Palette(theme, wanted, Pins(pins))
   letters = seen_in(post, palette)
@@ -1123,8 +993,6 @@ test "an address that has to fail gets what it can, and costs other text nothing
     check_failing_addresses(post, theme, draw(edit rng, Wanted.all).ratio, pins)
   }
 }
-
-// The rest is about dropping plain tags, and follows the words in which that was asked for.
 
 data Opened { name: Text, stays: Bool }
 
