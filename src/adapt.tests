@@ -3,7 +3,7 @@ import ./bbcode { split_finely }
 import ./color { Color, rgb }
 import ./likeness { Role }
 import ./pins { Pin, Pins }
-import ./samples { dark_theme, green, red, yellow }
+import ./samples { dark_theme, draw, green, red, yellow }
 import ./theme { Look, new_theme }
 
 fn adapted(post: [u8]) -> List<u8> {
@@ -156,8 +156,8 @@ test "broken markup reads back with the same words" (is_lit: Bool, fragments: Li
 // Three colors and their near neighbors make up the old page, the theme and the tags, so that many
 // of them are alike.
 fn draw_color(edit rng: random.Rng, bases: [Int]) -> Color {
-  base = bases[rng.below(bases.size)]
-  rgb(base ^ (rng.below(0x1000000) & [0, 0x030303, 0x1f1f1f][rng.below(3)]))
+  base = draw(edit rng, bases)
+  rgb(base ^ (rng.below(0x1000000) & draw(edit rng, [0, 0x030303, 0x1f1f1f])))
 }
 
 fn draw_look(edit rng: random.Rng, bases: [Int]) -> Look {
@@ -175,25 +175,25 @@ test "no post is refused, with any markup, any theme and any pins" (seed: u64) {
     }
 
     // A post that repeats a few kinds of fragment is the likeliest to pair them up.
-    fragments = List.filled_by(8, _ => Fragment.all[rng.below(Fragment.all.size)].source)
+    fragments = List.filled_by(8, _ => draw(edit rng, Fragment.all).source)
     var post = ""
     for _ in 0..rng.below(40) {
       post += match rng.below(8) {
         0 => "[color={draw_color(edit rng, bases)}]"
         1 => "[bg={draw_color(edit rng, bases)}]"
         2 => "x"
-        3 => ["[url]x[/url]", "[code]x[/code]", "[url=x]", "[quote]"][rng.below(4)]
-        else => fragments[rng.below(8)]
+        3 => draw(edit rng, ["[url]x[/url]", "[code]x[/code]", "[url=x]", "[quote]"])
+        else => draw(edit rng, fragments)
       }
     }
 
-    contrast = [1.5, 3.0, 4.5][rng.below(3)]
+    contrast = draw(edit rng, [1.5, 3.0, 4.5])
     expect words_of(adapt(post, Palette(theme, contrast)).post) == words_of(post)
 
     pins = List.filled_by(1 + rng.below(4), _ => Pin {
-      role: Role.all[rng.below(2)],
+      role: draw(edit rng, Role.all),
       original: draw_color(edit rng, bases),
-      replacement: theme.palette[rng.below(theme.palette.size)],
+      replacement: draw(edit rng, theme.palette),
     })
 
     expect words_of(adapt(post, Palette(theme, contrast, Pins(pins))).post) == words_of(post)
@@ -224,13 +224,13 @@ test "dropping plain tags from broken markup makes no tag and unmakes none" (see
   joiners = ["[", "]", "b", "/", "x", "url", "code", "=", "\""]
   var rng = random.new(seed)
   for _ in 0..50 {
-    fragments = List.filled_by(5, _ => Fragment.all[rng.below(Fragment.all.size)].source)
+    fragments = List.filled_by(5, _ => draw(edit rng, Fragment.all).source)
     var post = ""
     for _ in 0..rng.below(30) {
       post += match rng.below(3) {
-        0 => plain[rng.below(plain.size)]
-        1 => joiners[rng.below(joiners.size)]
-        else => fragments[rng.below(fragments.size)]
+        0 => draw(edit rng, plain)
+        1 => draw(edit rng, joiners)
+        else => draw(edit rng, fragments)
       }
     }
 

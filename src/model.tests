@@ -10,6 +10,7 @@ import ./model/reader { Letter, Seen, backgrounds_in, is_same_pair, is_still_hid
 import ./palette { Palette }
 import ./pins { Pin, Pins }
 import ./report { Report }
+import ./samples { draw }
 import ./theme { Look, Theme, new_theme }
 
 table Token     | source: Str {
@@ -661,8 +662,6 @@ fn theme_of(scheme: Scheme, accents: [Int]) -> Theme {
 
   new_theme(Look {}, after, accents.map(code => rgb(code)))
 }
-
-fn draw<T: Copy>(edit rng: random.Rng, choices: [T]) -> T { choices[rng.below(choices.size)] }
 
 // Generated lists lean to small values, and seldom bring look-alikes together. So we use a seed.
 test "distinctions are kept or reported, whatever look-alikes a palette has" (seed: u64) {

@@ -1,4 +1,5 @@
 // Themes and helpers that several modules' tests share.
+import random
 import ./bbcode { split }
 import ./cascade { render }
 import ./color { Color, rgb }
@@ -34,3 +35,5 @@ pub fn planned_for(post: Str, palette: Palette) -> List<(Color, Color)> {
 pub fn planned(post: Str, accents: [Color], pins: [Pin] = []) -> List<(Color, Color)> {
   planned_for(post, Palette(dark_theme(accents), 4.5, Pins(pins)))
 }
+
+pub fn draw<T: Copy>(edit rng: random.Rng, choices: [T]) -> T { choices[rng.below(choices.size)] }
