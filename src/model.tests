@@ -5,58 +5,18 @@ import ./adapt { adapt }
 import ./color { Color, Contrast, Pair, rgb }
 import ./job { Job }
 import ./likeness { Role, Shade, is_hidden }
+import ./model/draws {
+  Coarse, Place, Scheme, Token, Wanted, Words, close_colors, color_of, draw_coarse_colors,
+  draw_contrast, draw_full_theme, draw_lines, draw_near, draw_pins, draw_pins_or_none, draw_post,
+  draw_spans, draw_theme, span_of, theme_from, theme_of, token_sources,
+}
 import ./model/measures { can_tell, distance, pin_of, ratio }
 import ./model/reader { Letter, Seen, backgrounds_in, is_same_pair, is_still_hidden, read_post }
 import ./palette { Palette }
 import ./pins { Pin, Pins }
 import ./report { Report }
-import ./samples { draw }
+import ./samples { dark_theme, draw, red, yellow }
 import ./theme { Look, Theme, new_theme }
-
-table Token     | source: Str {
-  word          | "x"
-  space         | " \n"
-  line_end      | "\n"
-  bold          | "[b]"
-  red           | "[color=#ff0000]"
-  maroon        | "[color=#800000]"
-  black         | "[color=#000000]"
-  white         | "[color=#ffffff]"
-  blue          | "[color=#0000ee]"
-  end_color     | "[/color]"
-  on_yellow     | "[highlight=#ffff00]"
-  on_black      | "[highlight=#000000]"
-  on_white      | "[highlight=#ffffff]"
-  on_gray       | "[highlight=#eeeeee]"
-  end_highlight | "[/highlight]"
-  link          | "[url=a]"
-  end_link      | "[/url]"
-  address       | "[url]a[/url]"
-  quote         | "[quote]"
-  end_quote     | "[/quote]"
-  code          | "[code]c[/code]"
-}
-
-// With three levels, two colors are either the same or plainly different.
-table Level | value: u8 {
-  dark      | 0x20
-  middle    | 0x90
-  light     | 0xf8
-}
-
-type Coarse = [Level; 3]
-
-fn color_of(levels: Coarse) -> Color {
-  Color { red: levels[0].value, green: levels[1].value, blue: levels[2].value }
-}
-
-table Wanted | ratio: Contrast {
-  least      | 1.5
-  large_text | 3.0
-  usual      | 4.5
-  strict     | 7.0
-  most       | 21.0
-}
 
 fn section(report: Str, title: Str) -> List<Text> {
   body = report.cut_text("## {title}\n").1 else return []
@@ -130,16 +90,9 @@ test "the rules hold for any nesting and any theme" (
   accents: List<Coarse>,
   wanted: Wanted,
 ) {
-  after = Look {
-    text: color_of(roles[0]),
-    background: color_of(roles[1]),
-    link: color_of(roles[2]),
-    quote: color_of(roles[3]),
-  }
-
   post =
     tokens.map(((token, has_word)) => "{token.source}{if has_word { "x" } else { "" }}").join("")
-  check_rules(post, new_theme(Look {}, after, accents.map(color_of)), wanted.ratio)
+  check_rules(post, theme_from(roles.map(color_of) + accents.map(color_of)), wanted.ratio)
 }
 
 // The old page may have had any of the colors that the tags have, so that links can be hidden, or
@@ -156,10 +109,8 @@ test "the rules hold whatever the old page looked like" (seed: u64) {
       quote: draw(edit rng, grounds),
     }
 
-    colors = List.filled_by(4 + rng.below(6), _ => {
-      color_of([draw(edit rng, Level.all), draw(edit rng, Level.all), draw(edit rng, Level.all)])
-    })
-
+    count = 4 + rng.below(6)
+    colors = draw_coarse_colors(edit rng, count)
     after = Look {
       text: colors[0],
       background: colors[1],
@@ -167,25 +118,13 @@ test "the rules hold whatever the old page looked like" (seed: u64) {
       quote: colors[if before.quote == before.background { 1 } else { 3 }],
     }
 
-    post = List
-      .filled_by(
-        rng.below(16),
-        _ => "{draw(edit rng, Token.all).source}{draw(edit rng, ["", "x"])}",
-      )
-      .join("")
-    check_rules(post, new_theme(before, after, colors), draw(edit rng, Wanted.all).ratio)
+    post = draw_post(edit rng, 16, token_sources, ["", "x"])
+    check_rules(post, new_theme(before, after, colors), draw_contrast(edit rng))
   }
 }
 
 test "the rules hold for every nesting of three tags, on a dark theme" {
-  after = Look {
-    text: rgb(0xeeeeee),
-    background: rgb(0x181818),
-    link: rgb(0x80c0ff),
-    quote: rgb(0x303030),
-  }
-
-  theme = new_theme(Look {}, after, [rgb(0xff8080), rgb(0xffff80)])
+  theme = dark_theme([red, yellow])
   for a in Token.all {
     for b in Token.all {
       for c in Token.all { check_rules("{a.source}x{b.source}x{c.source}x", theme, 4.5) }
@@ -204,11 +143,11 @@ fn draw_argument(edit rng: random.Rng) -> Text {
 }
 
 test "a post is adapted the same, whatever its links and quotations say in their tags" (seed: u64) {
-  palette = Palette(theme_of(:nord, close_colors), 4.5)
-  sources = Token.all.map(token => token.source) + ["it's", "\"x\" ", "xs' "]
+  palette = Palette(theme_of(:nord), 4.5)
+  sources = token_sources + ["it's", "\"x\" ", "xs' "]
   var rng = random.new(seed)
   for _ in 0..20 {
-    post = List.filled_by(rng.below(12), _ => "{draw(edit rng, sources)}x").join("")
+    post = draw_post(edit rng, 12, sources)
     (tag, name) = draw(edit rng, [("[quote]", "quote"), ("[url=a]", "url")])
     respelled = "[{name}{draw_argument(edit rng)}]"
 
@@ -239,11 +178,11 @@ fn draw_paired_value(edit rng: random.Rng) -> Text {
 }
 
 test "a value with pairs of brackets is adapted as it is between quotation marks" (seed: u64) {
-  palette = Palette(theme_of(:nord, close_colors), 4.5)
-  sources = Token.all.map(token => token.source) + ["TAG", "[/email]", "[", "]"]
+  palette = Palette(theme_of(:nord), 4.5)
+  sources = token_sources + ["TAG", "[/email]", "[", "]"]
   var rng = random.new(seed)
   for _ in 0..20 {
-    post = List.filled_by(rng.below(12), _ => "{draw(edit rng, sources)}x").join("")
+    post = draw_post(edit rng, 12, sources)
     name = draw(edit rng, ["url", "EMAIL", "Quote"])
     value = draw_paired_value(edit rng)
     (unquoted, quoted) = ("[{name}={value}]", "[{name}=\"{value}\"]")
@@ -256,11 +195,11 @@ test "a value with pairs of brackets is adapted as it is between quotation marks
 }
 
 test "a link with an empty value, or just attributes, is adapted as one with neither" (seed: u64) {
-  sources = Token.all.map(token => token.source) + ["TAG", "TAGa[/url]", "TAGa[/email]"]
+  sources = token_sources + ["TAG", "TAGa[/url]", "TAGa[/email]"]
   var rng = random.new(seed)
   for _ in 0..20 {
-    palette = Palette(theme_of(draw(edit rng, Scheme.all), close_colors), 4.5)
-    post = List.filled_by(rng.below(12), _ => "{draw(edit rng, sources)}x").join("")
+    palette = Palette(draw_full_theme(edit rng), 4.5)
+    post = draw_post(edit rng, 12, sources)
     name = draw(edit rng, ["URL", "email"])
     spaces = List.filled_by(3, _ => " ".repeat(rng.below(3)))
     mark = draw(edit rng, ["", "\"", "'"])
@@ -276,12 +215,12 @@ test "a link with an empty value, or just attributes, is adapted as one with nei
 
 // Checks that `prose` is adapted as a word would be, wherever it stands in a drawn post.
 fn check_is_word(edit rng: random.Rng, prose: Str) {
-  palette = Palette(theme_of(:nord, close_colors), 4.5)
-  sources = Token.all.filter(token => token is not :link | :end_link).map(token => token.source)
+  palette = Palette(theme_of(:nord), 4.5)
+  sources = Token.all
+      .filter(token => token is not :link | :end_link)
+      .map(token => Text(token.source))
     + ["[url=a]x[/url]", "[email]a[/email]", "[img]a[/img]", "[attachment=0]a[/attachment]"]
-  post = List
-    .filled_by(rng.below(12), _ => "{draw(edit rng, sources)}{draw(edit rng, ["x", "WORD"])}")
-    .join("")
+  post = draw_post(edit rng, 12, sources, ["x", "WORD"])
   expect adapt(post.replace("WORD", prose), palette).post.utf8_lossy()
     == adapt(post, palette).post.utf8_lossy().replace("WORD", prose)
 }
@@ -354,7 +293,7 @@ fn pairs_in(post: Str, palette: Palette) -> List<(Pair, Pair)> {
 }
 
 test "words in brackets are adapted as any words are, and all other tags are tags" (seed: u64) {
-  palette = Palette(theme_of(:nord, close_colors), 4.5)
+  palette = Palette(theme_of(:nord), 4.5)
   all = bracketed_parts.split('|').list()
   var rng = random.new(seed)
   for _ in 0..50 {
@@ -396,14 +335,13 @@ const wide_spaces = "\u{85}\u{a0}\u{1680}\u{2000}\u{2001}\u{2002}\u{2003}\u{2004
 
 // Checks that a post is adapted with `one` for each underscore as it is with `other`.
 fn check_same_with(edit rng: random.Rng, one: [u8], other: [u8], prefix: [u8]) {
-  palette = Palette(theme_of(draw(edit rng, Scheme.all), close_colors), 4.5)
-  sources = Token.all.filter(token => token != :space).map(token => token.source)
+  palette = Palette(draw_full_theme(edit rng), 4.5)
+  sources = Token.all.filter(token => token != :space).map(token => Text(token.source))
     + ["[url]_[/url]", "[url]_a_[/url]", "[code]_[/code]", "[code]_c_[/code]"]
 
   // These letters share bytes with spaces.
   texts = ["", "_", "_", "__\n", "_x", "x_x_", "\u{e0}", "_\u{2020}_", "\u{3001}"]
-  parts = List.filled_by(rng.below(12), _ => "{draw(edit rng, sources)}{draw(edit rng, texts)}")
-  post = concat([prefix, parts.join("")])
+  post = concat([prefix, draw_post(edit rng, 12, sources, texts)])
   for drops_plain in [false, true] {
     with_one = adapt(post.replace("_", one), palette, drops_plain)
     with_other = adapt(post.replace("_", other), palette, drops_plain)
@@ -460,8 +398,8 @@ fn Draft.write_address(edit self, edit rng: random.Rng, links: [Str], depth: Int
 }
 
 test "the colors that a post keeps are listed, each once and with its line" (seed: u64) {
-  palette = Palette(theme_of(:nord, close_colors), 4.5)
-  others = Token.all.map(token => token.source)
+  palette = Palette(theme_of(:nord), 4.5)
+  others = token_sources
     + ["[url]a[color=red][/url]", "[url][/color]a[bg=red][/color][/url]"]
     + ["[noparse][url][bg]a[/bg][/url][/noparse]", "[img][url][bg]a[/bg][/url][/img]"]
   var rng = random.new(seed)
@@ -495,14 +433,6 @@ test "the plain reader sees colors as the theme's artist does" {
   )
   expect not can_tell(rgb(first), rgb(second))
   expect can_tell(rgb(0x7cc4ff), rgb(0xa8b1ff))
-}
-
-fn draw_near(edit rng: random.Rng, color: Color, reach: Int) -> Color {
-  levels = [color.red, color.green, color.blue].map(level => {
-    u8((Int(level) + rng.below(2 * reach + 1) - reach).clamp(0, 255))
-  })
-
-  Color { red: levels[0], green: levels[1], blue: levels[2] }
 }
 
 // The claims are stated by these measures, so they would still hold if one of them were wrong.
@@ -605,73 +535,13 @@ fn check_backgrounds(post: Str, adapted: Str, theme: Theme, losses: [Text]) {
   expect losses.any(line => line.contains("backgrounds")) == is_any_lost
 }
 
-table Place     | open: Str                    | close: Str {
-  page          | ""                           | ""
-  quote         | "[quote]"                    | "[/quote]"
-  yellow        | "[highlight=#ffff00]"        | "[/highlight]"
-  silver        | "[highlight=#c0c0c0]"        | "[/highlight]"
-  off_white     | "[highlight=#fafafa]"        | "[/highlight]"
-  quoted_silver | "[quote][highlight=#c0c0c0]" | "[/highlight][/quote]"
-}
-
-// The reds are each like the next, and the two blues are like a link but not like each other.
-table Words   | source: Str {
-  plain       | "x"
-  blank       | " "
-  link        | "[url=b]x[/url]"
-  address     | "[url]a[/url]"
-  code        | "[code]c[/code]"
-  dark_gray   | "[color=#333333]x[/color]"
-  gray        | "[color=#808080]x[/color]"
-  white       | "[color=#ffffff]x[/color]"
-  red         | "[color=#ff0000]x[/color]"
-  darker_red  | "[color=#ea0000]x[/color]"
-  darkest_red | "[color=#d40000]x[/color]"
-  orange      | "[color=#ff8c00]x[/color]"
-  green       | "[color=#008000]x[/color]"
-  teal        | "[color=#008080]x[/color]"
-  blue        | "[color=#0000ff]x[/color]"
-  darker_blue | "[color=#0000d0]x[/color]"
-}
-
-fn post_of(spans: [(Place, Words)]) -> Text {
-  spans.map(((on, words)) => "{on.open}{words.source}{on.close}").join(" ")
-}
-
-table Scheme | text: Int | background: Int | link: Int | quote: Int {
-  nord       | 0xd8dee9  | 0x2e3440        | 0x88c0d0  | 0x3b4252
-  pale_link  | 0xd8dee9  | 0x2e3440        | 0xeceff4  | 0x3b4252
-  dim_link   | 0xd8dee9  | 0x2e3440        | 0x5e81ac  | 0x3b4252
-  solarized  | 0x839496  | 0x002b36        | 0x268bd2  | 0x073642
-}
-
-// Nord's colors, some of Solarized's, and two runs in which each color is like the next.
-const close_colors: [Int; 22] = [
-  0x434c5e, 0x4c566a, 0xe5e9f0, 0xeceff4, 0x8fbcbb, 0x81a1c1, 0x5e81ac, 0xbf616a, 0xd08770,
-  0xebcb8b, 0xa3be8c, 0xb48ead, 0x93a1a1, 0xeee8d5, 0xfdf6e3, 0x2aa198,
-  0xff9c9c, 0xff8888, 0xffb0b0, 0x70d070, 0x64c264, 0x7cde7c,
-]
-
-fn theme_of(scheme: Scheme, accents: [Int]) -> Theme {
-  after = Look {
-    text: rgb(scheme.text),
-    background: rgb(scheme.background),
-    link: rgb(scheme.link),
-    quote: rgb(scheme.quote),
-  }
-
-  new_theme(Look {}, after, accents.map(code => rgb(code)))
-}
-
 // Generated lists lean to small values, and seldom bring look-alikes together. So we use a seed.
 test "distinctions are kept or reported, whatever look-alikes a palette has" (seed: u64) {
   var rng = random.new(seed)
   for _ in 0..20 {
-    spans =
-      List.filled_by(rng.below(12), _ => (draw(edit rng, Place.all), draw(edit rng, Words.all)))
-    accents = List.filled_by(rng.below(20), _ => draw(edit rng, close_colors))
-    theme = theme_of(draw(edit rng, Scheme.all), accents)
-    check_distinctions(post_of(spans), theme, draw(edit rng, Wanted.all).ratio)
+    post = draw_spans(edit rng, 12).join(" ")
+    theme = draw_theme(edit rng, 20)
+    check_distinctions(post, theme, draw_contrast(edit rng))
   }
 }
 
@@ -681,11 +551,8 @@ test "no text vanishes unlisted, at any contrast that can be asked for" (
 ) {
   var rng = random.new(seed)
   for _ in 0..5 {
-    post = post_of(
-      List.filled_by(rng.below(12), _ => (draw(edit rng, Place.all), draw(edit rng, Words.all)))
-    )
-    accents = List.filled_by(rng.below(3), _ => draw(edit rng, close_colors))
-    theme = theme_of(draw(edit rng, Scheme.all), accents)
+    post = draw_spans(edit rng, 12).join(" ")
+    theme = draw_theme(edit rng, 3)
 
     // An address vanishes in a quotation that has the links' color.
     look = Look { ..theme.after, quote: draw(edit rng, [theme.after.quote, theme.after.link]) }
@@ -707,11 +574,9 @@ test "no text vanishes unlisted, at any contrast that can be asked for" (
 
 test "distinctions are kept or reported, for any two spans among plain text" {
   theme = theme_of(each(Scheme.all), close_colors[..12])
-  spans = Place.all.flat_map(on => Words.all.map(words => (on, words)))
+  spans = Place.all.flat_map(on => Words.all.map(words => span_of(on, words)))
   for first in spans {
-    for second in spans {
-      check_distinctions("x {post_of([first, second])}", theme, 4.5)
-    }
+    for second in spans { check_distinctions("x {first} {second}", theme, 4.5) }
   }
 }
 
@@ -727,7 +592,7 @@ test "no distinction between backgrounds is made up" (seed: u64) {
         _ => "[highlight={draw_near(edit rng, base, 12)}]{draw(edit rng, Words.all).source}",
       )
       .join("")
-    theme = theme_of(draw(edit rng, Scheme.all), close_colors)
+    theme = draw_full_theme(edit rng)
     adapted = adapt(post, Palette(theme, 4.5)).post.utf8_lossy()
     after = backgrounds_in("[quote][/quote]{adapted}", theme.after)
     var originals = Map<Color, List<Color>>()
@@ -762,10 +627,7 @@ test "text gets the same color beside illegible code or an address as beside wor
     ])
     color = draw_near(edit rng, base, 3)
     if color == base { continue }
-    accents = List.filled_by(6, _ => {
-      color_of([draw(edit rng, Level.all), draw(edit rng, Level.all), draw(edit rng, Level.all)])
-    })
-
+    accents = draw_coarse_colors(edit rng, 6)
     palette = Palette(new_theme(Look {}, after, accents), 4.5)
     post = "{place}[color={color}]x[/color]"
     by_words = read_post(adapt(post + words, palette).post.utf8_lossy(), after).letters[0]
@@ -776,18 +638,6 @@ test "text gets the same color beside illegible code or an address as beside wor
 
 fn is_pinned(seen: Seen, pins: [Pin], theme: Theme) -> Bool {
   pin_of(:text, seen.was.text, pins, theme.before)?.replacement == seen.now.text
-}
-
-fn draw_pins(edit rng: random.Rng, theme: Theme) -> List<Pin> {
-  texts = [0x333333, 0x080808, 0x808080, 0xffffff, 0xff0000, 0xd40000, 0x800000, 0x008000, 0x0000ff]
-  grounds = [0xffff00, 0xfffc10, 0xc0c0c0, 0xfcfcfc, 0x000000]
-  (texts.map(code => (Role.text, code)) + grounds.map(code => (Role.highlight, code)))
-    .filter(_ => rng.below(3) == 0)
-    .map(((role, code)) => Pin {
-      role,
-      original: rgb(code),
-      replacement: draw(edit rng, theme.palette),
-    })
 }
 
 fn seen_in(post: Str, palette: Palette) -> List<Seen> {
@@ -856,20 +706,12 @@ fn has_covered_color(post: Str, pins: [Pin], look: Look) -> Bool {
   })
 }
 
-fn draw_lines(edit rng: random.Rng) -> Text {
-  words = Words.all.filter(each => each != :blank)
-  List
-    .filled_by(rng.below(10), _ => post_of([(draw(edit rng, Place.all), draw(edit rng, words))]))
-    .join("\n")
-}
-
 test "pins are followed or listed, and cost no text its contrast" (seed: u64) {
   var rng = random.new(seed)
   for _ in 0..10 {
-    accents = List.filled_by(rng.below(12), _ => draw(edit rng, close_colors))
-    theme = theme_of(draw(edit rng, Scheme.all), accents)
+    theme = draw_theme(edit rng, 12)
     (post, pins) = (draw_lines(edit rng), draw_pins(edit rng, theme))
-    wanted = draw(edit rng, Wanted.all).ratio
+    wanted = draw_contrast(edit rng)
     check_pins(post, theme, wanted, pins)
     check_distinctions(post, theme, wanted, pins)
   }
@@ -878,14 +720,11 @@ test "pins are followed or listed, and cost no text its contrast" (seed: u64) {
 test "the rules hold for any nesting, whatever is pinned" (seed: u64) {
   var rng = random.new(seed)
   for _ in 0..10 {
-    colors = List.filled_by(4 + rng.below(6), _ => {
-      color_of([draw(edit rng, Level.all), draw(edit rng, Level.all), draw(edit rng, Level.all)])
-    })
-
-    after = Look { text: colors[0], background: colors[1], link: colors[2], quote: colors[3] }
-    theme = new_theme(Look {}, after, colors)
-    post = List.filled_by(rng.below(16), _ => "{draw(edit rng, Token.all).source}x").join("")
-    check_rules(post, theme, draw(edit rng, Wanted.all).ratio, draw_pins(edit rng, theme))
+    count = 4 + rng.below(6)
+    colors = draw_coarse_colors(edit rng, count)
+    theme = theme_from(colors)
+    post = draw_post(edit rng, 16, token_sources)
+    check_rules(post, theme, draw_contrast(edit rng), draw_pins(edit rng, theme))
   }
 }
 
@@ -907,7 +746,7 @@ fn color_lines_of(role: Role, posts: [List<(Color, Color)>]) -> List<Text> {
 
 test "the list of colors counts what a reader sees in each post" (seed: u64) {
   var rng = random.new(seed)
-  theme = theme_of(draw(edit rng, Scheme.all), close_colors)
+  theme = draw_full_theme(edit rng)
   palette = Palette(theme, 4.5, Pins(draw_pins(edit rng, theme)))
   posts = List.filled_by(rng.below(8), _ => draw_lines(edit rng))
   var report = Report(Job { palette, lists_colors: true })
@@ -983,13 +822,10 @@ test "an address that has to fail gets what it can, and costs other text nothing
   var rng = random.new(seed)
   for _ in 0..20 {
     colors = List.filled_by(4 + rng.below(5), _ => rgb(rng.below(0x1000000)))
-    after = Look { text: colors[0], background: colors[1], link: colors[2], quote: colors[3] }
-    theme = new_theme(Look {}, after, colors)
-    post = List
-      .filled_by(rng.below(8), _ => post_of([(draw(edit rng, Place.all), draw(edit rng, words))]))
-      .join("\n")
-    pins = if rng.below(2) == 0 { draw_pins(edit rng, theme) } else { [] }
-    check_failing_addresses(post, theme, draw(edit rng, Wanted.all).ratio, pins)
+    theme = theme_from(colors)
+    post = draw_spans(edit rng, 8, words).join("\n")
+    pins = draw_pins_or_none(edit rng, theme)
+    check_failing_addresses(post, theme, draw_contrast(edit rng), pins)
   }
 }
 
@@ -1036,17 +872,14 @@ fn check_dropping(post: Str, palette: Palette) {
 }
 
 test "just the plain tags are dropped and no color changes, with any nesting and pins" (seed: u64) {
-  sources = Token.all.map(token => token.source)
+  sources = token_sources
     + ["[color=#333333]", "[color=#000000]", "[color=#000000]", "[/color]", "[/color]"]
   var rng = random.new(seed)
   for _ in 0..20 {
-    accents = List.filled_by(rng.below(8), _ => draw(edit rng, close_colors))
-    theme = theme_of(draw(edit rng, Scheme.all), accents)
-    pins = if rng.below(2) == 0 { draw_pins(edit rng, theme) } else { [] }
-    post = List
-      .filled_by(rng.below(20), _ => "{draw(edit rng, sources)}{draw(edit rng, ["", "x"])}")
-      .join("")
-    check_dropping(post, Palette(theme, draw(edit rng, Wanted.all).ratio, Pins(pins)))
+    theme = draw_theme(edit rng, 8)
+    pins = draw_pins_or_none(edit rng, theme)
+    post = draw_post(edit rng, 20, sources, ["", "x"])
+    check_dropping(post, Palette(theme, draw_contrast(edit rng), Pins(pins)))
   }
 }
 
