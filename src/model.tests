@@ -11,34 +11,27 @@ import ./model/draws {
   draw_spans, draw_theme, span_of, theme_from, theme_of, token_sources,
 }
 import ./model/measures { can_tell, distance, pin_of, ratio }
-import ./model/reader { Letter, Seen, backgrounds_in, is_same_pair, is_still_hidden, read_post }
+import ./model/reader {
+  Letter, Seen, backgrounds_in, has_locked_colors, is_same_pair, is_still_hidden, read_post,
+}
+import ./model/trial { Trial, adapt_into, adapted_text, is_listed, try_post }
 import ./palette { Palette }
 import ./pins { Pin, Pins }
 import ./report { Report }
 import ./samples { dark_theme, draw, red, yellow }
 import ./theme { Look, Theme, new_theme }
 
-fn section(report: Str, title: Str) -> List<Text> {
-  body = report.cut_text("## {title}\n").1 else return []
-  body.cut_text("\n## ").0.lines().map(line => Text(line))
-}
-
 fn check_rules(post: Str, theme: Theme, wanted: Contrast, pins: [Pin] = []) {
-  palette = Palette(theme, wanted, Pins(pins))
-  adapted = adapt(post, palette)
-  var report = Report(Job { palette })
-  report.add_post("post", adapted, palette)
-  failures = section(report.full_text(), "Contrast failures")
-  losses = section(report.full_text(), "Lost distinctions")
-  before = read_post(post, theme.before)
-  after = read_post(adapted.post.utf8_lossy(), theme.after)
-  expect after.skeleton == before.skeleton
+  trial = try_post(post, Palette(theme, wanted, Pins(pins)))
+  failures = trial.section("Contrast failures")
+  losses = trial.section("Lost distinctions")
+  expect read_post(trial.adapted, theme.after).skeleton == read_post(post, theme.before).skeleton
 
+  letters = trial.letters()
   var spoiler_count = 0
-  for at, was in before.letters {
-    now = after.letters[at]
+  for Seen { was, now } in letters {
     expect theme.palette.has(now.text) and theme.palette.has(now.background)
-    is_locked = before.letters.any(each => each.is_locked and is_same_pair(each, was))
+    is_locked = has_locked_colors(was, letters)
 
     // Code and addresses have the theme's colors, which may or may not hide them again.
     is_spoiler = was.text == was.background and (not is_locked or now.text == now.background)
@@ -57,8 +50,7 @@ fn check_rules(post: Str, theme: Theme, wanted: Contrast, pins: [Pin] = []) {
       }
     }
 
-    for other_at, other_was in before.letters {
-      other_now = after.letters[other_at]
+    for Seen { was: other_was, now: other_now } in letters {
       if is_same_pair(was, other_was) { expect is_same_pair(now, other_now) }
       if now.background != other_now.background { continue }
       if was.background != other_was.background {
@@ -72,16 +64,8 @@ fn check_rules(post: Str, theme: Theme, wanted: Contrast, pins: [Pin] = []) {
     }
   }
 
-  expect section(report.full_text(), "Hidden text that stays hidden").is_empty()
-    == (spoiler_count == 0)
-  check_backgrounds(post, adapted.post.utf8_lossy(), theme, losses)
-}
-
-fn is_listed(losses: [Text], what: Str, first: Color, second: Color) -> Bool {
-  losses.any(line => {
-    originals = line.cut_text(" -> ").0
-    originals.contains(what) and originals.contains("{first}") and originals.contains("{second}")
-  })
+  expect trial.section("Hidden text that stays hidden").is_empty() == (spoiler_count == 0)
+  check_backgrounds(trial)
 }
 
 test "the rules hold for any nesting and any theme" (
@@ -160,9 +144,8 @@ test "a post is adapted the same, whatever its links and quotations say in their
 
     // A bare address's tag is text unless it's closed, and then any tag that it holds is markup.
     rest = if is_bare and respelled.count("[") > 1 { "a[/url]" } else { "" }
-    expect adapt("{tag}{post}".replace(tag, "{respelled}{rest}"), palette).post.utf8_lossy()
-      == adapt("{tag}{post}".replace(tag, "{plain}{rest}"), palette).post
-        .utf8_lossy()
+    expect adapted_text("{tag}{post}".replace(tag, "{respelled}{rest}"), palette)
+      == adapted_text("{tag}{post}".replace(tag, "{plain}{rest}"), palette)
         .replace(plain, respelled)
   }
 }
@@ -187,10 +170,9 @@ test "a value with pairs of brackets is adapted as it is between quotation marks
     value = draw_paired_value(edit rng)
     (unquoted, quoted) = ("[{name}={value}]", "[{name}=\"{value}\"]")
     tagged = "{draw(edit rng, Token.all).source}TAGx{post}"
-    adapted = adapt(tagged.replace("TAG", unquoted), palette).post.utf8_lossy()
+    adapted = adapted_text(tagged.replace("TAG", unquoted), palette)
     expect adapted.count(unquoted) == tagged.count("TAG")
-    expect adapted
-      == adapt(tagged.replace("TAG", quoted), palette).post.utf8_lossy().replace(quoted, unquoted)
+    expect adapted == adapted_text(tagged.replace("TAG", quoted), palette).replace(quoted, unquoted)
   }
 }
 
@@ -221,8 +203,8 @@ fn check_is_word(edit rng: random.Rng, prose: Str) {
       .map(token => Text(token.source))
     + ["[url=a]x[/url]", "[email]a[/email]", "[img]a[/img]", "[attachment=0]a[/attachment]"]
   post = draw_post(edit rng, 12, sources, ["x", "WORD"])
-  expect adapt(post.replace("WORD", prose), palette).post.utf8_lossy()
-    == adapt(post, palette).post.utf8_lossy().replace("WORD", prose)
+  expect adapted_text(post.replace("WORD", prose), palette)
+    == adapted_text(post, palette).replace("WORD", prose)
 }
 
 test "a picture or an address that's never closed is a word, whatever follows it" (seed: u64) {
@@ -417,9 +399,7 @@ test "the colors that a post keeps are listed, each once and with its line" (see
       }
     }
 
-    var report = Report(Job { palette })
-    report.add_post("post", adapt(draft.post, palette), palette)
-    expect section(report.full_text(), "Color values that weren't read") == draft.unread
+    expect try_post(draft.post, palette).section("Color values that weren't read") == draft.unread
   }
 }
 
@@ -476,16 +456,11 @@ fn has_own_color_of_theme(seen: Seen, theme: Theme) -> Bool {
 // neither color could have had a legible one that no other text beside it resembles, unless it's
 // pinned.
 fn check_distinctions(post: Str, theme: Theme, wanted: Contrast, pins: [Pin] = []) {
-  palette = Palette(theme, wanted, Pins(pins))
-  adapted = adapt(post, palette)
-  var report = Report(Job { palette })
-  report.add_post("post", adapted, palette)
-  losses = section(report.full_text(), "Lost distinctions")
-  after = read_post(adapted.post.utf8_lossy(), theme.after)
+  trial = try_post(post, Palette(theme, wanted, Pins(pins)))
+  losses = trial.section("Lost distinctions")
   var visible = List<Seen>()
-  for at, was in read_post(post, theme.before).letters {
-    now = after.letters[at]
-    if not is_still_hidden(Seen { was, now }) { visible.push_unique(Seen { was, now }) }
+  for seen in trial.letters() {
+    if not is_still_hidden(seen) { visible.push_unique(seen) }
   }
 
   var is_any_lost = false
@@ -515,13 +490,14 @@ fn check_distinctions(post: Str, theme: Theme, wanted: Contrast, pins: [Pin] = [
   }
 
   expect losses.any(line => line.contains("text colors")) == is_any_lost
-  check_backgrounds(post, adapted.post.utf8_lossy(), theme, losses)
+  check_backgrounds(trial)
 }
 
 // Two backgrounds that differed and now look alike are reported, and no others are.
-fn check_backgrounds(post: Str, adapted: Str, theme: Theme, losses: [Text]) {
-  before = backgrounds_in(post, theme.before)
-  after = backgrounds_in(adapted, theme.after)
+fn check_backgrounds(trial: Trial) {
+  losses = trial.section("Lost distinctions")
+  before = backgrounds_in(trial.original, trial.theme.before)
+  after = backgrounds_in(trial.adapted, trial.theme.after)
   var changes = List<(Color, Color)>(), is_any_lost = false
   for at, was in before { changes.push_unique((was, after[at])) }
   for (was, now) in changes {
@@ -556,14 +532,9 @@ test "no text vanishes unlisted, at any contrast that can be asked for" (
 
     // An address vanishes in a quotation that has the links' color.
     look = Look { ..theme.after, quote: draw(edit rng, [theme.after.quote, theme.after.link]) }
-    palette = Palette(new_theme(theme.before, look, theme.palette), wanted)
-    adapted = adapt(post, palette)
-    var report = Report(Job { palette })
-    report.add_post("post", adapted, palette)
-    failures = section(report.full_text(), "Contrast failures")
-    after = read_post(adapted.post.utf8_lossy(), palette.theme.after)
-    for at, was in read_post(post, palette.theme.before).letters {
-      now = after.letters[at]
+    trial = try_post(post, Palette(new_theme(theme.before, look, theme.palette), wanted))
+    failures = trial.section("Contrast failures")
+    for Seen { was, now } in trial.letters() {
       if distance(was.text, was.background) >= 0.025
           and distance(now.text, now.background) < 0.025 {
         expect failures.any(line => line.contains("{was.text} on {was.background} -> "))
@@ -593,7 +564,7 @@ test "no distinction between backgrounds is made up" (seed: u64) {
       )
       .join("")
     theme = draw_full_theme(edit rng)
-    adapted = adapt(post, Palette(theme, 4.5)).post.utf8_lossy()
+    adapted = adapted_text(post, Palette(theme, 4.5))
     after = backgrounds_in("[quote][/quote]{adapted}", theme.after)
     var originals = Map<Color, List<Color>>()
     for at, was in backgrounds_in("[quote][/quote]{post}", theme.before) {
@@ -630,20 +601,14 @@ test "text gets the same color beside illegible code or an address as beside wor
     accents = draw_coarse_colors(edit rng, 6)
     palette = Palette(new_theme(Look {}, after, accents), 4.5)
     post = "{place}[color={color}]x[/color]"
-    by_words = read_post(adapt(post + words, palette).post.utf8_lossy(), after).letters[0]
-    by_locked = read_post(adapt(post + locked, palette).post.utf8_lossy(), after).letters[0]
+    by_words = try_post(post + words, palette).letters()[0].now
+    by_locked = try_post(post + locked, palette).letters()[0].now
     if ratio(by_words.text, by_words.background) >= 4.5 { expect by_locked == by_words }
   }
 }
 
 fn is_pinned(seen: Seen, pins: [Pin], theme: Theme) -> Bool {
   pin_of(:text, seen.was.text, pins, theme.before)?.replacement == seen.now.text
-}
-
-fn seen_in(post: Str, palette: Palette) -> List<Seen> {
-  before = read_post(post, palette.theme.before).letters
-  after = read_post(adapt(post, palette).post.utf8_lossy(), palette.theme.after).letters
-  List.filled_by(before.size, at => Seen { was: before[at], now: after[at] })
 }
 
 // Whether this letter could meet the contrast on that background, or needn't.
@@ -655,9 +620,9 @@ fn could_go_on(was: Letter, ground: Color, theme: Theme, wanted: Contrast) -> Bo
 
 // The post has one letter on each line.
 fn check_pins(post: Str, theme: Theme, wanted: Contrast, pins: [Pin]) {
-  (palette, unpinned) = (Palette(theme, wanted, Pins(pins)), Palette(theme, wanted))
-  letters = seen_in(post, palette)
-  without = seen_in(post, unpinned)
+  trial = try_post(post, Palette(theme, wanted, Pins(pins)))
+  unpinned = try_post(post, Palette(theme, wanted))
+  (letters, without) = (trial.letters(), unpinned.letters())
   var misses = Map<Pin, Text>()
   for at, seen in letters {
     Seen { was, now } = seen
@@ -689,12 +654,8 @@ fn check_pins(post: Str, theme: Theme, wanted: Contrast, pins: [Pin]) {
     }
   }
 
-  var report = Report(Job { palette })
-  report.add_post("post", adapt(post, palette), palette)
-  expect section(report.full_text(), "Pins that weren't followed") == misses.values()
-  if not has_covered_color(post, pins, theme.before) {
-    expect adapt(post, palette).post == adapt(post, unpinned).post
-  }
+  expect trial.section("Pins that weren't followed") == misses.values()
+  if not has_covered_color(post, pins, theme.before) { expect trial.adapted == unpinned.adapted }
 }
 
 // A tag's color counts even if it colors nothing, as a highlight around code doesn't.
@@ -749,10 +710,12 @@ test "the list of colors counts what a reader sees in each post" (seed: u64) {
   theme = draw_full_theme(edit rng)
   palette = Palette(theme, 4.5, Pins(draw_pins(edit rng, theme)))
   posts = List.filled_by(rng.below(8), _ => draw_lines(edit rng))
-  var report = Report(Job { palette, lists_colors: true })
-  for post in posts { report.add_post("post", adapt(post, palette), palette) }
+  job = Job { palette, lists_colors: true }
+  var report = Report(job)
+  for post in posts { _ = adapt_into(edit report, post, job) }
 
-  visible = posts.map(post => seen_in(post, palette).filter(seen => not is_still_hidden(seen)))
+  visible =
+    posts.map(post => try_post(post, palette).letters().filter(seen => not is_still_hidden(seen)))
   text = visible.map(post => post.map(seen => (seen.was.text, seen.now.text)))
   highlights = visible.map(post => {
     post
@@ -766,14 +729,12 @@ test "the list of colors counts what a reader sees in each post" (seed: u64) {
 
 fn check_failing_addresses(post: Str, theme: Theme, wanted: Contrast, pins: [Pin]) {
   palette = Palette(theme, wanted, Pins(pins))
-  letters = seen_in(post, palette)
-  is_locked = List.filled_by(letters.size, at => {
-    letters.any(each => each.was.is_locked and is_same_pair(each.was, letters[at].was))
-  })
-
+  letters = try_post(post, palette).letters()
   others = List
     .filled_by(letters.size, at => at)
-    .filter(at => not is_locked[at] and not is_still_hidden(letters[at]))
+    .filter(
+      at => not has_locked_colors(letters[at].was, letters) and not is_still_hidden(letters[at])
+    )
 
   // Other text is legible, or else has the most contrast that it can.
   for now in others.map(at => letters[at].now) {
@@ -785,7 +746,7 @@ fn check_failing_addresses(post: Str, theme: Theme, wanted: Contrast, pins: [Pin
   if theme.palette.any(ground => ratio(link, ground) >= wanted) { return }
 
   // None of it fails that wouldn't with hidden words in place of each address.
-  without = seen_in(with_addresses_hidden(post, theme.before), palette)
+  without = try_post(with_addresses_hidden(post, theme.before), palette).letters()
   for at in others {
     if ratio(without[at].now.text, without[at].now.background) >= wanted {
       expect ratio(letters[at].now.text, letters[at].now.background) >= wanted
@@ -856,19 +817,15 @@ fn without_plain(post: Str, look: Look) -> (Text, Int) {
 
 fn check_dropping(post: Str, palette: Palette) {
   look = palette.theme.after
-  (kept, dropped) = (adapt(post, palette), adapt(post, palette, drops_plain: true))
-  (long, short) = (kept.post.utf8_lossy(), dropped.post.utf8_lossy())
-  expect (short, dropped.dropped_count) == without_plain(long, look)
-  expect read_post(short, look) == read_post(long, look)
+  kept = Trial(post, Job { palette, lists_colors: true })
+  dropped = Trial(post, Job { palette, lists_colors: true, drops_plain: true })
+  expect (dropped.adapted, dropped.dropped_count) == without_plain(kept.adapted, look)
+  expect read_post(dropped.adapted, look) == read_post(kept.adapted, look)
 
-  var report = Report(Job { palette, lists_colors: true })
-  var counting = Report(Job { palette, lists_colors: true, drops_plain: true })
-  report.add_post("post", kept, palette)
-  counting.add_post("post", dropped, palette)
+  summary = kept.report.summary()
   line = "Plain color tags dropped: {dropped.dropped_count}\n"
-  expect counting.full_text()
-    == report.full_text().replace(report.summary(), report.summary() + line)
-  expect counting.color_lines() == report.color_lines()
+  expect dropped.report.full_text() == kept.report.full_text().replace(summary, summary + line)
+  expect dropped.report.color_lines() == kept.report.color_lines()
 }
 
 test "just the plain tags are dropped and no color changes, with any nesting and pins" (seed: u64) {

@@ -78,3 +78,8 @@ pub data Seen { was: Letter, now: Letter }
 pub fn is_still_hidden(seen: Seen) -> Bool {
   distance(seen.was.text, seen.was.background) < 0.025 and seen.now.text == seen.now.background
 }
+
+// Whether code or an address among these letters had the same colors as this one.
+pub fn has_locked_colors(was: Letter, letters: [Seen]) -> Bool {
+  letters.any(each => each.was.is_locked and is_same_pair(each.was, was))
+}
