@@ -224,25 +224,65 @@ test "a forum's own tag that holds only text is a word, whatever the text" (seed
   }
 }
 
-// Parts of a post, with a bar between each two. One that begins with a bracket is a single tag, and
-// one that begins with x may hold tags where nothing is markup. A plus sign keeps parts together.
-const bracketed_parts =
-  "[Color Black]|[colour red]|[color]|[color=red]|[color=black]|[/color]|[/color]|[/COLOUR]|"
-    + "[Background]|[background=cyan]|[/background]|[bg]|"
-    + "[highlight]|[highlight cyan]|[highlight=cyan]|[/highlight]|"
-    + "[Left Alt]|[Left]|[left=1]|[/left]|[b]|[b ]|[* note]|"
-    + "[quote of the day]|[quote]|[quote by=Ann]|[/quote]|"
-    + "[email removed]|[/email]|[url here]|[url=a]|[/url]|[url]+a+[/url]|"
-    + "[own words]|[own=1]|[/own]|[own]+x+[/own]|"
-    + "[code here]|[plain text]|[img here]|[code c]+c+[/code]|[img=a]+[img here]+[/img]|"
-    + "x[code][/color][/left][highlight=red][/code]|x[plain][color=red][/email][/plain]|"
-    + "x[img][/background][/img]|x[font='[/color]']|x|x| "
+// The parts of a post, in groups that are drawn together. A part that begins with a bracket is a
+// single tag. One that begins with x is text, and may hold tags where nothing is markup.
+const bracketed_groups: List<List<Text>> = [
+  ["[Color Black]"],
+  ["[colour red]"],
+  ["[color]"],
+  ["[color=red]"],
+  ["[color=black]"],
+  ["[/color]"],
+  ["[/color]"],
+  ["[/COLOUR]"],
+  ["[Background]"],
+  ["[background=cyan]"],
+  ["[/background]"],
+  ["[bg]"],
+  ["[highlight]"],
+  ["[highlight cyan]"],
+  ["[highlight=cyan]"],
+  ["[/highlight]"],
+  ["[Left Alt]"],
+  ["[Left]"],
+  ["[left=1]"],
+  ["[/left]"],
+  ["[b]"],
+  ["[b ]"],
+  ["[* note]"],
+  ["[quote of the day]"],
+  ["[quote]"],
+  ["[quote by=Ann]"],
+  ["[/quote]"],
+  ["[email removed]"],
+  ["[/email]"],
+  ["[url here]"],
+  ["[url=a]"],
+  ["[/url]"],
+  ["[url]", "a", "[/url]"],
+  ["[own words]"],
+  ["[own=1]"],
+  ["[/own]"],
+  ["[own]", "x", "[/own]"],
+  ["[code here]"],
+  ["[plain text]"],
+  ["[img here]"],
+  ["[code c]", "c", "[/code]"],
+  ["[img=a]", "[img here]", "[/img]"],
+  ["x[code][/color][/left][highlight=red][/code]"],
+  ["x[plain][color=red][/email][/plain]"],
+  ["x[img][/background][/img]"],
+  ["x[font='[/color]']"],
+  ["x"],
+  ["x"],
+  [" "],
+]
 
 fn name_in(tag: Str) -> Text {
   tag.trim_chars(ascii_set("[/]")).cut(' ').0.cut('=').0.lower_ascii().replace("colour", "color")
 }
 
-// The position of each part that's words in brackets, by the rule as it was asked for.
+// The position of each part that's words in brackets, by the rule in README.md.
 fn find_words_in_brackets(parts: [Text]) -> List<Size> {
   var open = List<Size>()
   for at, part in parts {
@@ -276,14 +316,13 @@ fn pairs_in(post: Str, palette: Palette) -> List<(Pair, Pair)> {
 
 test "words in brackets are adapted as any words are, and all other tags are tags" (seed: u64) {
   palette = Palette(theme_of(:nord), 4.5)
-  all = bracketed_parts.split('|').list()
   var rng = random.new(seed)
   for _ in 0..50 {
     // A post that repeats a few neighbors in the list is the likeliest to pair them up.
-    kinds = List.filled_by(3, _ => rng.below(all.size)).flat_map(at => all[at..].first_items(5))
-    parts = List
-      .filled_by(rng.below(14), _ => draw(edit rng, kinds))
-      .flat_map(each => each.split('+').map(part => Text(part)))
+    groups = List
+      .filled_by(3, _ => rng.below(bracketed_groups.size))
+      .flat_map(at => bracketed_groups[at..].first_items(5))
+    parts = List.filled_by(rng.below(14), _ => draw(edit rng, groups)).flat_map(group => group)
     words = find_words_in_brackets(parts)
     post = parts.join("")
     unbracketed = List.filled_by(parts.size, at => {
