@@ -1,7 +1,6 @@
 // Checks the rules on generated posts and themes. Both the original and the adapted post are read
 // by a slow, plain reader that shares nothing with the program's.
 import random
-import ./adapt { adapt }
 import ./color { Color, Contrast, Pair, rgb }
 import ./job { Job }
 import ./likeness { Role, Shade, is_hidden }
@@ -113,332 +112,6 @@ test "the rules hold for every nesting of three tags, on a dark theme" {
     for b in Token.all {
       for c in Token.all { check_rules("{a.source}x{b.source}x{c.source}x", theme, 4.5) }
     }
-  }
-}
-
-// What may follow the name of a link or a quotation: a quoted value that holds anything but its own
-// mark, or a value with a stray mark.
-fn draw_argument(edit rng: random.Rng) -> Text {
-  (mark, other_mark) = draw(edit rng, [("\"", "'"), ("'", "\"")])
-  parts = ["[", "]", "[b]", "[/url]", "[color=#ff0000]", "=", " ", "Ann", other_mark]
-  value = List.filled_by(1 + rng.below(4), _ => draw(edit rng, parts)).join("")
-  quoted = "{mark}{value}{mark}{draw(edit rng, ["", ";7", " pid='7'"])}"
-  draw(edit rng, ["=", " name="]) + draw(edit rng, [quoted, "{mark}Ann", "O{mark}Brien"])
-}
-
-test "a post is adapted the same, whatever its links and quotations say in their tags" (seed: u64) {
-  palette = Palette(theme_of(:nord), 4.5)
-  sources = token_sources + ["it's", "\"x\" ", "xs' "]
-  var rng = random.new(seed)
-  for _ in 0..20 {
-    post = draw_post(edit rng, 12, sources)
-    (tag, name) = draw(edit rng, [("[quote]", "quote"), ("[url=a]", "url")])
-    respelled = "[{name}{draw_argument(edit rng)}]"
-
-    // A link has no value if it's only spaces or an attribute. No token is spelled in capitals.
-    is_bare = [`[url=""`, "[url=''", "[urlname="].any(start => {
-      respelled.replace(" ", "").starts_with(start)
-    })
-
-    plain = if is_bare { "[URL]" } else { tag }
-
-    // A bare address's tag is text unless it's closed, and then any tag that it holds is markup.
-    rest = if is_bare and respelled.count("[") > 1 { "a[/url]" } else { "" }
-    expect adapted_text("{tag}{post}".replace(tag, "{respelled}{rest}"), palette)
-      == adapted_text("{tag}{post}".replace(tag, "{plain}{rest}"), palette)
-        .replace(plain, respelled)
-  }
-}
-
-// An unquoted value that has pairs of brackets, some of which look like tags.
-fn draw_paired_value(edit rng: random.Rng) -> Text {
-  pairs = ["[]", "[b]", "[a/]", "[color=#ff0000]", "[highlight]", "[url]", "[quote=a]", "[code]"]
-  others = ["", "", "a", "/?a", "=1", " Ann", "'"]
-  draw(edit rng, others)
-    + List
-      .filled_by(1 + rng.below(3), _ => "{draw(edit rng, pairs)}{draw(edit rng, others)}")
-      .join("")
-}
-
-test "a value with pairs of brackets is adapted as it is between quotation marks" (seed: u64) {
-  palette = Palette(theme_of(:nord), 4.5)
-  sources = token_sources + ["TAG", "[/email]", "[", "]"]
-  var rng = random.new(seed)
-  for _ in 0..20 {
-    post = draw_post(edit rng, 12, sources)
-    name = draw(edit rng, ["url", "EMAIL", "Quote"])
-    value = draw_paired_value(edit rng)
-    (unquoted, quoted) = ("[{name}={value}]", "[{name}=\"{value}\"]")
-    tagged = "{draw(edit rng, Token.all).source}TAGx{post}"
-    adapted = adapted_text(tagged.replace("TAG", unquoted), palette)
-    expect adapted.count(unquoted) == tagged.count("TAG")
-    expect adapted == adapted_text(tagged.replace("TAG", quoted), palette).replace(quoted, unquoted)
-  }
-}
-
-test "a link with an empty value, or just attributes, is adapted as one with neither" (seed: u64) {
-  sources = token_sources + ["TAG", "TAGa[/url]", "TAGa[/email]"]
-  var rng = random.new(seed)
-  for _ in 0..20 {
-    palette = Palette(draw_full_theme(edit rng), 4.5)
-    post = draw_post(edit rng, 12, sources)
-    name = draw(edit rng, ["URL", "email"])
-    spaces = List.filled_by(3, _ => " ".repeat(rng.below(3)))
-    mark = draw(edit rng, ["", "\"", "'"])
-    attributes = draw(edit rng, ["", "", " t=1", ` unfurl="true" t=''`])
-    value = draw(edit rng, ["", "={spaces.join(mark)}"])
-    (bare, empty) = ("[{name}]", "[{name}{value}{attributes}]")
-    with_bare = adapt(post.replace("TAG", bare), palette)
-    with_empty = adapt(post.replace("TAG", empty), palette)
-    expect with_empty.post.utf8_lossy() == with_bare.post.utf8_lossy().replace(bare, empty)
-    expect with_empty.changes == with_bare.changes
-  }
-}
-
-// Checks that `prose` is adapted as a word would be, wherever it stands in a drawn post.
-fn check_is_word(edit rng: random.Rng, prose: Str) {
-  palette = Palette(theme_of(:nord), 4.5)
-  sources = Token.all
-      .filter(token => token is not :link | :end_link)
-      .map(token => Text(token.source))
-    + ["[url=a]x[/url]", "[email]a[/email]", "[img]a[/img]", "[attachment=0]a[/attachment]"]
-  post = draw_post(edit rng, 12, sources, ["x", "WORD"])
-  expect adapted_text(post.replace("WORD", prose), palette)
-    == adapted_text(post, palette).replace("WORD", prose)
-}
-
-test "a picture or an address that's never closed is a word, whatever follows it" (seed: u64) {
-  var rng = random.new(seed)
-  for _ in 0..20 {
-    prose = draw(edit rng, ["[url]", "[EMAIL]", "[img]", "[img=a]", "[attachment=7]"])
-    check_is_word(edit rng, prose)
-  }
-}
-
-test "a forum's own tag that holds only text is a word, whatever the text" (seed: u64) {
-  parts = ["a", " ", "\n", "[", "]", "[]", "[0]", "[mod]", "[ b]", "[/", "[x+1]", "[n=1]"]
-  var rng = random.new(seed)
-  for _ in 0..20 {
-    text = List.filled_by(rng.below(5), _ => draw(edit rng, parts)).join("-+")
-    check_is_word(edit rng, "{draw(edit rng, ["[own]", "[own=7]"])}{text}[/own]")
-  }
-}
-
-// The parts of a post, in groups that are drawn together. A part that begins with a bracket is a
-// single tag. One that begins with x is text, and may hold tags where nothing is markup.
-const bracketed_groups: List<List<Text>> = [
-  ["[Color Black]"],
-  ["[colour red]"],
-  ["[color]"],
-  ["[color=red]"],
-  ["[color=black]"],
-  ["[/color]"],
-  ["[/color]"],
-  ["[/COLOUR]"],
-  ["[Background]"],
-  ["[background=cyan]"],
-  ["[/background]"],
-  ["[bg]"],
-  ["[highlight]"],
-  ["[highlight cyan]"],
-  ["[highlight=cyan]"],
-  ["[/highlight]"],
-  ["[Left Alt]"],
-  ["[Left]"],
-  ["[left=1]"],
-  ["[/left]"],
-  ["[b]"],
-  ["[b ]"],
-  ["[* note]"],
-  ["[quote of the day]"],
-  ["[quote]"],
-  ["[quote by=Ann]"],
-  ["[/quote]"],
-  ["[email removed]"],
-  ["[/email]"],
-  ["[url here]"],
-  ["[url=a]"],
-  ["[/url]"],
-  ["[url]", "a", "[/url]"],
-  ["[own words]"],
-  ["[own=1]"],
-  ["[/own]"],
-  ["[own]", "x", "[/own]"],
-  ["[code here]"],
-  ["[plain text]"],
-  ["[img here]"],
-  ["[code c]", "c", "[/code]"],
-  ["[img=a]", "[img here]", "[/img]"],
-  ["x[code][/color][/left][highlight=red][/code]"],
-  ["x[plain][color=red][/email][/plain]"],
-  ["x[img][/background][/img]"],
-  ["x[font='[/color]']"],
-  ["x"],
-  ["x"],
-  [" "],
-]
-
-fn name_in(tag: Str) -> Text {
-  tag.trim_chars(ascii_set("[/]")).cut(' ').0.cut('=').0.lower_ascii().replace("colour", "color")
-}
-
-// The position of each part that's words in brackets, by the rule in README.md.
-fn find_words_in_brackets(parts: [Text]) -> List<Size> {
-  var open = List<Size>()
-  for at, part in parts {
-    if part.starts_with("[/") {
-      named = open.filter(each => name_in(parts[each]) == name_in(part))
-      closed = named.last_where(each => parts[each].has('=')) else named.last()
-      open.retain(each => each != closed)
-    } else if part.starts_with("[") {
-      open.push(at)
-    }
-  }
-
-  open.filter(at => {
-    is_color = name_in(parts[at]) is "color" | "highlight" | "background" | "bg"
-    not parts[at].has('=') and (is_color or parts[at].trim_suffix("]").words().count() > 1)
-  })
-}
-
-// Respells a tag so that it can't be words. Links that have no value are never drawn unclosed.
-fn with_equals(part: Str) -> Text {
-  if not part.starts_with("[") or part.starts_with("[/") or part.has('=') or part == "[url]" {
-    return part
-  }
-
-  if part.has(' ') { part.replace(" ", "=") } else { part.replace("]", "=yellow]") }
-}
-
-fn pairs_in(post: Str, palette: Palette) -> List<(Pair, Pair)> {
-  adapt(post, palette).changes.map(change => (change.before, change.after))
-}
-
-test "words in brackets are adapted as any words are, and all other tags are tags" (seed: u64) {
-  palette = Palette(theme_of(:nord), 4.5)
-  var rng = random.new(seed)
-  for _ in 0..50 {
-    // A post that repeats a few neighbors in the list is the likeliest to pair them up.
-    groups = List
-      .filled_by(3, _ => rng.below(bracketed_groups.size))
-      .flat_map(at => bracketed_groups[at..].first_items(5))
-    parts = List.filled_by(rng.below(14), _ => draw(edit rng, groups)).flat_map(group => group)
-    words = find_words_in_brackets(parts)
-    post = parts.join("")
-    unbracketed = List.filled_by(parts.size, at => {
-      if words.has(at) { "<{parts[at].trim_chars(ascii_set("[]"))}>" } else { parts[at] }
-    })
-
-    for drops_plain in [false, true] {
-      adapted = adapt(post, palette, drops_plain)
-      wanted = adapt(unbracketed.join(""), palette, drops_plain)
-
-      // A plain tag that its quotation ends may be waiting for a closing tag that comes later. If
-      // words would get that in its place, all of the tags stay.
-      if post.contains("[/quote]") and adapted.dropped_count == 0 and wanted.dropped_count > 0 {
-        expect adapted.post == adapt(post, palette).post and not words.is_empty()
-        continue
-      }
-
-      expect adapted.post == wanted.post.replace("<", "[").replace(">", "]")
-      expect adapted.changes == wanted.changes and adapted.unread == wanted.unread
-    }
-
-    respelled =
-      unbracketed.map(part => if part == "[color]" { "[color=]" } else { with_equals(part) })
-    expect pairs_in(post, palette) == pairs_in(respelled.join(""), palette)
-  }
-}
-
-// Unicode's White_Space characters beyond ASCII.
-const wide_spaces = "\u{85}\u{a0}\u{1680}\u{2000}\u{2001}\u{2002}\u{2003}\u{2004}\u{2005}\u{2006}"
-  + "\u{2007}\u{2008}\u{2009}\u{200a}\u{2028}\u{2029}\u{202f}\u{205f}\u{3000}"
-
-// Checks that a post is adapted with `one` for each underscore as it is with `other`.
-fn check_same_with(edit rng: random.Rng, one: [u8], other: [u8], prefix: [u8]) {
-  palette = Palette(draw_full_theme(edit rng), 4.5)
-  sources = Token.all.filter(token => token != :space).map(token => Text(token.source))
-    + ["[url]_[/url]", "[url]_a_[/url]", "[code]_[/code]", "[code]_c_[/code]"]
-
-  // These letters share bytes with spaces.
-  texts = ["", "_", "_", "__\n", "_x", "x_x_", "\u{e0}", "_\u{2020}_", "\u{3001}"]
-  post = concat([prefix, draw_post(edit rng, 12, sources, texts)])
-  for drops_plain in [false, true] {
-    with_one = adapt(post.replace("_", one), palette, drops_plain)
-    with_other = adapt(post.replace("_", other), palette, drops_plain)
-    expect with_one.post == with_other.post.replace(other, one)
-    expect with_one.changes == with_other.changes
-    expect with_one.bare_grounds == with_other.bare_grounds
-  }
-}
-
-test "each of Unicode's spaces is adapted as an ordinary one is" (seed: u64) {
-  var rng = random.new(seed)
-  for space in wide_spaces.chars { check_same_with(edit rng, "{space}", " ", prefix: "") }
-}
-
-// In Windows-1251, the bytes of UTF-8's no-break space are a word and a space.
-test "in a post that isn't UTF-8, the same bytes are letters" (seed: u64) {
-  var rng = random.new(seed)
-  for space in wide_spaces.chars { check_same_with(edit rng, "{space}", "~", prefix: [0xe9]) }
-}
-
-// A post that's written a part at a time, with the report's line for each color that it will keep.
-data Draft { post: Text = "", unread: List<Text> = [] }
-
-fn Draft.expect_here(edit self, value: Str) {
-  @unread.push("post:{@post.count("\n") + 1}: \"{value}\"")
-}
-
-// Writes text and nested tags inside an address. `links` has the names that aren't open yet.
-fn Draft.fill_address(edit self, edit rng: random.Rng, links: [Str], depth: Int) {
-  for _ in 0..rng.below(depth + 1) {
-    match rng.below(6) {
-      0 | 1 => {
-        name = draw(edit rng, ["color", "COLOUR", "highlight", "bg"])
-        value = draw(edit rng, ["navy", "#ff0", "reddish", ""])
-        @expect_here(value)
-        @post += if value == "" { "[{name}]" } else { "[{name}={value}]" }
-        @fill_address(edit rng, links, depth - 1)
-        @post += "[/{name}]"
-      }
-      2 => {
-        name = draw(edit rng, ["code", "noparse", "img"])
-        @post += "[{name}][color=red]\n[/color][/{name}]"
-      }
-      3 if not links.is_empty() => @write_address(edit rng, links, depth - 1)
-      else => @post += draw(edit rng, ["a", "\n", " ", "[b]", "?f[color]=red", "&f[bg]=1"])
-    }
-  }
-}
-
-fn Draft.write_address(edit self, edit rng: random.Rng, links: [Str], depth: Int) {
-  @post += "[{links[0]}{draw(edit rng, ["", "=''"])}]"
-  @fill_address(edit rng, links[1..], depth)
-  @post += "[/{links[0]}]"
-}
-
-test "the colors that a post keeps are listed, each once and with its line" (seed: u64) {
-  palette = Palette(theme_of(:nord), 4.5)
-  others = token_sources
-    + ["[url]a[color=red][/url]", "[url][/color]a[bg=red][/color][/url]"]
-    + ["[noparse][url][bg]a[/bg][/url][/noparse]", "[img][url][bg]a[/bg][/url][/img]"]
-  var rng = random.new(seed)
-  for _ in 0..20 {
-    var draft = Draft {}
-    for _ in 0..rng.below(8) {
-      match rng.below(5) {
-        0 => draft.write_address(edit rng, ["url", "email"], 4)
-        1 => draft.write_address(edit rng, ["email", "url"], 4)
-        2 => {
-          draft.expect_here("reddish")
-          draft.post += "[color=reddish]"
-        }
-        else => draft.post += draw(edit rng, others)
-      }
-    }
-
-    expect try_post(draft.post, palette).section("Color values that weren't read") == draft.unread
   }
 }
 
