@@ -1,296 +1,23 @@
 // Checks the rules on generated posts and themes. Both the original and the adapted post are read
 // by a slow, plain reader that shares nothing with the program's.
 import random
-import ./color { Color, Contrast, Pair, rgb }
+import ./color { Color, Contrast, rgb }
 import ./job { Job }
-import ./likeness { Role, Shade, is_hidden }
+import ./likeness { Role }
+import ./model/distinctions { check_distinctions }
 import ./model/draws {
-  Coarse, Place, Scheme, Token, Wanted, Words, close_colors, color_of, draw_coarse_colors,
-  draw_contrast, draw_full_theme, draw_lines, draw_near, draw_pins, draw_pins_or_none, draw_post,
-  draw_spans, draw_theme, span_of, theme_from, theme_of, token_sources,
+  Token, Words, draw_coarse_colors, draw_contrast, draw_full_theme, draw_lines, draw_near,
+  draw_pins, draw_pins_or_none, draw_post, draw_spans, draw_theme, theme_from, theme_of,
+  token_sources,
 }
-import ./model/measures { can_tell, distance, pin_of, ratio }
-import ./model/reader {
-  Letter, Seen, backgrounds_in, has_locked_colors, is_same_pair, is_still_hidden, read_post,
-}
-import ./model/trial { Trial, adapt_into, adapted_text, is_listed, try_post }
+import ./model/measures { distance, pin_of, ratio }
+import ./model/reader { Letter, Seen, has_locked_colors, is_still_hidden, read_post }
+import ./model/trial { Trial, adapt_into, try_post }
 import ./palette { Palette }
 import ./pins { Pin, Pins }
 import ./report { Report }
-import ./samples { dark_theme, draw, red, yellow }
+import ./samples { draw }
 import ./theme { Look, Theme, new_theme }
-
-fn check_rules(post: Str, theme: Theme, wanted: Contrast, pins: [Pin] = []) {
-  trial = try_post(post, Palette(theme, wanted, Pins(pins)))
-  failures = trial.section("Contrast failures")
-  losses = trial.section("Lost distinctions")
-  expect read_post(trial.adapted, theme.after).skeleton == read_post(post, theme.before).skeleton
-
-  letters = trial.letters()
-  var spoiler_count = 0
-  for Seen { was, now } in letters {
-    expect theme.palette.has(now.text) and theme.palette.has(now.background)
-    is_locked = has_locked_colors(was, letters)
-
-    // Code and addresses have the theme's colors, which may or may not hide them again.
-    is_spoiler = was.text == was.background and (not is_locked or now.text == now.background)
-    if is_spoiler { expect now.text == now.background }
-    if is_spoiler { spoiler_count += 1 }
-    if not is_spoiler and ratio(now.text, now.background) < wanted {
-      change = "{was.text} on {was.background} -> {now.text} on {now.background}"
-      expect failures.any(line => line.contains(change))
-      expect is_locked or theme.palette.all(text => ratio(text, now.background) < wanted)
-
-      // A highlight could have taken any color.
-      is_highlight =
-        was.background != theme.before.background and was.background != theme.before.quote
-      if is_highlight and not is_locked {
-        expect theme.palette.all(ground => theme.palette.all(text => ratio(text, ground) < wanted))
-      }
-    }
-
-    for Seen { was: other_was, now: other_now } in letters {
-      if is_same_pair(was, other_was) { expect is_same_pair(now, other_now) }
-      if now.background != other_now.background { continue }
-      if was.background != other_was.background {
-        expect is_listed(losses, "backgrounds", was.background, other_was.background)
-      }
-
-      is_shown = was.text != was.background and other_was.text != other_was.background
-      if is_shown and was.text != other_was.text and now.text == other_now.text {
-        expect is_listed(losses, "text colors", was.text, other_was.text)
-      }
-    }
-  }
-
-  expect trial.section("Hidden text that stays hidden").is_empty() == (spoiler_count == 0)
-  check_backgrounds(trial)
-}
-
-test "the rules hold for any nesting and any theme" (
-  tokens: List<(Token, Bool)>,
-  roles: [Coarse; 4],
-  accents: List<Coarse>,
-  wanted: Wanted,
-) {
-  post =
-    tokens.map(((token, has_word)) => "{token.source}{if has_word { "x" } else { "" }}").join("")
-  check_rules(post, theme_from(roles.map(color_of) + accents.map(color_of)), wanted.ratio)
-}
-
-// The old page may have had any of the colors that the tags have, so that links can be hidden, or
-// look like plain text.
-test "the rules hold whatever the old page looked like" (seed: u64) {
-  texts = [0x000000, 0xffffff, 0x0000ee, 0xff0000].map(code => rgb(code))
-  grounds = [0xffffff, 0xeeeeee, 0x000000, 0xffff00, 0x0000ee].map(code => rgb(code))
-  var rng = random.new(seed)
-  for _ in 0..20 {
-    before = Look {
-      text: draw(edit rng, texts),
-      background: draw(edit rng, grounds),
-      link: draw(edit rng, texts),
-      quote: draw(edit rng, grounds),
-    }
-
-    count = 4 + rng.below(6)
-    colors = draw_coarse_colors(edit rng, count)
-    after = Look {
-      text: colors[0],
-      background: colors[1],
-      link: colors[if before.link == before.text { 0 } else { 2 }],
-      quote: colors[if before.quote == before.background { 1 } else { 3 }],
-    }
-
-    post = draw_post(edit rng, 16, token_sources, ["", "x"])
-    check_rules(post, new_theme(before, after, colors), draw_contrast(edit rng))
-  }
-}
-
-test "the rules hold for every nesting of three tags, on a dark theme" {
-  theme = dark_theme([red, yellow])
-  for a in Token.all {
-    for b in Token.all {
-      for c in Token.all { check_rules("{a.source}x{b.source}x{c.source}x", theme, 4.5) }
-    }
-  }
-}
-
-test "the plain reader sees colors as the theme's artist does" {
-  (first, second) = each(
-    (0xd8dee9, 0xe5e9f0),
-    (0xd8dee9, 0xeceff4),
-    (0x88c0d0, 0x8fbcbb),
-    (0x93a1a1, 0x839496),
-    (0xeee8d5, 0xfdf6e3),
-  )
-  expect not can_tell(rgb(first), rgb(second))
-  expect can_tell(rgb(0x7cc4ff), rgb(0xa8b1ff))
-}
-
-// The claims are stated by these measures, so they would still hold if one of them were wrong.
-test "the program measures colors as the plain reader does" (seed: u64) {
-  var rng = random.new(seed)
-  for _ in 0..200 {
-    text = rgb(rng.below(0x1000000))
-    background = draw_near(edit rng, text, draw(edit rng, [8, 24, 255]))
-    pair = Pair { text, background }
-    expect (pair.contrast() - ratio(text, background)).abs() < 1e-9
-
-    // Whatever counts as hidden, it has next to no contrast. The limit allows about 1.25:1.
-    if is_hidden(pair) { expect ratio(text, background) < 1.3 }
-
-    // The two round differently, so they needn't agree at the very limit.
-    apart = distance(text, background)
-    if (apart - 0.025).abs() < 1e-6 or (apart - 0.055).abs() < 1e-6 { continue }
-    expect is_hidden(pair) == (apart < 0.025)
-    expect Role.highlight.confuses(Shade(text), Shade(background)) == (apart < 0.025)
-    expect Role.text.confuses(Shade(text), Shade(background)) == (apart < 0.055)
-  }
-}
-
-// Whether a reader has the two side by side. The page and its quotations count as one.
-fn are_together(a: Seen, b: Seen, look: Look) -> Bool {
-  page = [look.background, look.quote]
-  a.now.background == b.now.background
-    or (page.has(a.now.background) and page.has(b.now.background))
-}
-
-fn is_nearly_plain(seen: Seen, theme: Theme) -> Bool {
-  distance(seen.was.text, theme.before.text) < 0.08
-}
-
-fn has_own_color_of_theme(seen: Seen, theme: Theme) -> Bool {
-  (is_nearly_plain(seen, theme) and seen.now.text == theme.after.text)
-    or (seen.was.text == theme.before.link and seen.now.text == theme.after.link)
-}
-
-// Whatever an author told apart, a reader can tell apart too. If not, the report says so, and
-// neither color could have had a legible one that no other text beside it resembles, unless it's
-// pinned.
-fn check_distinctions(post: Str, theme: Theme, wanted: Contrast, pins: [Pin] = []) {
-  trial = try_post(post, Palette(theme, wanted, Pins(pins)))
-  losses = trial.section("Lost distinctions")
-  var visible = List<Seen>()
-  for seen in trial.letters() {
-    if not is_still_hidden(seen) { visible.push_unique(seen) }
-  }
-
-  var is_any_lost = false
-  for seen in visible {
-    beside = visible.filter(other => {
-      are_together(seen, other, theme.after) and other.was.text != seen.was.text
-    })
-
-    free = theme.palette.filter(text => {
-      ratio(text, seen.now.background) >= wanted
-        and beside.all(other => can_tell(text, other.now.text))
-    })
-
-    for other in beside {
-      if not can_tell(seen.was.text, other.was.text) or can_tell(seen.now.text, other.now.text) {
-        continue
-      }
-
-      is_any_lost = true
-      expect is_listed(losses, "text colors", seen.was.text, other.was.text)
-      if is_pinned(seen, pins, theme) { continue }
-      are_both_plain = is_nearly_plain(seen, theme)
-        and is_nearly_plain(other, theme)
-        and not is_pinned(other, pins, theme)
-      if not are_both_plain and not has_own_color_of_theme(seen, theme) { expect free == [] }
-    }
-  }
-
-  expect losses.any(line => line.contains("text colors")) == is_any_lost
-  check_backgrounds(trial)
-}
-
-// Two backgrounds that differed and now look alike are reported, and no others are.
-fn check_backgrounds(trial: Trial) {
-  losses = trial.section("Lost distinctions")
-  before = backgrounds_in(trial.original, trial.theme.before)
-  after = backgrounds_in(trial.adapted, trial.theme.after)
-  var changes = List<(Color, Color)>(), is_any_lost = false
-  for at, was in before { changes.push_unique((was, after[at])) }
-  for (was, now) in changes {
-    for (other_was, other_now) in changes {
-      if distance(was, other_was) < 0.025 or distance(now, other_now) >= 0.025 { continue }
-      is_any_lost = true
-      expect is_listed(losses, "backgrounds", was, other_was)
-    }
-  }
-
-  expect losses.any(line => line.contains("backgrounds")) == is_any_lost
-}
-
-// Generated lists lean to small values, and seldom bring look-alikes together. So we use a seed.
-test "distinctions are kept or reported, whatever look-alikes a palette has" (seed: u64) {
-  var rng = random.new(seed)
-  for _ in 0..20 {
-    post = draw_spans(edit rng, 12).join(" ")
-    theme = draw_theme(edit rng, 20)
-    check_distinctions(post, theme, draw_contrast(edit rng))
-  }
-}
-
-test "no text vanishes unlisted, at any contrast that can be asked for" (
-  wanted: Contrast,
-  seed: u64,
-) {
-  var rng = random.new(seed)
-  for _ in 0..5 {
-    post = draw_spans(edit rng, 12).join(" ")
-    theme = draw_theme(edit rng, 3)
-
-    // An address vanishes in a quotation that has the links' color.
-    look = Look { ..theme.after, quote: draw(edit rng, [theme.after.quote, theme.after.link]) }
-    trial = try_post(post, Palette(new_theme(theme.before, look, theme.palette), wanted))
-    failures = trial.section("Contrast failures")
-    for Seen { was, now } in trial.letters() {
-      if distance(was.text, was.background) >= 0.025
-          and distance(now.text, now.background) < 0.025 {
-        expect failures.any(line => line.contains("{was.text} on {was.background} -> "))
-      }
-    }
-  }
-}
-
-test "distinctions are kept or reported, for any two spans among plain text" {
-  theme = theme_of(each(Scheme.all), close_colors[..12])
-  spans = Place.all.flat_map(on => Words.all.map(words => span_of(on, words)))
-  for first in spans {
-    for second in spans { check_distinctions("x {first} {second}", theme, 4.5) }
-  }
-}
-
-// Every two new backgrounds stand for some two that a reader could tell apart. What looks like the
-// page or a quotation goes with that.
-test "no distinction between backgrounds is made up" (seed: u64) {
-  var rng = random.new(seed)
-  for _ in 0..20 {
-    base = draw(edit rng, [rgb(rng.below(0x1000000)), rgb(0xf0f0f0)])
-    post = List
-      .filled_by(
-        rng.below(8),
-        _ => "[highlight={draw_near(edit rng, base, 12)}]{draw(edit rng, Words.all).source}",
-      )
-      .join("")
-    theme = draw_full_theme(edit rng)
-    adapted = adapted_text(post, Palette(theme, 4.5))
-    after = backgrounds_in("[quote][/quote]{adapted}", theme.after)
-    var originals = Map<Color, List<Color>>()
-    for at, was in backgrounds_in("[quote][/quote]{post}", theme.before) {
-      originals.get_or_insert(after[at], []).push(was)
-    }
-
-    for now, group in originals {
-      for other_now, others in originals {
-        if now == other_now { continue }
-        expect group.any(was => others.any(other => distance(was, other) >= 0.025))
-      }
-    }
-  }
-}
 
 // No tag can reach code or an address, but one can reach the text that only resembles them.
 test "text gets the same color beside illegible code or an address as beside words" (seed: u64) {
@@ -317,10 +44,6 @@ test "text gets the same color beside illegible code or an address as beside wor
     by_locked = try_post(post + locked, palette).letters()[0].now
     if ratio(by_words.text, by_words.background) >= 4.5 { expect by_locked == by_words }
   }
-}
-
-fn is_pinned(seen: Seen, pins: [Pin], theme: Theme) -> Bool {
-  pin_of(:text, seen.was.text, pins, theme.before)?.replacement == seen.now.text
 }
 
 // Whether this letter could meet the contrast on that background, or needn't.
@@ -387,17 +110,6 @@ test "pins are followed or listed, and cost no text its contrast" (seed: u64) {
     wanted = draw_contrast(edit rng)
     check_pins(post, theme, wanted, pins)
     check_distinctions(post, theme, wanted, pins)
-  }
-}
-
-test "the rules hold for any nesting, whatever is pinned" (seed: u64) {
-  var rng = random.new(seed)
-  for _ in 0..10 {
-    count = 4 + rng.below(6)
-    colors = draw_coarse_colors(edit rng, count)
-    theme = theme_from(colors)
-    post = draw_post(edit rng, 16, token_sources)
-    check_rules(post, theme, draw_contrast(edit rng), draw_pins(edit rng, theme))
   }
 }
 
