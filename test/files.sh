@@ -12,7 +12,15 @@ expect_exit() {
   [ "$code" = "$expected" ] || { echo "$*: exit code $code, not $expected: $(cat stderr)"; exit 1; }
 }
 
+# The example comes out as README.md shows.
 expect_exit 0 posts out
+diff - stdout <<END
+Adapted 2 posts for a contrast of 4.5:1.
+Contrast failures: 0
+Lost distinctions: 1
+Hidden text that stays hidden: 1
+The report is in out/report.txt.
+END
 grep -qF '[color=#ff8a85]Back up [highlight=#f1e479][color=#5c2326]~/.icons[/color][/highlight]' \
   out/posts/icons.txt
 grep -qF 'quiz.txt: text colors #008000, #00ff00 -> #84dd8b on #1e1f26' out/report.txt
